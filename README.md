@@ -1,0 +1,3 @@
+# Boiler Emission Cap
+
+An HTTP service that totals a plant's stack emissions against a rolling twelve-month cap.

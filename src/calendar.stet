@@ -1,0 +1,25 @@
+// Clock hours and calendar months, all in UTC.
+import time { YearMonth }
+
+// An hour in the years 0 to 9999, counted from the start of 1970. It's written as the time at which
+// it starts, such as 2027-03-01T09:00:00Z.
+pub type Hour = distinct Int where -17_268_672 <= Int(it) <= 70_389_527
+
+pub Hour is Shown {
+  fn text(self) -> Text { "{time.Timestamp.of(@start())}" }
+}
+
+pub Hour is FromText {
+  misfit = "must be the start of an hour, such as 2027-03-01T09:00:00Z"
+
+  fn read(text: Str) -> Hour? {
+    moment = try time.parse(text)
+    hour = try Hour.of(moment.seconds().floor_div(3600))
+    if hour.start() == moment { hour } else { none }
+  }
+}
+
+// What a request may name. A century keeps a mistyped year from making millions of hours to fill.
+pub type GivenHour = Hour where 262_968 <= Int(it) < 1_139_568, "must be in the years 2000 to 2099"
+
+pub fn Hour.start(self) -> Moment { Moment.from_seconds(Int(self) * 3600) }

@@ -1,0 +1,35 @@
+// What the plant's people and monitors put on record.
+import format { Flat }
+import json { Json }
+import ./calendar { GivenHour }
+import ./units { Positive }
+
+// Who recorded something, and when.
+pub data Stamp { by: Text, at: Moment }
+pub Stamp is Json
+
+// A record as it's stored. Its number, which counts from 1, is the last part of its key.
+pub data Entry<T> { record: T, recorded: Stamp }
+
+// A record as it's sent.
+pub data Numbered<T> { number: Int, record: Flat<T>, recorded: Stamp }
+pub Numbered<T: Json> is Json
+
+pub fn Entry.numbered(take self, number: Int) -> Numbered<T> {
+  Entry { record, recorded } = take self
+  Numbered { number, record: Flat(record), recorded }
+}
+
+pub type BoilerName = Text
+  where 1 <= it.size <= 64 and it.bytes.all(c => c is 'a'..='z' | '0'..='9' | '-'),
+    "must be 1 to 64 lower-case letters, digits or hyphens"
+
+// Its emissions count from `first_hour` on. The potential levels are the most that it can give off,
+// and fill a gap when there's too little data for anything milder.
+pub data Boiler {
+  first_hour: GivenHour,
+  potential_concentration: Positive,
+  potential_flow: Positive,
+}
+
+pub Boiler is Json
