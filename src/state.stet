@@ -2,6 +2,7 @@
 import server/saved_state { Tx }
 import server/store
 import ./records { Boiler, Entry }
+import ./roles
 
 pub type State {
   // By name and version. The last version applies.
@@ -19,7 +20,13 @@ pub State is saved_state.Stored {
     State { boilers } = after
 
     is_kept = boilers.all_old_rows(before.boilers, _ => false)
-    tx.guard_rule("a record is never changed or erased", is_kept)
+    kept_records = tx.keeps_rule("a record is never changed or erased", is_kept)
+    proved require kept_records
+
+    is_authorized =
+      roles.may(tx.role, :set_up) or boilers.all_changes(before.boilers, (_, _, _) => false)
+    kept_roles = tx.keeps_rule("only the right role adds a record", is_authorized)
+    proved require kept_roles
   }
 }
 

@@ -36,6 +36,7 @@ fn register(
   record: Boiler,
 ) -> Response {
   database.write(request, caller, (state, tx) => {
+    recorded = access.authorize(tx, :set_up)
     if state.boiler(boiler) is some(current) {
       if record.first_hour > current.first_hour {
         fail error.conflict(
@@ -48,7 +49,7 @@ fn register(
     }
 
     number = state.boilers.count_under(boiler) + 1
-    entry = Entry { record, recorded: access.stamp(tx) }
+    entry = Entry { record, recorded }
     state.boilers.insert((boiler, number), entry)
     http.json_of(if number == 1 { 201 } else { 200 }, entry.numbered(number))
   })

@@ -1,0 +1,29 @@
+import server/scenarios { anonymous }
+import ../scenes { hire, with_server }
+
+with scenarios
+
+test "only an admin makes accounts, and a disabled one is shut out" {
+  with_server(() => {
+    admin = scenes.log_in("root")
+    manager = hire(admin, "meg", "manager")
+    expect manager.post("/accounts", scenes.account("eve", "admin")).status() == 403
+    expect anonymous().get("/boilers").status() == 401
+
+    listed = admin.get("/accounts")
+    expect listed.text_at("accounts.1.role") == "manager"
+    expect admin.post("/accounts/{listed.text_at("accounts.1.id")}/disable", "").status() == 204
+    expect manager.get("/boilers").status() == 401
+  })
+}
+
+test "people can replace the password that they were given" {
+  with_server(() => {
+    ida = hire(scenes.log_in("root"), "ida", "inspector")
+    expect ida.post("/password", `{"old_password":"ida password","new_password":"only ida knows"}`)
+        .status()
+      == 200
+    expect anonymous().post("/login", `{"name":"ida","password":"ida password"}`).status() == 401
+    expect anonymous().post("/login", `{"name":"ida","password":"only ida knows"}`).status() == 200
+  })
+}

@@ -1,0 +1,22 @@
+import server/scenarios { kill, start }
+import ../scenes { boiler_from, hire, log_in, with_server }
+
+with scenarios
+
+test "a boiler can be corrected, but not so that it drops hours" {
+  with_server(() => {
+    manager = hire(log_in("root"), "meg", "manager")
+    expect manager.put("/boilers/b1", boiler_from("2027-02-01T00:00:00Z")).status() == 201
+    expect manager.put("/boilers/b1", boiler_from("2027-01-01T00:00:00Z")).status() == 200
+    expect manager.put("/boilers/b1", boiler_from("2027-01-01T01:00:00Z")).text_at("error")
+      == "drops_hours"
+    expect manager.put("/boilers/b2", boiler_from("0207-01-01T00:00:00Z")).status() == 400
+
+    kill()
+    start([])
+    listed = manager.get("/boilers")
+    expect listed.int_at("boilers.size") == 1 and listed.int_at("boilers.0.versions.size") == 2
+    expect listed.text_at("boilers.0.versions.1.first_hour") == "2027-01-01T00:00:00Z"
+    expect listed.text_at("boilers.0.versions.1.recorded.by") == "meg"
+  })
+}
