@@ -21,5 +21,6 @@ pub Hour is FromText {
 
 // What a request may name. A century keeps a mistyped year from making millions of hours to fill.
 pub type GivenHour = Hour where 262_968 <= Int(it) < 1_139_568, "must be in the years 2000 to 2099"
+pub type GivenMonth = YearMonth where 2000 <= it.year <= 2099, "must be in the years 2000 to 2099"
 
 pub fn Hour.start(self) -> Moment { Moment.from_seconds(Int(self) * 3600) }

@@ -10,11 +10,13 @@ import server/saved_state
 import ./roles { Role }
 import ./routes/accounts
 import ./routes/boilers
+import ./routes/permits
 import ./state { database }
 
 fn add_routes(edit router: http.Router<Text>) {
   accounts.add_routes(edit router)
   boilers.add_routes(edit router)
+  permits.add_routes(edit router)
   router.health("/healthz", () => true)
 }
 

@@ -3,6 +3,7 @@
 import json
 import server/scenarios { TestClient, anonymous, as_user }
 import ./main
+import ./permit { Tier }
 
 pub fn with_server(scene: fn()) {
   scenarios.run(main.main, settings: ["ADMIN_NAME=root", "ADMIN_PASSWORD=root password"], scene)
@@ -28,5 +29,21 @@ pub fn boiler_from(first_hour: Str) -> Text {
     .put("first_hour", first_hour)
     .put("potential_concentration", 1000)
     .put("potential_flow", 100_000)
+    .finish()
+}
+
+// A permit with short lookbacks, so that a few readings reach each tier.
+pub fn permit_of(cap_kg: Int, from: Str? = none) -> Text {
+  tiers = [
+    Tier { min_availability: 80, short_gap_hours: 2, percentile: 90 },
+    Tier { min_availability: 50, short_gap_hours: 0, percentile: 100 },
+  ]
+
+  json.object()
+    .put("from", from)
+    .put("cap_kg", cap_kg)
+    .put("availability_hours", 20)
+    .put("lookback_hours", 10)
+    .put("tiers", tiers)
     .finish()
 }

@@ -1,10 +1,14 @@
 // The stored data, and the rules that every change to it follows.
+import error
 import server/saved_state { Tx }
 import server/store
+import ./permit { Permit, Revisions }
 import ./records { Boiler, Entry }
-import ./roles
+import ./roles { may }
 
 pub type State {
+  pub permits: store.Table<Int, Entry<Permit>> = store.Table(),
+
   // By name and version. The last version applies.
   pub boilers: store.Table<(Text, Int), Entry<Boiler>> = store.Table(),
 }
@@ -17,17 +21,28 @@ pub State is saved_state.Stored {
   keeps_members = true
 
   fn rules(before: State, after: State, edit tx: Tx) {
-    State { boilers } = after
+    // A new table won't compile until it's listed here.
+    State { permits, boilers } = after
 
-    is_kept = boilers.all_old_rows(before.boilers, _ => false)
+    is_kept = permits.all_old_rows(before.permits, _ => false)
+      and boilers.all_old_rows(before.boilers, _ => false)
     kept_records = tx.keeps_rule("a record is never changed or erased", is_kept)
     proved require kept_records
 
-    is_authorized =
-      roles.may(tx.role, :set_up) or boilers.all_changes(before.boilers, (_, _, _) => false)
+    is_authorized = permits.all_changes(before.permits, (_, _, _) => may(tx.role, :set_up))
+      and boilers.all_changes(before.boilers, (_, _, _) => may(tx.role, :set_up))
     kept_roles = tx.keeps_rule("only the right role adds a record", is_authorized)
     proved require kept_roles
   }
+}
+
+// Fails with 409 until a permit has been supplied, since nothing can be worked out without one.
+pub fn State.revisions(self) -> Revisions {
+  if @permits.size() == 0 {
+    fail error.conflict("the permit hasn't been supplied", code: "no_permit")
+  }
+
+  Revisions { permits: @permits.all().map(row => row.value().record) }
 }
 
 pub fn State.boiler(self, name: Str) -> Boiler? {

@@ -1,0 +1,54 @@
+// The permit: its cap, and its rules for filling gaps.
+import json { Json }
+import time { YearMonth }
+import ./calendar { GivenMonth }
+import ./units { Kg, Percent }
+
+pub type Cap = Kg where 0 < it <= 100_000_000_000
+pub type Percentile = Int where 1 <= it <= 100
+
+// Three years of hours at most.
+pub type HourCount = Int where 0 <= it <= 26_304
+pub type Lookback = HourCount where it >= 1
+
+// How gaps are filled while a monitor's availability is at least `min_availability`. One of up to
+// `short_gap_hours` is filled from its neighbors, and a longer one with a percentile of past
+// values.
+pub data Tier { min_availability: Percent, short_gap_hours: HourCount, percentile: Percentile }
+
+fn Tier.may_precede(self, later: Tier) -> Bool {
+  @min_availability > later.min_availability
+    and @short_gap_hours >= later.short_gap_hours
+    and @percentile <= later.percentile
+}
+
+// Below the last tier, a gap counts at the boiler's potential level.
+pub type Tiers = List<Tier>
+  where every later in 0..it.size {
+    every earlier in 0..later { it[earlier].may_precede(it[later]) }
+  }, "must go from the highest availability to the lowest, and never get milder"
+
+pub data Permit {
+  from: GivenMonth?,             // If it's none, the permit covers all of the past too.
+  cap_kg: Cap,                   // For all of the boilers, over any twelve months.
+  availability_hours: Lookback,  // Availability is the valid share of this many operating hours.
+  lookback_hours: Lookback,      // A percentile is of this many valid hours before the gap.
+  tiers: Tiers,
+}
+
+pub Permit is Json
+pub Tier is Json
+
+// Each revision of the permit, in the order that they were recorded. The first covers every month.
+pub data Revisions { permits: List<Permit> } where permits.size > 0 and permits[0].from is none
+
+// The number, counting from 1, of the latest revision that covers the month.
+pub fn Revisions.number_for(self, month: YearMonth) -> Int {
+  claim 1 <= result <= @permits.size
+
+  index = @permits.find_last_where(permit => (permit.from else month) <= month)
+    else panic("the first revision covers every month")
+  index + 1
+}
+
+pub fn Revisions.in_force(self, month: YearMonth) -> Permit { @permits[@number_for(month) - 1] }
