@@ -24,3 +24,5 @@ pub type GivenHour = Hour where 262_968 <= Int(it) < 1_139_568, "must be in the 
 pub type GivenMonth = YearMonth where 2000 <= it.year <= 2099, "must be in the years 2000 to 2099"
 
 pub fn Hour.start(self) -> Moment { Moment.from_seconds(Int(self) * 3600) }
+
+pub fn Hour.containing(moment: Moment) -> Hour { Hour(moment.seconds().floor_div(3600)) }

@@ -11,12 +11,14 @@ import ./roles { Role }
 import ./routes/accounts
 import ./routes/boilers
 import ./routes/permits
+import ./routes/readings
 import ./state { database }
 
 fn add_routes(edit router: http.Router<Text>) {
   accounts.add_routes(edit router)
   boilers.add_routes(edit router)
   permits.add_routes(edit router)
+  readings.add_routes(edit router)
   router.health("/healthz", () => true)
 }
 

@@ -2,7 +2,7 @@
 import format { Flat }
 import json { Json }
 import ./calendar { GivenHour }
-import ./units { Positive }
+import ./units { Level, Positive }
 
 // Who recorded something, and when.
 pub data Stamp { by: Text, at: Moment }
@@ -33,3 +33,11 @@ pub data Boiler {
 }
 
 pub Boiler is Json
+
+pub type Reason = Text
+  where not it.is_blank() and it.size <= 2_000, "must be 1 to 2,000 bytes of text"
+
+// One version of an hour's reading. A level is none if its monitor gave nothing. Only a
+// technician's correction has a reason.
+pub data Reading { concentration: Level?, flow: Level?, reason: Reason? }
+pub Reading is Json

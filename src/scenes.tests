@@ -1,7 +1,8 @@
 // Helpers for tests that run the real server on a simulated network, disk and clock. A scene starts
 // just after 09:00 on 2027-03-01.
 import json
-import server/scenarios { TestClient, anonymous, as_user }
+import server/scenarios { Reply, TestClient, anonymous, as_user }
+import ./calendar { Hour }
 import ./main
 import ./permit { Tier }
 
@@ -47,3 +48,24 @@ pub fn permit_of(cap_kg: Int, from: Str? = none) -> Text {
     .put("tiers", tiers)
     .finish()
 }
+
+// Sets up a plant whose one boiler, b1, counts from `first_hour`, and returns its admin.
+pub fn open_plant(first_hour: Str, cap_kg: Int = 1_000_000) -> TestClient {
+  admin = log_in("root")
+  expect admin.post("/permits", permit_of(cap_kg)).status() == 201
+  expect admin.put("/boilers/b1", boiler_from(first_hour)).status() == 201
+  admin
+}
+
+// Reports one of b1's hours for each concentration. The flow is 10,000 m³/h, so 100 mg/m³ is 1 kg.
+pub fn send_readings(client: TestClient, first_hour: Str, concentrations: [Int?]) -> Reply {
+  var hour = Hour.read(first_hour) else panic("that isn't an hour"), readings = List<Sent>()
+  for concentration in concentrations {
+    readings.push(Sent { hour, concentration, flow: 10_000 })
+    hour += 1
+  }
+
+  client.post("/boilers/b1/readings", json.object().put("readings", readings).finish())
+}
+
+data Sent is json.Json { hour: Hour, concentration: Int?, flow: Int }

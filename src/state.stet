@@ -2,8 +2,9 @@
 import error
 import server/saved_state { Tx }
 import server/store
+import ./calendar { Hour }
 import ./permit { Permit, Revisions }
-import ./records { Boiler, Entry }
+import ./records { Boiler, Entry, Reading }
 import ./roles { may }
 
 pub type State {
@@ -11,6 +12,9 @@ pub type State {
 
   // By name and version. The last version applies.
   pub boilers: store.Table<(Text, Int), Entry<Boiler>> = store.Table(),
+
+  // By boiler, hour and version. The last version applies.
+  pub readings: store.Table<(Text, Hour, Int), Entry<Reading>> = store.Table(),
 }
 
 pub State is store.Tables
@@ -22,15 +26,20 @@ pub State is saved_state.Stored {
 
   fn rules(before: State, after: State, edit tx: Tx) {
     // A new table won't compile until it's listed here.
-    State { permits, boilers } = after
+    State { permits, boilers, readings } = after
 
     is_kept = permits.all_old_rows(before.permits, _ => false)
       and boilers.all_old_rows(before.boilers, _ => false)
+      and readings.all_old_rows(before.readings, _ => false)
     kept_records = tx.keeps_rule("a record is never changed or erased", is_kept)
     proved require kept_records
 
     is_authorized = permits.all_changes(before.permits, (_, _, _) => may(tx.role, :set_up))
       and boilers.all_changes(before.boilers, (_, _, _) => may(tx.role, :set_up))
+      and readings.all_changes(before.readings, ((_, _, version), _, _) => {
+        may(tx.role, :correct_readings) or (version == 1 and may(tx.role, :report_readings))
+      })
+
     kept_roles = tx.keeps_rule("only the right role adds a record", is_authorized)
     proved require kept_roles
   }

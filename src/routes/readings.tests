@@ -1,0 +1,59 @@
+import tasks
+import server/scenarios
+import ../scenes { hire, open_plant, send_readings, with_server }
+
+with scenarios
+
+const midnight = "2027-03-01T00:00:00Z"
+
+test "a monitor can repeat a reading, and only a technician can correct it" {
+  with_server(() => {
+    admin = open_plant(midnight)
+    (monitor, technician) = (hire(admin, "logger", "monitor"), hire(admin, "tom", "technician"))
+    expect send_readings(monitor, midnight, [100, 200]).body == `{"added":2,"repeated":0}`
+    expect send_readings(monitor, midnight, [90]).text_at("error") == "already_reported"
+
+    path = "/boilers/b1/readings/{midnight}"
+    correction = `{"concentration":90.5,"flow":10000,"reason":"wrong range"}`
+    expect monitor.put(path, correction).status() == 403
+    expect technician.put(path, `{"concentration":90.5,"flow":10000}`).text_at("field") == "reason"
+    expect technician.put(path, correction).int_at("number") == 2
+    expect send_readings(monitor, midnight, [100, 200, 300]).body == `{"added":1,"repeated":2}`
+
+    kept = monitor.get(path)
+    expect kept.int_at("versions.size") == 2
+    expect kept.json_at("versions.0.concentration") == "100.000"
+    expect kept.json_at("versions.1.concentration") == "90.500"
+    expect kept.text_at("versions.1.recorded.by") == "tom"
+  })
+}
+
+test "one bad reading refuses its whole batch" {
+  with_server(() => {
+    admin = open_plant(midnight)
+    expect send_readings(admin, "2027-02-28T23:00:00Z", [1, 1]).text_at("error") == "too_early"
+    expect send_readings(admin, "2027-03-01T08:00:00Z", [1, 1]).text_at("error") == "not_ended"
+    expect send_readings(admin, "2027-03-01T07:00:00Z", [1, -1]).status() == 400
+    expect send_readings(admin, "2027-03-01T07:00:00Z", [2, 2]).int_at("added") == 2
+  })
+}
+
+test "of two different readings sent at once for one hour, only one is kept" {
+  with_server(() => {
+    admin = open_plant(midnight)
+    statuses = simulate(
+      only: [],
+      () => tasks.map_index(2, i => send_readings(admin, midnight, [100 + i]).status()),
+    )
+    expect statuses.sorted() == [200, 409]
+  })
+}
+
+test "whatever fails, an acknowledged batch is kept, and no batch is kept in part" {
+  with_server(() => {
+    admin = open_plant(midnight)
+    reply = simulate(() => send_readings(admin, midnight, [1, 2, 3]))
+    kept = send_readings(admin, midnight, [1, 2, 3]).int_at("repeated")
+    expect kept == 3 or (kept == 0 and reply.end is not :status(200))
+  })
+}
