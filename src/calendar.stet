@@ -26,3 +26,15 @@ pub type GivenMonth = YearMonth where 2000 <= it.year <= 2099, "must be in the y
 pub fn Hour.start(self) -> Moment { Moment.from_seconds(Int(self) * 3600) }
 
 pub fn Hour.containing(moment: Moment) -> Hour { Hour(moment.seconds().floor_div(3600)) }
+
+pub fn Hour.plus(self, hours: Int) -> Hour { Hour(Int(self) + hours) }
+
+pub fn Hour.since(self, earlier: Hour) -> Int { Int(self) - Int(earlier) }
+
+// The hours from `from` up to, but not including, `until`.
+pub data Span { from: Hour, until: Hour }
+
+pub fn Span.of_month(month: YearMonth) -> Span {
+  from = Hour.containing(month.first_day().start_of_day())
+  Span { from, until: from.plus(24 * month.last_day().day) }
+}

@@ -15,3 +15,12 @@ test "a request may name the years 2000 to 2099" {
 fn is_given(text: Str) -> Bool {
   Hour.read(text) is some(hour) and GivenHour.of(hour) is not none
 }
+
+test "each month begins at the hour that the one before it ends" {
+  var until = Hour.read("1999-01-01T00:00:00Z")
+  for month in YearMonth { year: 1999, month: 1 }.through(YearMonth { year: 2101, month: 12 }) {
+    span = Span.of_month(month)
+    expect span.from == until
+    until = span.until
+  }
+}

@@ -12,6 +12,7 @@ import ./routes/accounts
 import ./routes/boilers
 import ./routes/permits
 import ./routes/readings
+import ./routes/hours
 import ./state { database }
 
 fn add_routes(edit router: http.Router<Text>) {
@@ -19,6 +20,7 @@ fn add_routes(edit router: http.Router<Text>) {
   boilers.add_routes(edit router)
   permits.add_routes(edit router)
   readings.add_routes(edit router)
+  hours.add_routes(edit router)
   router.health("/healthz", () => true)
 }
 

@@ -42,13 +42,11 @@ pub Tier is Json
 // Each revision of the permit, in the order that they were recorded. The first covers every month.
 pub data Revisions { permits: List<Permit> } where permits.size > 0 and permits[0].from is none
 
-// The number, counting from 1, of the latest revision that covers the month.
-pub fn Revisions.number_for(self, month: YearMonth) -> Int {
-  claim 1 <= result <= @permits.size
+pub data InForce { number: Int, permit: Permit }
 
+// The latest revision that covers the month, and its number, counting from 1.
+pub fn Revisions.in_force(self, month: YearMonth) -> InForce {
   index = @permits.find_last_where(permit => (permit.from else month) <= month)
     else panic("the first revision covers every month")
-  index + 1
+  InForce { number: index + 1, permit: @permits[index] }
 }
-
-pub fn Revisions.in_force(self, month: YearMonth) -> Permit { @permits[@number_for(month) - 1] }

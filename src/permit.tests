@@ -9,7 +9,7 @@ test "the latest revision that covers a month is in force" {
     permits: [revision(none), revision(month(6)), revision(month(4)), revision(month(9))],
   }
 
-  expect month(3).through(month(9)).map(m => revisions.number_for(m)) == [1, 3, 3, 3, 3, 3, 4]
+  expect month(3).through(month(9)).map(m => revisions.in_force(m).number) == [1, 3, 3, 3, 3, 3, 4]
 }
 
 test "a tier for scarcer data can't be milder" {

@@ -3,6 +3,7 @@ import error
 import server/saved_state { Tx }
 import server/store
 import ./calendar { Hour }
+import ./ledger { History, Levels }
 import ./permit { Permit, Revisions }
 import ./records { Boiler, Entry, Reading }
 import ./roles { may }
@@ -62,4 +63,18 @@ pub fn State.boiler_names(self) -> List<Text> {
   var names = @boilers.all().keys().map(((name, _)) => name)
   names.dedup()
   names
+}
+
+// A boiler's records for the hours before `now`, or none if there's no such boiler.
+pub fn State.history(self, name: Str, now: Hour) -> History? {
+  boiler = try @boiler(name)
+  var hours = List.filled(max(now.since(boiler.first_hour), 0), Levels {})
+
+  // An hour's versions come in order, so the last one is left.
+  for row in @readings.all().under(name).before((name, now)) {
+    Reading { concentration, flow, .. } = row.value().record
+    hours[row.key().1.since(boiler.first_hour)] = Levels { concentration, flow }
+  }
+
+  History { boiler, hours }
 }

@@ -1,0 +1,135 @@
+// Works out one boiler's figure for each hour. Figures aren't stored, apart from those in a filed
+// report, so they always follow from the records as they stand.
+import format { Flat }
+import json { Json }
+import time { YearMonth }
+import ./calendar { Hour, Span }
+import ./permit { InForce, Revisions }
+import ./records { Boiler }
+import ./series { Basis, Ranking, Series }
+import ./units { HourlyKg, Kg, Level, Positive }
+
+// What the monitors gave for one hour, after any corrections.
+pub data Levels { concentration: Level? = none, flow: Level? = none }
+
+// A boiler's records. `hours` has each hour that has ended, starting with the boiler's first.
+pub data History { boiler: Boiler, hours: List<Levels> }
+
+pub type Cause = no_reading | zero_reading
+
+pub data Substitution { cause: Cause, permit: Int, basis: Flat<Basis> }
+
+// The concentration or the flow that an hour counts. It was measured unless it has a substitution.
+pub data Value { level: Positive, substitution: Substitution? }
+
+pub data Emission { hour: Hour, kg: HourlyKg, concentration: Value, flow: Value }
+
+// An hour is substituted if either of its values is.
+pub type Figure = measured(Emission) | substituted(Emission)
+pub Figure is Json { tag = :member("status") }
+
+pub fn Figure.hour(self) -> Hour {
+  match self {
+    :measured(emission) | :substituted(emission) => emission.hour
+  }
+}
+
+pub fn Figure.kg(self) -> Kg {
+  match self {
+    :measured(emission) | :substituted(emission) => emission.kg
+  }
+}
+
+type Observation = valid(Positive) | gap(Cause)
+
+type Monitor { series: Series }
+
+fn observe(reported: Level?) -> Observation {
+  level = reported else return :gap(:no_reading)
+  :valid(Positive.of(level) else return :gap(:zero_reading))
+}
+
+fn Monitor.push(edit self, hour: Hour, reported: Level?) {
+  @series.push(hour, if observe(reported) is :valid(level) { level } else { none })
+}
+
+fn Monitor.value(
+  self,
+  position: Int,
+  reported: Level?,
+  rules: InForce,
+  edit ranking: Ranking,
+) -> Value {
+  match observe(reported) {
+    :valid(level) => Value { level, substitution: none }
+    :gap(cause) => {
+      (level, basis) = @series.fill(position, rules.permit, edit ranking)
+      Value {
+        level,
+        substitution: Substitution { cause, permit: rules.number, basis: Flat(basis) },
+      }
+    }
+  }
+}
+
+pub type Ledger { history: History, concentration: Monitor, flow: Monitor }
+
+pub fn Ledger.new(take history: History) -> Ledger {
+  var concentration = Monitor { series: Series(history.boiler.potential_concentration) }
+  var flow = Monitor { series: Series(history.boiler.potential_flow) }
+  for index, levels in history.hours {
+    hour = history.boiler.first_hour.plus(index)
+    concentration.push(hour, levels.concentration)
+    flow.push(hour, levels.flow)
+  }
+
+  Ledger { history, concentration, flow }
+}
+
+// The figure for each of the month's hours that the history has, in order.
+pub fn Ledger.month(self, month: YearMonth, revisions: Revisions) -> List<Figure> {
+  rules = revisions.in_force(month)
+  first_hour = @history.boiler.first_hour
+  span = Span.of_month(month)
+  start = max(span.from.since(first_hour), 0)
+  end = min(span.until.since(first_hour), @history.hours.size)
+
+  var figures = List<Figure>(), rankings = Rankings {}
+  for index in start..end { figures.push(@figure(index, rules, edit rankings)) }
+  figures
+}
+
+type Rankings { concentration: Ranking = Ranking(), flow: Ranking = Ranking() }
+
+fn Ledger.figure(self, index: Int, rules: InForce, edit rankings: Rankings) -> Figure {
+  hour = @history.boiler.first_hour.plus(index)
+  levels = @history.hours[index]
+  concentration =
+    @concentration.value(index, levels.concentration, rules, edit rankings.concentration)
+  flow = @flow.value(index, levels.flow, rules, edit rankings.flow)
+  emission = Emission {
+    hour,
+    kg: units.hourly_kg(concentration.level, flow.level),
+    concentration,
+    flow,
+  }
+
+  is_measured = concentration.substitution is none and flow.substitution is none
+  if is_measured { :measured(emission) } else { :substituted(emission) }
+}
+
+pub data Totals { kg: Kg, measured_hours: Int, substituted_hours: Int, substituted_kg: Kg }
+pub Totals is Json
+
+pub fn Totals.of(figures: [Figure]) -> Totals {
+  Totals {
+    kg: figures.sum(figure => figure.kg()),
+    measured_hours: figures.count(figure => figure is :measured(_)),
+    substituted_hours: figures.count(figure => figure is :substituted(_)),
+    substituted_kg: figures.sum(figure => if figure is :substituted(_) {
+      figure.kg()
+    } else {
+      Kg(0)
+    }),
+  }
+}
