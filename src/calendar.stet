@@ -25,6 +25,8 @@ pub type GivenMonth = YearMonth where 2000 <= it.year <= 2099, "must be in the y
 
 pub fn Hour.start(self) -> Moment { Moment.from_seconds(Int(self) * 3600) }
 
+pub fn Hour.end(self) -> Moment { @start() + 1h }
+
 pub fn Hour.containing(moment: Moment) -> Hour { Hour(moment.seconds().floor_div(3600)) }
 
 pub fn Hour.plus(self, hours: Int) -> Hour { Hour(Int(self) + hours) }

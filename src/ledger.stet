@@ -4,6 +4,7 @@ import format { Flat }
 import json { Json }
 import time { YearMonth }
 import ./calendar { Hour, Span }
+import ./calibration { Calibration }
 import ./permit { InForce, Revisions }
 import ./records { Boiler }
 import ./series { Basis, Ranking, Series }
@@ -13,9 +14,14 @@ import ./units { HourlyKg, Kg, Level, Positive }
 pub data Levels { concentration: Level? = none, flow: Level? = none }
 
 // A boiler's records. `hours` has each hour that has ended, starting with the boiler's first.
-pub data History { boiler: Boiler, hours: List<Levels> }
+pub data History {
+  boiler: Boiler,
+  hours: List<Levels>,
+  concentration_checks: Calibration,
+  flow_checks: Calibration,
+}
 
-pub type Cause = no_reading | zero_reading
+pub type Cause = no_reading | zero_reading | failed_check(Int)
 
 pub data Substitution { cause: Cause, permit: Int, basis: Flat<Basis> }
 
@@ -42,25 +48,27 @@ pub fn Figure.kg(self) -> Kg {
 
 type Observation = valid(Positive) | gap(Cause)
 
-type Monitor { series: Series }
+type Monitor { checks: Calibration, series: Series }
 
-fn observe(reported: Level?) -> Observation {
+fn Monitor.observe(self, hour: Hour, reported: Level?) -> Observation {
   level = reported else return :gap(:no_reading)
+  if @checks.doubt(hour) is some(failure) { return :gap(:failed_check(failure.number)) }
   :valid(Positive.of(level) else return :gap(:zero_reading))
 }
 
 fn Monitor.push(edit self, hour: Hour, reported: Level?) {
-  @series.push(hour, if observe(reported) is :valid(level) { level } else { none })
+  @series.push(hour, if @observe(hour, reported) is :valid(level) { level } else { none })
 }
 
 fn Monitor.value(
   self,
+  hour: Hour,
   position: Int,
   reported: Level?,
   rules: InForce,
   edit ranking: Ranking,
 ) -> Value {
-  match observe(reported) {
+  match @observe(hour, reported) {
     :valid(level) => Value { level, substitution: none }
     :gap(cause) => {
       (level, basis) = @series.fill(position, rules.permit, edit ranking)
@@ -75,8 +83,12 @@ fn Monitor.value(
 pub type Ledger { history: History, concentration: Monitor, flow: Monitor }
 
 pub fn Ledger.new(take history: History) -> Ledger {
-  var concentration = Monitor { series: Series(history.boiler.potential_concentration) }
-  var flow = Monitor { series: Series(history.boiler.potential_flow) }
+  var concentration = Monitor {
+    checks: history.concentration_checks,
+    series: Series(history.boiler.potential_concentration),
+  }
+
+  var flow = Monitor { checks: history.flow_checks, series: Series(history.boiler.potential_flow) }
   for index, levels in history.hours {
     hour = history.boiler.first_hour.plus(index)
     concentration.push(hour, levels.concentration)
@@ -105,8 +117,8 @@ fn Ledger.figure(self, index: Int, rules: InForce, edit rankings: Rankings) -> F
   hour = @history.boiler.first_hour.plus(index)
   levels = @history.hours[index]
   concentration =
-    @concentration.value(index, levels.concentration, rules, edit rankings.concentration)
-  flow = @flow.value(index, levels.flow, rules, edit rankings.flow)
+    @concentration.value(hour, index, levels.concentration, rules, edit rankings.concentration)
+  flow = @flow.value(hour, index, levels.flow, rules, edit rankings.flow)
   emission = Emission {
     hour,
     kg: units.hourly_kg(concentration.level, flow.level),

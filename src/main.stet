@@ -13,6 +13,7 @@ import ./routes/boilers
 import ./routes/permits
 import ./routes/readings
 import ./routes/hours
+import ./routes/checks
 import ./state { database }
 
 fn add_routes(edit router: http.Router<Text>) {
@@ -21,6 +22,7 @@ fn add_routes(edit router: http.Router<Text>) {
   permits.add_routes(edit router)
   readings.add_routes(edit router)
   hours.add_routes(edit router)
+  checks.add_routes(edit router)
   router.health("/healthz", () => true)
 }
 
@@ -35,7 +37,7 @@ pub fn main() {
   http_config = http.Config {
     max_body: 65_536,
     staff_role: Role.admin.rank,
-    logged_params: ["id", "boiler"],
+    logged_params: ["id", "boiler", "number"],
   }
 
   // Check the settings first, since opening the data may upgrade it, and that can't be undone.

@@ -1,4 +1,5 @@
 // What the plant's people and monitors put on record.
+import error
 import format { Flat }
 import json { Json }
 import ./calendar { GivenHour }
@@ -11,13 +12,38 @@ pub Stamp is Json
 // A record as it's stored. Its number, which counts from 1, is the last part of its key.
 pub data Entry<T> { record: T, recorded: Stamp }
 
+// A record that can be withdrawn, as when it was made by mistake. It then stays on file, and no
+// longer counts.
+pub data Revocable<T> { record: T, recorded: Stamp, withdrawn: Withdrawal? = none }
+pub data Withdrawal { reason: Reason, recorded: Stamp }
+
 // A record as it's sent.
-pub data Numbered<T> { number: Int, record: Flat<T>, recorded: Stamp }
+pub data Numbered<T> {
+  number: Int,
+  record: Flat<T>,
+  recorded: Stamp,
+  withdrawn: Withdrawal? = none,
+}
+
 pub Numbered<T: Json> is Json
 
 pub fn Entry.numbered(take self, number: Int) -> Numbered<T> {
   Entry { record, recorded } = take self
   Numbered { number, record: Flat(record), recorded }
+}
+
+pub fn Revocable.numbered(take self, number: Int) -> Numbered<T> {
+  Revocable { record, recorded, withdrawn } = take self
+  Numbered { number, record: Flat(record), recorded, withdrawn }
+}
+
+pub fn Revocable.withdraw(take self, take reason: Reason, take recorded: Stamp) -> Revocable<T> {
+  if @withdrawn is not none {
+    fail error.conflict("it's already withdrawn", code: "already_withdrawn")
+  }
+
+  @withdrawn = Withdrawal { reason, recorded }
+  self
 }
 
 pub type BoilerName = Text
@@ -41,3 +67,12 @@ pub type Reason = Text
 // technician's correction has a reason.
 pub data Reading { concentration: Level?, flow: Level?, reason: Reason? }
 pub Reading is Json
+
+// Each boiler has these two monitors.
+pub type Channel = concentration | flow
+
+pub type Outcome = passed | failed
+
+// A calibration check.
+pub data Check { monitor: Channel, at: Moment, outcome: Outcome }
+pub Check is Json

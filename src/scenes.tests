@@ -69,3 +69,8 @@ pub fn send_readings(client: TestClient, first_hour: Str, concentrations: [Int?]
 }
 
 data Sent is json.Json { hour: Hour, concentration: Int?, flow: Int }
+
+pub fn send_check(client: TestClient, monitor: Str, at: Str, outcome: Str) -> Reply {
+  body = json.object().put("monitor", monitor).put("at", at).put("outcome", outcome).finish()
+  client.post("/boilers/b1/checks", body)
+}

@@ -3,9 +3,10 @@ import error
 import server/saved_state { Tx }
 import server/store
 import ./calendar { Hour }
+import ./calibration { Calibration, FailedCheck }
 import ./ledger { History, Levels }
 import ./permit { Permit, Revisions }
-import ./records { Boiler, Entry, Reading }
+import ./records { Boiler, Channel, Check, Entry, Reading, Revocable }
 import ./roles { may }
 
 pub type State {
@@ -16,6 +17,9 @@ pub type State {
 
   // By boiler, hour and version. The last version applies.
   pub readings: store.Table<(Text, Hour, Int), Entry<Reading>> = store.Table(),
+
+  // By boiler and number.
+  pub checks: store.Table<(Text, Int), Revocable<Check>> = store.Table(),
 }
 
 pub State is store.Tables
@@ -27,11 +31,12 @@ pub State is saved_state.Stored {
 
   fn rules(before: State, after: State, edit tx: Tx) {
     // A new table won't compile until it's listed here.
-    State { permits, boilers, readings } = after
+    State { permits, boilers, readings, checks } = after
 
     is_kept = permits.all_old_rows(before.permits, _ => false)
       and boilers.all_old_rows(before.boilers, _ => false)
       and readings.all_old_rows(before.readings, _ => false)
+      and checks.all_changes(before.checks, (_, was, now) => is_added_or_withdrawn(was, now))
     kept_records = tx.keeps_rule("a record is never changed or erased", is_kept)
     proved require kept_records
 
@@ -40,10 +45,16 @@ pub State is saved_state.Stored {
       and readings.all_changes(before.readings, ((_, _, version), _, _) => {
         may(tx.role, :correct_readings) or (version == 1 and may(tx.role, :report_readings))
       })
-
+      and checks.all_changes(before.checks, (_, _, _) => may(tx.role, :calibrate))
     kept_roles = tx.keeps_rule("only the right role adds a record", is_authorized)
     proved require kept_roles
   }
+}
+
+fn is_added_or_withdrawn<T: Equal>(before: Revocable<T>?, after: Revocable<T>?) -> Bool {
+  was = before else return true
+  now = after else return false
+  now.record == was.record and now.recorded == was.recorded and was.withdrawn is none
 }
 
 // Fails with 409 until a permit has been supplied, since nothing can be worked out without one.
@@ -76,5 +87,24 @@ pub fn State.history(self, name: Str, now: Hour) -> History? {
     hours[row.key().1.since(boiler.first_hour)] = Levels { concentration, flow }
   }
 
-  History { boiler, hours }
+  History {
+    boiler,
+    hours,
+    concentration_checks: @calibration(name, :concentration),
+    flow_checks: @calibration(name, :flow),
+  }
+}
+
+fn State.calibration(self, boiler: Str, monitor: Channel) -> Calibration {
+  var passes = List<Moment>(), failures = List<FailedCheck>()
+  for row in @checks.all().under(boiler) {
+    Revocable { record, withdrawn, .. } = row.value()
+    if withdrawn is not none or record.monitor != monitor { continue }
+    match record.outcome {
+      :passed => passes.push(record.at)
+      :failed => failures.push(FailedCheck { number: row.key().1, at: record.at })
+    }
+  }
+
+  Calibration(passes, failures)
 }
