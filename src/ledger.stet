@@ -5,6 +5,7 @@ import json { Json }
 import time { YearMonth }
 import ./calendar { Hour, Span }
 import ./calibration { Calibration }
+import ./operation { Status, Stop }
 import ./permit { InForce, Revisions }
 import ./records { Boiler }
 import ./series { Basis, Ranking, Series }
@@ -13,10 +14,13 @@ import ./units { HourlyKg, Kg, Level, Positive }
 // What the monitors gave for one hour, after any corrections.
 pub data Levels { concentration: Level? = none, flow: Level? = none }
 
+fn Levels.shows_emissions(self) -> Bool { (@concentration else 0) > 0 and (@flow else 0) > 0 }
+
 // A boiler's records. `hours` has each hour that has ended, starting with the boiler's first.
 pub data History {
   boiler: Boiler,
   hours: List<Levels>,
+  stops: List<Stop>,
   concentration_checks: Calibration,
   flow_checks: Calibration,
 }
@@ -30,19 +34,23 @@ pub data Value { level: Positive, substitution: Substitution? }
 
 pub data Emission { hour: Hour, kg: HourlyKg, concentration: Value, flow: Value }
 
+pub data OffHour { hour: Hour, shutdown: Int }
+
 // An hour is substituted if either of its values is.
-pub type Figure = measured(Emission) | substituted(Emission)
+pub type Figure = measured(Emission) | substituted(Emission) | off(OffHour)
 pub Figure is Json { tag = :member("status") }
 
 pub fn Figure.hour(self) -> Hour {
   match self {
     :measured(emission) | :substituted(emission) => emission.hour
+    :off(off) => off.hour
   }
 }
 
 pub fn Figure.kg(self) -> Kg {
   match self {
     :measured(emission) | :substituted(emission) => emission.kg
+    :off(_) => 0
   }
 }
 
@@ -80,7 +88,7 @@ fn Monitor.value(
   }
 }
 
-pub type Ledger { history: History, concentration: Monitor, flow: Monitor }
+pub type Ledger { history: History, statuses: List<Status>, concentration: Monitor, flow: Monitor }
 
 pub fn Ledger.new(take history: History) -> Ledger {
   var concentration = Monitor {
@@ -89,13 +97,16 @@ pub fn Ledger.new(take history: History) -> Ledger {
   }
 
   var flow = Monitor { checks: history.flow_checks, series: Series(history.boiler.potential_flow) }
+  shows_emissions = history.hours.map(levels => levels.shows_emissions())
+  statuses = operation.statuses(history.boiler.first_hour, shows_emissions, history.stops)
   for index, levels in history.hours {
+    if statuses[index] is :off(_) { continue }
     hour = history.boiler.first_hour.plus(index)
     concentration.push(hour, levels.concentration)
     flow.push(hour, levels.flow)
   }
 
-  Ledger { history, concentration, flow }
+  Ledger { history, statuses, concentration, flow }
 }
 
 // The figure for each of the month's hours that the history has, in order.
@@ -115,10 +126,15 @@ type Rankings { concentration: Ranking = Ranking(), flow: Ranking = Ranking() }
 
 fn Ledger.figure(self, index: Int, rules: InForce, edit rankings: Rankings) -> Figure {
   hour = @history.boiler.first_hour.plus(index)
+  position = match @statuses[index] {
+    :off(shutdown) => return :off(OffHour { hour, shutdown })
+    :running(at) => at
+  }
+
   levels = @history.hours[index]
   concentration =
-    @concentration.value(hour, index, levels.concentration, rules, edit rankings.concentration)
-  flow = @flow.value(hour, index, levels.flow, rules, edit rankings.flow)
+    @concentration.value(hour, position, levels.concentration, rules, edit rankings.concentration)
+  flow = @flow.value(hour, position, levels.flow, rules, edit rankings.flow)
   emission = Emission {
     hour,
     kg: units.hourly_kg(concentration.level, flow.level),
@@ -130,7 +146,14 @@ fn Ledger.figure(self, index: Int, rules: InForce, edit rankings: Rankings) -> F
   if is_measured { :measured(emission) } else { :substituted(emission) }
 }
 
-pub data Totals { kg: Kg, measured_hours: Int, substituted_hours: Int, substituted_kg: Kg }
+pub data Totals {
+  kg: Kg,
+  measured_hours: Int,
+  substituted_hours: Int,
+  substituted_kg: Kg,
+  off_hours: Int,
+}
+
 pub Totals is Json
 
 pub fn Totals.of(figures: [Figure]) -> Totals {
@@ -143,5 +166,6 @@ pub fn Totals.of(figures: [Figure]) -> Totals {
     } else {
       Kg(0)
     }),
+    off_hours: figures.count(figure => figure is :off(_)),
   }
 }

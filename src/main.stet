@@ -14,6 +14,7 @@ import ./routes/permits
 import ./routes/readings
 import ./routes/hours
 import ./routes/checks
+import ./routes/shutdowns
 import ./state { database }
 
 fn add_routes(edit router: http.Router<Text>) {
@@ -23,6 +24,7 @@ fn add_routes(edit router: http.Router<Text>) {
   readings.add_routes(edit router)
   hours.add_routes(edit router)
   checks.add_routes(edit router)
+  shutdowns.add_routes(edit router)
   router.health("/healthz", () => true)
 }
 

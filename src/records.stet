@@ -76,3 +76,9 @@ pub type Outcome = passed | failed
 // A calibration check.
 pub data Check { monitor: Channel, at: Moment, outcome: Outcome }
 pub Check is Json
+
+// The boiler is off from `from` up to, but not including, `until`.
+pub data Shutdown { from: GivenHour, until: GivenHour, reason: Reason }
+  where from < until, "must end after it starts"
+
+pub Shutdown is Json

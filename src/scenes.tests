@@ -74,3 +74,8 @@ pub fn send_check(client: TestClient, monitor: Str, at: Str, outcome: Str) -> Re
   body = json.object().put("monitor", monitor).put("at", at).put("outcome", outcome).finish()
   client.post("/boilers/b1/checks", body)
 }
+
+pub fn send_shutdown(client: TestClient, from: Str, until: Str) -> Reply {
+  body = json.object().put("from", from).put("until", until).put("reason", "service").finish()
+  client.post("/boilers/b1/shutdowns", body)
+}

@@ -5,8 +5,9 @@ import server/store
 import ./calendar { Hour }
 import ./calibration { Calibration, FailedCheck }
 import ./ledger { History, Levels }
+import ./operation { Stop }
 import ./permit { Permit, Revisions }
-import ./records { Boiler, Channel, Check, Entry, Reading, Revocable }
+import ./records { Boiler, Channel, Check, Entry, Reading, Revocable, Shutdown }
 import ./roles { may }
 
 pub type State {
@@ -20,6 +21,7 @@ pub type State {
 
   // By boiler and number.
   pub checks: store.Table<(Text, Int), Revocable<Check>> = store.Table(),
+  pub shutdowns: store.Table<(Text, Int), Revocable<Shutdown>> = store.Table(),
 }
 
 pub State is store.Tables
@@ -31,12 +33,13 @@ pub State is saved_state.Stored {
 
   fn rules(before: State, after: State, edit tx: Tx) {
     // A new table won't compile until it's listed here.
-    State { permits, boilers, readings, checks } = after
+    State { permits, boilers, readings, checks, shutdowns } = after
 
     is_kept = permits.all_old_rows(before.permits, _ => false)
       and boilers.all_old_rows(before.boilers, _ => false)
       and readings.all_old_rows(before.readings, _ => false)
       and checks.all_changes(before.checks, (_, was, now) => is_added_or_withdrawn(was, now))
+      and shutdowns.all_changes(before.shutdowns, (_, was, now) => is_added_or_withdrawn(was, now))
     kept_records = tx.keeps_rule("a record is never changed or erased", is_kept)
     proved require kept_records
 
@@ -46,6 +49,7 @@ pub State is saved_state.Stored {
         may(tx.role, :correct_readings) or (version == 1 and may(tx.role, :report_readings))
       })
       and checks.all_changes(before.checks, (_, _, _) => may(tx.role, :calibrate))
+      and shutdowns.all_changes(before.shutdowns, (_, _, _) => may(tx.role, :operate))
     kept_roles = tx.keeps_rule("only the right role adds a record", is_authorized)
     proved require kept_roles
   }
@@ -90,6 +94,7 @@ pub fn State.history(self, name: Str, now: Hour) -> History? {
   History {
     boiler,
     hours,
+    stops: @stops(name),
     concentration_checks: @calibration(name, :concentration),
     flow_checks: @calibration(name, :flow),
   }
@@ -107,4 +112,11 @@ fn State.calibration(self, boiler: Str, monitor: Channel) -> Calibration {
   }
 
   Calibration(passes, failures)
+}
+
+fn State.stops(self, boiler: Str) -> List<Stop> {
+  @shutdowns.all().under(boiler).to_list().filter_map((((_, number), row)) => {
+    if row.withdrawn is not none { return none }
+    some(Stop { number, from: row.record.from, until: row.record.until })
+  })
 }

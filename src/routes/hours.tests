@@ -26,7 +26,7 @@ test "each hour has one figure, which says where it came from" {
     expect shown.json_at("hours.4.flow") == `{"level":10000.000}`
     expect shown.text_at("hours.7.concentration.substitution.cause") == "zero_reading"
     expect shown.json_at("totals")
-      == `{"kg":14.000,"measured_hours":7,"substituted_hours":2,"substituted_kg":5.000}`
+      == `{"kg":14.000,"measured_hours":7,"substituted_hours":2,"substituted_kg":5.000,"off_hours":0}`
   })
 }
 
