@@ -54,6 +54,40 @@ pub fn Figure.kg(self) -> Kg {
   }
 }
 
+// An hour counts as zero only during a logged shutdown. Otherwise its mass follows from its two
+// values, and it's called measured only if both are.
+spec fn History.supports(self, figure: Figure) -> Bool {
+  index = Int(figure.hour()) - Int(@boiler.first_hour)
+  reported = @hours.get(index) else return false
+  match figure {
+    :off(_) => @may_be_off(index)
+    :measured(emission) | :substituted(emission) => {
+      Emission { hour, kg, concentration, flow } = emission
+      figure.kg() > 0
+        and kg == units.hourly_kg(concentration.level, flow.level)
+        and concentration.is_supported(hour, reported.concentration, @concentration_checks)
+        and flow.is_supported(hour, reported.flow, @flow_checks)
+        and (figure is :measured(_))
+          == (concentration.substitution is none and flow.substitution is none)
+    }
+  }
+}
+
+spec fn History.may_be_off(self, index: Int) -> Bool {
+  operation.is_logged(@stops, Int(@boiler.first_hour) + index)
+    and @hours.get(index) is some(reported)
+    and not reported.shows_emissions()
+}
+
+// A reading above zero that no check puts in doubt counts as it stands. All else is substituted.
+spec fn Value.is_supported(self, hour: Hour, reported: Level?, checks: Calibration) -> Bool {
+  if reported is some(level) and level > 0 and not checks.is_in_doubt(hour) {
+    @substitution is none and @level == level
+  } else {
+    @substitution is not none
+  }
+}
+
 type Observation = valid(Positive) | gap(Cause)
 
 type Monitor { checks: Calibration, series: Series }
@@ -76,6 +110,8 @@ fn Monitor.value(
   rules: InForce,
   edit ranking: Ranking,
 ) -> Value {
+  claim result.is_supported(hour, reported, @checks)
+
   match @observe(hour, reported) {
     :valid(level) => Value { level, substitution: none }
     :gap(cause) => {
@@ -89,8 +125,16 @@ fn Monitor.value(
 }
 
 pub type Ledger { history: History, statuses: List<Status>, concentration: Monitor, flow: Monitor }
+  claim @concentration.checks == @history.concentration_checks
+    and @flow.checks == @history.flow_checks
+  claim @statuses.size == @history.hours.size
+  claim every index, status in @statuses {
+    if status is :off(_) { @history.may_be_off(index) }
+  }
 
 pub fn Ledger.new(take history: History) -> Ledger {
+  claim result.history == history
+
   var concentration = Monitor {
     checks: history.concentration_checks,
     series: Series(history.boiler.potential_concentration),
@@ -111,6 +155,15 @@ pub fn Ledger.new(take history: History) -> Ledger {
 
 // The figure for each of the month's hours that the history has, in order.
 pub fn Ledger.month(self, month: YearMonth, revisions: Revisions) -> List<Figure> {
+  // Each of those hours has exactly one figure, and the records bear it out.
+  spec from = max(Int(Span.of_month(month).from), Int(@history.boiler.first_hour))
+  spec until =
+    min(Int(Span.of_month(month).until), Int(@history.boiler.first_hour) + @history.hours.size)
+  claim result.size == max(until - from, 0)
+  claim every at, figure in result {
+    Int(figure.hour()) == from + at and @history.supports(figure)
+  }
+
   rules = revisions.in_force(month)
   first_hour = @history.boiler.first_hour
   span = Span.of_month(month)
@@ -125,6 +178,8 @@ pub fn Ledger.month(self, month: YearMonth, revisions: Revisions) -> List<Figure
 type Rankings { concentration: Ranking = Ranking(), flow: Ranking = Ranking() }
 
 fn Ledger.figure(self, index: Int, rules: InForce, edit rankings: Rankings) -> Figure {
+  claim Int(result.hour()) == Int(@history.boiler.first_hour) + index and @history.supports(result)
+
   hour = @history.boiler.first_hour.plus(index)
   position = match @statuses[index] {
     :off(shutdown) => return :off(OffHour { hour, shutdown })
