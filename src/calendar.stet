@@ -29,6 +29,8 @@ pub fn Hour.end(self) -> Moment { @start() + 1h }
 
 pub fn Hour.containing(moment: Moment) -> Hour { Hour(moment.seconds().floor_div(3600)) }
 
+pub fn Hour.month(self) -> YearMonth { time.date(@start()).year_month() }
+
 pub fn Hour.plus(self, hours: Int) -> Hour { Hour(Int(self) + hours) }
 
 pub fn Hour.since(self, earlier: Hour) -> Int { Int(self) - Int(earlier) }
@@ -39,4 +41,8 @@ pub data Span { from: Hour, until: Hour }
 pub fn Span.of_month(month: YearMonth) -> Span {
   from = Hour.containing(month.first_day().start_of_day())
   Span { from, until: from.plus(24 * month.last_day().day) }
+}
+
+pub fn add_months(month: YearMonth, count: Int) -> YearMonth {
+  month.plus_months(count) else panic("the service's months are far from the years 0 and 9999")
 }

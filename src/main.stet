@@ -15,6 +15,7 @@ import ./routes/readings
 import ./routes/hours
 import ./routes/checks
 import ./routes/shutdowns
+import ./routes/totals
 import ./state { database }
 
 fn add_routes(edit router: http.Router<Text>) {
@@ -25,6 +26,7 @@ fn add_routes(edit router: http.Router<Text>) {
   hours.add_routes(edit router)
   checks.add_routes(edit router)
   shutdowns.add_routes(edit router)
+  totals.add_routes(edit router)
   router.health("/healthz", () => true)
 }
 

@@ -1,0 +1,25 @@
+// The plant's twelve-month totals, and the allowance that remains.
+import error
+import json { Json }
+import server/http { Request, SignedIn }
+import server/verbs { Verbs }
+import ../allowance { Window }
+import ../calendar { GivenMonth, Hour }
+import ../plant
+import ../state { database }
+
+pub fn add_routes(edit router: http.Router<Text>) { router.read("GET /allowance", show) }
+
+data Wanted is http.Query { from: GivenMonth?, through: GivenMonth? }
+data Allowance is Json { months: List<Window> }
+
+fn show(_: SignedIn<Text>, request: Request, wanted: Wanted) -> Allowance {
+  now = Hour.containing(Clock.now())
+  first = wanted.from else now.month()
+  last = wanted.through else calendar.add_months(first, 11)
+  if last < first { fail error.bad_request("`through` is before `from`") }
+
+  database.read(request, state => {
+    Allowance { months: allowance.windows(plant.window_months(state, first, last, now)) }
+  })
+}
