@@ -1,16 +1,41 @@
-// Twelve-month totals, and what they leave of the cap.
+// Twelve-month totals, what they leave of the cap, and whether planned runs fit in that.
 import json { Json }
 import time { YearMonth }
+import ./calendar { GivenHour, Hour, Span }
 import ./permit { Cap }
-import ./units { Kg }
+import ./units { HourlyKg, Kg }
 
-// What the whole plant has given off in a month so far, and the cap that's in force then.
-pub data Month { month: YearMonth, emitted_kg: Kg, cap_kg: Cap }
+// A boiler is to run from `from` up to, but not including, `until`.
+pub data Run { boiler: Text, from: GivenHour, until: GivenHour, kg_per_hour: HourlyKg }
+  where from < until, "must end after it starts"
+
+fn Run.kg_during(self, span: Span) -> Kg {
+  @kg_per_hour * max(min(Int(@until), Int(span.until)) - max(Int(@from), Int(span.from)), 0)
+}
+
+// However the calendar or the present divides a run, none of it is lost or counted twice.
+pub proof fn a_divided_run_adds_up(run: Run, from: Hour, middle: Hour, until: Hour) {
+  require from <= middle <= until
+
+  spec whole = run.kg_during(Span { from, until })
+  claim run.kg_during(Span { from, until: middle }) + run.kg_during(Span { from: middle, until })
+    == whole
+  claim if from <= run.from and run.until <= until {
+    whole.units == run.kg_per_hour.units * (Int(run.until) - Int(run.from))
+  }
+}
+
+// `emitted_kg` is the whole plant's total for the hours that have ended, and `hours_left` is the
+// rest.
+pub data Month { month: YearMonth, emitted_kg: Kg, hours_left: Span, cap_kg: Cap }
+
+fn Month.planned_kg(self, runs: [Run]) -> Kg { runs.sum(run => run.kg_during(@hours_left)) }
 
 // A month, and the twelve that end with it. `remaining_kg` is negative if they pass the cap.
 pub data Window {
   month: YearMonth,
   emitted_kg: Kg,
+  planned_kg: Kg,
   twelve_month_kg: Kg,
   cap_kg: Cap,
   remaining_kg: Kg,
@@ -18,22 +43,48 @@ pub data Window {
 
 pub Window is Json
 
+// The grams that the twelve months ending at `months[last]` leave of their cap.
+spec fn grams_left(months: [Month], runs: [Run], last: Int) -> Int {
+  require 11 <= last < months.size
+
+  twelve = months[last - 11..last + 1]
+  months[last].cap_kg.units
+    - twelve.sum(each => each.emitted_kg.units + each.planned_kg(runs).units)
+}
+
 // The window that ends with each of the consecutive `months`, from the twelfth on.
-pub fn windows(months: [Month]) -> List<Window> {
+pub fn windows(months: [Month], runs: [Run]) -> List<Window> {
   require months.size >= 12
 
+  claim result.size == months.size - 11
+  claim every last in 11..months.size {
+    result[last - 11].remaining_kg.units == grams_left(months, runs, last)
+  }
+
+  totals = months.map(each => each.emitted_kg + each.planned_kg(runs))
   var found = List<Window>()
   for last in 11..months.size {
-    Month { month, emitted_kg, cap_kg } = months[last]
-    twelve_month_kg = months[last - 11..last + 1].sum(each => each.emitted_kg)
-    found.push(Window {
-      month,
-      emitted_kg,
-      twelve_month_kg,
-      cap_kg,
-      remaining_kg: cap_kg - twelve_month_kg,
-    })
+    Month { month, emitted_kg, cap_kg, .. } = months[last]
+    planned_kg = totals[last] - emitted_kg
+    twelve_month_kg = totals[last - 11..last + 1].sum()
+    remaining_kg = cap_kg - twelve_month_kg
+    found.push(Window { month, emitted_kg, planned_kg, twelve_month_kg, cap_kg, remaining_kg })
   }
 
   found
+}
+
+// `tightest` is the window with the least left, or the first of them.
+pub data Verdict { fits: Bool, tightest: Window, months: List<Window> }
+pub Verdict is Json
+
+pub fn judge(months: [Month], runs: [Run]) -> Verdict {
+  require months.size >= 12
+
+  claim result.fits == every last in 11..months.size { grams_left(months, runs, last) >= 0 }
+  claim result.fits == (result.tightest.remaining_kg >= 0)
+
+  found = windows(months, runs)
+  tightest = found.min_by(window => window.remaining_kg) else panic("twelve months make a window")
+  Verdict { fits: tightest.remaining_kg >= 0, tightest, months: found }
 }

@@ -16,6 +16,7 @@ import ./routes/hours
 import ./routes/checks
 import ./routes/shutdowns
 import ./routes/totals
+import ./routes/plans
 import ./state { database }
 
 fn add_routes(edit router: http.Router<Text>) {
@@ -27,6 +28,7 @@ fn add_routes(edit router: http.Router<Text>) {
   checks.add_routes(edit router)
   shutdowns.add_routes(edit router)
   totals.add_routes(edit router)
+  plans.add_routes(edit router)
   router.health("/healthz", () => true)
 }
 

@@ -1,7 +1,7 @@
 // Totals for the whole plant, worked out from the stored records.
 import time { YearMonth }
-import ./allowance { Month }
-import ./calendar { Hour }
+import ./allowance { Month, Run }
+import ./calendar { Hour, Span }
 import ./ledger { Ledger }
 import ./state { State }
 
@@ -9,7 +9,9 @@ import ./state { State }
 pub fn window_months(state: State, first: YearMonth, last: YearMonth, now: Hour) -> List<Month> {
   revisions = state.revisions()
   var months = calendar.add_months(first, -11).through(last).map(month => {
-    Month { month, emitted_kg: 0, cap_kg: revisions.in_force(month).permit.cap_kg }
+    span = Span.of_month(month)
+    hours_left = Span { ..span, from: min(max(span.from, now), span.until) }
+    Month { month, emitted_kg: 0, hours_left, cap_kg: revisions.in_force(month).permit.cap_kg }
   })
 
   for name in state.boiler_names() {
@@ -21,6 +23,13 @@ pub fn window_months(state: State, first: YearMonth, last: YearMonth, now: Hour)
   }
 
   months
+}
+
+// The month that ends the last window with `month` or any of the runs in it.
+pub fn last_window(runs: [Run], month: YearMonth) -> YearMonth {
+  var last = month
+  for run in runs { last = max(last, run.until.plus(-1).month()) }
+  calendar.add_months(last, 11)
 }
 
 fn ledger_of(state: State, name: Str, now: Hour) -> Ledger {

@@ -2,6 +2,7 @@
 import error
 import format { Flat }
 import json { Json }
+import ./allowance { Run, Window }
 import ./calendar { GivenHour }
 import ./units { Level, Positive }
 
@@ -82,3 +83,10 @@ pub data Shutdown { from: GivenHour, until: GivenHour, reason: Reason }
   where from < until, "must end after it starts"
 
 pub Shutdown is Json
+
+pub type PlanName = Text where 1 <= it.size <= 200
+pub type Runs = List<Run> where 1 <= it.size <= 1_000
+
+// An adopted plan, with the window that had the least allowance left when it was adopted.
+pub data Plan { name: PlanName, runs: Runs, tightest: Window }
+pub Plan is Json

@@ -5,6 +5,7 @@ import server/scenarios { Reply, TestClient, anonymous, as_user }
 import ./calendar { Hour }
 import ./main
 import ./permit { Tier }
+import ./units { Kg }
 
 pub fn with_server(scene: fn()) {
   scenarios.run(main.main, settings: ["ADMIN_NAME=root", "ADMIN_PASSWORD=root password"], scene)
@@ -78,4 +79,10 @@ pub fn send_check(client: TestClient, monitor: Str, at: Str, outcome: Str) -> Re
 pub fn send_shutdown(client: TestClient, from: Str, until: Str) -> Reply {
   body = json.object().put("from", from).put("until", until).put("reason", "service").finish()
   client.post("/boilers/b1/shutdowns", body)
+}
+
+// A plan of one run of b1.
+pub fn plan_of(from: Str, until: Str, kg_per_hour: Kg) -> Text {
+  run = json.object().put("boiler", "b1").put("from", from).put("until", until)
+  `{"name":"order 7","runs":[` + run.put("kg_per_hour", kg_per_hour).finish() + "]}"
 }

@@ -2,12 +2,13 @@
 import error
 import server/saved_state { Tx }
 import server/store
+import ./allowance { Run }
 import ./calendar { Hour }
 import ./calibration { Calibration, FailedCheck }
 import ./ledger { History, Levels }
 import ./operation { Stop }
 import ./permit { Permit, Revisions }
-import ./records { Boiler, Channel, Check, Entry, Reading, Revocable, Shutdown }
+import ./records { Boiler, Channel, Check, Entry, Plan, Reading, Revocable, Shutdown }
 import ./roles { may }
 
 pub type State {
@@ -22,9 +23,22 @@ pub type State {
   // By boiler and number.
   pub checks: store.Table<(Text, Int), Revocable<Check>> = store.Table(),
   pub shutdowns: store.Table<(Text, Int), Revocable<Shutdown>> = store.Table(),
+
+  pub plans: store.Table<Int, Revocable<Plan>, store.InMemory, PlanIndexes> = store.Table(),
 }
 
 pub State is store.Tables
+
+// When each plan that hasn't been withdrawn ends.
+pub data PlanIndexes { until: store.Index<Hour> }
+
+pub PlanIndexes is store.Indexes<Int, Revocable<Plan>> {
+  fn add_keys(edit self, _number: Int, row: Revocable<Plan>) {
+    if row.withdrawn is none and row.record.runs.max_by(run => run.until) is some(last) {
+      @until.add(last.until)
+    }
+  }
+}
 
 pub const database = saved_state.Database<State>.new()
 
@@ -33,13 +47,14 @@ pub State is saved_state.Stored {
 
   fn rules(before: State, after: State, edit tx: Tx) {
     // A new table won't compile until it's listed here.
-    State { permits, boilers, readings, checks, shutdowns } = after
+    State { permits, boilers, readings, checks, shutdowns, plans } = after
 
     is_kept = permits.all_old_rows(before.permits, _ => false)
       and boilers.all_old_rows(before.boilers, _ => false)
       and readings.all_old_rows(before.readings, _ => false)
       and checks.all_changes(before.checks, (_, was, now) => is_added_or_withdrawn(was, now))
       and shutdowns.all_changes(before.shutdowns, (_, was, now) => is_added_or_withdrawn(was, now))
+      and plans.all_changes(before.plans, (_, was, now) => is_added_or_withdrawn(was, now))
     kept_records = tx.keeps_rule("a record is never changed or erased", is_kept)
     proved require kept_records
 
@@ -50,8 +65,14 @@ pub State is saved_state.Stored {
       })
       and checks.all_changes(before.checks, (_, _, _) => may(tx.role, :calibrate))
       and shutdowns.all_changes(before.shutdowns, (_, _, _) => may(tx.role, :operate))
+      and plans.all_changes(before.plans, (_, _, _) => may(tx.role, :operate))
     kept_roles = tx.keeps_rule("only the right role adds a record", is_authorized)
     proved require kept_roles
+
+    is_within_cap =
+      plans.all_new_values(before.plans, row => row.record.tightest.remaining_kg, kg => kg >= 0)
+    kept_cap = tx.keeps_rule("a plan is adopted only if it was found to fit", is_within_cap)
+    proved require kept_cap
   }
 }
 
@@ -119,4 +140,10 @@ fn State.stops(self, boiler: Str) -> List<Stop> {
     if row.withdrawn is not none { return none }
     some(Stop { number, from: row.record.from, until: row.record.until })
   })
+}
+
+// The adopted runs that have hours still to come.
+pub fn State.unfinished_runs(self, now: Hour) -> List<Run> {
+  plans = @plans.all_by(it => it.until).after(now).values()
+  plans.flat_map(plan => plan.record.runs.filter(run => run.until > now))
 }

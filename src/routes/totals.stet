@@ -16,10 +16,11 @@ data Allowance is Json { months: List<Window> }
 fn show(_: SignedIn<Text>, request: Request, wanted: Wanted) -> Allowance {
   now = Hour.containing(Clock.now())
   first = wanted.from else now.month()
-  last = wanted.through else calendar.add_months(first, 11)
-  if last < first { fail error.bad_request("`through` is before `from`") }
+  if (wanted.through else first) < first { fail error.bad_request("`through` is before `from`") }
 
   database.read(request, state => {
-    Allowance { months: allowance.windows(plant.window_months(state, first, last, now)) }
+    runs = state.unfinished_runs(now)
+    last = wanted.through else plant.last_window(runs, first)
+    Allowance { months: allowance.windows(plant.window_months(state, first, last, now), runs) }
   })
 }

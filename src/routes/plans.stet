@@ -1,0 +1,99 @@
+// Production plans. An adopted plan holds its share of the allowance until its hours have passed,
+// or it's withdrawn.
+import error
+import format { Flat }
+import json { Json }
+import server/http { Request, Response, SignedIn }
+import server/verbs { Verbs }
+import ../access
+import ../allowance { Verdict }
+import ../calendar { Hour }
+import ../plant
+import ../records { Numbered, Plan, PlanName, Revocable, Runs }
+import ../state { database, State }
+import ./inputs { Explained, Paging }
+
+const max_unfinished_runs = 10_000
+
+pub fn add_routes(edit router: http.Router<Text>) {
+  router.read("GET /plans", list)
+  router.write("POST /plans/:number/withdraw", withdraw)
+  router.with(http.Options { max_body: 512 << 10 }, group => {
+    group.read("POST /plans/test", try_out)
+    group.write("POST /plans", adopt)
+  })
+}
+
+data Plans is Json { plans: List<Numbered<Plan>>, next: Text? }
+
+fn list(_: SignedIn<Text>, request: Request, paging: Paging) -> Plans {
+  database.read(request, state => {
+    page =
+      state.plans.all().page(paging.cursor, paging.limit, (number, row) => row.numbered(number))
+    Plans { plans: page.items, next: page.next }
+  })
+}
+
+data Proposal is Json { name: PlanName, runs: Runs }
+
+// Judges the proposal on top of the plans that are already adopted.
+fn Proposal.verdict(self, state: State, now: Hour) -> Verdict {
+  for index, run in @runs {
+    boiler = state.boiler(run.boiler)
+      else fail error.conflict("runs[{index}] is for an unknown boiler", code: "no_boiler")
+    if run.from < now or run.from < boiler.first_hour {
+      fail error.conflict(
+        "runs[{index}] starts in the past, or before its boiler's first hour",
+        code: "too_early",
+      )
+    }
+  }
+
+  runs = state.unfinished_runs(now) + @runs
+  if runs.size > max_unfinished_runs {
+    fail error.conflict("at most {max_unfinished_runs} runs can be planned", code: "too_many")
+  }
+
+  last = plant.last_window(runs, now.month())
+  allowance.judge(plant.window_months(state, now.month(), last, now), runs)
+}
+
+fn try_out(_: SignedIn<Text>, request: Request, proposal: Proposal) -> Verdict {
+  now = Hour.containing(Clock.now())
+  database.read(request, state => proposal.verdict(state, now))
+}
+
+data Refusal is Json { error: Text, message: Text, verdict: Flat<Verdict> }
+
+// The plan is judged in the change that saves it, so two can't both take the same allowance.
+fn adopt(caller: SignedIn<Text>, request: Request, proposal: Proposal) -> Response {
+  database.write(request, caller, (state, tx) => {
+    recorded = access.authorize(tx, :operate)
+    verdict = proposal.verdict(state, Hour.containing(tx.now))
+    tightest = verdict.tightest
+    if not verdict.fits {
+      message =
+        "the twelve months to {tightest.month} would pass the cap by {-tightest.remaining_kg} kg"
+      refusal = Refusal { error: "over_cap", message, verdict: Flat(verdict) }
+      return http.json(409, json.encode(refusal))
+    }
+
+    number = state.plans.size() + 1
+    row = Revocable {
+      record: Plan { name: proposal.name, runs: proposal.runs, tightest },
+      recorded,
+    }
+
+    state.plans.insert(number, row)
+    http.json_of(201, row.numbered(number))
+  })
+}
+
+fn withdraw(caller: SignedIn<Text>, request: Request, number: Int, sent: Explained) -> Response {
+  database.write(request, caller, (state, tx) => {
+    recorded = access.authorize(tx, :operate)
+    row = error.found(state.plans.get(number)).withdraw(sent.reason, recorded)
+    state.plans.put(number, row)
+    http.json_of(200, row.numbered(number))
+  })
+}
