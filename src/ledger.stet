@@ -33,8 +33,10 @@ pub data Substitution { cause: Cause, permit: Int, basis: Flat<Basis> }
 pub data Value { level: Positive, substitution: Substitution? }
 
 pub data Emission { hour: Hour, kg: HourlyKg, concentration: Value, flow: Value }
+pub Emission is Json
 
 pub data OffHour { hour: Hour, shutdown: Int }
+pub OffHour is Json
 
 // An hour is substituted if either of its values is.
 pub type Figure = measured(Emission) | substituted(Emission) | off(OffHour)

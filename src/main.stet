@@ -17,6 +17,7 @@ import ./routes/checks
 import ./routes/shutdowns
 import ./routes/totals
 import ./routes/plans
+import ./routes/reports
 import ./state { database }
 
 fn add_routes(edit router: http.Router<Text>) {
@@ -29,6 +30,7 @@ fn add_routes(edit router: http.Router<Text>) {
   shutdowns.add_routes(edit router)
   totals.add_routes(edit router)
   plans.add_routes(edit router)
+  reports.add_routes(edit router)
   router.health("/healthz", () => true)
 }
 
@@ -43,7 +45,7 @@ pub fn main() {
   http_config = http.Config {
     max_body: 65_536,
     staff_role: Role.admin.rank,
-    logged_params: ["id", "boiler", "number"],
+    logged_params: ["id", "boiler", "number", "hour", "month"],
   }
 
   // Check the settings first, since opening the data may upgrade it, and that can't be undone.

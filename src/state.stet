@@ -1,14 +1,16 @@
 // The stored data, and the rules that every change to it follows.
 import error
+import time { YearMonth }
 import server/saved_state { Tx }
 import server/store
 import ./allowance { Run }
 import ./calendar { Hour }
 import ./calibration { Calibration, FailedCheck }
-import ./ledger { History, Levels }
+import ./ledger { Figure, History, Levels }
 import ./operation { Stop }
 import ./permit { Permit, Revisions }
 import ./records { Boiler, Channel, Check, Entry, Plan, Reading, Revocable, Shutdown }
+import ./report { Summary }
 import ./roles { may }
 
 pub type State {
@@ -25,6 +27,11 @@ pub type State {
   pub shutdowns: store.Table<(Text, Int), Revocable<Shutdown>> = store.Table(),
 
   pub plans: store.Table<Int, Revocable<Plan>, store.InMemory, PlanIndexes> = store.Table(),
+
+  pub reports: store.Table<YearMonth, Entry<Summary>> = store.Table(),
+
+  // By month, boiler and filing, where 0 is the report itself.
+  pub filed_hours: store.Table<(YearMonth, Text, Int), List<Figure>> = store.Table(),
 }
 
 pub State is store.Tables
@@ -47,7 +54,7 @@ pub State is saved_state.Stored {
 
   fn rules(before: State, after: State, edit tx: Tx) {
     // A new table won't compile until it's listed here.
-    State { permits, boilers, readings, checks, shutdowns, plans } = after
+    State { permits, boilers, readings, checks, shutdowns, plans, reports, filed_hours } = after
 
     is_kept = permits.all_old_rows(before.permits, _ => false)
       and boilers.all_old_rows(before.boilers, _ => false)
@@ -58,6 +65,15 @@ pub State is saved_state.Stored {
     kept_records = tx.keeps_rule("a record is never changed or erased", is_kept)
     proved require kept_records
 
+    is_unchanged = reports.all_old_rows(before.reports, _ => false)
+      and filed_hours.all_old_rows(before.filed_hours, _ => false)
+      and filed_hours.all_changes(
+        before.filed_hours,
+        ((month, _, _), _, _) => not before.reports.has(month),
+      )
+    kept_reports = tx.keeps_rule("a filed report stays unchanged", is_unchanged)
+    proved require kept_reports
+
     is_authorized = permits.all_changes(before.permits, (_, _, _) => may(tx.role, :set_up))
       and boilers.all_changes(before.boilers, (_, _, _) => may(tx.role, :set_up))
       and readings.all_changes(before.readings, ((_, _, version), _, _) => {
@@ -66,6 +82,8 @@ pub State is saved_state.Stored {
       and checks.all_changes(before.checks, (_, _, _) => may(tx.role, :calibrate))
       and shutdowns.all_changes(before.shutdowns, (_, _, _) => may(tx.role, :operate))
       and plans.all_changes(before.plans, (_, _, _) => may(tx.role, :operate))
+      and reports.all_changes(before.reports, (_, _, _) => may(tx.role, :file_reports))
+      and filed_hours.all_changes(before.filed_hours, (_, _, _) => may(tx.role, :file_reports))
     kept_roles = tx.keeps_rule("only the right role adds a record", is_authorized)
     proved require kept_roles
 
