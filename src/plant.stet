@@ -47,18 +47,45 @@ pub fn last_window(runs: [Run], month: YearMonth) -> YearMonth {
   calendar.add_months(last, 11)
 }
 
-pub data BoilerHours { boiler: Text, figures: List<Figure> }
+// What a month's report would say today, and how many of its hours aren't filed as they now stand.
+pub data Draft { month: YearMonth, summary: Summary, changed_hours: Int }
 
-// What a month's report would say today.
-pub data Draft { summary: Summary, hours: List<BoilerHours> }
+pub fn drafts(state: State, wanted: [YearMonth], now: Hour) -> List<Draft> {
+  draft_each(state, wanted, now, (_, _) => {})
+}
 
-pub fn draft(state: State, month: YearMonth, now: Hour) -> Draft {
-  var boilers = List<BoilerTotals>(), hours = List<BoilerHours>()
-  months = total_months(state, month, month, now, (boiler, visited, figures) => {
-    if visited != month { return }
-    boilers.push(BoilerTotals { boiler, totals: Flat(Totals.of(figures)) })
-    hours.push(BoilerHours { boiler, figures })
+// A month's draft, and the hours that filing it has to save.
+pub fn draft_with_changes(
+  state: State,
+  month: YearMonth,
+  now: Hour,
+) -> (Draft, Map<Text, List<Figure>>) {
+  var changes = Map<Text, List<Figure>>()
+  found = draft_each(state, [month], now, (boiler, figures) => changes.put(boiler, figures))
+
+  (found[0], changes)
+}
+
+fn draft_each(
+  state: State,
+  wanted: [YearMonth],
+  now: Hour,
+  on_changes: fn(Str, [Figure]),
+) -> List<Draft> {
+  (some(first), some(last)) = (wanted.min(), wanted.max()) else return []
+  var boilers = List.filled(wanted.size, List<BoilerTotals>())
+  var changed_hours = List.filled(wanted.size, 0)
+  months = total_months(state, first, last, now, (boiler, month, figures) => {
+    at = wanted.find(month) else return
+    boilers[at].push(BoilerTotals { boiler, totals: Flat(Totals.of(figures)) })
+    changed = report.changed_figures(state.filings(month, boiler), figures)
+    changed_hours[at] += changed.size
+    if not changed.is_empty() { on_changes(boiler, changed) }
   })
 
-  Draft { summary: Summary.of(allowance.windows(months, [])[0], boilers), hours }
+  windows = allowance.windows(months, [])
+  List.filled_by(wanted.size, at => {
+    summary = Summary.of(windows[first.months_until(wanted[at])], boilers[at])
+    Draft { month: wanted[at], summary, changed_hours: changed_hours[at] }
+  })
 }

@@ -10,7 +10,7 @@ import ./ledger { Figure, History, Levels }
 import ./operation { Stop }
 import ./permit { Permit, Revisions }
 import ./records { Boiler, Channel, Check, Entry, Plan, Reading, Revocable, Shutdown }
-import ./report { Summary }
+import ./report { Amendment, Summary }
 import ./roles { may }
 
 pub type State {
@@ -29,9 +29,10 @@ pub type State {
   pub plans: store.Table<Int, Revocable<Plan>, store.InMemory, PlanIndexes> = store.Table(),
 
   pub reports: store.Table<YearMonth, Entry<Summary>> = store.Table(),
+  pub amendments: store.Table<(YearMonth, Int), Entry<Amendment>> = store.Table(),
 
-  // By month, boiler and filing, where 0 is the report itself.
-  pub filed_hours: store.Table<(YearMonth, Text, Int), List<Figure>> = store.Table(),
+  // Each boiler's hours, by month and amendment, where 0 is the report itself.
+  pub filed_hours: store.Table<(YearMonth, Int), Map<Text, List<Figure>>> = store.Table(),
 }
 
 pub State is store.Tables
@@ -54,7 +55,17 @@ pub State is saved_state.Stored {
 
   fn rules(before: State, after: State, edit tx: Tx) {
     // A new table won't compile until it's listed here.
-    State { permits, boilers, readings, checks, shutdowns, plans, reports, filed_hours } = after
+    State {
+      permits,
+      boilers,
+      readings,
+      checks,
+      shutdowns,
+      plans,
+      reports,
+      amendments,
+      filed_hours,
+    } = after
 
     is_kept = permits.all_old_rows(before.permits, _ => false)
       and boilers.all_old_rows(before.boilers, _ => false)
@@ -66,11 +77,8 @@ pub State is saved_state.Stored {
     proved require kept_records
 
     is_unchanged = reports.all_old_rows(before.reports, _ => false)
+      and amendments.all_old_rows(before.amendments, _ => false)
       and filed_hours.all_old_rows(before.filed_hours, _ => false)
-      and filed_hours.all_changes(
-        before.filed_hours,
-        ((month, _, _), _, _) => not before.reports.has(month),
-      )
     kept_reports = tx.keeps_rule("a filed report stays unchanged", is_unchanged)
     proved require kept_reports
 
@@ -83,6 +91,7 @@ pub State is saved_state.Stored {
       and shutdowns.all_changes(before.shutdowns, (_, _, _) => may(tx.role, :operate))
       and plans.all_changes(before.plans, (_, _, _) => may(tx.role, :operate))
       and reports.all_changes(before.reports, (_, _, _) => may(tx.role, :file_reports))
+      and amendments.all_changes(before.amendments, (_, _, _) => may(tx.role, :file_reports))
       and filed_hours.all_changes(before.filed_hours, (_, _, _) => may(tx.role, :file_reports))
     kept_roles = tx.keeps_rule("only the right role adds a record", is_authorized)
     proved require kept_roles
@@ -164,4 +173,12 @@ fn State.stops(self, boiler: Str) -> List<Stop> {
 pub fn State.unfinished_runs(self, now: Hour) -> List<Run> {
   plans = @plans.all_by(it => it.until).after(now).values()
   plans.flat_map(plan => plan.record.runs.filter(run => run.until > now))
+}
+
+// A boiler's hours in a month's report, and then in each of its amendments.
+pub fn State.filings(self, month: YearMonth, boiler: Str) -> List<List<Figure>> {
+  @filed_hours.all().under(month).keys().map(key => {
+    @filed_hours.read(key, by_boiler => copy (by_boiler.get(boiler) else []))
+      else panic("a listed key has a row")
+  })
 }

@@ -1,59 +1,138 @@
-// Filing monthly reports.
+// Filing monthly reports, and amending them.
 import error
+import format { Flat }
 import json { Json }
 import time { YearMonth }
 import server/http { Request, Response, SignedIn }
 import server/verbs { Verbs }
 import ../access
 import ../calendar { GivenMonth, Hour }
-import ../ledger { Figure }
-import ../plant
-import ../records { Entry, Stamp }
-import ../report { Summary }
-import ../state { database }
+import ../ledger { Figure, Ledger }
+import ../plant { Draft }
+import ../records { Entry, Numbered, Stamp }
+import ../report { Amendment, Correction, Summary }
+import ../state { database, State }
+import ./inputs { Explained }
 
 pub fn add_routes(edit router: http.Router<Text>) {
   router.write("POST /reports/:month", file)
+  router.write("POST /reports/:month/amendments", amend)
+  router.read("GET /reports", list)
   router.read("GET /reports/:month", show)
   router.read("GET /reports/:month/boilers/:boiler", show_hours)
 }
 
-data Filed is Json { month: YearMonth, filed: Summary, recorded: Stamp }
+// A correction shows as `pending_amendment` as soon as it's made, so nobody has to file it for an
+// inspector to see it.
+data Report is Json {
+  month: YearMonth,
+  filed: Summary,
+  recorded: Stamp,
+  amendments: List<Numbered<Amendment>> = [],
+  pending_amendment: Correction? = none,
+}
 
 // A month that's over the cap is filed like any other, and its report says so.
 fn file(caller: SignedIn<Text>, request: Request, month: GivenMonth) -> Response {
   database.write(request, caller, (state, tx) => {
     recorded = access.authorize(tx, :file_reports)
     now = Hour.containing(tx.now)
-    if month >= now.month() {
-      fail error.conflict("the month hasn't ended", code: "not_ended")
-    }
-
+    check_ended(month, now)
     if state.reports.has(month) {
       fail error.conflict("the month's report is already filed", code: "already_filed")
     }
 
-    draft = plant.draft(state, month, now)
+    (draft, changes) = plant.draft_with_changes(state, month, now)
     state.reports.insert(month, Entry { record: draft.summary, recorded })
-    for each in draft.hours {
-      state.filed_hours.insert((month, each.boiler, 0), each.figures)
+    state.filed_hours.insert((month, 0), changes)
+    http.json_of(201, Report { month, filed: draft.summary, recorded })
+  })
+}
+
+fn amend(caller: SignedIn<Text>, request: Request, month: GivenMonth, sent: Explained) -> Response {
+  database.write(request, caller, (state, tx) => {
+    recorded = access.authorize(tx, :file_reports)
+    now = Hour.containing(tx.now)
+    check_filed(state, month)
+    check_ended(month, now)  // The clock may have been set back.
+
+    (draft, changes) = plant.draft_with_changes(state, month, now)
+    correction = report_for(state, draft).pending_amendment
+      else fail error.conflict("nothing has changed since the last filing", code: "unchanged")
+    number = state.amendments.count_under(month) + 1
+    entry = Entry {
+      record: Amendment { reason: sent.reason, correction: Flat(correction) },
+      recorded,
     }
 
-    http.json_of(201, Filed { month, filed: draft.summary, recorded })
+    state.amendments.insert((month, number), entry)
+    state.filed_hours.insert((month, number), changes)
+    http.json_of(201, entry.numbered(number))
   })
 }
 
-fn show(_: SignedIn<Text>, request: Request, month: GivenMonth) -> Filed {
+fn check_ended(month: YearMonth, now: Hour) {
+  if month >= now.month() {
+    fail error.conflict("the month hasn't ended", code: "not_ended")
+  }
+}
+
+fn check_filed(state: State, month: YearMonth) {
+  if not state.reports.has(month) { fail error.not_found("the month's report isn't filed") }
+}
+
+fn report_for(state: State, draft: Draft) -> Report {
+  Entry { record, recorded } = state.reports.get(draft.month) else panic("the month is filed")
+  amendments =
+    state.amendments.all().under(draft.month).map(row => row.value().numbered(row.key().1))
+  last_filed = amendments.last()?.record.value.summary() else record
+  pending_amendment = Correction.between(last_filed, draft.summary, draft.changed_hours)
+  Report { month: draft.month, filed: record, recorded, amendments, pending_amendment }
+}
+
+fn show(_: SignedIn<Text>, request: Request, month: GivenMonth) -> Report {
+  now = Hour.containing(Clock.now())
   database.read(request, state => {
-    Entry { record, recorded } = error.found(state.reports.get(month))
-    Filed { month, filed: record, recorded }
+    check_filed(state, month)
+    report_for(state, plant.drafts(state, [month], now)[0])
   })
 }
 
-data FiledHours is Json { filed: List<Figure> }
+data Wanted is http.Query { cursor: Text = "" }
+data Reports is Json { reports: List<Report>, next: Text? }
 
-fn show_hours(_: SignedIn<Text>, request: Request, month: GivenMonth, boiler: Str) -> FiledHours {
-  database.read(request, state => FiledHours {
-    filed: error.found(state.filed_hours.get((month, boiler, 0))),
+// The newest come first. A page is one year's worth, since each month has to be worked out again.
+fn list(_: SignedIn<Text>, request: Request, wanted: Wanted) -> Reports {
+  now = Hour.containing(Clock.now())
+  database.read(request, state => {
+    page = state.reports.all().reversed().page(wanted.cursor, 12, (month, _) => month)
+    reports = plant.drafts(state, page.items, now).map(draft => report_for(state, draft))
+    Reports { reports, next: page.next }
+  })
+}
+
+// An amendment has just the hours that it changed.
+data AmendedHours { number: Int, hours: List<Figure> }
+
+data ReportHours is Json {
+  filed: List<Figure>,
+  amendments: List<AmendedHours>,
+  pending: List<Figure>,
+}
+
+fn show_hours(_: SignedIn<Text>, request: Request, month: GivenMonth, boiler: Str) -> ReportHours {
+  now = Hour.containing(Clock.now())
+  database.read(request, state => {
+    check_filed(state, month)
+    current = Ledger(error.found(state.history(boiler, now))).month(month, state.revisions())
+    filings = state.filings(month, boiler)
+    ReportHours {
+      filed: filings[0],
+      amendments: List.filled_by(filings.size - 1, i => AmendedHours {
+        number: i + 1,
+        hours: filings[i + 1],
+      }),
+      pending: report.changed_figures(filings, current),
+    }
   })
 }
