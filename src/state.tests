@@ -1,0 +1,97 @@
+// These tests break each rule in `State.rules` on purpose. The routes never do, so nothing else
+// would notice if a rule were weakened or removed.
+import format { Flat }
+import ./allowance { Window }
+import ./records { Stamp }
+import ./report { Correction }
+import ./roles { Role }
+import ./units { Kg }
+
+const recorded = Stamp { by: "ann", at: Moment.epoch() }
+const month = YearMonth { year: 2027, month: 1 }
+const hour: calendar.GivenHour = 500_000
+
+const summary = Summary {
+  emitted_kg: 1,
+  twelve_month_kg: 1,
+  cap_kg: 9,
+  is_over_cap: false,
+  boilers: [],
+}
+
+const reading = Entry { record: Reading { concentration: 1, flow: 1, reason: none }, recorded }
+
+const failure = Revocable {
+  record: Check { monitor: :flow, at: Moment.epoch(), outcome: :failed },
+  recorded,
+}
+
+// Whether the rules let this role make the edit, in a plant that has filed and amended a report.
+fn is_allowed(role: Role, make_edit: fn(edit State)) -> Bool {
+  correction = Correction { change_kg: 0, changed_hours: 2, summary: Flat(summary) }
+  amendment = Amendment { reason: "audit", correction: Flat(correction) }
+  var before = State {}
+  before.readings.put(("b", hour, 1), reading)
+  before.checks.put(("b", 1), failure)
+  before.checks.put(("b", 2), failure.withdraw("mistake", recorded))
+  before.reports.put(month, Entry { record: summary, recorded })
+  before.amendments.put((month, 1), Entry { record: amendment, recorded })
+  before.filed_hours.put((month, 0), Map())
+
+  var after = copy before, tx = saved_state.fake_tx("ann", Moment.epoch(), role.rank)
+  make_edit(edit after)
+  saved_state.run_rules(before, after, edit tx)
+  tx.broken_rule is none
+}
+
+test "a record is never changed or erased" {
+  expect not is_allowed(:admin, state => state.readings.remove(("b", hour, 1)))
+  expect not is_allowed(:admin, state => state.checks.remove(("b", 1)))
+  expect not is_allowed(:admin, state => {
+    _ = state.checks.update(("b", 1), row => { row.record.outcome = :passed })
+  })
+}
+
+test "a withdrawal is final" {
+  withdrawn = failure.withdraw("mistake", recorded)
+  expect is_allowed(:technician, state => state.checks.put(("b", 1), withdrawn))
+  expect not is_allowed(:admin, state => state.checks.put(("b", 2), failure))
+}
+
+test "a filed report stays unchanged" {
+  expect not is_allowed(:admin, state => state.reports.remove(month))
+  expect not is_allowed(:admin, state => state.amendments.remove((month, 1)))
+  expect not is_allowed(:admin, state => {
+    _ = state.reports.update(month, row => { row.record.emitted_kg = 0 })
+  })
+
+  expect not is_allowed(:admin, state => {
+    _ = state.filed_hours.update((month, 0), row => row.put("b", []))
+  })
+}
+
+test "only the right role adds a record" {
+  expect is_allowed(:monitor, state => state.readings.put(("c", hour, 1), reading))
+  expect not is_allowed(:monitor, state => state.readings.put(("b", hour, 2), reading))
+  expect not is_allowed(:operator, state => state.checks.put(("b", 3), failure))
+}
+
+fn plan_leaving(remaining_kg: Kg) -> Revocable<Plan> {
+  total = 9 - remaining_kg
+  tightest = Window {
+    month,
+    emitted_kg: 0,
+    planned_kg: total,
+    twelve_month_kg: total,
+    cap_kg: 9,
+    remaining_kg,
+  }
+
+  run = Run { boiler: "b", from: hour, until: hour + 1, kg_per_hour: total }
+  Revocable { record: Plan { name: "order", runs: [run], tightest }, recorded }
+}
+
+test "a plan is adopted only if it was found to fit" {
+  expect is_allowed(:operator, state => state.plans.put(1, plan_leaving(0)))
+  expect not is_allowed(:operator, state => state.plans.put(1, plan_leaving(-0.001)))
+}
