@@ -33,6 +33,9 @@ pub type State {
 
   // Each boiler's hours, by month and amendment, where 0 is the report itself.
   pub filed_hours: store.Table<(YearMonth, Int), Map<Text, List<Figure>>> = store.Table(),
+
+  // Counts the changes, so that work which was done on an earlier state can be recognized.
+  pub edition: Int = 0,
 }
 
 pub State is store.Tables
@@ -53,6 +56,10 @@ pub const database = saved_state.Database<State>.new()
 pub State is saved_state.Stored {
   keeps_members = true
 
+  fn add_to_change(before: State, edit after: State, edit _tx: Tx) {
+    after.edition = before.edition + 1
+  }
+
   fn rules(before: State, after: State, edit tx: Tx) {
     // A new table won't compile until it's listed here.
     State {
@@ -65,6 +72,7 @@ pub State is saved_state.Stored {
       reports,
       amendments,
       filed_hours,
+      edition: _,
     } = after
 
     is_kept = permits.all_old_rows(before.permits, _ => false)

@@ -12,13 +12,14 @@ import ../plant
 import ../records { Numbered, Plan, PlanName, Revocable, Runs }
 import ../state { database, State }
 import ./inputs { Explained, Paging }
+import ./slow
 
 const max_unfinished_runs = 10_000
 
 pub fn add_routes(edit router: http.Router<Text>) {
   router.read("GET /plans", list)
   router.write("POST /plans/:number/withdraw", withdraw)
-  router.with(http.Options { max_body: 512 << 10 }, group => {
+  router.with(http.Options { ..slow.options, max_body: 512 << 10 }, group => {
     group.read("POST /plans/test", try_out)
     group.write("POST /plans", adopt)
   })
@@ -65,11 +66,14 @@ fn try_out(_: SignedIn<Text>, request: Request, proposal: Proposal) -> Verdict {
 
 data Refusal is Json { error: Text, message: Text, verdict: Flat<Verdict> }
 
-// The plan is judged in the change that saves it, so two can't both take the same allowance.
+// The verdict is on the very state that the plan is added to, so two plans can't both take the same
+// allowance.
 fn adopt(caller: SignedIn<Text>, request: Request, proposal: Proposal) -> Response {
+  prepared = slow.prepare(request, (state, now) => proposal.verdict(state, now))
   database.write(request, caller, (state, tx) => {
     recorded = access.authorize(tx, :operate)
-    verdict = proposal.verdict(state, Hour.containing(tx.now))
+    now = Hour.containing(tx.now)
+    verdict = prepared.if_current(state, now) else proposal.verdict(state, now)
     tightest = verdict.tightest
     if not verdict.fits {
       message =

@@ -91,3 +91,13 @@ test "plans that are sent at once can't share the same allowance" {
     expect statuses.sorted() == [201, 201, 409]
   })
 }
+
+test "whatever fails, a plan that's sent again with its idempotency key is adopted once" {
+  with_server(() => {
+    admin = plant_with_100_kg_left()
+    retrying = admin.with_header("idempotency-key", "order-7")
+    _ = simulate(() => retrying.post("/plans", one_hour_in("2027-06", 100)))
+    expect retrying.post("/plans", one_hour_in("2027-06", 100)).status() == 201
+    expect admin.get("/plans").int_at("plans.size") == 1
+  })
+}

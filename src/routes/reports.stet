@@ -13,12 +13,16 @@ import ../records { Entry, Numbered, Stamp }
 import ../report { Amendment, Correction, Summary }
 import ../state { database, State }
 import ./inputs { Explained }
+import ./slow
 
 pub fn add_routes(edit router: http.Router<Text>) {
-  router.write("POST /reports/:month", file)
-  router.write("POST /reports/:month/amendments", amend)
-  router.read("GET /reports", list)
-  router.read("GET /reports/:month", show)
+  router.with(slow.options, group => {
+    group.write("POST /reports/:month", file)
+    group.write("POST /reports/:month/amendments", amend)
+    group.read("GET /reports", list)
+    group.read("GET /reports/:month", show)
+  })
+
   router.read("GET /reports/:month/boilers/:boiler", show_hours)
 }
 
@@ -34,6 +38,7 @@ data Report is Json {
 
 // A month that's over the cap is filed like any other, and its report says so.
 fn file(caller: SignedIn<Text>, request: Request, month: GivenMonth) -> Response {
+  prepared = slow.prepare(request, (state, now) => plant.draft_with_changes(state, month, now))
   database.write(request, caller, (state, tx) => {
     recorded = access.authorize(tx, :file_reports)
     now = Hour.containing(tx.now)
@@ -42,7 +47,8 @@ fn file(caller: SignedIn<Text>, request: Request, month: GivenMonth) -> Response
       fail error.conflict("the month's report is already filed", code: "already_filed")
     }
 
-    (draft, changes) = plant.draft_with_changes(state, month, now)
+    (draft, changes) =
+      prepared.if_current(state, now) else plant.draft_with_changes(state, month, now)
     state.reports.insert(month, Entry { record: draft.summary, recorded })
     state.filed_hours.insert((month, 0), changes)
     http.json_of(201, Report { month, filed: draft.summary, recorded })
@@ -50,13 +56,15 @@ fn file(caller: SignedIn<Text>, request: Request, month: GivenMonth) -> Response
 }
 
 fn amend(caller: SignedIn<Text>, request: Request, month: GivenMonth, sent: Explained) -> Response {
+  prepared = slow.prepare(request, (state, now) => plant.draft_with_changes(state, month, now))
   database.write(request, caller, (state, tx) => {
     recorded = access.authorize(tx, :file_reports)
     now = Hour.containing(tx.now)
     check_filed(state, month)
     check_ended(month, now)  // The clock may have been set back.
 
-    (draft, changes) = plant.draft_with_changes(state, month, now)
+    (draft, changes) =
+      prepared.if_current(state, now) else plant.draft_with_changes(state, month, now)
     correction = report_for(state, draft).pending_amendment
       else fail error.conflict("nothing has changed since the last filing", code: "unchanged")
     number = state.amendments.count_under(month) + 1

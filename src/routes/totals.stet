@@ -7,8 +7,11 @@ import ../allowance { Window }
 import ../calendar { GivenMonth, Hour }
 import ../plant
 import ../state { database }
+import ./slow
 
-pub fn add_routes(edit router: http.Router<Text>) { router.read("GET /allowance", show) }
+pub fn add_routes(edit router: http.Router<Text>) {
+  router.with(slow.options, group => group.read("GET /allowance", show))
+}
 
 data Wanted is http.Query { from: GivenMonth?, through: GivenMonth? }
 data Allowance is Json { months: List<Window> }
