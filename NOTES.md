@@ -13,8 +13,24 @@ SPEC.md doesn't settle these. Each has the answer that the service gives today.
 ## Rules that must always hold
 1. Every hour that a boiler ran has exactly one figure, measured or substituted.
 2. A gap never counts as zero.
-3. Scarcer data or a longer gap never earns a lower estimate.
+3. With the same readings to go by, scarcer data or a longer gap never earns a lower estimate.
 4. A reading that a failed calibration check put in doubt never counts as measured.
 5. A plan is refused if any twelve-month total would pass the cap.
 6. A filed report never changes, and later corrections show as amendments.
 7. Nothing that a figure came from is ever erased, and only the right role can record it.
+
+## Other rules
+- A server covers one plant and one pollutant. Concentration and flow have to be on the same basis, such as dry gas at standard conditions.
+- The first permit covers every month. After that, a month follows the last-recorded revision that covers it, and a twelve-month total is held to the cap of its last month.
+- A permit is refused if a tier for lower availability has longer short gaps or a lower percentile.
+- A corrected boiler applies to past hours too. Its `first_hour` can move earlier, but never later. To retire it, log a long shutdown.
+- An hour counts once it has ended, and always as a whole hour.
+- Repeating an hour's first reading changes nothing. Sending a different one refuses the whole batch, even if the first lacked a level.
+- A correction replaces both levels, so one that's left out becomes a gap. It doesn't lift a failed check's doubt.
+- An hour is in doubt if any part of it is. A pass at the very time of a failure doesn't cancel it, and a check can't be dated in the future.
+- A shutdown ends early at the first hour whose concentration and flow both read above zero. Hours that are off neither end a gap nor lengthen it, and cost no availability.
+- A plan is judged on top of the adopted ones, and runs that overlap add up. It may reach the cap exactly. Its runs can't start before the current hour.
+- Once a planned hour ends, its figure counts in place of the plan. An adopted plan stays adopted if the figures then rise, and the allowance goes negative.
+- A report calls for an amendment if an hour's level changes, if a value or an hour moves between measured, substituted and off, or if the twelve-month total or the cap changes.
+- Months can be filed in any order, even with an open gap or over the cap.
+- Limits: the years 2000 to 2099, levels up to 10,000,000, lookbacks up to 26,304 hours, 50 boilers, 1,000 permit revisions, 1,000 runs in a plan and 10,000 unfinished runs in all.

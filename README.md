@@ -1,3 +1,110 @@
 # Boiler Emission Cap
 
-An HTTP service that totals a plant's stack emissions against a rolling twelve-month cap.
+An HTTP service that totals one plant's stack emissions against a rolling twelve-month cap. It fills
+monitor outages under the permit's rules, refuses production plans that would pass the cap, and keeps
+filed reports as they were, with corrections shown as amendments.
+
+## Running it
+
+    stet build
+    ADMIN_NAME=root ADMIN_PASSWORD='a long password' tmp/main
+
+It listens on `HOST` and `PORT` (127.0.0.1:8080), and keeps its data in the folder `DATA` (data/).
+In another terminal:
+
+```sh
+TOKEN=$(curl -s 127.0.0.1:8080/login --json '{"name":"root","password":"a long password"}' |
+  sed 's/.*"token":"\([^"]*\)".*/\1/')
+api() { curl -s -X "$1" "127.0.0.1:8080$2" -H "Authorization: Bearer $TOKEN" --json "$3"; echo; }
+
+api POST /permits '{"cap_kg":50000, "availability_hours":8760, "lookback_hours":720, "tiers":[
+  {"min_availability":95, "short_gap_hours":24, "percentile":90},
+  {"min_availability":90, "short_gap_hours":8, "percentile":95},
+  {"min_availability":80, "short_gap_hours":0, "percentile":100}]}'
+api PUT /boilers/b1 '{"first_hour":"2026-12-31T21:00:00Z",
+  "potential_concentration":1000, "potential_flow":100000}'
+api POST /boilers/b1/readings '{"readings":[
+  {"hour":"2026-12-31T21:00:00Z", "concentration":250, "flow":80000},
+  {"hour":"2026-12-31T22:00:00Z", "flow":80000},
+  {"hour":"2026-12-31T23:00:00Z", "concentration":250, "flow":80000}]}'
+api POST /boilers/b1/shutdowns '{"from":"2027-01-01T00:00:00Z", "until":"2040-01-01T00:00:00Z",
+  "reason":"mothballed"}'
+api GET /boilers/b1/hours/2026-12   # 20 kg measured, 80 kg substituted, 20 kg measured
+api POST /reports/2026-12           # files 120 kg
+
+api POST /boilers/b1/checks '{"monitor":"flow", "at":"2027-01-02T08:00:00Z", "outcome":"failed"}'
+api GET /reports/2026-12            # still 120 kg, with a pending amendment of 30 kg
+api POST /reports/2026-12/amendments '{"reason":"the flow monitor failed its check"}'
+
+api POST /plans '{"name":"restart", "runs":[{"boiler":"b1", "from":"2040-01-01T00:00:00Z",
+  "until":"2040-05-01T00:00:00Z", "kg_per_hour":20}]}'   # refused: 8,080 kg over the cap
+```
+
+## The API
+
+Concentration is in mg/m³, flow in m³/h and mass in kg, each with up to three decimal places. An hour
+is named by the time that it starts, `until` isn't included, and months are in UTC. Anyone who's signed
+in can read all of the plant's records. An `inspector` can change none of them, and an `admin` has
+every role. An error is `{"error": code, "message": …}`.
+
+| Route | Role | What it does |
+|-|-|-|
+| `POST /login`, `/logout`, `/password` | | Sessions. `/password` takes `old_password` and `new_password`. |
+| `POST /accounts`, `GET /accounts`, `POST /accounts/:id/disable` | admin | An account has a `name`, `password` and `role`. |
+| `POST /permits` | manager | Supplies the permit. A revision may have a `from` month. |
+| `PUT /boilers/:boiler` | manager | Registers a boiler, or corrects it. |
+| `POST /boilers/:boiler/readings` | monitor, technician | Reports up to 10,000 hours that have ended. |
+| `PUT /boilers/:boiler/readings/:hour` | technician | Replaces `concentration` and `flow`, with a `reason`. |
+| `POST /boilers/:boiler/checks` | technician | Records that a monitor `passed` or `failed`. |
+| `POST /boilers/:boiler/shutdowns` | operator | Logs hours when the boiler is off. |
+| `GET /boilers/:boiler/hours/:month` | | Each hour's figure, and where it came from. |
+| `GET /allowance?from=&through=` | | Each month's twelve-month total, and what remains of the cap. |
+| `POST /plans/test` | | Says whether a plan `fits`, and saves nothing. |
+| `POST /plans` | operator | Adopts a plan, or refuses it with 409 `over_cap`. |
+| `POST …/:number/withdraw` | as for adding it | Withdraws a check, shutdown or plan, with a `reason`. |
+| `POST /reports/:month` | manager | Files a month that has ended. |
+| `POST /reports/:month/amendments` | manager | Files the pending amendment, with a `reason`. |
+| `GET /reports`, `/reports/:month` | | What was `filed`, its `amendments`, and any `pending_amendment`. |
+| `GET /reports/:month/boilers/:boiler` | | The hours as filed, and those that have changed since. |
+
+A `GET` of `/permits`, `/boilers`, `/plans`, or a boiler's `checks`, `shutdowns` or `readings/:hour`
+lists those records, with who made each and when. If a list has a `next`, pass it as `?cursor=`. To
+retry a write safely, send an `Idempotency-Key` header.
+
+## How a gap is filled
+
+A gap is a run of operating hours in which a monitor gave nothing, gave zero, or was put in doubt by a
+failed check. Concentration and flow are filled separately, an hour at a time:
+
+1. The monitor's *availability* is the valid share of the last `availability_hours` operating hours,
+   including this one. The first tier whose `min_availability` it reaches applies.
+2. A gap of up to that tier's `short_gap_hours` takes the average of its two `neighbors`.
+3. A longer gap, or one that's still open, takes the tier's `percentile` (by nearest rank) of the last
+   `lookback_hours` valid hours before it.
+4. Below every tier, or with no earlier valid hour, it takes the boiler's `potential` level, or the
+   lookback's highest if that's more.
+
+Steps 3 and 4 never give less than the average of whatever neighbors the gap has. A substituted value
+shows its `cause`, `method`, permit revision, availability, gap length, neighbors and lookback.
+
+## What's proved, and what's tested
+
+Proved:
+- A boiler's month has exactly one figure for each hour of its history. The figure is above zero unless
+  a logged shutdown covers the hour and its reading shows no emissions.
+- A value counts as measured exactly when its reading is above zero and no failed check puts it in
+  doubt. An hour's mass is its concentration times its flow, rounded up to the gram.
+- Given the same neighbors and lookback, lower availability or a longer gap never lowers an estimate.
+- A plan is found to fit exactly when none of the twelve-month totals that it's judged on passes its cap.
+  No route saves a plan whose verdict was over the cap.
+- No route changes or erases a filed report, its hours, an amendment or any other plant record, except
+  to mark a check, shutdown or plan as withdrawn. No route adds one for a role that isn't given that
+  duty. These rules, and the one on saving plans, are also checked on every write.
+
+Only tested:
+- Gathering a boiler's history from the stored records, finding each gap's neighbors, lookback and
+  availability, and the estimate's exact value. These are compared with a separate, plain model.
+- Adding up the boilers, and choosing the months, caps and adopted runs that a plan is judged on, even
+  when plans arrive together.
+- What a report says, and that every correction shows as an amendment.
+- Which role has which duty, signing in, the JSON, and surviving crashes and disk faults.
