@@ -107,4 +107,5 @@ Only tested:
 - Adding up the boilers, and choosing the months, caps and adopted runs that a plan is judged on, even
   when plans arrive together.
 - What a report says, and that every correction shows as an amendment.
-- Which role has which duty, signing in, the JSON, and surviving crashes and disk faults.
+- Where each month begins and ends, which role has which duty, signing in,
+  the JSON, and surviving crashes and disk faults.

@@ -29,7 +29,16 @@ pub proof fn a_divided_run_adds_up(run: Run, from: Hour, middle: Hour, until: Ho
 // rest.
 pub data Month { month: YearMonth, emitted_kg: Kg, hours_left: Span, cap_kg: Cap }
 
-fn Month.planned_kg(self, runs: [Run]) -> Kg { runs.sum(run => run.kg_during(@hours_left)) }
+fn Month.planned_kg(self, runs: [Run]) -> Kg {
+  claim result.units == runs.sum(run => run.kg_per_hour.units * run.hours_during(@hours_left))
+
+  runs.sum(run => run.kg_during(@hours_left))
+}
+
+spec fn Run.hours_during(self, span: Span) -> Int {
+  (from, until) = (max(@from, span.from), min(@until, span.until))
+  if from < until { Int(until) - Int(from) } else { 0 }
+}
 
 // A month, and the twelve that end with it. `remaining_kg` is negative if they pass the cap.
 pub data Window {
@@ -76,6 +85,8 @@ pub fn windows(months: [Month], runs: [Run]) -> List<Window> {
 
 // `tightest` is the window with the least left, or the first of them.
 pub data Verdict { fits: Bool, tightest: Window, months: List<Window> }
+  where fits == (tightest.remaining_kg >= 0)
+
 pub Verdict is Json
 
 pub fn judge(months: [Month], runs: [Run]) -> Verdict {

@@ -78,7 +78,7 @@ spec fn History.supports(self, figure: Figure) -> Bool {
 spec fn History.may_be_off(self, index: Int) -> Bool {
   operation.is_logged(@stops, Int(@boiler.first_hour) + index)
     and @hours.get(index) is some(reported)
-    and not reported.shows_emissions()
+    and (reported.concentration is none | some(0) or reported.flow is none | some(0))
 }
 
 // A reading above zero that no check puts in doubt counts as it stands. All else is substituted.
