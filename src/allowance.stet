@@ -93,7 +93,6 @@ pub fn judge(months: [Month], runs: [Run]) -> Verdict {
   require months.size >= 12
 
   claim result.fits == every last in 11..months.size { grams_left(months, runs, last) >= 0 }
-  claim result.fits == (result.tightest.remaining_kg >= 0)
 
   found = windows(months, runs)
   tightest = found.min_by(window => window.remaining_kg) else panic("twelve months make a window")

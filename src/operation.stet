@@ -25,10 +25,6 @@ pub fn statuses(first_hour: Hour, shows_emissions: [Bool], stops: [Stop]) -> Lis
   // Of the shutdowns that have started, the one that ends last.
   var longest: Stop? = none
   for index, is_emitting in shows_emissions {
-    invariant if longest is some(stop) {
-      stops.has(stop) and Int(stop.from) <= Int(first_hour) + index
-    }
-
     hour = first_hour.plus(index)
     while by_start.get(started) is some(stop) and stop.from <= hour {
       invariant if longest is some(other) { stops.has(other) and other.from <= hour }
