@@ -29,6 +29,7 @@ SPEC.md doesn't settle these. Each has the answer that the service gives today.
 - A correction replaces both levels, so one that's left out becomes a gap. It doesn't lift a failed check's doubt.
 - An hour is in doubt if any part of it is. A pass at the very time of a failure doesn't cancel it, and a check can't be dated in the future.
 - A shutdown ends early at the first hour whose concentration and flow both read above zero. Hours that are off neither end a gap nor lengthen it, and cost no availability.
+- A gap's cause is `no_reading` if its monitor gave nothing, or else the earliest failed check that puts it in doubt, or else `zero_reading`. Of several shutdowns, an hour names the one that ends last, and then the one that began first. Other ties go to the lower number.
 - A plan is judged on top of the adopted ones, and runs that overlap add up. It may reach the cap exactly. Its runs can't start before the current hour.
 - Once a planned hour ends, its figure counts in place of the plan. An adopted plan stays adopted if the figures then rise, and the allowance goes negative.
 - A report calls for an amendment if an hour's level changes, if a value or an hour moves between measured, substituted and off, or if the twelve-month total or the cap changes.

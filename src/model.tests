@@ -1,0 +1,170 @@
+// A slow, plain model of the plant, written from the rules in README.md and NOTES.md. It borrows
+// the service's types, and calls none of the code that it checks. Hours are counted from 1970.
+import format { Flat }
+import time { YearMonth }
+import ./calendar { Hour }
+import ./estimate { Method }
+import ./ledger { Cause, Emission, Figure, OffHour, Substitution, Value }
+import ./permit { Permit }
+import ./records { Boiler, Channel, Check, Reading, Shutdown }
+import ./series { Basis, LookbackRange, Sample }
+import ./units { Kg, Level, Percent }
+
+pub data Logged<T> { number: Int, record: T, is_withdrawn: Bool = false }
+
+pub data BoilerLog {
+  name: Text,
+  boiler: Boiler,
+  readings: Map<Int, Reading> = Map(),  // Each hour's last version.
+  checks: List<Logged<Check>> = [],
+  shutdowns: List<Logged<Shutdown>> = [],
+}
+
+pub data World { now: Int, permits: List<Permit> = [], boilers: List<BoilerLog> = [] }
+
+pub fn month_of(hour: Int) -> YearMonth { time.date(Moment.from_seconds(3600 * hour)).year_month() }
+
+fn World.permit_number(self, month: YearMonth) -> Int {
+  var number = 1
+  for index, permit in @permits {
+    if not (permit.from is some(from) and month < from) { number = index + 1 }
+  }
+
+  number
+}
+
+fn BoilerLog.reported(self, monitor: Channel, hour: Int) -> Level? {
+  reading = try @readings.get(hour)
+  if monitor is :flow { reading.flow } else { reading.concentration }
+}
+
+// A reported level in thousandths, or 0 if there's none.
+fn BoilerLog.level(self, monitor: Channel, hour: Int) -> Int {
+  @reported(monitor, hour)?.units else 0
+}
+
+fn BoilerLog.shutdown_at(self, hour: Int) -> Int? {
+  var named: Logged<Shutdown>? = none
+  for logged in @shutdowns {
+    (from, until) = (Int(logged.record.from), Int(logged.record.until))
+    if logged.is_withdrawn or hour < from or until <= hour { continue }
+    has_restarted = @readings.any((other, _) => {
+      from <= other <= hour and Channel.all.all(monitor => @level(monitor, other) > 0)
+    })
+
+    is_outlasted =
+      named is some(other) and (Int(other.record.until), -Int(other.record.from)) >= (until, -from)
+    if not has_restarted and not is_outlasted { named = logged }
+  }
+
+  named?.number
+}
+
+// Why a monitor's hour is a gap, or none if it's valid.
+fn BoilerLog.cause(self, monitor: Channel, hour: Int) -> Cause? {
+  level = @reported(monitor, hour) else return :no_reading
+  checks = @checks.filter(check => not check.is_withdrawn and check.record.monitor == monitor)
+  passes =
+    checks.filter(check => check.record.outcome is :passed).map(check => check.record.at.seconds())
+  doubting = checks.filter(check => {
+    from = passes.filter(pass => pass < check.record.at.seconds()).max() else Int.min_value()
+    until = passes.filter(pass => pass > check.record.at.seconds()).min() else Int.max_value()
+    check.record.outcome is :failed and from < 3600 * (hour + 1) and 3600 * hour < until
+  })
+
+  if doubting.min_by(check => (check.record.at.seconds(), check.number)) is some(earliest) {
+    return :failed_check(earliest.number)
+  }
+
+  if level == 0 { :zero_reading } else { none }
+}
+
+// The value that each of the `running` hours counts.
+fn World.values(self, log: BoilerLog, monitor: Channel, running: [Int]) -> Map<Int, Value> {
+  valid = running
+    .filter(hour => log.cause(monitor, hour) is none)
+    .map(hour => Sample { hour: Hour(hour), level: Level.units(log.level(monitor, hour)) })
+  potential = if monitor is :flow {
+    log.boiler.potential_flow
+  } else {
+    log.boiler.potential_concentration
+  }
+
+  var values = Map<Int, Value>()
+  for sample in valid {
+    values[Int(sample.hour)] = Value { level: sample.level, substitution: none }
+  }
+
+  for hour in running {
+    cause = log.cause(monitor, hour) else continue
+    permit = @permit_number(month_of(hour))
+    (level, basis) = fill(hour, running, valid, @permits[permit - 1], potential.units)
+    substitution = Substitution { cause, permit, basis: Flat(basis) }
+    values[hour] = Value { level: Level.units(level), substitution }
+  }
+
+  values
+}
+
+// README.md's "How a gap is filled".
+fn fill(hour: Int, running: [Int], valid: [Sample], rules: Permit, potential: Int) -> (Int, Basis) {
+  earlier = valid.filter(sample => Int(sample.hour) < hour)
+  later = valid.filter(sample => Int(sample.hour) > hour)
+  neighbors = copy earlier.last_items(1) + copy later.first_items(1)
+  average = neighbors.sum(sample => sample.level.units).ceil_div(max(neighbors.size, 1))
+  opens = earlier.last().map(sample => Int(sample.hour)) else Int.min_value()
+  closes = later.first().map(sample => Int(sample.hour)) else Int.max_value()
+  gap_hours = running.count(other => opens < other < closes)
+
+  recent = running.filter(other => other <= hour).last_items(rules.availability_hours)
+  valid_count = valid.count(sample => recent.has(Int(sample.hour)))
+  reached =
+    rules.tiers.filter(tier => 1000 * valid_count >= tier.min_availability.units * recent.size)
+
+  past = earlier.last_items(rules.lookback_hours)
+  levels = past.map(sample => sample.level.units)
+  var method = Method.potential, level = max(potential, levels.max() else 0)
+  if reached.first() is some(tier) and not past.is_empty() {
+    if neighbors.size == 2 and gap_hours <= tier.short_gap_hours {
+      (method, level) = (:neighbors, average)
+    } else {
+      high = levels.filter(
+        each => 100 * levels.count(other => other <= each) >= tier.percentile * levels.size
+      )
+      method = :percentile(tier.percentile)
+      level = high.min() else panic("the highest level is among them")
+    }
+  }
+
+  basis = Basis {
+    method,
+    availability: Percent.units(1000 * valid_count / recent.size),
+    gap_hours,
+    before: earlier.last(),
+    after: later.first(),
+    lookback: past.last().map(last => {
+      LookbackRange { first: past[0].hour, last: last.hour, valid_hours: past.size }
+    }),
+  }
+
+  (max(level, average), basis)
+}
+
+// The figure for each of a boiler's hours that has ended.
+pub fn World.figures(self, log: BoilerLog) -> List<Figure> {
+  first = Int(log.boiler.first_hour)
+  hours = List.filled_by(max(@now - first, 0), i => first + i)
+  running = hours.filter(hour => log.shutdown_at(hour) is none)
+  (concentrations, flows) = (@values(log, :concentration, running), @values(log, :flow, running))
+  hours.map(hour => {
+    if log.shutdown_at(hour) is some(shutdown) {
+      return Figure.off(OffHour { hour: Hour(hour), shutdown })
+    }
+
+    (concentration, flow) = (concentrations[hour], flows[hour])
+    grams = (concentration.level.units * flow.level.units).ceil_div(1_000_000_000)
+    is_measured = concentration.substitution is none and flow.substitution is none
+    emission = Emission { hour: Hour(hour), kg: Kg.units(grams), concentration, flow }
+    if is_measured { :measured(emission) } else { :substituted(emission) }
+  })
+}
