@@ -4,9 +4,10 @@ import format { Flat }
 import time { YearMonth }
 import ./calendar { Hour }
 import ./estimate { Method }
-import ./ledger { Cause, Emission, Figure, OffHour, Substitution, Value }
+import ./ledger { Cause, Emission, Figure, OffHour, Substitution, Totals, Value }
 import ./permit { Permit }
 import ./records { Boiler, Channel, Check, Reading, Shutdown }
+import ./report { BoilerTotals, Summary }
 import ./series { Basis, LookbackRange, Sample }
 import ./units { Kg, Level, Percent }
 
@@ -167,4 +168,73 @@ pub fn World.figures(self, log: BoilerLog) -> List<Figure> {
     emission = Emission { hour: Hour(hour), kg: Kg.units(grams), concentration, flow }
     if is_measured { :measured(emission) } else { :substituted(emission) }
   })
+}
+
+// One boiler's figures for one month.
+pub data BoilerMonth { boiler: Text, month: YearMonth, figures: List<Figure> }
+
+// All of the plant's figures, in the order of the boilers' names.
+pub fn World.boiler_months(self) -> List<BoilerMonth> {
+  var found = List<BoilerMonth>()
+  for log in @boilers.sorted_by(each => each.name[..]) {
+    var by_month = Map<YearMonth, List<Figure>>()
+    for index, figure in @figures(log) {
+      by_month.get_or_insert(month_of(Int(log.boiler.first_hour) + index), []).push(figure)
+    }
+
+    for month, figures in by_month { found.push(BoilerMonth { boiler: log.name, month, figures }) }
+  }
+
+  found
+}
+
+fn BoilerMonth.totals(self) -> Totals {
+  var sums = Totals {
+    kg: 0,
+    measured_hours: 0,
+    substituted_hours: 0,
+    substituted_kg: 0,
+    off_hours: 0,
+  }
+
+  for figure in @figures {
+    match figure {
+      :off(_) => sums.off_hours += 1
+      :measured(emission) => {
+        sums.kg += emission.kg
+        sums.measured_hours += 1
+      }
+      :substituted(emission) => {
+        sums.kg += emission.kg
+        sums.substituted_kg += emission.kg
+        sums.substituted_hours += 1
+      }
+    }
+  }
+
+  sums
+}
+
+// What the plant gave off in the `count` months that end with `last`.
+fn emitted(figures: [BoilerMonth], last: YearMonth, count: Int) -> Kg {
+  figures.sum(each => if 0 <= each.month.months_until(last) < count {
+    each.totals().kg
+  } else {
+    Kg(0)
+  })
+}
+
+// What a month's report would say today. `figures` is from `boiler_months`.
+pub fn World.summary(self, figures: [BoilerMonth], month: YearMonth) -> Summary {
+  twelve_month_kg = emitted(figures, month, 12)
+  cap_kg = @permits[@permit_number(month) - 1].cap_kg
+  Summary {
+    emitted_kg: emitted(figures, month, 1),
+    twelve_month_kg,
+    cap_kg,
+    is_over_cap: twelve_month_kg > cap_kg,
+    boilers: figures
+      .filter(each => each.month == month)
+      .map(each => BoilerTotals { boiler: each.boiler, totals: Flat(each.totals()) }),
+  }
 }

@@ -1,6 +1,10 @@
 import tasks
 import server/scenarios { TestClient, power_loss, start, wait }
+import ../ledger { Emission }
+import ../model { BoilerMonth, World }
 import ../scenes { boiler_from, hire, open_plant, send_check, send_readings, with_server }
+import ../twins { Twin, month_at, restart }
+import ../units { Kg, Level }
 
 with scenarios
 
@@ -120,5 +124,130 @@ test "a change to one month amends the twelve-month totals of those after it" {
     expect listed.json_at("reports.0.pending_amendment.twelve_month_kg") == "67306.000"
     expect listed.json_at("reports.1.pending_amendment.change_kg") == "100.000"
     expect not listed.json_at("reports.2").contains("pending_amendment")
+  })
+}
+
+// A month as the model had it when it was filed or amended, or as it has it today.
+data Snapshot { summary: Summary, hours: Map<Text, List<Figure>> }
+
+fn snapshot(world: World, figures: [BoilerMonth], month: YearMonth) -> Snapshot {
+  hours = Map.of(figures.filter(each => each.month == month), each => (each.boiler, each.figures))
+  Snapshot { summary: world.summary(figures, month), hours }
+}
+
+fn Snapshot.hours_of(self, boiler: Str) -> List<Figure> { @hours.get(boiler) else [] }
+
+// What an hour counts for: its mass, each level and whether it was measured. It's none if it's off.
+data Counted { kg: Kg, levels: [Level; 2], is_measured: [Bool; 2] }
+
+fn laid_over(take hours: Map<Hour, Counted?>, figures: [Figure]) -> Map<Hour, Counted?> {
+  for figure in figures {
+    match figure {
+      :off(off) => hours[off.hour] = none
+      :measured(emission) | :substituted(emission) => {
+        Emission { hour, kg, concentration, flow } = emission
+        is_measured = [concentration.substitution is none, flow.substitution is none]
+        hours[hour] = Counted { kg, levels: [concentration.level, flow.level], is_measured }
+      }
+    }
+  }
+
+  hours
+}
+
+fn correction_between(earlier: Snapshot, later: Snapshot) -> Correction? {
+  var changed_hours = 0
+  for boiler, figures in later.hours {
+    was = laid_over(Map(), earlier.hours_of(boiler))
+    changed_hours += laid_over(Map(), figures).count((hour, now) => was.get(hour) != some(now))
+  }
+
+  if changed_hours == 0 and later.summary == earlier.summary { return none }
+  change_kg = later.summary.emitted_kg - earlier.summary.emitted_kg
+  Correction { change_kg, changed_hours, summary: Flat(later.summary) }
+}
+
+// `snapshots` has the month as it was filed, as it was at each amendment, and as it is today.
+fn check_totals(shown: Report, snapshots: [Snapshot]) {
+  expect shown.filed == snapshots[0].summary
+  corrections = shown.amendments.map(each => some(each.record.value.correction.value))
+    + [shown.pending_amendment]
+  expect corrections
+    == List.filled_by(snapshots.size - 1, i => correction_between(snapshots[i], snapshots[i + 1]))
+}
+
+fn check_hours(shown: ReportHours, boiler: Str, snapshots: [Snapshot]) {
+  layers = [shown.filed] + shown.amendments.map(each => each.hours) + [shown.pending]
+  expect layers.size == snapshots.size
+  for index, amended in shown.amendments { expect amended.number == index + 1 }
+
+  var standing = Map<Hour, Counted?>()
+  for index, layer in layers {
+    // A layer has only hours that changed, each with the sources that it had at the time.
+    figures = snapshots[index].hours_of(boiler)
+    changes = laid_over(Map(), layer)
+    expect changes.all((hour, counted) => standing.get(hour) != some(counted))
+    expect layer == figures.filter(figure => changes.has(figure.hour()))
+
+    standing = laid_over(standing, layer)
+    expect standing == laid_over(Map(), figures)
+  }
+}
+
+// Files the month, or amends it if it's filed. `filings` has a snapshot for each that was accepted.
+fn file_or_amend(twin: Twin, month: YearMonth, edit filings: Map<YearMonth, List<Snapshot>>) {
+  today = snapshot(twin.world, twin.world.boiler_months(), month)
+  if filings.get(month)?.last() is some(last) {
+    reply = twin.admin.post("/reports/{month}/amendments", reason)
+    if correction_between(last, today) is none {
+      expect reply.text_at("error") == "unchanged"
+      return
+    }
+
+    expect reply.status() == 201
+  } else if month < model.month_of(twin.world.now) {
+    expect twin.admin.post("/reports/{month}", "").status() == 201
+  } else {
+    expect twin.admin.post("/reports/{month}", "").text_at("error") == "not_ended"
+    return
+  }
+
+  filings.get_or_insert(month, []).push(today)
+}
+
+test "a report, with its amendments laid over it, gives today's figures and totals" (seed: u64) {
+  set_time_limit(5m)
+  with_server(() => {
+    var twin = Twin.open(seed), filings = Map<YearMonth, List<Snapshot>>()
+    months = [-1, [-13, -12, -2, 0][twin.rng.below(4)]].map(offset => month_at(offset))
+    for _ in 0..30 {
+      match twin.rng.below(20) {
+        0 => restart()
+        1 | 2 => twin.pass_time()
+        3..=8 => {
+          month = months[twin.rng.below(2)]
+          file_or_amend(twin, month, edit filings)
+        }
+        else => twin.change_records()
+      }
+
+      figures = twin.world.boiler_months()
+      listed = json.decode<Reports>(twin.admin.get("/reports").body).reports
+      expect listed.map(shown => shown.month) == filings.keys().sorted().reversed()
+      for shown in listed {
+        check_totals(shown, filings[shown.month] + [snapshot(twin.world, figures, shown.month)])
+      }
+    }
+
+    for month, filed in filings {
+      snapshots = filed + [snapshot(twin.world, twin.world.boiler_months(), month)]
+      check_totals(json.decode<Report>(twin.admin.get("/reports/{month}").body), snapshots)
+      for log in twin.world.boilers {
+        shown = twin.admin.get("/reports/{month}/boilers/{log.name}")
+        check_hours(json.decode<ReportHours>(shown.body), log.name, snapshots)
+        today = twin.admin.get("/boilers/{log.name}/hours/{month}").json_at("hours")
+        expect json.decode<List<Figure>>(today) == snapshots[filed.size].hours_of(log.name)
+      }
+    }
   })
 }
