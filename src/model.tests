@@ -2,6 +2,7 @@
 // the service's types, and calls none of the code that it checks. Hours are counted from 1970.
 import format { Flat }
 import time { YearMonth }
+import ./allowance { Run, Window }
 import ./calendar { Hour }
 import ./estimate { Method }
 import ./ledger { Cause, Emission, Figure, OffHour, Substitution, Totals, Value }
@@ -21,7 +22,12 @@ pub data BoilerLog {
   shutdowns: List<Logged<Shutdown>> = [],
 }
 
-pub data World { now: Int, permits: List<Permit> = [], boilers: List<BoilerLog> = [] }
+pub data World {
+  now: Int,
+  permits: List<Permit> = [],
+  boilers: List<BoilerLog> = [],
+  plans: List<Logged<List<Run>>> = [],
+}
 
 pub fn month_of(hour: Int) -> YearMonth { time.date(Moment.from_seconds(3600 * hour)).year_month() }
 
@@ -237,4 +243,27 @@ pub fn World.summary(self, figures: [BoilerMonth], month: YearMonth) -> Summary 
       .filter(each => each.month == month)
       .map(each => BoilerTotals { boiler: each.boiler, totals: Flat(each.totals()) }),
   }
+}
+
+// The twelve-month total that ends with each of `months`, if `proposed` were adopted too.
+pub fn World.windows(self, months: [YearMonth], proposed: [Run]) -> List<Window> {
+  adopted = @plans.filter(plan => not plan.is_withdrawn).flat_map(plan => plan.record)
+  var planned = Map<YearMonth, Kg>()
+  for run in adopted + proposed {
+    for hour in Int(run.from)..Int(run.until) {
+      if hour >= @now { planned.get_or_insert(month_of(hour), 0) += run.kg_per_hour }
+    }
+  }
+
+  figures = @boiler_months()
+  months.map(month => {
+    Summary { emitted_kg, twelve_month_kg: past_kg, cap_kg, .. } = @summary(figures, month)
+    var twelve_month_kg = past_kg
+    for other, kg in planned {
+      if 0 <= other.months_until(month) < 12 { twelve_month_kg += kg }
+    }
+
+    (planned_kg, remaining_kg) = (planned.get(month) else 0, cap_kg - twelve_month_kg)
+    Window { month, emitted_kg, planned_kg, twelve_month_kg, cap_kg, remaining_kg }
+  })
 }

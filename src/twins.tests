@@ -29,13 +29,16 @@ pub fn start_of(offset: Int) -> Int { month_at(offset).first_day().start_of_day(
 const turns: List<Int> = [-12, -11, -1, 0, 1]
 const reach = 10
 
-// A plant with a permit, a boiler and some readings.
+// A plant with a permit, two boilers and some readings.
 pub fn Twin.open(seed: u64) -> Twin {
   world = World { now: start_of(0) + 9 }
   var twin = Twin { admin: log_in("root"), world, rng: random.new(seed) }
   twin.add_permit(none)
-  twin.add_boiler()
-  for _ in 0..4 { twin.report_readings(0) }
+  for at in 0..2 {
+    twin.add_boiler()
+    for _ in 0..4 { twin.report_readings(at) }
+  }
+
   twin
 }
 

@@ -1,5 +1,8 @@
 import tasks
 import server/scenarios { TestClient, wait }
+import ../allowance { Run, Window }
+import ../model { Logged }
+import ../twins { Twin, month_at, restart, start_of, withdraw_one }
 import ../scenes { hire, open_plant, permit_of, plan_of, send_check, send_readings, with_server }
 import ../units { Kg }
 
@@ -99,5 +102,84 @@ test "whatever fails, a plan that's sent again with its idempotency key is adopt
     _ = simulate(() => retrying.post("/plans", one_hour_in("2027-06", 100)))
     expect retrying.post("/plans", one_hour_in("2027-06", 100)).status() == 201
     expect admin.get("/plans").int_at("plans.size") == 1
+  })
+}
+
+// The model's totals from this month to long after any drawn run has ended.
+fn coming_windows(twin: Twin, proposed: [Run]) -> List<Window> {
+  twin.world.windows(model.month_of(twin.world.now).through(month_at(90)), proposed)
+}
+
+// A run that starts or ends near the start of a month, or starts at once.
+fn random_run(edit twin: Twin, hours: Int) -> Run {
+  this_month = month_at(0).months_until(model.month_of(twin.world.now))
+  turn = start_of(this_month + [0, 0, 1, 1, 2, 10, 11, 12, 13, 23, 24][twin.rng.below(11)])
+  from = max(turn + twin.rng.between(-3, 1), twin.world.now)
+  boiler = twin.world.boilers[twin.rng.below(twin.world.boilers.size)].name
+  kg_per_hour = Kg.units(twin.rng.between(1, 200_000).ceil_div(hours))
+  Run { boiler, from: Hour(from), until: Hour(from + hours), kg_per_hour }
+}
+
+// Half of these end with an hour that takes just what's left of the allowance, or a gram more.
+fn random_runs(edit twin: Twin) -> List<Run> {
+  var runs = List<Run>()
+  for _ in 0..=twin.rng.below(3) {
+    hours = [1, 2, 3, 4, 2_000][twin.rng.below(5)]
+    runs.push(random_run(edit twin, hours))
+  }
+
+  if twin.rng.below(2) == 0 { return runs }
+  last = random_run(edit twin, 1)
+  month = model.month_of(Int(last.from))
+  touched = coming_windows(twin, runs).filter(each => 0 <= month.months_until(each.month) < 12)
+  left = touched.map(window => window.remaining_kg.units).min() else panic("a run is in a window")
+  if left > 0 {
+    runs.push(Run { ..last, kg_per_hour: Kg.units(left + twin.rng.below(2)) })
+  }
+
+  runs
+}
+
+// The service may leave out only the last windows, and only if nothing at all is in them.
+fn check_windows(shown: [Window], expected: [Window]) {
+  expect shown == expected[..shown.size]
+  expect expected[shown.size..].all(window => window.twelve_month_kg == 0)
+}
+
+fn propose(edit twin: Twin) {
+  runs = random_runs(edit twin)
+  windows = coming_windows(twin, runs)
+  fits = windows.all(window => window.twelve_month_kg <= window.cap_kg)
+
+  body = json.encode(Proposal { name: "order", runs })
+  verdict = json.decode<Verdict>(twin.admin.post("/plans/test", body).body)
+  expect verdict.fits == fits
+  check_windows(verdict.months, windows)
+
+  reply = twin.admin.post("/plans", body)
+  expect reply.status() == if fits { 201 } else { 409 }
+  expect json.decode<Window>(reply.json_at("tightest")) == windows.min_by(each => each.remaining_kg)
+  if fits {
+    twin.world.plans.push(Logged { number: twin.world.plans.size + 1, record: runs })
+  }
+}
+
+test "a plan is adopted exactly when the model has every twelve months within the cap" (seed: u64) {
+  set_time_limit(5m)
+  with_server(() => {
+    var twin = Twin.open(seed)
+    for _ in 0..30 {
+      match twin.rng.below(20) {
+        0 => restart()
+        1..=3 => twin.pass_time()
+        4 | 5 => withdraw_one(twin.admin, "/plans", edit twin.world.plans, edit twin.rng)
+        6..=12 => propose(edit twin)
+        else => twin.change_records()
+      }
+    }
+
+    shown = json.decode<List<Window>>(twin.admin.get("/allowance").json_at("months"))
+    check_windows(shown, coming_windows(twin, []))
+    expect twin.admin.get("/plans").int_at("plans.size") == twin.world.plans.size
   })
 }
