@@ -19,17 +19,20 @@ pub fn Calibration.new(passes: [Moment], failures: [FailedCheck]) -> Calibration
 
 // A failure casts doubt on every hour that isn't cut off from it by a passed check. A pass at the
 // very time of the failure cuts off nothing, and nor does one partway through the hour.
-pub spec fn Calibration.is_in_doubt(self, hour: Hour) -> Bool {
-  any failure in @failures {
-    every pass in @passes {
-      not (hour.end() <= pass < failure.at or failure.at < pass <= hour.start())
-    }
+pub spec fn Calibration.reaches(self, failure: FailedCheck, hour: Hour) -> Bool {
+  every pass in @passes {
+    not (hour.end() <= pass < failure.at or failure.at < pass <= hour.start())
   }
+}
+
+pub spec fn Calibration.is_in_doubt(self, hour: Hour) -> Bool {
+  any failure in @failures { @reaches(failure, hour) }
 }
 
 // The earliest failed check that puts the hour in doubt.
 pub fn Calibration.doubt(self, hour: Hour) -> FailedCheck? {
   claim (result is not none) == @is_in_doubt(hour)
+  claim if result is some(named) { @failures.has(named) and @reaches(named, hour) }
 
   pass_before = @passes.get(@passes.partition_point(pass => pass <= hour.start()) - 1)
   earlier_failures = @failures.partition_point(each => pass_before is some(pass) and each.at < pass)

@@ -56,16 +56,17 @@ pub fn Figure.kg(self) -> Kg {
   }
 }
 
-// An hour counts as zero only during a logged shutdown. Otherwise its mass follows from its two
-// values, and it's called measured only if both are.
+// An hour is off exactly when a shutdown covers it, and it names one that does. Otherwise its mass
+// follows from its two values, and it's called measured only if both are.
 spec fn History.supports(self, figure: Figure) -> Bool {
   index = Int(figure.hour()) - Int(@boiler.first_hour)
   reported = @hours.get(index) else return false
   match figure {
-    :off(_) => @may_be_off(index)
+    :off(off) => any stop in @stops { stop.number == off.shutdown and @is_covered(index, stop) }
     :measured(emission) | :substituted(emission) => {
       Emission { hour, kg, concentration, flow } = emission
-      figure.kg() > 0
+      not @is_off(index)
+        and figure.kg() > 0
         and kg == units.hourly_kg(concentration.level, flow.level)
         and concentration.is_supported(hour, reported.concentration, @concentration_checks)
         and flow.is_supported(hour, reported.flow, @flow_checks)
@@ -75,18 +76,34 @@ spec fn History.supports(self, figure: Figure) -> Bool {
   }
 }
 
-spec fn History.may_be_off(self, index: Int) -> Bool {
-  operation.is_logged(@stops, Int(@boiler.first_hour) + index)
-    and @hours.get(index) is some(reported)
-    and (reported.concentration is none | some(0) or reported.flow is none | some(0))
+spec fn History.emitting(self) -> [Bool] {
+  @hours.map(
+    levels => not (levels.concentration is none | some(0) or levels.flow is none | some(0))
+  )
 }
 
-// A reading above zero that no check puts in doubt counts as it stands. All else is substituted.
+spec fn History.is_covered(self, index: Int, stop: Stop) -> Bool {
+  stop.covers(@boiler.first_hour, @emitting(), index)
+}
+
+spec fn History.is_off(self, index: Int) -> Bool {
+  any stop in @stops { @is_covered(index, stop) }
+}
+
+// A reading above zero that no check puts in doubt counts as it stands. All else is substituted,
+// for a cause that's true.
 spec fn Value.is_supported(self, hour: Hour, reported: Level?, checks: Calibration) -> Bool {
   if reported is some(level) and level > 0 and not checks.is_in_doubt(hour) {
-    @substitution is none and @level == level
-  } else {
-    @substitution is not none
+    return @substitution is none and @level == level
+  }
+
+  substitution = @substitution else return false
+  match substitution.cause {
+    :no_reading => reported is none
+    :zero_reading => reported is some(0)
+    :failed_check(number) => any failure in checks.failures {
+      failure.number == number and checks.reaches(failure, hour)
+    }
   }
 }
 
@@ -131,7 +148,7 @@ pub type Ledger { history: History, statuses: List<Status>, concentration: Monit
     and @flow.checks == @history.flow_checks
   claim @statuses.size == @history.hours.size
   claim every index, status in @statuses {
-    if status is :off(_) { @history.may_be_off(index) }
+    status.is_right(@history.boiler.first_hour, @history.emitting(), @history.stops, index)
   }
 
 pub fn Ledger.new(take history: History) -> Ledger {
@@ -144,6 +161,7 @@ pub fn Ledger.new(take history: History) -> Ledger {
 
   var flow = Monitor { checks: history.flow_checks, series: Series(history.boiler.potential_flow) }
   shows_emissions = history.hours.map(levels => levels.shows_emissions())
+  prove shows_emissions == history.emitting()
   statuses = operation.statuses(history.boiler.first_hour, shows_emissions, history.stops)
   for index, levels in history.hours {
     if statuses[index] is :off(_) { continue }

@@ -9,15 +9,39 @@ pub data Stop { number: Int, from: Hour, until: Hour }
 // number.
 pub type Status = running(Int) | off(Int)
 
-// Each hour's status, given whether its reading shows emissions. Such a reading ends any shutdown
-// that's under way, so that after an early restart neither readings nor gaps are hidden.
+// Whether this shutdown keeps the boiler off in the hour at `index`. A reading that shows emissions
+// ends any shutdown that's under way, so that after an early restart neither readings nor gaps are
+// hidden.
+pub spec fn Stop.covers(self, first_hour: Hour, shows_emissions: [Bool], index: Int) -> Bool {
+  Int(first_hour) + index < Int(@until) and @is_unbroken(first_hour, shows_emissions, index)
+}
+
+// Whether it has begun by the hour at `index`, and no reading since has shown emissions.
+spec fn Stop.is_unbroken(self, first_hour: Hour, shows_emissions: [Bool], index: Int) -> Bool {
+  Int(@from) <= Int(first_hour) + index and every earlier, is_emitting in shows_emissions {
+    if Int(@from) <= Int(first_hour) + earlier and earlier <= index { not is_emitting }
+  }
+}
+
+pub spec fn Status.is_right(
+  self,
+  first_hour: Hour,
+  shows_emissions: [Bool],
+  stops: [Stop],
+  index: Int,
+) -> Bool {
+  match self {
+    :off(number) => any stop in stops {
+      stop.number == number and stop.covers(first_hour, shows_emissions, index)
+    }
+    :running(_) => every stop in stops { not stop.covers(first_hour, shows_emissions, index) }
+  }
+}
+
+// Each hour's status, given whether its reading shows emissions.
 pub fn statuses(first_hour: Hour, shows_emissions: [Bool], stops: [Stop]) -> List<Status> {
   claim result.size == shows_emissions.size
-  claim every index, status in result {
-    if status is :off(_) {
-      is_logged(stops, Int(first_hour) + index) and not shows_emissions[index]
-    }
-  }
+  claim every index, status in result { status.is_right(first_hour, shows_emissions, stops, index) }
 
   by_start = stops.sorted_by(stop => stop.from)
   var found = List<Status>(), running_hours = 0, started = 0
@@ -25,9 +49,37 @@ pub fn statuses(first_hour: Hour, shows_emissions: [Bool], stops: [Stop]) -> Lis
   // Of the shutdowns that have started, the one that ends last.
   var longest: Stop? = none
   for index, is_emitting in shows_emissions {
+    invariant every at, status in found { status.is_right(first_hour, shows_emissions, stops, at) }
+    invariant 0 <= started <= by_start.size and found.size == index
+    invariant every at in 0..started { Int(by_start[at].from) < Int(first_hour) + index }
+    invariant if longest is some(other) {
+      stops.has(other) and other.is_unbroken(first_hour, shows_emissions, index - 1)
+    }
+
+    invariant every at in started..by_start.size {
+      index == 0 or Int(by_start[at].from) >= Int(first_hour) + index
+    }
+
+    invariant every at in 0..started {
+      if by_start[at].covers(first_hour, shows_emissions, index) {
+        longest is some(other) and other.until >= by_start[at].until
+      }
+    }
+
     hour = first_hour.plus(index)
     while by_start.get(started) is some(stop) and stop.from <= hour {
-      invariant if longest is some(other) { stops.has(other) and other.from <= hour }
+      invariant 0 <= started <= by_start.size
+      invariant every at in 0..started { by_start[at].from <= hour }
+      invariant if longest is some(other) {
+        stops.has(other) and (is_emitting or other.is_unbroken(first_hour, shows_emissions, index))
+      }
+
+      invariant every at in started..by_start.size { index == 0 or by_start[at].from >= hour }
+      invariant every at in 0..started {
+        if by_start[at].covers(first_hour, shows_emissions, index) {
+          longest is some(other) and other.until >= by_start[at].until
+        }
+      }
 
       if stop.until > (longest?.until else hour) { longest = stop }
       started += 1
@@ -43,8 +95,4 @@ pub fn statuses(first_hour: Hour, shows_emissions: [Bool], stops: [Stop]) -> Lis
   }
 
   found
-}
-
-pub spec fn is_logged(stops: [Stop], hour: Int) -> Bool {
-  any stop in stops { Int(stop.from) <= hour < Int(stop.until) }
 }
