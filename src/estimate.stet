@@ -20,9 +20,19 @@ pub fn estimate(
   gap_hours: Int,
   evidence: Evidence,
 ) -> Estimate {
+  proved require evidence.ranked.is_sorted()
+
   // A gap never counts as less than the lower of its neighbors.
   claim if evidence.before is some(before) and evidence.after is some(after) {
     result.level >= min(before, after)
+  }
+
+  // A high past value really is high: that share of the lookback is no higher.
+  spec covered = evidence.ranked.count(past => past <= result.level)
+  claim match result.method {
+    :neighbors => evidence.before is not none and evidence.after is not none
+    :percentile(percentile) => 100 * covered >= percentile * evidence.ranked.size
+    :potential => covered == evidence.ranked.size and result.level >= evidence.potential
   }
 
   method = method_for(tiers, availability, gap_hours, evidence)

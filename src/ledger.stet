@@ -7,8 +7,8 @@ import ./calendar { Hour, Span }
 import ./calibration { Calibration }
 import ./operation { Status, Stop }
 import ./permit { InForce, Revisions }
-import ./records { Boiler }
-import ./series { Basis, Ranking, Series }
+import ./records { Boiler, Channel }
+import ./series { Basis, GapHour, Ranking, Sample, Series }
 import ./units { HourlyKg, Kg, Level, Positive }
 
 // What the monitors gave for one hour, after any corrections.
@@ -58,7 +58,7 @@ pub fn Figure.kg(self) -> Kg {
 
 // An hour is off exactly when a shutdown covers it, and it names one that does. Otherwise its mass
 // follows from its two values, and it's called measured only if both are.
-spec fn History.supports(self, figure: Figure) -> Bool {
+spec fn History.supports(self, figure: Figure, rules: InForce) -> Bool {
   index = Int(figure.hour()) - Int(@boiler.first_hour)
   reported = @hours.get(index) else return false
   match figure {
@@ -70,6 +70,8 @@ spec fn History.supports(self, figure: Figure) -> Bool {
         and kg == units.hourly_kg(concentration.level, flow.level)
         and concentration.is_supported(hour, reported.concentration, @concentration_checks)
         and flow.is_supported(hour, reported.flow, @flow_checks)
+        and concentration.is_estimated(@gap_hour(:concentration, index, rules), rules)
+        and flow.is_estimated(@gap_hour(:flow, index, rules), rules)
         and (figure is :measured(_))
           == (concentration.substitution is none and flow.substitution is none)
     }
@@ -107,6 +109,47 @@ spec fn Value.is_supported(self, hour: Hour, reported: Level?, checks: Calibrati
   }
 }
 
+// A substituted value names the revision in force, and is that revision's estimate.
+spec fn Value.is_estimated(self, hour: GapHour, rules: InForce) -> Bool {
+  substitution = @substitution else return true
+  substitution.permit == rules.number and hour.is_filled_by(@level, substitution.basis.value)
+}
+
+spec fn valid_sample(hour: Hour, reported: Level?, checks: Calibration) -> Sample? {
+  level = try Positive.of(try reported)
+  if checks.is_in_doubt(hour) { none } else { Sample { hour, level } }
+}
+
+// A monitor's sample, or none, for each operating hour before the one at `end`.
+spec fn History.samples(self, monitor: Channel, end: Int) -> [Sample?] {
+  decreases end
+
+  if end <= 0 { return [] }
+  if @is_off(end - 1) { return @samples(monitor, end - 1) }
+  @samples(monitor, end - 1) + [@sample(monitor, end - 1)]
+}
+
+spec fn History.sample(self, monitor: Channel, index: Int) -> Sample? {
+  (hour, reported) = (try Hour.of(Int(@boiler.first_hour) + index), try @hours.get(index))
+  match monitor {
+    :concentration => valid_sample(hour, reported.concentration, @concentration_checks)
+    :flow => valid_sample(hour, reported.flow, @flow_checks)
+  }
+}
+
+spec fn History.gap_hour(self, monitor: Channel, index: Int, rules: InForce) -> GapHour {
+  GapHour {
+    hours: @samples(monitor, @hours.size),
+    position: @samples(monitor, index).size,
+    permit: rules.permit,
+    potential: if monitor is :flow {
+      @boiler.potential_flow
+    } else {
+      @boiler.potential_concentration
+    },
+  }
+}
+
 type Observation = valid(Positive) | gap(Cause)
 
 type Monitor { checks: Calibration, series: Series }
@@ -118,6 +161,8 @@ fn Monitor.observe(self, hour: Hour, reported: Level?) -> Observation {
 }
 
 fn Monitor.push(edit self, hour: Hour, reported: Level?) {
+  claim @series.hours == old @series.hours + [valid_sample(hour, reported, @checks)]
+
   @series.push(hour, if @observe(hour, reported) is :valid(level) { level } else { none })
 }
 
@@ -129,7 +174,14 @@ fn Monitor.value(
   rules: InForce,
   edit ranking: Ranking,
 ) -> Value {
+  proved require @series.hours.get(position) == some(valid_sample(hour, reported, @checks))
+  proved require ranking.is_for(@series)
+  claim ranking.is_for(@series)
   claim result.is_supported(hour, reported, @checks)
+  claim result.is_estimated(
+    GapHour { hours: @series.hours, position, permit: rules.permit, potential: @series.potential },
+    rules,
+  )
 
   match @observe(hour, reported) {
     :valid(level) => Value { level, substitution: none }
@@ -146,7 +198,11 @@ fn Monitor.value(
 pub type Ledger { history: History, statuses: List<Status>, concentration: Monitor, flow: Monitor }
   claim @concentration.checks == @history.concentration_checks
     and @flow.checks == @history.flow_checks
-  claim @statuses.size == @history.hours.size
+  claim @concentration.series.potential == @history.boiler.potential_concentration
+    and @flow.series.potential == @history.boiler.potential_flow
+  claim @concentration.series.hours == @history.samples(:concentration, @history.hours.size)
+    and @flow.series.hours == @history.samples(:flow, @history.hours.size)
+  claim @statuses.size == @history.hours.size and operation.are_numbered(@statuses)
   claim every index, status in @statuses {
     status.is_right(@history.boiler.first_hour, @history.emitting(), @history.stops, index)
   }
@@ -164,6 +220,9 @@ pub fn Ledger.new(take history: History) -> Ledger {
   prove shows_emissions == history.emitting()
   statuses = operation.statuses(history.boiler.first_hour, shows_emissions, history.stops)
   for index, levels in history.hours {
+    invariant concentration.series.hours == history.samples(:concentration, index)
+    invariant flow.series.hours == history.samples(:flow, index)
+
     if statuses[index] is :off(_) { continue }
     hour = history.boiler.first_hour.plus(index)
     concentration.push(hour, levels.concentration)
@@ -181,7 +240,7 @@ pub fn Ledger.month(self, month: YearMonth, revisions: Revisions) -> List<Figure
     min(Int(Span.of_month(month).until), Int(@history.boiler.first_hour) + @history.hours.size)
   claim result.size == max(until - from, 0)
   claim every at, figure in result {
-    Int(figure.hour()) == from + at and @history.supports(figure)
+    Int(figure.hour()) == from + at and @history.supports(figure, revisions.in_force(month))
   }
 
   rules = revisions.in_force(month)
@@ -191,19 +250,52 @@ pub fn Ledger.month(self, month: YearMonth, revisions: Revisions) -> List<Figure
   end = min(span.until.since(first_hour), @history.hours.size)
 
   var figures = List<Figure>(), rankings = Rankings {}
-  for index in start..end { figures.push(@figure(index, rules, edit rankings)) }
+  for index in start..end {
+    invariant rankings.are_for(self)
+
+    figures.push(@figure(index, rules, edit rankings))
+  }
+
   figures
 }
 
 type Rankings { concentration: Ranking = Ranking(), flow: Ranking = Ranking() }
 
+spec fn Rankings.are_for(self, ledger: Ledger) -> Bool {
+  @concentration.is_for(ledger.concentration.series) and @flow.is_for(ledger.flow.series)
+}
+
+proof fn Ledger.has_a_sample_per_running_hour(self, monitor: Channel, end: Int) {
+  require 0 <= end <= @statuses.size
+  claim @history.samples(monitor, end).size == @statuses[..end].count(each => each is :running(_))
+
+  if end > 0 { @has_a_sample_per_running_hour(monitor, end - 1) }
+}
+
+proof fn History.keeps_earlier_samples(self, monitor: Channel, earlier: Int, end: Int) {
+  require 0 <= earlier <= end <= @hours.size
+  claim @samples(monitor, earlier).is_prefix_of(@samples(monitor, end))
+
+  if earlier < end { @keeps_earlier_samples(monitor, earlier, end - 1) }
+}
+
 fn Ledger.figure(self, index: Int, rules: InForce, edit rankings: Rankings) -> Figure {
-  claim Int(result.hour()) == Int(@history.boiler.first_hour) + index and @history.supports(result)
+  proved require rankings.are_for(self)
+  claim rankings.are_for(self)
+  claim Int(result.hour()) == Int(@history.boiler.first_hour) + index
+  claim @history.supports(result, rules)
 
   hour = @history.boiler.first_hour.plus(index)
   position = match @statuses[index] {
     :off(shutdown) => return :off(OffHour { hour, shutdown })
     :running(at) => at
+  }
+
+  proof {
+    @has_a_sample_per_running_hour(:concentration, index)
+    @has_a_sample_per_running_hour(:flow, index)
+    @history.keeps_earlier_samples(:concentration, index + 1, @history.hours.size)
+    @history.keeps_earlier_samples(:flow, index + 1, @history.hours.size)
   }
 
   levels = @history.hours[index]

@@ -38,9 +38,15 @@ pub spec fn Status.is_right(
   }
 }
 
+pub spec fn are_numbered(all: [Status]) -> Bool {
+  every index, status in all {
+    if status is :running(position) { position == all[..index].count(each => each is :running(_)) }
+  }
+}
+
 // Each hour's status, given whether its reading shows emissions.
 pub fn statuses(first_hour: Hour, shows_emissions: [Bool], stops: [Stop]) -> List<Status> {
-  claim result.size == shows_emissions.size
+  claim result.size == shows_emissions.size and are_numbered(result)
   claim every index, status in result { status.is_right(first_hour, shows_emissions, stops, index) }
 
   by_start = stops.sorted_by(stop => stop.from)
@@ -51,6 +57,7 @@ pub fn statuses(first_hour: Hour, shows_emissions: [Bool], stops: [Stop]) -> Lis
   for index, is_emitting in shows_emissions {
     invariant every at, status in found { status.is_right(first_hour, shows_emissions, stops, at) }
     invariant 0 <= started <= by_start.size and found.size == index
+    invariant are_numbered(found) and running_hours == found.count(each => each is :running(_))
     invariant every at in 0..started { Int(by_start[at].from) < Int(first_hour) + index }
     invariant if longest is some(other) {
       stops.has(other) and other.is_unbroken(first_hour, shows_emissions, index - 1)

@@ -46,6 +46,10 @@ pub data InForce { number: Int, permit: Permit }
 
 // The latest revision that covers the month, and its number, counting from 1.
 pub fn Revisions.in_force(self, month: YearMonth) -> InForce {
+  claim @permits.get(result.number - 1) == result.permit
+  claim if result.permit.from is some(from) { from <= month }
+  claim every later in @permits[result.number..] { later.from is some(from) and month < from }
+
   index = @permits.find_last_where(permit => (permit.from else month) <= month)
     else panic("the first revision covers every month")
   InForce { number: index + 1, permit: @permits[index] }
