@@ -38,11 +38,29 @@ pub fn Hour.since(self, earlier: Hour) -> Int { Int(self) - Int(earlier) }
 // The hours from `from` up to, but not including, `until`.
 pub data Span { from: Hour, until: Hour }
 
+pub spec fn start_of(month: YearMonth) -> Int { 24 * time.epoch_day(month.first_day()) }
+
+pub spec fn end_of(month: YearMonth) -> Int { 24 * (time.epoch_day(month.last_day()) + 1) }
+
+// Each hour is in its own month's span and in no other, so none is lost or counted twice.
+pub proof fn months_divide_the_hours(hour: Hour, month: YearMonth) {
+  claim (Int(hour) < start_of(month)) == (hour.month() < month)
+  claim (Int(hour) >= end_of(month)) == (hour.month() > month)
+
+  time.date_round_trip_from_day(Int(hour).floor_div(24))
+  time.epoch_day_is_monotonic(time.date(hour.start()), month.first_day())
+  time.epoch_day_is_monotonic(month.last_day(), time.date(hour.start()))
+}
+
 pub fn Span.of_month(month: YearMonth) -> Span {
+  claim Int(result.from) == start_of(month) and Int(result.until) == end_of(month)
+
   from = Hour.containing(month.first_day().start_of_day())
   Span { from, until: from.plus(24 * month.last_day().day) }
 }
 
 pub fn add_months(month: YearMonth, count: Int) -> YearMonth {
+  claim month.months_until(result) == count
+
   month.plus_months(count) else panic("the service's months are far from the years 0 and 9999")
 }

@@ -4,11 +4,66 @@ import time { YearMonth }
 import ./allowance { Month, Run }
 import ./calendar { Hour, Span }
 import ./ledger { Figure, Ledger, Totals }
+import ./permit { Revisions }
 import ./report { BoilerTotals, Summary }
 import ./state { State }
 
+// The total of a boiler's figures for a month, as an inspector is shown them. The functions that
+// it calls have optional results, since a proof can add up only those that it needn't show to
+// return.
+spec fn boiler_grams(state: State, boiler: Text, month: YearMonth, now: Hour) -> Int {
+  if boiler.size > Size.max_items() { return 0 }
+  hours = state.ledger(boiler, now) else return 0
+  revisions = state.supplied_revisions() else return 0
+  figures = figures_so_far(hours, month, revisions, now) else return 0
+  figures.sum(figure => figure.kg().units)
+}
+
+// Returns none if the month hasn't begun.
+fn figures_so_far(
+  hours: Ledger,
+  month: YearMonth,
+  revisions: Revisions,
+  now: Hour,
+) -> List<Figure>? {
+  claim (result is none) == (Int(now) < calendar.start_of(month))
+  claim if result is some(figures) { figures == hours.month(month, revisions) }
+
+  proof calendar.months_divide_the_hours(now, month)
+  if month > now.month() { none } else { hours.month(month, revisions) }
+}
+
+pub spec fn emitted_grams(state: State, month: YearMonth, now: Hour) -> Int {
+  state.boiler_names().sum(boiler => boiler_grams(state, boiler, month, now))
+}
+
+// Whether `each` has every boiler's figures, the hours still to come and the cap in force.
+pub spec fn is_complete(each: Month, state: State, now: Hour) -> Bool {
+  each.emitted_kg.units == emitted_grams(state, each.month, now)
+    and state.supplied_revisions() is some(revisions)
+    and is_framed(each, revisions, now)
+}
+
+spec fn is_framed(each: Month, revisions: Revisions, now: Hour) -> Bool {
+  (start, end) = (calendar.start_of(each.month), calendar.end_of(each.month))
+  Int(each.hours_left.from) == min(max(start, Int(now)), end)
+    and Int(each.hours_left.until) == end
+    and each.cap_kg == revisions.in_force(each.month).permit.cap_kg
+}
+
+// Whether these are just the months from the eleventh before `first` through `last`, in order.
+pub spec fn are_consecutive(months: [Month], first: YearMonth, last: YearMonth) -> Bool {
+  months.size == first.months_until(last) + 12
+    and every at, each in months { first.months_until(each.month) == at - 11 }
+}
+
 // The months that the windows ending from `first` through `last` are made of.
 pub fn window_months(state: State, first: YearMonth, last: YearMonth, now: Hour) -> List<Month> {
+  claim if succeeds { are_consecutive(result, first, last) }
+  claim if succeeds {
+    every each in result { is_complete(each, state, now) }
+  }
+
   total_months(state, first, last, now, (_, _, _) => {})
 }
 
@@ -20,24 +75,53 @@ fn total_months(
   now: Hour,
   visit: fn(Str, YearMonth, [Figure]),
 ) -> List<Month> {
-  revisions = state.revisions()
-  var months = calendar.add_months(first, -11).through(last).map(month => {
-    span = Span.of_month(month)
-    hours_left = Span { ..span, from: min(max(span.from, now), span.until) }
-    Month { month, emitted_kg: 0, hours_left, cap_kg: revisions.in_force(month).permit.cap_kg }
-  })
+  claim if succeeds { are_consecutive(result, first, last) }
+  claim if succeeds {
+    every each in result { is_complete(each, state, now) }
+  }
 
-  for boiler in state.boiler_names() {
-    hours = Ledger(state.history(boiler, now) else panic("a listed boiler has a history"))
-    for edit each in months {
-      if each.month > now.month() { break }
-      figures = hours.month(each.month, revisions)
+  revisions = state.revisions()
+  var months = empty_months(revisions, first, last, now)
+  spec empty = months
+  names = state.boiler_names()
+  for done, boiler in names {
+    invariant months.size == empty.size
+    invariant every at, each in months {
+      each == Month { ..empty[at], emitted_kg: each.emitted_kg }
+        and each.emitted_kg.units
+          == names[..done].sum(name => boiler_grams(state, name, each.month, now))
+    }
+
+    hours = state.ledger(boiler, now) else panic("a listed boiler has a history")
+    spec earlier = months
+    for index, edit each in months {
+      invariant months.size == earlier.size
+      invariant every at, other in months {
+        other == Month { ..earlier[at], emitted_kg: other.emitted_kg }
+          and other.emitted_kg.units
+            == earlier[at].emitted_kg.units
+              + if at < index { boiler_grams(state, boiler, other.month, now) } else { 0 }
+      }
+
+      figures = figures_so_far(hours, each.month, revisions, now) else continue
       each.emitted_kg += figures.sum(figure => figure.kg())
       if not figures.is_empty() { visit(boiler, each.month, figures) }
     }
   }
 
   months
+}
+
+fn empty_months(revisions: Revisions, first: YearMonth, last: YearMonth, now: Hour) -> List<Month> {
+  claim are_consecutive(result, first, last)
+  claim every each in result { each.emitted_kg == 0 and is_framed(each, revisions, now) }
+
+  List.filled_by(first.months_until(last) + 12, at => {
+    month = calendar.add_months(first, at - 11)
+    span = Span.of_month(month)
+    hours_left = Span { ..span, from: min(max(span.from, now), span.until) }
+    Month { month, emitted_kg: 0, hours_left, cap_kg: revisions.in_force(month).permit.cap_kg }
+  })
 }
 
 // The month that ends the last window with `month` or any of the runs in it.

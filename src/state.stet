@@ -6,7 +6,7 @@ import server/store
 import ./allowance { Run }
 import ./calendar { Hour }
 import ./calibration { Calibration, FailedCheck }
-import ./ledger { Figure, History, Levels }
+import ./ledger { Figure, History, Ledger, Levels }
 import ./operation { Stop }
 import ./permit { Permit, Revisions }
 import ./records { Boiler, Channel, Check, Entry, Plan, Reading, Revocable, Shutdown }
@@ -119,11 +119,17 @@ fn is_added_or_withdrawn<T: Equal>(before: Revocable<T>?, after: Revocable<T>?) 
 
 // Fails with 409 until a permit has been supplied, since nothing can be worked out without one.
 pub fn State.revisions(self) -> Revisions {
-  if @permits.size() == 0 {
-    fail error.conflict("the permit hasn't been supplied", code: "no_permit")
+  @supplied_revisions()
+    else fail error.conflict("the permit hasn't been supplied", code: "no_permit")
+}
+
+pub fn State.supplied_revisions(self) -> Revisions? {
+  claim if result is some(found) {
+    found.permits == @permits.entries().map(((_, row)) => row.record)
   }
 
-  Revisions { permits: @permits.all().map(row => row.value().record) }
+  if @permits.size() == 0 { return none }
+  Revisions { permits: @permits.all().to_list().map(((_, row)) => row.record) }
 }
 
 pub fn State.boiler(self, name: Str) -> Boiler? {
@@ -131,10 +137,22 @@ pub fn State.boiler(self, name: Str) -> Boiler? {
 }
 
 pub fn State.boiler_names(self) -> List<Text> {
+  // Each registered boiler is listed once.
+  claim every ((name, _), _) in @boilers.entries() { result.has(name) }
+  claim every name in result {
+    any (key, _) in @boilers.entries() { key.0 == name }
+  }
+
+  claim every later in 0..result.size {
+    every earlier in 0..later { result[earlier] != result[later] }
+  }
+
   var names = @boilers.all().keys().map(((name, _)) => name)
   names.dedup()
   names
 }
+
+pub fn State.ledger(self, name: Str, now: Hour) -> Ledger? { Ledger(try @history(name, now)) }
 
 // A boiler's records for the hours before `now`, or none if there's no such boiler.
 pub fn State.history(self, name: Str, now: Hour) -> History? {

@@ -5,7 +5,7 @@ import time { YearMonth }
 import server/http { Request, SignedIn }
 import server/verbs { Verbs }
 import ../calendar { GivenMonth, Hour }
-import ../ledger { Figure, Ledger, Totals }
+import ../ledger { Figure, Totals }
 import ../state { database }
 
 pub fn add_routes(edit router: http.Router<Text>) {
@@ -17,7 +17,7 @@ data BoilerMonth is Json { month: YearMonth, totals: Totals, hours: List<Figure>
 fn show_month(_: SignedIn<Text>, request: Request, boiler: Str, month: GivenMonth) -> BoilerMonth {
   now = Hour.containing(Clock.now())
   database.read(request, state => {
-    hours = Ledger(error.found(state.history(boiler, now))).month(month, state.revisions())
+    hours = error.found(state.ledger(boiler, now)).month(month, state.revisions())
     BoilerMonth { month, totals: Totals.of(hours), hours }
   })
 }

@@ -7,7 +7,7 @@ import server/http { Request, Response, SignedIn }
 import server/verbs { Verbs }
 import ../access
 import ../calendar { GivenMonth, Hour }
-import ../ledger { Figure, Ledger }
+import ../ledger { Figure }
 import ../plant { Draft }
 import ../records { Entry, Numbered, Stamp }
 import ../report { Amendment, Correction, Summary }
@@ -132,7 +132,7 @@ fn show_hours(_: SignedIn<Text>, request: Request, month: GivenMonth, boiler: St
   now = Hour.containing(Clock.now())
   database.read(request, state => {
     check_filed(state, month)
-    current = Ledger(error.found(state.history(boiler, now))).month(month, state.revisions())
+    current = error.found(state.ledger(boiler, now)).month(month, state.revisions())
     filings = state.filings(month, boiler)
     ReportHours {
       filed: filings[0],
