@@ -45,10 +45,17 @@ pub data PlanIndexes { until: store.Index<Hour> }
 
 pub PlanIndexes is store.Indexes<Int, Revocable<Plan>> {
   fn add_keys(edit self, _number: Int, row: Revocable<Plan>) {
-    if row.withdrawn is none and row.record.runs.max_by(run => run.until) is some(last) {
-      @until.add(last.until)
-    }
+    if held_until(row) is some(until) { @until.add(until) }
   }
+}
+
+fn held_until(plan: Revocable<Plan>) -> Hour? {
+  claim every now: Hour {
+    is_unfinished(plan, now) == (result is some(until) and until > now)
+  }
+
+  if plan.withdrawn is not none { return none }
+  plan.record.runs.max_by(run => run.until)?.until
 }
 
 pub const database = saved_state.Database<State>.new()
@@ -195,10 +202,64 @@ fn State.stops(self, boiler: Str) -> List<Stop> {
   })
 }
 
+// The runs of every plan that hasn't been withdrawn.
+pub spec fn State.adopted_runs(self) -> [Run] {
+  @plans.entries().flat_map(((_, row)) => if row.withdrawn is none { row.record.runs } else { [] })
+}
+
 // The adopted runs that have hours still to come.
 pub fn State.unfinished_runs(self, now: Hour) -> List<Run> {
-  plans = @plans.all_by(it => it.until).after(now).values()
+  claim result == @adopted_runs().filter(run => run.until > now)
+
+  numbers = in_order(@unfinished_plans(now))
+  spec unfinished = @plans.entries().filter(((_, row)) => is_unfinished(row, now))
+  prove every number in numbers { @plans.row(number) is some(row) and is_unfinished(row, now) }
+  prove every (number, _) in unfinished { numbers.has(number) }
+  prove numbers == unfinished.map(entry => entry.0) by {
+    same_members_sorted(numbers, unfinished.map(entry => entry.0), (a, b) => a < b)
+  }
+
+  plans = numbers.map(number => @plans.get(number) else panic("an indexed plan is stored"))
+  prove plans == unfinished.map(entry => entry.1)
+  proof finished_plans_add_nothing(@plans.entries(), now)
   plans.flat_map(plan => plan.record.runs.filter(run => run.until > now))
+}
+
+fn State.unfinished_plans(self, now: Hour) -> List<Int> {
+  claim every number in result {
+    @plans.row(number) is some(row) and held_until(row) is some(until) and until > now
+  }
+
+  claim every (number, row) in @plans.entries() {
+    if held_until(row) is some(until) and until > now { result.has(number) }
+  }
+
+  @plans.all_by(it => it.until).after(now).keys()
+}
+
+// An index doesn't promise to give each row only once.
+fn in_order(numbers: [Int]) -> List<Int> {
+  claim result.strictly_sorted((a, b) => a < b)
+  claim every number in result { numbers.has(number) }
+  claim every number in numbers { result.has(number) }
+
+  var sorted = numbers.sorted()
+  sorted.dedup()
+  sorted
+}
+
+spec fn is_unfinished(plan: Revocable<Plan>, now: Hour) -> Bool {
+  plan.withdrawn is none and any run in plan.record.runs { run.until > now }
+}
+
+proof fn finished_plans_add_nothing(plans: [(Int, Revocable<Plan>)], now: Hour) {
+  claim plans
+      .filter(((_, row)) => is_unfinished(row, now))
+      .map(entry => entry.1)
+      .flat_map(plan => plan.record.runs.filter(run => run.until > now))
+    == plans
+      .flat_map(((_, row)) => if row.withdrawn is none { row.record.runs } else { [] })
+      .filter(run => run.until > now)
 }
 
 // A boiler's hours in a month's report, and then in each of its amendments.
