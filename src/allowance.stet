@@ -30,14 +30,22 @@ pub proof fn a_divided_run_adds_up(run: Run, from: Hour, middle: Hour, until: Ho
 pub data Month { month: YearMonth, emitted_kg: Kg, hours_left: Span, cap_kg: Cap }
 
 fn Month.planned_kg(self, runs: [Run]) -> Kg {
-  claim result.units == runs.sum(run => run.kg_per_hour.units * run.hours_during(@hours_left))
+  claim result.units == grams_between(runs, Int(@hours_left.from), Int(@hours_left.until))
 
   runs.sum(run => run.kg_during(@hours_left))
 }
 
-spec fn Run.hours_during(self, span: Span) -> Int {
-  (from, until) = (max(@from, span.from), min(@until, span.until))
-  if from < until { Int(until) - Int(from) } else { 0 }
+pub spec fn grams_between(runs: [Run], from: Int, until: Int) -> Int {
+  runs.sum(run => run.grams_between(from, until))
+}
+
+spec fn Run.grams_between(self, from: Int, until: Int) -> Int {
+  (start, end) = (max(Int(@from), from), min(Int(@until), until))
+  if start < end { @kg_per_hour.units * (end - start) } else { 0 }
+}
+
+pub spec fn Month.grams(self, runs: [Run]) -> Int {
+  @emitted_kg.units + grams_between(runs, Int(@hours_left.from), Int(@hours_left.until))
 }
 
 // A month, and the twelve that end with it. `remaining_kg` is negative if they pass the cap.
@@ -53,12 +61,11 @@ pub data Window {
 pub Window is Json
 
 // The grams that the twelve months ending at `months[last]` leave of their cap.
-spec fn grams_left(months: [Month], runs: [Run], last: Int) -> Int {
+pub spec fn grams_left(months: [Month], runs: [Run], last: Int) -> Int {
   require 11 <= last < months.size
 
   twelve = months[last - 11..last + 1]
-  months[last].cap_kg.units
-    - twelve.sum(each => each.emitted_kg.units + each.planned_kg(runs).units)
+  months[last].cap_kg.units - twelve.sum(each => each.grams(runs))
 }
 
 // The window that ends with each of the consecutive `months`, from the twelfth on.

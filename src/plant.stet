@@ -37,6 +37,14 @@ pub spec fn emitted_grams(state: State, month: YearMonth, now: Hour) -> Int {
   state.boiler_names().sum(boiler => boiler_grams(state, boiler, month, now))
 }
 
+pub proof fn nothing_is_emitted_ahead(state: State, month: YearMonth, now: Hour) {
+  require month > now.month()
+
+  claim emitted_grams(state, month, now) == 0
+
+  prove every boiler in state.boiler_names() { boiler_grams(state, boiler, month, now) == 0 }
+}
+
 // Whether `each` has every boiler's figures, the hours still to come and the cap in force.
 pub spec fn is_complete(each: Month, state: State, now: Hour) -> Bool {
   each.emitted_kg.units == emitted_grams(state, each.month, now)
@@ -126,9 +134,17 @@ fn empty_months(revisions: Revisions, first: YearMonth, last: YearMonth, now: Ho
 
 // The month that ends the last window with `month` or any of the runs in it.
 pub fn last_window(runs: [Run], month: YearMonth) -> YearMonth {
+  claim is_past_all(result, runs, month)
+
   var last = month
   for run in runs { last = max(last, run.until.plus(-1).month()) }
   calendar.add_months(last, 11)
+}
+
+// Whether no window that ends after `last` has `month` or an hour of any of the runs in it.
+pub spec fn is_past_all(last: YearMonth, runs: [Run], month: YearMonth) -> Bool {
+  month.months_until(last) >= 11
+    and every run in runs { run.until.plus(-1).month().months_until(last) >= 11 }
 }
 
 // What a month's report would say today, and how many of its hours aren't filed as they now stand.

@@ -8,13 +8,11 @@ import server/verbs { Verbs }
 import ../access
 import ../allowance { Verdict }
 import ../calendar { Hour }
-import ../plant
+import ../planning
 import ../records { Numbered, Plan, PlanName, Revocable, Runs }
-import ../state { database, State }
+import ../state { database }
 import ./inputs { Explained, Paging }
 import ./slow
-
-const max_unfinished_runs = 10_000
 
 pub fn add_routes(edit router: http.Router<Text>) {
   router.read("GET /plans", list)
@@ -37,31 +35,9 @@ fn list(_: SignedIn<Text>, request: Request, paging: Paging) -> Plans {
 
 data Proposal is Json { name: PlanName, runs: Runs }
 
-// Judges the proposal on top of the plans that are already adopted.
-fn Proposal.verdict(self, state: State, now: Hour) -> Verdict {
-  for index, run in @runs {
-    boiler = state.boiler(run.boiler)
-      else fail error.conflict("runs[{index}] is for an unknown boiler", code: "no_boiler")
-    if run.from < now or run.from < boiler.first_hour {
-      fail error.conflict(
-        "runs[{index}] starts in the past, or before its boiler's first hour",
-        code: "too_early",
-      )
-    }
-  }
-
-  runs = state.unfinished_runs(now) + @runs
-  if runs.size > max_unfinished_runs {
-    fail error.conflict("at most {max_unfinished_runs} runs can be planned", code: "too_many")
-  }
-
-  last = plant.last_window(runs, now.month())
-  allowance.judge(plant.window_months(state, now.month(), last, now), runs)
-}
-
 fn try_out(_: SignedIn<Text>, request: Request, proposal: Proposal) -> Verdict {
   now = Hour.containing(Clock.now())
-  database.read(request, state => proposal.verdict(state, now))
+  database.read(request, state => planning.verdict(state, proposal.runs, now))
 }
 
 data Refusal is Json { error: Text, message: Text, verdict: Flat<Verdict> }
@@ -69,11 +45,11 @@ data Refusal is Json { error: Text, message: Text, verdict: Flat<Verdict> }
 // The verdict is on the very state that the plan is added to, so two plans can't both take the same
 // allowance.
 fn adopt(caller: SignedIn<Text>, request: Request, proposal: Proposal) -> Response {
-  prepared = slow.prepare(request, (state, now) => proposal.verdict(state, now))
+  prepared = slow.prepare(request, (state, now) => planning.verdict(state, proposal.runs, now))
   database.write(request, caller, (state, tx) => {
     recorded = access.authorize(tx, :operate)
     now = Hour.containing(tx.now)
-    verdict = prepared.if_current(state, now) else proposal.verdict(state, now)
+    verdict = prepared.if_current(state, now) else planning.verdict(state, proposal.runs, now)
     tightest = verdict.tightest
     if not verdict.fits {
       message =

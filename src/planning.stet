@@ -1,0 +1,181 @@
+// Judges proposed runs against the whole plant.
+import error
+import time { YearMonth }
+import ./allowance { Month, Run, Verdict }
+import ./calendar { Hour }
+import ./plant
+import ./records { Runs }
+import ./state { State }
+
+const max_unfinished_runs = 10_000
+
+// Every boiler's figures for a month, and the runs' hours in it that haven't ended.
+spec fn month_grams(state: State, runs: [Run], month: YearMonth, now: Hour) -> Int {
+  from = max(calendar.start_of(month), Int(now))
+  plant.emitted_grams(state, month, now)
+    + allowance.grams_between(runs, from, calendar.end_of(month))
+}
+
+spec fn twelve_month_grams(state: State, runs: [Run], last: YearMonth, now: Hour) -> Int {
+  range_list(0, 12).sum(at => if last.plus_months(at - 11) is some(month) {
+    month_grams(state, runs, month, now)
+  } else {
+    0
+  })
+}
+
+spec fn is_within_cap(state: State, runs: [Run], last: YearMonth, now: Hour) -> Bool {
+  state.supplied_revisions() is some(revisions)
+    and twelve_month_grams(state, runs, last, now) <= revisions.in_force(last).permit.cap_kg.units
+}
+
+// SPEC.md's rule: with every adopted run and the proposed ones, no twelve months that have yet to
+// end would pass their cap, however far off they are.
+pub spec fn would_fit(state: State, proposed: [Run], now: Hour) -> Bool {
+  every last: YearMonth {
+    if last >= now.month() {
+      is_within_cap(state, state.adopted_runs() + proposed, last, now)
+    }
+  }
+}
+
+pub fn verdict(state: State, proposed: Runs, now: Hour) -> Verdict {
+  claim if succeeds { result.fits == would_fit(state, proposed, now) }
+
+  // No hour of a proposal escapes the total by being in the past.
+  claim if succeeds {
+    every run in proposed { run.from >= now }
+  }
+
+  check_runs(state, proposed, now)
+  runs = state.unfinished_runs(now) + proposed
+  if runs.size > max_unfinished_runs {
+    fail error.conflict("at most {max_unfinished_runs} runs can be planned", code: "too_many")
+  }
+
+  last = plant.last_window(runs, now.month())
+  months = plant.window_months(state, now.month(), last, now)
+  proof these_windows_decide(state, proposed, runs, months, last, now)
+  allowance.judge(months, runs)
+}
+
+fn check_runs(state: State, proposed: Runs, now: Hour) {
+  claim if succeeds {
+    every run in proposed { run.from >= now }
+  }
+
+  for index, run in proposed {
+    boiler = state.boiler(run.boiler)
+      else fail error.conflict("runs[{index}] is for an unknown boiler", code: "no_boiler")
+    if run.from < now or run.from < boiler.first_hour {
+      fail error.conflict(
+        "runs[{index}] starts in the past, or before its boiler's first hour",
+        code: "too_early",
+      )
+    }
+  }
+}
+
+proof fn these_windows_decide(
+  state: State,
+  proposed: [Run],
+  runs: [Run],
+  months: [Month],
+  last: YearMonth,
+  now: Hour,
+) {
+  require runs == state.adopted_runs().filter(run => run.until > now) + proposed
+  require plant.is_past_all(last, runs, now.month())
+    and plant.are_consecutive(months, now.month(), last)
+  require every each in months { plant.is_complete(each, state, now) }
+
+  claim would_fit(state, proposed, now)
+    == every at in 11..months.size { allowance.grams_left(months, runs, at) >= 0 }
+
+  prove plant.is_complete(months[11], state, now)
+  prove every month: YearMonth {
+    is_within_cap(state, state.adopted_runs() + proposed, month, now)
+      == is_within_cap(state, runs, month, now)
+  } by {
+    finished_runs_add_nothing(state, state.adopted_runs(), proposed, month, now)
+  }
+
+  prove every at in 11..months.size {
+    months[at].month >= now.month()
+      and is_within_cap(state, runs, months[at].month, now)
+        == (allowance.grams_left(months, runs, at) >= 0)
+  } by {
+    a_window_is_twelve_whole_months(state, runs, months, last, at, now)
+  }
+
+  prove every month: YearMonth {
+    if month > last { is_within_cap(state, runs, month, now) }
+  } by {
+    later_windows_are_empty(state, runs, last, month, now)
+  }
+
+  prove every month: YearMonth {
+    if now.month() <= month <= last { months[now.month().months_until(month) + 11].month == month }
+  }
+}
+
+proof fn finished_runs_add_nothing(
+  state: State,
+  adopted: [Run],
+  proposed: [Run],
+  last: YearMonth,
+  now: Hour,
+) {
+  spec unfinished = adopted.filter(run => run.until > now)
+  claim twelve_month_grams(state, adopted + proposed, last, now)
+    == twelve_month_grams(state, unfinished + proposed, last, now)
+
+  prove every month: YearMonth {
+    month_grams(state, adopted + proposed, month, now)
+      == month_grams(state, unfinished + proposed, month, now)
+  }
+}
+
+proof fn a_window_is_twelve_whole_months(
+  state: State,
+  runs: [Run],
+  months: [Month],
+  last: YearMonth,
+  at: Int,
+  now: Hour,
+) {
+  require plant.are_consecutive(months, now.month(), last) and 11 <= at < months.size
+  require every each in months { plant.is_complete(each, state, now) }
+
+  claim allowance.grams_left(months, runs, at)
+    == months[at].cap_kg.units - twelve_month_grams(state, runs, months[at].month, now)
+
+  prove every each in months {
+    each.grams(runs) == month_grams(state, runs, each.month, now)
+  }
+
+  prove every back in 0..12 {
+    months[at].month.plus_months(back - 11) == months[at - 11 + back].month
+  }
+}
+
+proof fn later_windows_are_empty(
+  state: State,
+  runs: [Run],
+  last: YearMonth,
+  later: YearMonth,
+  now: Hour,
+) {
+  require plant.is_past_all(last, runs, now.month()) and later > last
+
+  claim twelve_month_grams(state, runs, later, now) == 0
+
+  prove every month: YearMonth {
+    if month.months_until(last) < 11 { month_grams(state, runs, month, now) == 0 }
+  } by {
+    plant.nothing_is_emitted_ahead(state, month, now)
+    prove every run in runs { Int(run.until) <= calendar.start_of(month) } by {
+      calendar.months_divide_the_hours(run.until.plus(-1), month)
+    }
+  }
+}
