@@ -92,7 +92,7 @@ fn row_of<T: Copy + Owned>(logged: Logged<T>) -> Revocable<T> {
 
 // Each boiler and each reading is stored as a correction to an earlier version.
 fn stored(world: World) -> State {
-  var state = State {}
+  var state = State()
   for i, record in world.permits { state.permits.put(i + 1, Entry { record, recorded }) }
   for BoilerLog { name, boiler, readings, checks, shutdowns } in world.boilers {
     mistaken = Boiler { first_hour: first + 5, potential_concentration: 7, potential_flow: 7 }

@@ -39,12 +39,23 @@ pub spec fn would_fit(state: State, proposed: [Run], now: Hour) -> Bool {
   }
 }
 
-pub fn verdict(state: State, proposed: Runs, now: Hour) -> Verdict {
-  claim if succeeds { result.fits == would_fit(state, proposed, now) }
+// A verdict, with what it was on. Only `judge` makes one, and a plan can't be saved without one.
+pub type Judgment {
+  pub readonly runs: Runs,
+  pub readonly verdict: Verdict,
+  pub readonly now: Hour,
+  pub readonly edition: Int,
+  pub readonly state: ProofOnly<State>,
+}
+  claim @verdict.fits == would_fit(@state, @runs, @now)
+  claim @edition == @state.edition
 
   // No hour of a proposal escapes the total by being in the past.
+  claim every run in @runs { run.from >= @now }
+
+pub fn judge(state: State, proposed: Runs, now: Hour) -> Judgment {
   claim if succeeds {
-    every run in proposed { run.from >= now }
+    result.runs == proposed and result.now == now and identical(result.state, state)
   }
 
   check_runs(state, proposed, now)
@@ -56,7 +67,8 @@ pub fn verdict(state: State, proposed: Runs, now: Hour) -> Verdict {
   last = plant.last_window(runs, now.month())
   months = plant.window_months(state, now.month(), last, now)
   proof these_windows_decide(state, proposed, runs, months, last, now)
-  allowance.judge(months, runs)
+  verdict = allowance.judge(months, runs)
+  Judgment { runs: proposed, verdict, now, edition: state.edition, state: proof_only(state) }
 }
 
 fn check_runs(state: State, proposed: Runs, now: Hour) {

@@ -9,7 +9,11 @@ import ./calibration { Calibration, FailedCheck }
 import ./ledger { Figure, History, Ledger, Levels }
 import ./operation { Stop }
 import ./permit { Permit, Revisions }
-import ./records { Boiler, Channel, Check, Entry, Plan, Reading, Revocable, Shutdown }
+import ./planning { Judgment }
+import ./records {
+  Boiler, Channel, Check, Entry, Numbered, Plan, PlanName, Reading, Reason, Revocable, Shutdown,
+  Stamp,
+}
 import ./report { Amendment, Summary }
 import ./roles { may }
 
@@ -26,7 +30,9 @@ pub type State {
   pub checks: store.Table<(Text, Int), Revocable<Check>> = store.Table(),
   pub shutdowns: store.Table<(Text, Int), Revocable<Shutdown>> = store.Table(),
 
-  pub plans: store.Table<Int, Revocable<Plan>, store.InMemory, PlanIndexes> = store.Table(),
+  // Other modules add to these through `adopt`, which takes a verdict.
+  pub readonly plans: store.Table<Int, Revocable<Plan>, store.InMemory, PlanIndexes> =
+    store.Table(),
 
   pub reports: store.Table<YearMonth, Entry<Summary>> = store.Table(),
   pub amendments: store.Table<(YearMonth, Int), Entry<Amendment>> = store.Table(),
@@ -39,6 +45,8 @@ pub type State {
 }
 
 pub State is store.Tables
+
+pub fn State.new() -> State { State {} }
 
 // When each plan that hasn't been withdrawn ends.
 pub data PlanIndexes { until: store.Index<Hour> }
@@ -200,6 +208,42 @@ fn State.stops(self, boiler: Str) -> List<Stop> {
     if row.withdrawn is not none { return none }
     some(Stop { number, from: row.record.from, until: row.record.until })
   })
+}
+
+// The only way to add a plan. It panics if anything has been saved since the judgment was made, or
+// another hour has ended.
+pub fn State.adopt(
+  edit self,
+  name: PlanName,
+  judgment: Judgment,
+  recorded: Stamp,
+) -> Numbered<Plan> {
+  require judgment.edition == @edition and judgment.now == Hour.containing(recorded.at)
+  proved require planning.would_fit(judgment.state, judgment.runs, judgment.now)
+
+  claim @plans.differs_only_at(old @plans, result.number)
+  claim @plans.row(result.number) is some(saved) and saved.record.runs == judgment.runs
+
+  number = @plans.size() + 1
+  row = Revocable {
+    record: Plan { name, runs: judgment.runs, tightest: judgment.verdict.tightest },
+    recorded,
+  }
+
+  @plans.insert(number, row)
+  @edition += 1  // A second plan in the same change has to be judged on top of this one.
+  row.numbered(number)
+}
+
+pub fn State.withdraw_plan(
+  edit self,
+  number: Int,
+  reason: Reason,
+  recorded: Stamp,
+) -> Numbered<Plan> {
+  row = error.found(@plans.get(number)).withdraw(reason, recorded)
+  @plans.put(number, row)
+  row.numbered(number)
 }
 
 // The runs of every plan that hasn't been withdrawn.

@@ -1,6 +1,8 @@
 // These tests break each rule in `State.rules` on purpose. The routes never do, so nothing else
 // would notice if a rule were weakened or removed.
 import format { Flat }
+import sim
+import tasks
 import ./allowance { Window }
 import ./records { Stamp }
 import ./report { Correction }
@@ -94,4 +96,38 @@ fn plan_leaving(remaining_kg: Kg) -> Revocable<Plan> {
 test "a plan is adopted only if it was found to fit" {
   expect is_allowed(:operator, state => state.plans.put(1, plan_leaving(0)))
   expect not is_allowed(:operator, state => state.plans.put(1, plan_leaving(-0.001)))
+}
+
+// A plant with a cap of 9 kg, whose boiler starts in `hour`.
+fn new_plant() -> State {
+  permit = Permit { from: none, cap_kg: 9, availability_hours: 1, lookback_hours: 1, tiers: [] }
+  boiler = Boiler { first_hour: hour, potential_concentration: 1, potential_flow: 1 }
+  var state = State()
+  state.permits.put(1, Entry { record: permit, recorded })
+  state.boilers.put(("b", 1), Entry { record: boiler, recorded })
+  state
+}
+
+// Whether a judgment that's made in `hour` can be adopted this many times, after the delay.
+fn can_adopt(times: Int, delay: Duration) -> Bool {
+  tasks.isolated(() => {
+    var state = new_plant()
+    run = Run { boiler: "b", from: hour + 5, until: hour + 6, kg_per_hour: 9 }
+    judgment = planning.judge(state, [run], hour)
+    if not judgment.verdict.fits { return false }
+    for _ in 0..times {
+      _ = state.adopt("order", judgment, Stamp { by: "ann", at: hour.start() + delay })
+    }
+
+    true
+  }) catch tasks.StopReport(_) {
+    false
+  }
+}
+
+test "a judgment can't be used twice, or once its hour has ended" {
+  expect can_adopt(1, 59m)
+  sim.allow_panics(2)
+  expect not can_adopt(2, 0s)
+  expect not can_adopt(1, 1h)
 }

@@ -1,6 +1,5 @@
 // Production plans. An adopted plan holds its share of the allowance until its hours have passed,
 // or it's withdrawn.
-import error
 import format { Flat }
 import json { Json }
 import server/http { Request, Response, SignedIn }
@@ -9,7 +8,7 @@ import ../access
 import ../allowance { Verdict }
 import ../calendar { Hour }
 import ../planning
-import ../records { Numbered, Plan, PlanName, Revocable, Runs }
+import ../records { Numbered, Plan, PlanName, Runs }
 import ../state { database }
 import ./inputs { Explained, Paging }
 import ./slow
@@ -37,7 +36,7 @@ data Proposal is Json { name: PlanName, runs: Runs }
 
 fn try_out(_: SignedIn<Text>, request: Request, proposal: Proposal) -> Verdict {
   now = Hour.containing(Clock.now())
-  database.read(request, state => planning.verdict(state, proposal.runs, now))
+  database.read(request, state => planning.judge(state, proposal.runs, now).verdict)
 }
 
 data Refusal is Json { error: Text, message: Text, verdict: Flat<Verdict> }
@@ -45,11 +44,12 @@ data Refusal is Json { error: Text, message: Text, verdict: Flat<Verdict> }
 // The verdict is on the very state that the plan is added to, so two plans can't both take the same
 // allowance.
 fn adopt(caller: SignedIn<Text>, request: Request, proposal: Proposal) -> Response {
-  prepared = slow.prepare(request, (state, now) => planning.verdict(state, proposal.runs, now))
+  prepared = slow.prepare(request, (state, now) => planning.judge(state, proposal.runs, now))
   database.write(request, caller, (state, tx) => {
     recorded = access.authorize(tx, :operate)
     now = Hour.containing(tx.now)
-    verdict = prepared.if_current(state, now) else planning.verdict(state, proposal.runs, now)
+    judgment = prepared.if_current(state, now) else planning.judge(state, proposal.runs, now)
+    verdict = judgment.verdict
     tightest = verdict.tightest
     if not verdict.fits {
       message =
@@ -58,22 +58,13 @@ fn adopt(caller: SignedIn<Text>, request: Request, proposal: Proposal) -> Respon
       return http.json(409, json.encode(refusal))
     }
 
-    number = state.plans.size() + 1
-    row = Revocable {
-      record: Plan { name: proposal.name, runs: proposal.runs, tightest },
-      recorded,
-    }
-
-    state.plans.insert(number, row)
-    http.json_of(201, row.numbered(number))
+    http.json_of(201, state.adopt(proposal.name, judgment, recorded))
   })
 }
 
 fn withdraw(caller: SignedIn<Text>, request: Request, number: Int, sent: Explained) -> Response {
   database.write(request, caller, (state, tx) => {
     recorded = access.authorize(tx, :operate)
-    row = error.found(state.plans.get(number)).withdraw(sent.reason, recorded)
-    state.plans.put(number, row)
-    http.json_of(200, row.numbered(number))
+    http.json_of(200, state.withdraw_plan(number, sent.reason, recorded))
   })
 }

@@ -31,7 +31,9 @@ pub fn Prepared.if_current(take self, state: State, now: Hour) -> T? {
 
 test "an answer is used only for the records and the hour that it was worked out from" {
   prepared = Prepared { edition: 0, now: 7, answer: some(1) }
-  expect prepared.if_current(State {}, 7) == 1
-  expect prepared.if_current(State {}, 8) is none
-  expect prepared.if_current(State { edition: 1 }, 7) is none
+  var state = State()
+  expect prepared.if_current(state, 7) == 1
+  expect prepared.if_current(state, 8) is none
+  state.edition = 1
+  expect prepared.if_current(state, 7) is none
 }
