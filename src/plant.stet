@@ -120,7 +120,13 @@ fn total_months(
   months
 }
 
-fn empty_months(revisions: Revisions, first: YearMonth, last: YearMonth, now: Hour) -> List<Month> {
+// Like `window_months`, but with nothing emitted.
+pub fn empty_months(
+  revisions: Revisions,
+  first: YearMonth,
+  last: YearMonth,
+  now: Hour,
+) -> List<Month> {
   claim are_consecutive(result, first, last)
   claim every each in result { each.emitted_kg == 0 and is_framed(each, revisions, now) }
 

@@ -10,12 +10,14 @@ import ./ledger { Figure, History, Ledger, Levels }
 import ./operation { Stop }
 import ./permit { Permit, Revisions }
 import ./planning { Judgment }
+import ./plant
 import ./records {
   Boiler, Channel, Check, Entry, Numbered, Plan, PlanName, Reading, Reason, Revocable, Shutdown,
   Stamp,
 }
 import ./report { Amendment, Summary }
 import ./roles { may }
+import ./units { Kg }
 
 pub type State {
   pub permits: store.Table<Int, Entry<Permit>> = store.Table(),
@@ -123,7 +125,26 @@ pub State is saved_state.Stored {
       plans.all_new_values(before.plans, row => row.record.tightest.remaining_kg, kg => kg >= 0)
     kept_cap = tx.keeps_rule("a plan is adopted only if it was found to fit", is_within_cap)
     proved require kept_cap
+
+    // A verdict is worked out ahead of its change, which no proof follows. So this adds the runs up
+    // again as they're saved. Doing the same for the boilers' figures would take too long.
+    has_every_run = plans.all_new_values(
+      before.plans,
+      row => row.record.tightest.remaining_kg,
+      kg => {
+        after.left_by_runs_alone(Hour.containing(tx.now)) is some(left) and kg <= left
+      },
+    )
+    tx.guard_rule("a plan's verdict leaves room for every adopted run", has_every_run)
   }
+}
+
+// The least that the adopted runs leave of the cap in any twelve months that have yet to end.
+fn State.left_by_runs_alone(self, now: Hour) -> Kg? {
+  runs = @unfinished_runs(now)
+  last = plant.last_window(runs, now.month())
+  months = plant.empty_months(try @supplied_revisions(), now.month(), last, now)
+  allowance.judge(months, runs).tightest.remaining_kg
 }
 
 fn is_added_or_withdrawn<T: Equal>(before: Revocable<T>?, after: Revocable<T>?) -> Bool {

@@ -28,11 +28,31 @@ const failure = Revocable {
   recorded,
 }
 
+// A plant with a cap of 9 kg, whose boiler starts in `hour`.
+fn new_plant() -> State {
+  var state = State()
+  state.permits.put(1, Entry { record: first_permit, recorded })
+  state.boilers.put(("b", 1), boiler_from(hour))
+  state
+}
+
+const first_permit = Permit {
+  from: none,
+  cap_kg: 9,
+  availability_hours: 1,
+  lookback_hours: 1,
+  tiers: [],
+}
+
+fn boiler_from(first_hour: calendar.GivenHour) -> Entry<Boiler> {
+  Entry { record: Boiler { first_hour, potential_concentration: 1, potential_flow: 1 }, recorded }
+}
+
 // Whether the rules let this role make the edit, in a plant that has filed and amended a report.
 fn is_allowed(role: Role, make_edit: fn(edit State)) -> Bool {
   correction = Correction { change_kg: 0, changed_hours: 2, summary: Flat(summary) }
   amendment = Amendment { reason: "audit", correction: Flat(correction) }
-  var before = State {}
+  var before = new_plant()
   before.readings.put(("b", hour, 1), reading)
   before.checks.put(("b", 1), failure)
   before.checks.put(("b", 2), failure.withdraw("mistake", recorded))
@@ -40,7 +60,7 @@ fn is_allowed(role: Role, make_edit: fn(edit State)) -> Bool {
   before.amendments.put((month, 1), Entry { record: amendment, recorded })
   before.filed_hours.put((month, 0), Map())
 
-  var after = copy before, tx = saved_state.fake_tx("ann", Moment.epoch(), role.rank)
+  var after = copy before, tx = saved_state.fake_tx("ann", hour.start(), role.rank)
   make_edit(edit after)
   saved_state.run_rules(before, after, edit tx)
   tx.broken_rule is none
@@ -98,14 +118,29 @@ test "a plan is adopted only if it was found to fit" {
   expect not is_allowed(:operator, state => state.plans.put(1, plan_leaving(-0.001)))
 }
 
-// A plant with a cap of 9 kg, whose boiler starts in `hour`.
-fn new_plant() -> State {
-  permit = Permit { from: none, cap_kg: 9, availability_hours: 1, lookback_hours: 1, tiers: [] }
-  boiler = Boiler { first_hour: hour, potential_concentration: 1, potential_flow: 1 }
-  var state = State()
-  state.permits.put(1, Entry { record: permit, recorded })
-  state.boilers.put(("b", 1), Entry { record: boiler, recorded })
-  state
+// A plan of one hour, which says that it's the only one.
+fn lone_plan(start: Str, kg: Kg) -> Revocable<Plan> {
+  from = Hour.read("{start}:00:00Z") else panic("that isn't an hour")
+  var plan = plan_leaving(9 - kg)
+  plan.record.runs = [Run { boiler: "b", from, until: from + 1, kg_per_hour: kg }]
+  plan
+}
+
+fn can_add_to_5_kg_in_june_2030(plan: Revocable<Plan>) -> Bool {
+  is_allowed(:operator, state => {
+    state.plans.put(1, lone_plan("2030-06-01T00", 5))
+    state.plans.put(2, plan)
+  })
+}
+
+test "a plan's verdict leaves room for every adopted run" {
+  expect can_add_to_5_kg_in_june_2030(lone_plan("2031-06-01T00", 5))
+  expect not can_add_to_5_kg_in_june_2030(lone_plan("2031-05-31T23", 5))
+  expect not is_allowed(:admin, state => {
+    record = Permit { ..first_permit, from: YearMonth { year: 2031, month: 5 }, cap_kg: 4 }
+    state.permits.put(2, Entry { record, recorded })
+    state.plans.put(1, lone_plan("2030-06-01T00", 5))
+  })
 }
 
 // Whether a judgment that's made in `hour` can be adopted this many times, after the delay.
