@@ -107,6 +107,18 @@ pub State is saved_state.Stored {
     kept_reports = tx.keeps_rule("a filed report stays unchanged", is_unchanged)
     proved require kept_reports
 
+    // Hours that were filed on their own would hide a correction, since no amendment would show it.
+    is_filed_whole = filed_hours.all_changes(before.filed_hours, ((month, number), _, _) => {
+      if number == 0 { reports.has(month) } else { amendments.has((month, number)) }
+    })
+      and reports.all_changes(before.reports, (month, _, _) => filed_hours.has((month, 0)))
+      and amendments.all_changes(before.amendments, ((month, number), _, _) => {
+        number > 0 and reports.has(month) and filed_hours.has((month, number))
+      })
+
+    kept_filings = tx.keeps_rule("hours are filed with their report or amendment", is_filed_whole)
+    proved require kept_filings
+
     is_authorized = permits.all_changes(before.permits, (_, _, _) => may(tx.role, :set_up))
       and boilers.all_changes(before.boilers, (_, _, _) => may(tx.role, :set_up))
       and readings.all_changes(before.readings, ((_, _, version), _, _) => {

@@ -21,6 +21,13 @@ const summary = Summary {
   boilers: [],
 }
 
+const correction = Correction { change_kg: 0, changed_hours: 2, summary: Flat(summary) }
+
+const amendment = Entry {
+  record: Amendment { reason: "audit", correction: Flat(correction) },
+  recorded,
+}
+
 const reading = Entry { record: Reading { concentration: 1, flow: 1, reason: none }, recorded }
 
 const failure = Revocable {
@@ -50,14 +57,12 @@ fn boiler_from(first_hour: calendar.GivenHour) -> Entry<Boiler> {
 
 // Whether the rules let this role make the edit, in a plant that has filed and amended a report.
 fn is_allowed(role: Role, make_edit: fn(edit State)) -> Bool {
-  correction = Correction { change_kg: 0, changed_hours: 2, summary: Flat(summary) }
-  amendment = Amendment { reason: "audit", correction: Flat(correction) }
   var before = new_plant()
   before.readings.put(("b", hour, 1), reading)
   before.checks.put(("b", 1), failure)
   before.checks.put(("b", 2), failure.withdraw("mistake", recorded))
   before.reports.put(month, Entry { record: summary, recorded })
-  before.amendments.put((month, 1), Entry { record: amendment, recorded })
+  before.amendments.put((month, 1), amendment)
   before.filed_hours.put((month, 0), Map())
 
   var after = copy before, tx = saved_state.fake_tx("ann", hour.start(), role.rank)
@@ -89,6 +94,28 @@ test "a filed report stays unchanged" {
 
   expect not is_allowed(:admin, state => {
     _ = state.filed_hours.update((month, 0), row => row.put("b", []))
+  })
+}
+
+test "hours are filed with their report or amendment" {
+  february = YearMonth { year: 2027, month: 2 }
+  (has_filing, has_hours) = (each(false, true), each(false, true))
+  expect (has_filing == has_hours) == is_allowed(:manager, state => {
+    if has_filing {
+      state.reports.put(february, Entry { record: summary, recorded })
+    }
+
+    if has_hours { state.filed_hours.put((february, 0), Map()) }
+  })
+
+  expect (has_filing == has_hours) == is_allowed(:manager, state => {
+    if has_filing { state.amendments.put((month, 2), amendment) }
+    if has_hours { state.filed_hours.put((month, 2), Map()) }
+  })
+
+  expect not is_allowed(:manager, state => {
+    state.amendments.put((february, 1), amendment)
+    state.filed_hours.put((february, 1), Map())
   })
 }
 

@@ -127,6 +127,27 @@ test "a change to one month amends the twelve-month totals of those after it" {
   })
 }
 
+test "corrections and amendments that are sent at once each count just once" {
+  with_server(() => {
+    admin = plant_with_february()
+    _ = admin.post(february, "")
+    correct(admin, 18, 200)
+    _ = simulate(only: [], () => tasks.map_index(3, i => {
+      if i > 0 { correct(admin, 18 + i, 200) }
+      reply = admin.post("{february}/amendments", reason)
+      expect reply.status() == 201 or reply.text_at("error") == "unchanged"
+    }))
+
+    // Each of the three corrections adds 1 kg to an hour of its own.
+    shown = json.decode<Report>(admin.get(february).body)
+    hours = json.decode<ReportHours>(admin.get("{february}/boilers/b1").body)
+    expect shown.pending_amendment is none
+    expect hours.amendments.sum(amended => amended.hours.size) == 3
+    expect shown.amendments.map(each => each.record.value.correction.value.change_kg)
+      == hours.amendments.map(amended => Kg(amended.hours.size))
+  })
+}
+
 // A month as the model had it when it was filed or amended, or as it has it today.
 data Snapshot { summary: Summary, hours: Map<Text, List<Figure>> }
 
