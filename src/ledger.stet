@@ -195,7 +195,12 @@ fn Monitor.value(
   }
 }
 
-pub type Ledger { history: History, statuses: List<Status>, concentration: Monitor, flow: Monitor }
+pub type Ledger {
+  pub readonly history: History,
+  statuses: List<Status>,
+  concentration: Monitor,
+  flow: Monitor,
+}
   claim @concentration.checks == @history.concentration_checks
     and @flow.checks == @history.flow_checks
   claim @concentration.series.potential == @history.boiler.potential_concentration
