@@ -78,6 +78,9 @@ pub fn windows(months: [Month], runs: [Run]) -> List<Window> {
   }
 
   totals = months.map(each => each.emitted_kg + each.planned_kg(runs))
+
+  // Without this step, the proof needs a long search.
+  prove every at, each in months { totals[at].units == each.grams(runs) }
   var found = List<Window>()
   for last in 11..months.size {
     Month { month, emitted_kg, cap_kg, .. } = months[last]

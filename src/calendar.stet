@@ -46,10 +46,6 @@ pub spec fn end_of(month: YearMonth) -> Int { 24 * (time.epoch_day(month.last_da
 pub proof fn months_divide_the_hours(hour: Hour, month: YearMonth) {
   claim (Int(hour) < start_of(month)) == (hour.month() < month)
   claim (Int(hour) >= end_of(month)) == (hour.month() > month)
-
-  time.date_round_trip_from_day(Int(hour).floor_div(24))
-  time.epoch_day_is_monotonic(time.date(hour.start()), month.first_day())
-  time.epoch_day_is_monotonic(month.last_day(), time.date(hour.start()))
 }
 
 pub fn Span.of_month(month: YearMonth) -> Span {

@@ -255,11 +255,7 @@ pub fn Ledger.month(self, month: YearMonth, revisions: Revisions) -> List<Figure
   end = min(span.until.since(first_hour), @history.hours.size)
 
   var figures = List<Figure>(), rankings = Rankings {}
-  for index in start..end {
-    invariant rankings.are_for(self)
-
-    figures.push(@figure(index, rules, edit rankings))
-  }
+  for index in start..end { figures.push(@figure(index, rules, edit rankings)) }
 
   figures
 }

@@ -23,6 +23,7 @@ spec fn Stop.is_unbroken(self, first_hour: Hour, shows_emissions: [Bool], index:
   }
 }
 
+// An hour that's off names a shutdown that covers it, and none covers an hour that's running.
 pub spec fn Status.is_right(
   self,
   first_hour: Hour,
@@ -38,6 +39,7 @@ pub spec fn Status.is_right(
   }
 }
 
+// Whether each running hour's position counts the running hours before it.
 pub spec fn are_numbered(all: [Status]) -> Bool {
   every index, status in all {
     if status is :running(position) { position == all[..index].count(each => each is :running(_)) }
@@ -55,18 +57,10 @@ pub fn statuses(first_hour: Hour, shows_emissions: [Bool], stops: [Stop]) -> Lis
   // Of the shutdowns that have started, the one that ends last.
   var longest: Stop? = none
   for index, is_emitting in shows_emissions {
-    invariant every at, status in found { status.is_right(first_hour, shows_emissions, stops, at) }
     invariant 0 <= started <= by_start.size and found.size == index
     invariant are_numbered(found) and running_hours == found.count(each => each is :running(_))
-    invariant every at in 0..started { Int(by_start[at].from) < Int(first_hour) + index }
-    invariant if longest is some(other) {
-      stops.has(other) and other.is_unbroken(first_hour, shows_emissions, index - 1)
-    }
 
-    invariant every at in started..by_start.size {
-      index == 0 or Int(by_start[at].from) >= Int(first_hour) + index
-    }
-
+    // No shutdown that covers this hour outlasts `longest`.
     invariant every at in 0..started {
       if by_start[at].covers(first_hour, shows_emissions, index) {
         longest is some(other) and other.until >= by_start[at].until
@@ -75,7 +69,6 @@ pub fn statuses(first_hour: Hour, shows_emissions: [Bool], stops: [Stop]) -> Lis
 
     hour = first_hour.plus(index)
     while by_start.get(started) is some(stop) and stop.from <= hour {
-      invariant 0 <= started <= by_start.size
       invariant every at in 0..started { by_start[at].from <= hour }
       invariant if longest is some(other) {
         stops.has(other) and (is_emitting or other.is_unbroken(first_hour, shows_emissions, index))

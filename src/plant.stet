@@ -29,7 +29,6 @@ fn figures_so_far(
   claim (result is none) == (Int(now) < calendar.start_of(month))
   claim if result is some(figures) { figures == hours.month(month, revisions) }
 
-  proof calendar.months_divide_the_hours(now, month)
   if month > now.month() { none } else { hours.month(month, revisions) }
 }
 
@@ -41,8 +40,6 @@ pub proof fn nothing_is_emitted_ahead(state: State, month: YearMonth, now: Hour)
   require month > now.month()
 
   claim emitted_grams(state, month, now) == 0
-
-  prove every boiler in state.boiler_names() { boiler_grams(state, boiler, month, now) == 0 }
 }
 
 // Whether `each` has every boiler's figures, the hours still to come and the cap in force.

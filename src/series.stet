@@ -123,24 +123,19 @@ pub fn Series.fill(
   (before, after) = (@samples.get(next - 1), @samples.get(next))
   gap_start = if next > 0 { @positions[next - 1] + 1 } else { 0 }
   gap_hours = (@positions.get(next) else @size) - gap_start
-  prove gap_start <= position < gap_start + gap_hours
+
+  // No valid hour lies between two samples that are next to each other.
   prove every other in gap_start..gap_start + gap_hours { @hours[other] is none } by {
     prove @hours == @hours[..other + 1] + @hours[other + 1..]
-    prove valid_in(@hours[..other + 1]).size <= next
-    prove valid_in(@hours[..other]).size >= next
   }
 
   prove gap_start == (@hours[..position].find_last_where(each => each is not none) else -1) + 1
-  prove gap_start + gap_hours
-    == position
-      + (@hours[position..].find_where(each => each is not none) else @hours[position..].size)
   availability = @availability(position, permit.availability_hours)
 
   oldest = max(next - permit.lookback_hours, 0)
   ranking.move_to(@samples, oldest, next)
   spec past = valid_in(@hours[..position]).last_items(permit.lookback_hours)
   prove past == @samples[oldest..next]
-  prove ranking.levels == past.map(sample => sample.level).sorted()
   lookback = before.map(last => {
     LookbackRange { first: @samples[oldest].hour, last: last.hour, valid_hours: next - oldest }
   })
@@ -184,6 +179,7 @@ spec fn Ranking.ranks(self, samples: [Sample]) -> Bool {
     and is_permutation(@levels, samples[@start..@end].map(sample => sample.level))
 }
 
+// Whether it's new, or was last moved along this series.
 pub spec fn Ranking.is_for(self, series: Series) -> Bool { @ranks(series.samples) }
 
 pub fn Ranking.new() -> Ranking { Ranking {} }

@@ -378,8 +378,6 @@ pub fn State.unfinished_runs(self, now: Hour) -> List<Run> {
 
   numbers = in_order(@unfinished_plans(now))
   spec unfinished = @plans.entries().filter(((_, row)) => is_unfinished(row, now))
-  prove every number in numbers { @plans.row(number) is some(row) and is_unfinished(row, now) }
-  prove every (number, _) in unfinished { numbers.has(number) }
   prove numbers == unfinished.map(entry => entry.0) by {
     same_members_sorted(numbers, unfinished.map(entry => entry.0), (a, b) => a < b)
   }
