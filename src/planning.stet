@@ -1,4 +1,6 @@
 // Judges proposed runs against the whole plant.
+part planning/lemmas
+
 import error
 import time { YearMonth }
 import ./allowance { Month, Run, Verdict }
@@ -84,110 +86,6 @@ fn check_runs(state: State, proposed: Runs, now: Hour) {
         "runs[{index}] starts in the past, or before its boiler's first hour",
         code: "too_early",
       )
-    }
-  }
-}
-
-proof fn these_windows_decide(
-  state: State,
-  proposed: [Run],
-  runs: [Run],
-  months: [Month],
-  last: YearMonth,
-  now: Hour,
-) {
-  require runs == state.adopted_runs().filter(run => run.until > now) + proposed
-  require plant.is_past_all(last, runs, now.month())
-    and plant.are_consecutive(months, now.month(), last)
-  require every each in months { plant.is_complete(each, state, now) }
-
-  claim would_fit(state, proposed, now)
-    == every at in 11..months.size { allowance.grams_left(months, runs, at) >= 0 }
-
-  prove plant.is_complete(months[11], state, now)
-  prove every month: YearMonth {
-    is_within_cap(state, state.adopted_runs() + proposed, month, now)
-      == is_within_cap(state, runs, month, now)
-  } by {
-    finished_runs_add_nothing(state, state.adopted_runs(), proposed, month, now)
-  }
-
-  prove every at in 11..months.size {
-    months[at].month >= now.month()
-      and is_within_cap(state, runs, months[at].month, now)
-        == (allowance.grams_left(months, runs, at) >= 0)
-  } by {
-    a_window_is_twelve_whole_months(state, runs, months, last, at, now)
-  }
-
-  prove every month: YearMonth {
-    if month > last { is_within_cap(state, runs, month, now) }
-  } by {
-    later_windows_are_empty(state, runs, last, month, now)
-  }
-
-  prove every month: YearMonth {
-    if now.month() <= month <= last { months[now.month().months_until(month) + 11].month == month }
-  }
-}
-
-proof fn finished_runs_add_nothing(
-  state: State,
-  adopted: [Run],
-  proposed: [Run],
-  last: YearMonth,
-  now: Hour,
-) {
-  spec unfinished = adopted.filter(run => run.until > now)
-  claim twelve_month_grams(state, adopted + proposed, last, now)
-    == twelve_month_grams(state, unfinished + proposed, last, now)
-
-  prove every month: YearMonth {
-    month_grams(state, adopted + proposed, month, now)
-      == month_grams(state, unfinished + proposed, month, now)
-  }
-}
-
-proof fn a_window_is_twelve_whole_months(
-  state: State,
-  runs: [Run],
-  months: [Month],
-  last: YearMonth,
-  at: Int,
-  now: Hour,
-) {
-  require plant.are_consecutive(months, now.month(), last) and 11 <= at < months.size
-  require every each in months { plant.is_complete(each, state, now) }
-
-  claim allowance.grams_left(months, runs, at)
-    == months[at].cap_kg.units - twelve_month_grams(state, runs, months[at].month, now)
-
-  prove every each in months {
-    each.grams(runs) == month_grams(state, runs, each.month, now)
-  }
-
-  prove every back in 0..12 {
-    months[at].month.plus_months(back - 11) == months[at - 11 + back].month
-  }
-}
-
-proof fn later_windows_are_empty(
-  state: State,
-  runs: [Run],
-  last: YearMonth,
-  later: YearMonth,
-  now: Hour,
-) {
-  require plant.is_past_all(last, runs, now.month()) and later > last
-
-  claim twelve_month_grams(state, runs, later, now) == 0
-
-  prove every month: YearMonth {
-    if month.months_until(last) < 11 { month_grams(state, runs, month, now) == 0 }
-  } by {
-    plant.nothing_is_emitted_ahead(state, month, now)
-    prove every run in runs { Int(run.until) <= calendar.start_of(month) } by {
-      calendar.months_divide_the_hours(run.until.plus(-1), month)
     }
   }
 }

@@ -1,0 +1,133 @@
+// Gathers a boiler's history from the stored records.
+part of state
+
+pub fn State.ledger(self, name: Str, now: Hour) -> Ledger? {
+  claim if result is some(found) { @bears_out(name, found.history, now) }
+
+  Ledger(try @history(name, now))
+}
+
+// Whether a history runs up to `now`, and has just the boiler's shutdowns and checks that stand.
+spec fn State.bears_out(self, boiler: Str, history: History, now: Hour) -> Bool {
+  history.hours.size == max(Int(now) - Int(history.boiler.first_hour), 0)
+    and @has_stops(boiler, history.stops)
+    and @has_checks(boiler, :concentration, history.concentration_checks)
+    and @has_checks(boiler, :flow, history.flow_checks)
+}
+
+// A boiler's records for the hours before `now`, or none if there's no such boiler.
+pub fn State.history(self, name: Str, now: Hour) -> History? {
+  claim if result is some(history) { @bears_out(name, history, now) }
+
+  boiler = try @boiler(name)
+  var hours = List.filled(max(now.since(boiler.first_hour), 0), Levels {})
+
+  // An hour's versions come in order, so the last one is left.
+  for row in @readings.all().under(name).before((name, now)) {
+    Reading { concentration, flow, .. } = row.value().record
+    hours[row.key().1.since(boiler.first_hour)] = Levels { concentration, flow }
+  }
+
+  History {
+    boiler,
+    hours,
+    stops: @stops(name),
+    concentration_checks: @calibration(name, :concentration),
+    flow_checks: @calibration(name, :flow),
+  }
+}
+
+// Whether these are just the monitor's checks that haven't been withdrawn.
+spec fn State.has_checks(self, boiler: Str, monitor: Channel, found: Calibration) -> Bool {
+  has_passes = every at: Moment {
+    found.passes.has(at) == any number: Int {
+      @has_check(boiler, number, Check { monitor, at, outcome: :passed })
+    }
+  }
+
+  has_passes and every failure: FailedCheck {
+    found.failures.has(failure)
+      == @has_check(boiler, failure.number, Check { monitor, at: failure.at, outcome: :failed })
+  }
+}
+
+spec fn State.has_check(self, boiler: Str, number: Int, check: Check) -> Bool {
+  stands(@checks, boiler, number, check)
+}
+
+fn State.calibration(self, boiler: Str, monitor: Channel) -> Calibration {
+  claim @has_checks(boiler, monitor, result)
+
+  var passes = List<Moment>(), failures = List<FailedCheck>()
+  checks = standing(@checks, boiler)
+  for done, (number, check) in checks {
+    invariant every at: Moment {
+      passes.has(at)
+        == any (_, other) in checks[..done] { other == Check { monitor, at, outcome: :passed } }
+    }
+
+    invariant every failure: FailedCheck {
+      failures.has(failure)
+        == checks[..done].has((failure.number, Check { monitor, at: failure.at, outcome: :failed }))
+    }
+
+    if check.monitor != monitor { continue }
+    match check.outcome {
+      :passed => passes.push(check.at)
+      :failed => failures.push(FailedCheck { number, at: check.at })
+    }
+  }
+
+  Calibration(passes, failures)
+}
+
+// Whether these are just the boiler's shutdowns that haven't been withdrawn.
+spec fn State.has_stops(self, boiler: Str, stops: [Stop]) -> Bool {
+  every stop: Stop {
+    stops.has(stop) == any shutdown: Shutdown {
+      stands(@shutdowns, boiler, stop.number, shutdown)
+        and shutdown.from == stop.from
+        and shutdown.until == stop.until
+    }
+  }
+}
+
+fn State.stops(self, boiler: Str) -> List<Stop> {
+  claim @has_stops(boiler, result)
+
+  standing(@shutdowns, boiler)
+    .map(((number, shutdown)) => Stop { number, from: shutdown.from, until: shutdown.until })
+}
+
+// Whether the boiler has this record under this number, and it hasn't been withdrawn.
+spec fn stands<T: Copy + Owned + Equal>(
+  table: store.Table<(Text, Int), Revocable<T>>,
+  boiler: Str,
+  number: Int,
+  record: T,
+) -> Bool {
+  opaque
+  any (key, row) in table.entries() {
+    key.0 == boiler and key.1 == number and row.withdrawn is none and row.record == record
+  }
+}
+
+fn standing<T: Copy + Owned + Equal>(
+  table: store.Table<(Text, Int), Revocable<T>>,
+  boiler: Str,
+) -> List<(Int, T)> {
+  claim every (number, record) in result { stands(table, boiler, number, record) }
+  claim every number: Int {
+    every record: T {
+      if stands(table, boiler, number, record) { result.has((number, record)) }
+    }
+  }
+
+  rows = table.all().under(boiler).to_list()
+  prove every entry in rows { entry.0.0 == boiler and table.entries().has(entry) }
+  prove every entry in table.entries() {
+    if entry.0.0 == boiler { rows.has(entry) }
+  }
+
+  rows.filter(((_, row)) => row.withdrawn is none).map((((_, number), row)) => (number, row.record))
+}
