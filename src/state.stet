@@ -91,8 +91,12 @@ pub State is saved_state.Stored {
       reports,
       amendments,
       filed_hours,
-      edition: _,
+      edition,
     } = after
+
+    // Otherwise a verdict or a draft that was worked out before this change would pass for current.
+    kept_edition = tx.keeps_rule("every change makes a new edition", edition > before.edition)
+    proved require kept_edition
 
     is_kept = permits.all_old_rows(before.permits, _ => false)
       and boilers.all_old_rows(before.boilers, _ => false)
