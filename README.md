@@ -89,23 +89,51 @@ shows its `cause`, `method`, permit revision, availability, gap length, neighbor
 
 ## What's proved, and what's tested
 
-Proved:
-- A boiler's month has exactly one figure for each hour of its history. The figure is above zero unless
-  a logged shutdown covers the hour and its reading shows no emissions.
-- A value counts as measured exactly when its reading is above zero and no failed check puts it in
-  doubt. An hour's mass is its concentration times its flow, rounded up to the gram.
-- Given the same neighbors and lookback, lower availability or a longer gap never lowers an estimate.
-- A plan is found to fit exactly when none of the twelve-month totals that it's judged on passes its cap.
-  No route saves a plan whose verdict was over the cap.
-- No route changes or erases a filed report, its hours, an amendment or any other plant record, except
-  to mark a check, shutdown or plan as withdrawn. No route adds one for a role that isn't given that
-  duty. These rules, and the one on saving plans, are also checked on every write.
+The proofs take the store's word for what its tables and indexes hold, and cover calls that return.
 
-Only tested:
-- Gathering a boiler's history from the stored records, finding each gap's neighbors, lookback and
-  availability, and the estimate's exact value. These are compared with a separate, plain model.
-- Adding up the boilers, and choosing the months, caps and adopted runs that a plan is judged on, even
-  when plans arrive together.
-- What a report says, and that every correction shows as an amendment.
-- Where each month begins and ends, which role has which duty, signing in,
-  the JSON, and surviving crashes and disk faults.
+Proved, about each hour:
+- A boiler's month has exactly one figure for each hour that has ended since its first. The hour is off
+  exactly when a shutdown covers it and no reading has shown emissions since that shutdown began, and it
+  names such a shutdown. Any other hour's mass is above zero: its concentration times its flow, rounded
+  up to the gram.
+- A value counts as measured exactly when its reading is above zero and no failed check puts it in
+  doubt. Otherwise its `cause` is true, and a failed check that it names really reaches that hour.
+- Figures go by all of that boiler's checks and shutdowns that aren't withdrawn, and by no others.
+- A substituted value's permit revision, availability, gap length, neighbors and lookback are the true
+  ones. Its level and method are the estimate that follows from them, with the lookback sorted.
+- With those neighbors and that lookback, the hour counts at least what it would with better
+  availability or a shorter gap. A percentile is at least as high as that share of the lookback.
+
+Proved, about plans:
+- A plan is found to fit exactly when no twelve months that have yet to end, however far off, would pass
+  the cap in force at their end. Each total has every boiler's figures, and the hours still to come of
+  every adopted run and every proposed one, each counted once.
+- A plan is saved only with a verdict that its own runs fit. That verdict may be worked out just ahead
+  of the write, and **the proof stops there**: that it's still current is checked at run time.
+
+Proved, about what's stored, and also checked on every write:
+- No route changes or erases a filed report, its hours, an amendment or any other plant record, except
+  to mark a check, shutdown or plan as withdrawn. No route adds one for a role that isn't given that duty.
+- A report or an amendment is never saved without an entry for its hours, nor hours without one of those.
+- Every write raises the count of changes by which an older verdict or draft is recognized.
+
+Proved, about amendments:
+- Given a boiler's filed hours and today's, the pending ones are just those whose levels differ, or that
+  moved between measured, substituted and off. Laid over the filed hours, they leave no such difference.
+
+Checked at run time:
+- Before a plan is saved, nothing else has been saved and no hour has ended since its verdict.
+- As it's saved, the adopted runs are added up again, and its verdict can't show more room than they
+  leave in any twelve months that have yet to end. The boilers' figures aren't added up again.
+
+Only tested, on drawn histories against a separate, plain model (src/model.tests):
+- Taking the last version of each boiler and reading, and an estimate's exact method and level.
+- Which cause, check or shutdown an hour names when several apply.
+- A report's totals, gathering its earlier filings, and that the routes save and show the right hours.
+  After drawn corrections and filings, the filed hours, with each amendment and the pending one laid
+  over them, have to give today's figures and totals.
+- That a plan which fits is adopted, and the numbers that a verdict and `/allowance` show.
+
+Only tested, in other ways:
+- Requests that arrive together, that a boiler's `first_hour` never moves later, which role has which
+  duty, signing in, the JSON, and surviving crashes and disk faults.
