@@ -136,4 +136,4 @@ Only tested, on drawn histories against a separate, plain model (src/model.tests
 
 Only tested, in other ways:
 - Requests that arrive together, that a boiler's `first_hour` never moves later, which role has which
-  duty, signing in, the JSON, and surviving crashes and disk faults.
+  duty, turning times into hours, signing in, the JSON, and surviving crashes and disk faults.
