@@ -27,3 +27,13 @@ test "people can replace the password that they were given" {
     expect anonymous().post("/login", `{"name":"ida","password":"only ida knows"}`).status() == 200
   })
 }
+
+test "an admin who has left can be shut out" {
+  with_server(() => {
+    root = scenes.log_in("root")
+    departed = hire(root, "al", "admin")
+    id = root.get("/accounts").text_at("accounts.1.id")
+    expect root.post("/accounts/{id}/disable", "").status() == 204
+    expect departed.post("/permits", scenes.permit_of(9)).status() == 401
+  })
+}
