@@ -1,8 +1,10 @@
 // Tests that cover every route, including any that's added later.
 import server/access_test { Customer }
 import server/request_search
-import server/scenarios { TestClient }
-import ./scenes { boiler_from, hire, log_in, open_plant, permit_of, plan_of, with_server }
+import server/scenarios { TestClient, anonymous }
+import ./scenes {
+  boiler_from, disabling, hire, log_in, open_plant, permit_of, plan_of, with_server,
+}
 
 const first_hour = "2027-02-28T22:00:00Z"
 
@@ -47,6 +49,21 @@ test "each role can make its own writes and no others" with scenarios {
     }
 
     expect person.get("/reports/2027-02/boilers/b1").status() == 200
+  })
+}
+
+test "anyone can be disabled, whatever their role, and can then do nothing" with scenarios {
+  with_server(() => {
+    admin = open_plant(first_hour)
+    person = hire(admin, "pat", each(Role.all).name)
+    expect admin.post(disabling(admin, "pat"), "").status() == 204
+
+    for Write { method, path, body, .. } in every_write() {
+      expect person.call(method, path, body).status() == 401
+    }
+
+    expect person.get("/boilers").status() == 401
+    expect anonymous().post("/login", `{"name":"pat","password":"pat password"}`).status() == 403
   })
 }
 

@@ -25,6 +25,15 @@ pub fn hire(admin: TestClient, name: Str, role: Str) -> TestClient {
   log_in(name)
 }
 
+// The path that disables the account with this name.
+pub fn disabling(admin: TestClient, name: Str) -> Text {
+  listed = json.decode<List<Listed>>(admin.get("/accounts").json_at("accounts"))
+  found = listed.first_where(each => each.name == name) else panic("there's no such account")
+  "/accounts/{found.id}/disable"
+}
+
+data Listed is json.Json { id: Text, name: Text }
+
 // At its potential levels, this boiler gives off 100 kg an hour.
 pub fn boiler_from(first_hour: Str) -> Text {
   json.object()

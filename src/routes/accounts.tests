@@ -1,5 +1,6 @@
+import tasks
 import server/scenarios { anonymous }
-import ../scenes { hire, with_server }
+import ../scenes { disabling, hire, with_server }
 
 with scenarios
 
@@ -32,8 +33,23 @@ test "an admin who has left can be shut out" {
   with_server(() => {
     root = scenes.log_in("root")
     departed = hire(root, "al", "admin")
-    id = root.get("/accounts").text_at("accounts.1.id")
-    expect root.post("/accounts/{id}/disable", "").status() == 204
+    expect root.post(disabling(root, "al"), "").status() == 204
     expect departed.post("/permits", scenes.permit_of(9)).status() == 401
+  })
+}
+
+test "one admin is left, even if each disables both at once" {
+  with_server(() => {
+    root = scenes.log_in("root")
+    admins = [root, hire(root, "al", "admin")]
+    paths = ["root", "al"].map(name => disabling(root, name))
+    expect root.post(paths[0], "").text_at("error") == "own_account"
+
+    statuses = simulate(
+      only: [],
+      () => tasks.map_index(4, i => admins[i / 2].post(paths[i % 2], "").status()),
+    )
+    expect statuses.count(status => status == 204) == 1
+    expect admins.map(admin => admin.get("/accounts").status()).sorted() == [200, 401]
   })
 }
