@@ -34,4 +34,5 @@ SPEC.md doesn't settle these. Each has the answer that the service gives today.
 - Once a planned hour ends, its figure counts in place of the plan. An adopted plan stays adopted if the figures then rise, and the allowance goes negative.
 - A report calls for an amendment if an hour's level changes, if a value or an hour moves between measured, substituted and off, or if the twelve-month total or the cap changes.
 - Months can be filed in any order, even with an open gap or over the cap.
+- An admin can disable any account but their own, for good. If the last admin is lost or can't be trusted, start the server with a new `ADMIN_NAME` to add another.
 - Limits: the years 2000 to 2099, levels up to 10,000,000, lookbacks up to 26,304 hours, 50 boilers, 1,000 permit revisions, 1,000 runs in a plan and 10,000 unfinished runs in all.

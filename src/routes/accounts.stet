@@ -1,4 +1,5 @@
 // Accounts, which only an admin creates, and logging in.
+import error
 import json { Json }
 import server/account
 import server/http { Anyone, NoLimit, Request, Response, SignedIn, Staff }
@@ -73,7 +74,13 @@ fn add(admin: Staff<Text>, request: Request, new: NewAccount) -> Response {
 // An account is never removed, so that the name on a record always means the same person.
 fn disable(admin: Staff<Text>, request: Request, id: Str) -> Response {
   database.write(request, admin, (_, tx) => {
-    members.disable(edit tx, id, members.as_staff(admin), database)
+    // The caller is still enabled as this is saved, so the plant always keeps an admin.
+    if id == tx.user_id {
+      fail error.forbidden("only another admin can disable you", code: "own_account")
+    }
+
+    // `as_staff` wouldn't cover another admin.
+    members.disable(edit tx, id, members.allowed_by_app(), database)
     http.empty(204)
   })
 }
