@@ -57,3 +57,18 @@ test "whatever fails, an acknowledged batch is kept, and no batch is kept in par
     expect kept == 3 or (kept == 0 and reply.end is not :status(200))
   })
 }
+
+test "a monitor's backlog is kept, even if a technician has filled in one of its hours" {
+  with_server(() => {
+    admin = open_plant(midnight)
+    path = "/boilers/b1/readings/2027-03-01T01:00:00Z"
+    expect admin.put(path, `{"concentration":50,"flow":10000,"reason":"by hand"}`).status() == 200
+    expect send_readings(hire(admin, "logger", "monitor"), midnight, [100, 200, 300]).body
+      == `{"added":3,"repeated":0}`
+
+    // The correction counts, and an inspector can see what the monitor read.
+    hours = admin.get("/boilers/b1/hours/2027-03")
+    expect [0, 1, 2].map(i => hours.json_at("hours.{i}.kg")) == ["1.000", "0.500", "3.000"]
+    expect admin.get(path).json_at("versions.0.concentration") == "200.000"
+  })
+}
