@@ -107,6 +107,14 @@ pub State is saved_state.Stored {
     kept_records = tx.keeps_rule("a record is never changed or erased", is_kept)
     proved require kept_records
 
+    // So a correction counts, and leaves room for the monitor's reading, whichever comes first.
+    is_in_order = readings.all_changes(before.readings, ((_, _, version), _, row) => {
+      if row?.record.reason is none { version == 1 } else { version > 1 }
+    })
+
+    kept_versions = tx.keeps_rule("corrections follow the reported reading", is_in_order)
+    proved require kept_versions
+
     is_unchanged = reports.all_old_rows(before.reports, _ => false)
       and amendments.all_old_rows(before.amendments, _ => false)
       and filed_hours.all_old_rows(before.filed_hours, _ => false)

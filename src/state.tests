@@ -29,6 +29,7 @@ const amendment = Entry {
 }
 
 const reading = Entry { record: Reading { concentration: 1, flow: 1, reason: none }, recorded }
+const corrected = Entry { record: Reading { ..reading.record, reason: "drift" }, recorded }
 
 const failure = Revocable {
   record: Check { monitor: :flow, at: Moment.epoch(), outcome: :failed },
@@ -85,6 +86,13 @@ test "a withdrawal is final" {
   expect not is_allowed(:admin, state => state.checks.put(("b", 2), failure))
 }
 
+test "corrections follow the reported reading" {
+  version = each(0, 1, 2, 3)
+  key = ("c", hour, version)
+  expect is_allowed(:technician, state => state.readings.put(key, reading)) == (version == 1)
+  expect is_allowed(:technician, state => state.readings.put(key, corrected)) == (version >= 2)
+}
+
 test "a filed report stays unchanged" {
   expect not is_allowed(:admin, state => state.reports.remove(month))
   expect not is_allowed(:admin, state => state.amendments.remove((month, 1)))
@@ -121,7 +129,7 @@ test "hours are filed with their report or amendment" {
 
 test "only the right role adds a record" {
   expect is_allowed(:monitor, state => state.readings.put(("c", hour, 1), reading))
-  expect not is_allowed(:monitor, state => state.readings.put(("b", hour, 2), reading))
+  expect not is_allowed(:monitor, state => state.readings.put(("b", hour, 2), corrected))
   expect not is_allowed(:operator, state => state.checks.put(("b", 3), failure))
 }
 

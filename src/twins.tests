@@ -13,7 +13,12 @@ import ./records { Boiler, Channel, Check, Reading, Shutdown }
 import ./scenes { log_in }
 import ./units { Kg, Level }
 
-pub data Twin { admin: TestClient, world: World, rng: random.Rng }
+pub data Twin {
+  admin: TestClient,
+  world: World,
+  rng: random.Rng,
+  reported: Set<(Int, Int)> = Set(),  // What the monitors have sent, by boiler and hour.
+}
 
 pub const reason = `{"reason":"audit"}`
 
@@ -136,16 +141,18 @@ fn Twin.correct_boiler(edit self, at: Int) {
 
 data Sent is json.Json { hour: Hour, concentration: Level?, flow: Level? }
 
-// Reports most of the hours around one turn that have no reading yet.
+// Reports most of the hours around one turn that haven't been, even if they've been corrected.
 fn Twin.report_readings(edit self, at: Int) {
   turn = start_of(turns[@rng.below(turns.size)])
   from = max(turn - reach, Int(@world.boilers[at].boiler.first_hour))
   var batch = List<Sent>()
   for hour in from..min(turn + reach, @world.now) {
-    if @world.boilers[at].readings.has(hour) or @rng.below(8) == 0 { continue }
+    if @reported.has((at, hour)) or @rng.below(8) == 0 { continue }
     reading = @some_reading()
     batch.push(Sent { hour: Hour(hour), concentration: reading.concentration, flow: reading.flow })
-    @world.boilers[at].readings[hour] = reading
+    @reported.add((at, hour))
+    edit readings = @world.boilers[at].readings
+    if not readings.has(hour) { readings[hour] = reading }
   }
 
   body = json.object().put("readings", batch).finish()
