@@ -25,8 +25,8 @@ SPEC.md doesn't settle these. Each has the answer that the service gives today.
 - A permit is refused if a tier for lower availability has longer short gaps or a lower percentile.
 - A corrected boiler applies to past hours too. Its `first_hour` can move earlier, but never later. To retire it, log a long shutdown.
 - An hour counts once it has ended, and always as a whole hour.
-- Repeating an hour's first reading changes nothing. Sending a different one refuses the whole batch, even if the first lacked a level.
-- A correction replaces both levels, so one that's left out becomes a gap. It doesn't lift a failed check's doubt.
+- Repeating an hour's reported reading changes nothing. Sending a different one refuses the whole batch, even if the first lacked a level.
+- A correction replaces both levels, so one that's left out becomes a gap. It doesn't lift a failed check's doubt. Corrections are numbered from 2, and count even if the reported reading comes later.
 - An hour is in doubt if any part of it is. A pass at the very time of a failure doesn't cancel it, and a check can't be dated in the future.
 - A shutdown ends early at the first hour whose concentration and flow both read above zero. Hours that are off neither end a gap nor lengthen it, and cost no availability.
 - A gap's cause is `no_reading` if its monitor gave nothing, or else the earliest failed check that puts it in doubt, or else `zero_reading`. Of several shutdowns, an hour names the one that ends last, and then the one that began first. Other ties go to the lower number.

@@ -27,7 +27,7 @@ pub type State {
   // By name and version. The last version applies.
   pub boilers: store.Table<(Text, Int), Entry<Boiler>> = store.Table(),
 
-  // By boiler, hour and version. The last version applies.
+  // By boiler, hour and version, where 1 is as reported and may be missing. The last applies.
   pub readings: store.Table<(Text, Hour, Int), Entry<Reading>> = store.Table(),
 
   // By boiler and number.

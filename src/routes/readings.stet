@@ -71,7 +71,10 @@ fn correct(
     record = Reading { concentration: sent.concentration, flow: sent.flow, reason: sent.reason }
     entry = Entry { record, recorded: access.authorize(tx, :correct_readings) }
     check_hour(error.found(state.boiler(boiler)), hour, tx.now)
-    number = state.readings.count_under((boiler, hour)) + 1
+
+    // Version 1 is left for the monitor's reading, which may be yet to come.
+    last = state.readings.all().under((boiler, hour)).reversed().limit(1).keys().first()
+    number = max(last.map(key => key.2) else 0, 1) + 1
     state.readings.insert((boiler, hour, number), entry)
     http.json_of(200, entry.numbered(number))
   })
