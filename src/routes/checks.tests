@@ -37,3 +37,11 @@ test "a pass can't be recorded ahead of time" {
     expect reply.text_at("error") == "in_future"
   })
 }
+
+test "a check with a mistyped year is refused" {
+  with_server(() => {
+    at = each("0027-03-01T07:15:00Z", "0000-01-01T00:00:00+23:59")
+    reply = send_check(open_plant(midnight), "flow", at, "failed")
+    expect reply.status() == 400 and reply.text_at("field") == "at"
+  })
+}
