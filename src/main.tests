@@ -18,7 +18,7 @@ fn every_write() -> List<Write> {
   shutdown = `{"from":"2027-02-28T23:00:00Z","until":"2027-03-01T02:00:00Z","reason":"service"}`
   plan = plan_of("2027-06-01T00:00:00Z", "2027-06-02T00:00:00Z", 1)
   [
-    Write { roles: "manager", path: "/permits", body: permit_of(5_000) },
+    Write { roles: "manager", path: "/permits", body: permit_of(5_000, "2027-01") },
     Write { roles: "manager", method: "PUT", path: "/boilers/b2", body: boiler_from(first_hour) },
     Write { roles: "monitor technician", path: "/boilers/b1/readings", body: reading },
     Write { roles: "technician", method: "PUT", path: "/boilers/b1/readings/{first_hour}" },
@@ -64,6 +64,24 @@ test "anyone can be disabled, whatever their role, and can then do nothing" with
 
     expect person.get("/boilers").status() == 401
     expect anonymous().post("/login", `{"name":"pat","password":"pat password"}`).status() == 403
+  })
+}
+
+test "no write takes a time outside the years 2000 to 2099" with scenarios {
+  with_server(() => {
+    year = each("0000", "0027", "1999", "2100", "9999")
+    admin = open_plant(first_hour)
+    for Write { method, path, body, .. } in every_write() {
+      if path.contains("2027") {
+        expect admin.call(method, path.replace("2027", year), body).status() == 404
+      }
+
+      if body.contains("2027") {
+        expect admin.call(method, path, body.replace("2027", year)).status() == 400
+      }
+
+      expect admin.call(method, path, body).status() is 200 | 201
+    }
   })
 }
 
