@@ -23,6 +23,9 @@ pub Hour is FromText {
 pub type GivenHour = Hour where 262_968 <= Int(it) < 1_139_568, "must be in the years 2000 to 2099"
 pub type GivenMonth = YearMonth where 2000 <= it.year <= 2099, "must be in the years 2000 to 2099"
 
+pub type GivenMoment = Moment
+  where 262_968 * 3600 <= it.seconds() < 1_139_568 * 3600, "must be in the years 2000 to 2099"
+
 pub fn Hour.start(self) -> Moment { Moment.from_seconds(Int(self) * 3600) }
 
 pub fn Hour.end(self) -> Moment { @start() + 1h }

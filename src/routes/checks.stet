@@ -4,7 +4,8 @@ import json { Json }
 import server/http { Request, Response, SignedIn }
 import server/verbs { Verbs }
 import ../access
-import ../records { Check, Numbered, Revocable }
+import ../calendar { GivenMoment }
+import ../records { Channel, Check, Numbered, Outcome, Revocable }
 import ../state { database }
 import ./inputs { Explained, Paging }
 
@@ -25,7 +26,11 @@ fn list(_: SignedIn<Text>, request: Request, boiler: Str, paging: Paging) -> Che
   })
 }
 
-fn add(caller: SignedIn<Text>, request: Request, boiler: Str, record: Check) -> Response {
+// A stored check may be from any year.
+data NewCheck is Json { monitor: Channel, at: GivenMoment, outcome: Outcome }
+
+fn add(caller: SignedIn<Text>, request: Request, boiler: Str, sent: NewCheck) -> Response {
+  record = Check { monitor: sent.monitor, at: sent.at, outcome: sent.outcome }
   database.write(request, caller, (state, tx) => {
     row = Revocable { record, recorded: access.authorize(tx, :calibrate) }
     _ = error.found(state.boiler(boiler))
