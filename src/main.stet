@@ -7,6 +7,7 @@ import server/config
 import server/http
 import server/members
 import server/saved_state
+import server/slots
 import ./roles { Role }
 import ./routes/accounts
 import ./routes/boilers
@@ -18,7 +19,12 @@ import ./routes/shutdowns
 import ./routes/totals
 import ./routes/plans
 import ./routes/reports
+import ./routes/slow
 import ./state { database }
+
+// Writes that total the plant take turns. Side by side, each would spoil the others' work, and all
+// would do it again inside their changes while every other writer waited.
+claim before slow.prepare(_, _) inside slots.run_when_free { true }
 
 fn add_routes(edit router: http.Router<Text>) {
   accounts.add_routes(edit router)
