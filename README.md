@@ -71,6 +71,9 @@ A `GET` of `/permits`, `/boilers`, `/plans`, or a boiler's `checks`, `shutdowns`
 lists those records, with who made each and when. If a list has a `next`, pass it as `?cursor=`. To
 retry a write safely, send an `Idempotency-Key` header.
 
+Plans, reports and amendments are saved one at a time. One that has waited 20 s for its turn gets 429
+`busy`, saves nothing and can be sent again.
+
 ## How a gap is filled
 
 A gap is a run of operating hours in which a monitor gave nothing, gave zero, or was put in doubt by a

@@ -8,10 +8,15 @@ import ./roles { Duty }
 pub fn authorize(tx: Tx, duty: Duty) -> Stamp {
   claim succeeds == roles.may(tx.role, duty)
 
-  if not roles.may(tx.role, duty) {
-    fail error.forbidden("your role can't do that", code: "not_allowed")
-  }
-
+  check_role(tx.role, duty)
   member = tx.members.get(tx.user_id) else panic("a signed-in caller is a member")
   Stamp { by: member.name, at: tx.now }
+}
+
+pub fn check_role(rank: Int, duty: Duty) {
+  claim succeeds == roles.may(rank, duty)
+
+  if not roles.may(rank, duty) {
+    fail error.forbidden("your role can't do that", code: "not_allowed")
+  }
 }

@@ -44,21 +44,23 @@ data Refusal is Json { error: Text, message: Text, verdict: Flat<Verdict> }
 // The verdict is on the very state that the plan is added to, so two plans can't both take the same
 // allowance.
 fn adopt(caller: SignedIn<Text>, request: Request, proposal: Proposal) -> Response {
-  prepared = slow.prepare(request, (state, now) => planning.judge(state, proposal.runs, now))
-  database.write(request, caller, (state, tx) => {
-    recorded = access.authorize(tx, :operate)
-    now = Hour.containing(tx.now)
-    judgment = prepared.if_current(state, now) else planning.judge(state, proposal.runs, now)
-    verdict = judgment.verdict
-    tightest = verdict.tightest
-    if not verdict.fits {
-      message =
-        "the twelve months to {tightest.month} would pass the cap by {-tightest.remaining_kg} kg"
-      refusal = Refusal { error: "over_cap", message, verdict: Flat(verdict) }
-      return http.json(409, json.encode(refusal))
-    }
+  slow.in_turn(caller, :operate, () => {
+    prepared = slow.prepare(request, (state, now) => planning.judge(state, proposal.runs, now))
+    database.write(request, caller, (state, tx) => {
+      recorded = access.authorize(tx, :operate)
+      now = Hour.containing(tx.now)
+      judgment = prepared.if_current(state, now) else planning.judge(state, proposal.runs, now)
+      verdict = judgment.verdict
+      tightest = verdict.tightest
+      if not verdict.fits {
+        message =
+          "the twelve months to {tightest.month} would pass the cap by {-tightest.remaining_kg} kg"
+        refusal = Refusal { error: "over_cap", message, verdict: Flat(verdict) }
+        return http.json(409, json.encode(refusal))
+      }
 
-    http.json_of(201, state.adopt(proposal.name, judgment, recorded))
+      http.json_of(201, state.adopt(proposal.name, judgment, recorded))
+    })
   })
 }
 

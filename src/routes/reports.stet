@@ -38,44 +38,48 @@ data Report is Json {
 
 // A month that's over the cap is filed like any other, and its report says so.
 fn file(caller: SignedIn<Text>, request: Request, month: GivenMonth) -> Response {
-  prepared = slow.prepare(request, (state, now) => plant.draft_with_changes(state, month, now))
-  database.write(request, caller, (state, tx) => {
-    recorded = access.authorize(tx, :file_reports)
-    now = Hour.containing(tx.now)
-    check_ended(month, now)
-    if state.reports.has(month) {
-      fail error.conflict("the month's report is already filed", code: "already_filed")
-    }
+  slow.in_turn(caller, :file_reports, () => {
+    prepared = slow.prepare(request, (state, now) => plant.draft_with_changes(state, month, now))
+    database.write(request, caller, (state, tx) => {
+      recorded = access.authorize(tx, :file_reports)
+      now = Hour.containing(tx.now)
+      check_ended(month, now)
+      if state.reports.has(month) {
+        fail error.conflict("the month's report is already filed", code: "already_filed")
+      }
 
-    (draft, changes) =
-      prepared.if_current(state, now) else plant.draft_with_changes(state, month, now)
-    state.reports.insert(month, Entry { record: draft.summary, recorded })
-    state.filed_hours.insert((month, 0), changes)
-    http.json_of(201, Report { month, filed: draft.summary, recorded })
+      (draft, changes) =
+        prepared.if_current(state, now) else plant.draft_with_changes(state, month, now)
+      state.reports.insert(month, Entry { record: draft.summary, recorded })
+      state.filed_hours.insert((month, 0), changes)
+      http.json_of(201, Report { month, filed: draft.summary, recorded })
+    })
   })
 }
 
 fn amend(caller: SignedIn<Text>, request: Request, month: GivenMonth, sent: Explained) -> Response {
-  prepared = slow.prepare(request, (state, now) => plant.draft_with_changes(state, month, now))
-  database.write(request, caller, (state, tx) => {
-    recorded = access.authorize(tx, :file_reports)
-    now = Hour.containing(tx.now)
-    check_filed(state, month)
-    check_ended(month, now)  // The clock may have been set back.
+  slow.in_turn(caller, :file_reports, () => {
+    prepared = slow.prepare(request, (state, now) => plant.draft_with_changes(state, month, now))
+    database.write(request, caller, (state, tx) => {
+      recorded = access.authorize(tx, :file_reports)
+      now = Hour.containing(tx.now)
+      check_filed(state, month)
+      check_ended(month, now)  // The clock may have been set back.
 
-    (draft, changes) =
-      prepared.if_current(state, now) else plant.draft_with_changes(state, month, now)
-    correction = report_for(state, draft).pending_amendment
-      else fail error.conflict("nothing has changed since the last filing", code: "unchanged")
-    number = state.amendments.count_under(month) + 1
-    entry = Entry {
-      record: Amendment { reason: sent.reason, correction: Flat(correction) },
-      recorded,
-    }
+      (draft, changes) =
+        prepared.if_current(state, now) else plant.draft_with_changes(state, month, now)
+      correction = report_for(state, draft).pending_amendment
+        else fail error.conflict("nothing has changed since the last filing", code: "unchanged")
+      number = state.amendments.count_under(month) + 1
+      entry = Entry {
+        record: Amendment { reason: sent.reason, correction: Flat(correction) },
+        recorded,
+      }
 
-    state.amendments.insert((month, number), entry)
-    state.filed_hours.insert((month, number), changes)
-    http.json_of(201, entry.numbered(number))
+      state.amendments.insert((month, number), entry)
+      state.filed_hours.insert((month, number), changes)
+      http.json_of(201, entry.numbered(number))
+    })
   })
 }
 
