@@ -20,3 +20,15 @@ test "a boiler can be corrected, but not so that it drops hours" {
     expect listed.text_at("boilers.0.versions.1.recorded.by") == "meg"
   })
 }
+
+test "a plant with 50 boilers can correct one, but not add another" {
+  with_server(() => {
+    (admin, boiler) = (log_in("root"), boiler_from("2027-02-01T00:00:00Z"))
+    for number in 1..=50 {
+      expect admin.put("/boilers/b{number}", boiler).status() == 201
+    }
+
+    expect admin.put("/boilers/b51", boiler).text_at("error") == "too_many"
+    expect admin.put("/boilers/b50", boiler).status() == 200
+  })
+}

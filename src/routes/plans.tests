@@ -183,3 +183,18 @@ test "a plan is adopted exactly when the model has every twelve months within th
     expect twin.admin.get("/plans").int_at("plans.size") == twin.world.plans.size
   })
 }
+
+test "10,000 runs can be planned, and more only once some have finished" {
+  set_time_limit(2m)
+  with_server(() => {
+    admin = open_plant("2027-03-01T09:00:00Z")
+    from = Hour(start_of(0) + 9)
+    run = Run { boiler: "b1", from, until: from + 1, kg_per_hour: 1 }
+    largest = json.encode(Proposal { name: "order", runs: List.filled(1_000, run) })
+    for _ in 0..10 { expect admin.post("/plans", largest).status() == 201 }
+    expect admin.post("/plans", one_hour_in("2027-06", 1)).text_at("error") == "too_many"
+
+    wait(1h)
+    expect admin.post("/plans", one_hour_in("2027-06", 1)).status() == 201
+  })
+}
