@@ -96,11 +96,12 @@ The proofs take the store's word for what its tables and indexes hold, and cover
 
 Proved, about each hour:
 - A boiler's month has exactly one figure for each hour that has ended since its first. The hour is off
-  exactly when a shutdown covers it and no reading has shown emissions since that shutdown began, and it
-  names such a shutdown. Any other hour's mass is above zero: its concentration times its flow, rounded
-  up to the gram.
+  exactly when a shutdown covers it and no hour since that shutdown began has had both monitors above
+  zero, and it names such a shutdown. Any other hour's mass is above zero: its concentration times its
+  flow, rounded up to the gram.
 - A value counts as measured exactly when its reading is above zero and no failed check puts it in
   doubt. Otherwise its `cause` is true, and a failed check that it names really reaches that hour.
+  A technician's correction counts as a reading.
 - Figures go by all of that boiler's checks and shutdowns that aren't withdrawn, and by no others.
 - A substituted value's permit revision, availability, gap length, neighbors and lookback are the true
   ones. Its level and method are the estimate that follows from them, with the lookback sorted.
@@ -108,21 +109,23 @@ Proved, about each hour:
   availability or a shorter gap. A percentile is at least as high as that share of the lookback.
 
 Proved, about plans:
-- A plan is found to fit exactly when no twelve months that have yet to end, however far off, would pass
-  the cap in force at their end. Each total has every boiler's figures, and the hours still to come of
-  every adopted run and every proposed one, each counted once.
+- A plan that gets a verdict fits exactly when no twelve calendar months that have yet to end, however
+  far off, would pass the cap in force at their end. Each total has every boiler's figures, and the hours
+  still to come of every adopted run and every proposed one, each counted once.
 - A plan is saved only with a verdict that its own runs fit. That verdict may be worked out just ahead
   of the write, and **the proof stops there**: that it's still current is checked at run time.
 
 Proved, about what's stored, and also checked on every write:
 - No route changes or erases a filed report, its hours, an amendment or any other plant record, except
   to mark a check, shutdown or plan as withdrawn. No route adds one for a role that isn't given that duty.
+- A reported reading is only ever saved as its hour's first version, and a correction as a later one.
 - A report or an amendment is never saved without an entry for its hours, nor hours without one of those.
 - Every write raises the count of changes by which an older verdict or draft is recognized.
 
 Proved, about amendments:
-- Given a boiler's filed hours and today's, the pending ones are just those whose levels differ, or that
-  moved between measured, substituted and off. Laid over the filed hours, they leave no such difference.
+- Given a boiler's filed hours and today's, the pending ones are just those that were never filed, whose
+  levels differ, or that moved between measured, substituted and off. Laid over the filed hours, they
+  leave no such difference.
 
 Checked at run time:
 - Before a plan is saved, nothing else has been saved and no hour has ended since its verdict.
@@ -130,7 +133,8 @@ Checked at run time:
   leave in any twelve months that have yet to end. The boilers' figures aren't added up again.
 
 Only tested, on drawn histories against a separate, plain model (src/model.tests):
-- Taking the last version of each boiler and reading, and an estimate's exact method and level.
+- Finding each hour's reading, and taking the last version of it and of its boiler.
+- An estimate's exact method and level.
 - Which cause, check or shutdown an hour names when several apply.
 - A report's totals, gathering its earlier filings, and that the routes save and show the right hours.
   After drawn corrections and filings, the filed hours, with each amendment and the pending one laid
@@ -138,5 +142,6 @@ Only tested, on drawn histories against a separate, plain model (src/model.tests
 - That a plan which fits is adopted, and the numbers that a verdict and `/allowance` show.
 
 Only tested, in other ways:
-- Requests that arrive together, that a boiler's `first_hour` never moves later, which role has which
-  duty, turning times into hours, signing in, the JSON, and surviving crashes and disk faults.
+- Requests that arrive together, that a line of plans doesn't hold up the monitors, that a boiler's
+  `first_hour` never moves later, which role has which duty, turning times into hours, signing in,
+  disabling accounts, the JSON, and surviving crashes and disk faults.
