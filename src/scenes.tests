@@ -95,3 +95,28 @@ pub fn plan_of(from: Str, until: Str, kg_per_hour: Kg) -> Text {
   run = json.object().put("boiler", "b1").put("from", from).put("until", until)
   `{"name":"order 7","runs":[` + run.put("kg_per_hour", kg_per_hour).finish() + "]}"
 }
+
+pub const december = "/boilers/b1/hours/2026-12"
+
+pub fn new_years_eve(hour: Int) -> Text { "2026-12-31T{hour}:00:00Z" }
+
+// A plant with README.md's permit, whose boiler measured 20 kg in its first hour, which is 20:00 on
+// New Year's Eve. Returns its admin.
+pub fn open_december() -> TestClient {
+  permit = `{"cap_kg":50000,"availability_hours":8760,"lookback_hours":720,"tiers":[`
+    + `{"min_availability":95,"short_gap_hours":24,"percentile":90},`
+    + `{"min_availability":90,"short_gap_hours":8,"percentile":95},`
+    + `{"min_availability":80,"short_gap_hours":0,"percentile":100}]}`
+  admin = log_in("root")
+  expect admin.post("/permits", permit).status() == 201
+  expect admin.put("/boilers/b1", boiler_from(new_years_eve(20))).status() == 201
+  report_at(admin, 20, 250, 80_000)
+  admin
+}
+
+// Reports one of b1's hours on New Year's Eve, for the first time.
+pub fn report_at(client: TestClient, hour: Int, concentration: Int?, flow: Int?) {
+  reading = json.object().put("hour", new_years_eve(hour)).put("concentration", concentration)
+  batch = `{"readings":[` + reading.put("flow", flow).finish() + "]}"
+  expect client.post("/boilers/b1/readings", batch).body == `{"added":1,"repeated":0}`
+}

@@ -1,5 +1,8 @@
-import server/scenarios
-import ../scenes { hire, open_plant, send_readings, send_shutdown, with_server }
+import server/scenarios { TestClient }
+import ../scenes {
+  december, hire, new_years_eve, open_december, open_plant, report_at, send_readings, send_shutdown,
+  with_server,
+}
 
 with scenarios
 
@@ -35,5 +38,39 @@ test "a shutdown can't hide emissions, or end before it starts" {
 
     shown = admin.get(march)
     expect shown.int_at("totals.off_hours") == 2 and shown.int_at("totals.substituted_hours") == 6
+  })
+}
+
+// A plant that's logged as shut down from 21:00, and reports these levels for that hour.
+fn shut_down_with(concentration: Int?, flow: Int?) -> TestClient {
+  admin = open_december()
+  expect send_shutdown(admin, new_years_eve(21), "2040-01-01T00:00:00Z").status() == 201
+  report_at(admin, 21, concentration, flow)
+  report_at(admin, 22, 0, 80_000)
+  admin
+}
+
+test "in a shutdown, an hour with only a flow counts, unless that's corrected to zero" {
+  with_server(() => {
+    admin = shut_down_with(none, 80_000)
+    shown = admin.get(december)
+    expect shown.json_at("totals.kg") == "100.000" and shown.json_at("hours.1.kg") == "80.000"
+    expect [0, 1, 2, 3].map(i => shown.text_at("hours.{i}.status"))
+      == ["measured", "substituted", "off", "off"]
+    expect shown.text_at("hours.1.concentration.substitution.cause") == "no_reading"
+    expect shown.text_at("hours.1.concentration.substitution.method") == "potential"
+
+    correction = `{"flow":0,"reason":"only a fan ran"}`
+    expect admin.put("/boilers/b1/readings/{new_years_eve(21)}", correction).status() == 200
+    corrected = admin.get(december)
+    expect corrected.text_at("hours.1.status") == "off"
+    expect corrected.json_at("totals.kg") == "20.000"
+  })
+}
+
+test "in a shutdown, an hour with only a concentration counts" {
+  with_server(() => {
+    shown = shut_down_with(250, none).get(december)
+    expect shown.json_at("totals.kg") == "45.000" and shown.json_at("hours.1.kg") == "25.000"
   })
 }
