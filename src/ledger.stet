@@ -92,6 +92,12 @@ spec fn History.is_off(self, index: Int) -> Bool {
   any stop in @stops { @is_covered(index, stop) }
 }
 
+// Whether a monitor read zero in this hour, or neither gave a level.
+spec fn History.may_be_idle(self, hour: Hour) -> Bool {
+  levels = @hours.get(Int(hour) - Int(@boiler.first_hour)) else return false
+  (levels.concentration, levels.flow) is (some(0), _) | (_, some(0)) | (none, none)
+}
+
 // A reading above zero that no check puts in doubt counts as it stands. All else is substituted,
 // for a cause that's true.
 spec fn Value.is_supported(self, hour: Hour, reported: Level?, checks: Calibration) -> Bool {
@@ -247,6 +253,9 @@ pub fn Ledger.month(self, month: YearMonth, revisions: Revisions) -> List<Figure
   claim every at, figure in result {
     Int(figure.hour()) == from + at and @history.supports(figure, revisions.in_force(month))
   }
+
+  // Whatever is logged, a dead monitor never hides what the other one shows.
+  claim every figure in result { figure.kg() > 0 or @history.may_be_idle(figure.hour()) }
 
   rules = revisions.in_force(month)
   first_hour = @history.boiler.first_hour

@@ -51,6 +51,9 @@ fn BoilerLog.level(self, monitor: Channel, hour: Int) -> Int {
 }
 
 fn BoilerLog.shutdown_at(self, hour: Int) -> Int? {
+  given = Channel.all.filter_map(monitor => @reported(monitor, hour))
+  if given.size == 1 and given[0] > 0 { return none }
+
   var named: Logged<Shutdown>? = none
   for logged in @shutdowns {
     (from, until) = (Int(logged.record.from), Int(logged.record.until))
