@@ -2,13 +2,12 @@
 
 ## Open questions
 SPEC.md doesn't settle these. Each has the answer that the service gives today.
-- **Should one monitor alone end a logged shutdown?** No: it ends early only at the first hour whose concentration and flow both read above zero, however slightly. So a boiler that restarts early with one monitor dead counts as zero. The alternative is to fill such hours as gaps, which would also charge for a fan that runs while the other monitor is being serviced.
 - **Does a technician's correction count as measured?** Yes, even for an hour that no monitor reported, so it avoids an estimate and raises availability. Only that hour's `readings/:hour` shows that it was typed in. The alternatives are to mark it in the month's hours, or to correct only what a monitor reported.
 - **Does a permit revision replace one that was recorded earlier but starts later?** Yes: recording 2029's cap after 2030's cancels 2030's. The alternative is to go by the latest `from`.
 
 ## Rules that must always hold
 1. Every hour that a boiler ran has exactly one figure, measured or substituted.
-2. A gap never counts as zero.
+2. A gap never counts as zero. Nor does an hour with one level above zero and the other missing, after corrections.
 3. With the same readings to go by, scarcer data or a longer gap never earns a lower estimate.
 4. A reading that a failed calibration check put in doubt never counts as measured.
 5. A plan is refused if any twelve-month total would pass the cap.

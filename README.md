@@ -74,6 +74,18 @@ retry a write safely, send an `Idempotency-Key` header.
 Plans, reports and amendments are saved one at a time. One that has waited 20 s for its turn gets 429
 `busy`, saves nothing and can be sent again.
 
+## When a boiler is off
+
+A boiler is off only in a logged shutdown. There, each hour goes by its levels after the corrections that
+count, whether or not a check doubts them:
+
+- With a level of zero, or with neither level, it's off.
+- With one level above zero and the other missing, it's an operating hour, and the shutdown goes on.
+- With both above zero, it's an operating hour, and ends the shutdown.
+
+So in a logged shutdown, **a dead monitor that sends zeros, or two silent ones, look like a boiler that's
+off.**
+
 ## How a gap is filled
 
 A gap is a run of operating hours in which a monitor gave nothing, gave zero, or was put in doubt by a
@@ -96,9 +108,9 @@ The proofs take the store's word for what its tables and indexes hold, and cover
 
 Proved, about each hour:
 - A boiler's month has exactly one figure for each hour that has ended since its first. The hour is off
-  exactly when a shutdown covers it and no hour since that shutdown began has had both monitors above
-  zero, and it names such a shutdown. Any other hour's mass is above zero: its concentration times its
-  flow, rounded up to the gram.
+  exactly when it has a level of zero or neither level, a shutdown covers it, and no hour since that
+  shutdown began has had both levels above zero. It names such a shutdown. Any other hour's mass is above
+  zero: its concentration times its flow, rounded up to the gram.
 - A value counts as measured exactly when its reading is above zero and no failed check puts it in
   doubt. Otherwise its `cause` is true, and a failed check that it names really reaches that hour.
   A technician's correction counts as a reading.

@@ -5,7 +5,7 @@ import json { Json }
 import time { YearMonth }
 import ./calendar { Hour, Span }
 import ./calibration { Calibration }
-import ./operation { Status, Stop }
+import ./operation { Signal, Status, Stop }
 import ./permit { InForce, Revisions }
 import ./records { Boiler, Channel }
 import ./series { Basis, GapHour, Ranking, Sample, Series }
@@ -14,7 +14,13 @@ import ./units { HourlyKg, Kg, Level, Positive }
 // What the monitors gave for one hour, after any corrections.
 pub data Levels { concentration: Level? = none, flow: Level? = none }
 
-fn Levels.shows_emissions(self) -> Bool { (@concentration else 0) > 0 and (@flow else 0) > 0 }
+fn Levels.signal(self) -> Signal {
+  match (@concentration, @flow) {
+    (some(concentration), some(flow)) if concentration > 0 and flow > 0 => :emitting
+    (some(level), none) | (none, some(level)) if level > 0 => :one_sided
+    else => :idle
+  }
+}
 
 // A boiler's records. `hours` has each hour that has ended, starting with the boiler's first.
 pub data History {
@@ -78,14 +84,16 @@ spec fn History.supports(self, figure: Figure, rules: InForce) -> Bool {
   }
 }
 
-spec fn History.emitting(self) -> [Bool] {
-  @hours.map(
-    levels => not (levels.concentration is none | some(0) or levels.flow is none | some(0))
-  )
+spec fn History.signals(self) -> [Signal] {
+  @hours.map(levels => match (levels.concentration, levels.flow) {
+    (some(0), _) | (_, some(0)) | (none, none) => Signal.idle
+    (none, _) | (_, none) => Signal.one_sided
+    else => Signal.emitting
+  })
 }
 
 spec fn History.is_covered(self, index: Int, stop: Stop) -> Bool {
-  stop.covers(@boiler.first_hour, @emitting(), index)
+  stop.covers(@boiler.first_hour, @signals(), index)
 }
 
 spec fn History.is_off(self, index: Int) -> Bool {
@@ -215,7 +223,7 @@ pub type Ledger {
     and @flow.series.hours == @history.samples(:flow, @history.hours.size)
   claim @statuses.size == @history.hours.size and operation.are_numbered(@statuses)
   claim every index, status in @statuses {
-    status.is_right(@history.boiler.first_hour, @history.emitting(), @history.stops, index)
+    status.is_right(@history.boiler.first_hour, @history.signals(), @history.stops, index)
   }
 
 pub fn Ledger.new(take history: History) -> Ledger {
@@ -227,9 +235,9 @@ pub fn Ledger.new(take history: History) -> Ledger {
   }
 
   var flow = Monitor { checks: history.flow_checks, series: Series(history.boiler.potential_flow) }
-  shows_emissions = history.hours.map(levels => levels.shows_emissions())
-  prove shows_emissions == history.emitting()
-  statuses = operation.statuses(history.boiler.first_hour, shows_emissions, history.stops)
+  signals = history.hours.map(levels => levels.signal())
+  prove signals == history.signals()
+  statuses = operation.statuses(history.boiler.first_hour, signals, history.stops)
   for index, levels in history.hours {
     invariant concentration.series.hours == history.samples(:concentration, index)
     invariant flow.series.hours == history.samples(:flow, index)

@@ -9,17 +9,26 @@ pub data Stop { number: Int, from: Hour, until: Hour }
 // number.
 pub type Status = running(Int) | off(Int)
 
-// Whether this shutdown keeps the boiler off in the hour at `index`. A reading that shows emissions
-// ends any shutdown that's under way, so that after an early restart neither readings nor gaps are
-// hidden.
-pub spec fn Stop.covers(self, first_hour: Hour, shows_emissions: [Bool], index: Int) -> Bool {
-  Int(first_hour) + index < Int(@until) and @is_unbroken(first_hour, shows_emissions, index)
+// What an hour's levels show. It's `emitting` if both are above zero, and `one_sided` if one is and
+// the other is missing.
+pub type Signal = idle | one_sided | emitting
+
+// Whether this shutdown keeps the boiler off in the hour at `index`. A one-sided hour may be a
+// restart with a dead monitor, so it counts, though the shutdown goes on.
+pub spec fn Stop.covers(self, first_hour: Hour, signals: [Signal], index: Int) -> Bool {
+  signals.get(index) is some(:idle) and @is_under_way(first_hour, signals, index)
+}
+
+// A reading that shows emissions ends any shutdown that's under way, so that after an early restart
+// neither readings nor gaps are hidden.
+spec fn Stop.is_under_way(self, first_hour: Hour, signals: [Signal], index: Int) -> Bool {
+  Int(first_hour) + index < Int(@until) and @is_unbroken(first_hour, signals, index)
 }
 
 // Whether it has begun by the hour at `index`, and no reading since has shown emissions.
-spec fn Stop.is_unbroken(self, first_hour: Hour, shows_emissions: [Bool], index: Int) -> Bool {
-  Int(@from) <= Int(first_hour) + index and every earlier, is_emitting in shows_emissions {
-    if Int(@from) <= Int(first_hour) + earlier and earlier <= index { not is_emitting }
+spec fn Stop.is_unbroken(self, first_hour: Hour, signals: [Signal], index: Int) -> Bool {
+  Int(@from) <= Int(first_hour) + index and every earlier, signal in signals {
+    if Int(@from) <= Int(first_hour) + earlier and earlier <= index { signal is not :emitting }
   }
 }
 
@@ -27,15 +36,15 @@ spec fn Stop.is_unbroken(self, first_hour: Hour, shows_emissions: [Bool], index:
 pub spec fn Status.is_right(
   self,
   first_hour: Hour,
-  shows_emissions: [Bool],
+  signals: [Signal],
   stops: [Stop],
   index: Int,
 ) -> Bool {
   match self {
     :off(number) => any stop in stops {
-      stop.number == number and stop.covers(first_hour, shows_emissions, index)
+      stop.number == number and stop.covers(first_hour, signals, index)
     }
-    :running(_) => every stop in stops { not stop.covers(first_hour, shows_emissions, index) }
+    :running(_) => every stop in stops { not stop.covers(first_hour, signals, index) }
   }
 }
 
@@ -46,23 +55,23 @@ pub spec fn are_numbered(all: [Status]) -> Bool {
   }
 }
 
-// Each hour's status, given whether its reading shows emissions.
-pub fn statuses(first_hour: Hour, shows_emissions: [Bool], stops: [Stop]) -> List<Status> {
-  claim result.size == shows_emissions.size and are_numbered(result)
-  claim every index, status in result { status.is_right(first_hour, shows_emissions, stops, index) }
+// Each hour's status, given what its levels show.
+pub fn statuses(first_hour: Hour, signals: [Signal], stops: [Stop]) -> List<Status> {
+  claim result.size == signals.size and are_numbered(result)
+  claim every index, status in result { status.is_right(first_hour, signals, stops, index) }
 
   by_start = stops.sorted_by(stop => stop.from)
   var found = List<Status>(), running_hours = 0, started = 0
 
   // Of the shutdowns that have started, the one that ends last.
   var longest: Stop? = none
-  for index, is_emitting in shows_emissions {
+  for index, signal in signals {
     invariant 0 <= started <= by_start.size and found.size == index
     invariant are_numbered(found) and running_hours == found.count(each => each is :running(_))
 
-    // No shutdown that covers this hour outlasts `longest`.
+    // No shutdown that's under way in this hour outlasts `longest`.
     invariant every at in 0..started {
-      if by_start[at].covers(first_hour, shows_emissions, index) {
+      if by_start[at].is_under_way(first_hour, signals, index) {
         longest is some(other) and other.until >= by_start[at].until
       }
     }
@@ -71,12 +80,12 @@ pub fn statuses(first_hour: Hour, shows_emissions: [Bool], stops: [Stop]) -> Lis
     while by_start.get(started) is some(stop) and stop.from <= hour {
       invariant every at in 0..started { by_start[at].from <= hour }
       invariant if longest is some(other) {
-        stops.has(other) and (is_emitting or other.is_unbroken(first_hour, shows_emissions, index))
+        stops.has(other) and (signal is :emitting or other.is_unbroken(first_hour, signals, index))
       }
 
       invariant every at in started..by_start.size { index == 0 or by_start[at].from >= hour }
       invariant every at in 0..started {
-        if by_start[at].covers(first_hour, shows_emissions, index) {
+        if by_start[at].is_under_way(first_hour, signals, index) {
           longest is some(other) and other.until >= by_start[at].until
         }
       }
@@ -85,8 +94,8 @@ pub fn statuses(first_hour: Hour, shows_emissions: [Bool], stops: [Stop]) -> Lis
       started += 1
     }
 
-    if is_emitting { longest = none }
-    if longest is some(stop) and hour < stop.until {
+    if signal is :emitting { longest = none }
+    if signal is :idle and longest is some(stop) and hour < stop.until {
       found.push(:off(stop.number))
     } else {
       found.push(:running(running_hours))

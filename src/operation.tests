@@ -1,8 +1,15 @@
-// Draws the hours, with a shutdown's number for each that's off. In `readings`, * shows emissions.
+// Draws the hours, with a shutdown's number for each that's off. In `readings`, * shows emissions,
+// and ? is one-sided.
 fn drawn(readings: Str, spans: [(Hour, Hour)]) -> Text {
   var stops = List<Stop>()
   for (from, until) in spans { stops.push(Stop { number: stops.size + 1, from, until }) }
-  found = statuses(0, readings.bytes.map(c => c == '*'), stops)
+  signals = readings.bytes.map(c => match c {
+    '*' => Signal.emitting
+    '?' => Signal.one_sided
+    else => Signal.idle
+  })
+
+  found = statuses(0, signals, stops)
   found.map(status => if status is :off(number) { "{number}" } else { "r" }).join("")
 }
 
@@ -15,4 +22,8 @@ test "shutdowns may overlap" { expect drawn("......", [(0, 4), (1, 2), (3, 5)]) 
 
 test "emissions end a shutdown early, but not one that starts later" {
   expect drawn("..*...", [(0, 6), (1, 5), (4, 5)]) == "11rr3r"
+}
+
+test "a one-sided hour runs, and doesn't end its shutdown" {
+  expect drawn("?.?.*.", [(0, 6)]) == "r1r1rr"
 }

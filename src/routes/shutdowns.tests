@@ -13,7 +13,8 @@ test "a shutdown's hours count for nothing, until it's withdrawn" {
   with_server(() => {
     admin = open_plant(midnight)
     operator = hire(admin, "olga", "operator")
-    _ = send_readings(admin, midnight, [100, 100, 100, 100, 0, none, none, none, 300])
+    _ = send_readings(admin, midnight, [100, 100, 100, 100, 0])
+    _ = send_readings(admin, "2027-03-01T07:00:00Z", [none, 300])
     expect send_shutdown(operator, "2027-03-01T04:00:00Z", "2027-03-01T07:00:00Z").status() == 201
 
     // The shutdown costs no availability, so the hour after it is a short gap.
@@ -32,7 +33,7 @@ test "a shutdown's hours count for nothing, until it's withdrawn" {
 test "a shutdown can't hide emissions, or end before it starts" {
   with_server(() => {
     admin = open_plant(midnight)
-    _ = send_readings(admin, midnight, [none, none, 100])
+    _ = send_readings(admin, "2027-03-01T02:00:00Z", [100])
     expect send_shutdown(admin, midnight, midnight).status() == 400
     expect send_shutdown(admin, midnight, "2027-04-01T00:00:00Z").status() == 201
 
