@@ -7,8 +7,13 @@ import ./main
 import ./permit { Tier }
 import ./units { Kg }
 
-pub fn with_server(scene: fn()) {
-  scenarios.run(main.main, settings: ["ADMIN_NAME=root", "ADMIN_PASSWORD=root password"], scene)
+pub fn with_server(files: [(Str, [u8])] = [], scene: fn()) {
+  scenarios.run(
+    main.main,
+    settings: ["ADMIN_NAME=root", "ADMIN_PASSWORD=root password"],
+    files: files,
+    scene,
+  )
 }
 
 pub fn log_in(name: Str) -> TestClient {

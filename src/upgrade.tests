@@ -1,0 +1,41 @@
+// Opens data that earlier builds really wrote. Each folder in upgrade/ is one's DATA, without the
+// space that the store had reserved. Both have `open_december`'s plant, and an admin named meg.
+import server/scenarios { TestClient }
+import ./scenes { log_in, with_server }
+
+with scenarios
+
+// Runs the scene on this data, as a new admin.
+fn with_data(stored: [(Str, [u8])], scene: fn(TestClient)) {
+  paths = stored.map(((name, _)) => "data/{name}")
+  var files = List<(Str, [u8])>()
+  for index, path in paths { files.push((path, stored[index].1)) }
+  with_server(files: files, () => scene(log_in("root")))
+}
+
+// Commit 808da7d filed December at 20 kg, with only a flow at 21:00 and a shutdown from then on.
+const hidden_restart: [(Str, [u8])] = embed "upgrade/hidden_restart/"
+
+test "an earlier build's report reads as it did, and what it missed is a pending amendment" {
+  with_data(hidden_restart, admin => {
+    shown = admin.get("/reports/2026-12")
+    expect shown.json_at("filed")
+      == `{"emitted_kg":20.000,"twelve_month_kg":20.000,"cap_kg":50000.000,"is_over_cap":false,`
+        + `"boilers":[{"boiler":"b1","kg":20.000,"measured_hours":1,"substituted_hours":0,`
+        + `"substituted_kg":0.000,"off_hours":3}]}`
+    expect shown.json_at("recorded") == `{"by":"meg","at":"2027-01-08T05:50:45.323Z"}`
+    expect shown.json_at("pending_amendment.change_kg") == "80.000"
+    expect shown.int_at("pending_amendment.changed_hours") == 1
+
+    hours = admin.get("/reports/2026-12/boilers/b1")
+    expect hours.json_at("filed")
+      == `[{"status":"measured","hour":"2026-12-31T20:00:00Z","kg":20.000,`
+        + `"concentration":{"level":250.000},"flow":{"level":80000.000}},`
+        + `{"status":"off","hour":"2026-12-31T21:00:00Z","shutdown":1},`
+        + `{"status":"off","hour":"2026-12-31T22:00:00Z","shutdown":1},`
+        + `{"status":"off","hour":"2026-12-31T23:00:00Z","shutdown":1}]`
+    expect hours.int_at("pending.size") == 1 and hours.json_at("pending.0.kg") == "80.000"
+    expect admin.post("/reports/2026-12/amendments", `{"reason":"restart"}`).json_at("emitted_kg")
+      == "100.000"
+  })
+}
