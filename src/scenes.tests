@@ -125,3 +125,9 @@ pub fn report_at(client: TestClient, hour: Int, concentration: Int?, flow: Int?)
   batch = `{"readings":[` + reading.put("flow", flow).finish() + "]}"
   expect client.post("/boilers/b1/readings", batch).body == `{"added":1,"repeated":0}`
 }
+
+pub fn correct_at(client: TestClient, hour: Int, concentration: Int?, flow: Int?) {
+  levels = json.object().put("concentration", concentration).put("flow", flow)
+  path = "/boilers/b1/readings/{new_years_eve(hour)}"
+  expect client.put(path, levels.put("reason", "by hand").finish()).status() == 200
+}

@@ -1,7 +1,7 @@
 // Opens data that earlier builds really wrote. Each folder in upgrade/ is one's DATA, without the
 // space that the store had reserved. Both have `open_december`'s plant, and an admin named meg.
 import server/scenarios { TestClient }
-import ./scenes { log_in, with_server }
+import ./scenes { correct_at, december, log_in, with_server }
 
 with scenarios
 
@@ -37,5 +37,18 @@ test "an earlier build's report reads as it did, and what it missed is a pending
     expect hours.int_at("pending.size") == 1 and hours.json_at("pending.0.kg") == "80.000"
     expect admin.post("/reports/2026-12/amendments", `{"reason":"restart"}`).json_at("emitted_kg")
       == "100.000"
+  })
+}
+
+// Commit e9121a1 stored a correction of 21:00, to 1 and 1,000, as that hour's version 1.
+const typed_first: [(Str, [u8])] = embed "upgrade/typed_first/"
+
+test "a correction that's stored as version 1 isn't a reported reading" {
+  with_data(typed_first, admin => {
+    gap = admin.get(december)
+    expect gap.json_at("hours.1.kg") == "100.000"
+    expect gap.text_at("hours.1.flow.substitution.cause") == "no_reading"
+    correct_at(admin, 21, 2, 2_000)
+    expect admin.get(december).body == gap.body
   })
 }

@@ -1,5 +1,7 @@
-import server/scenarios { wait }
-import ../scenes { open_plant, send_readings, with_server }
+import server/scenarios { TestClient, wait }
+import ../scenes {
+  correct_at, december, hire, open_december, open_plant, report_at, send_readings, with_server,
+}
 
 with scenarios
 
@@ -41,5 +43,35 @@ test "silence counts as it goes on, until a late reading replaces the estimate" 
     expect admin.get("/boilers/b1/hours/2027-02").int_at("hours.size") == 0
     expect admin.get("/boilers/b1/hours/2027-04").int_at("hours.size") == 0
     expect admin.get("/boilers/b2/hours/2027-03").status() == 404
+  })
+}
+
+// 21:00 has only a flow, and 22:00 isn't reported. Then tom types low levels over both.
+fn plant_with_typed_gaps() -> TestClient {
+  admin = open_december()
+  report_at(admin, 21, none, 80_000)
+  report_at(admin, 23, 250, 80_000)
+  expect admin.get(december).json_at("totals.kg") == "220.000"
+
+  technician = hire(admin, "tom", "technician")
+  correct_at(technician, 21, 1, 70_000)
+  correct_at(technician, 22, 1, 1_000)
+  admin
+}
+
+test "a correction counts only for a monitor that reports a level above zero, even later" {
+  with_server(() => {
+    admin = plant_with_typed_gaps()
+    shown = admin.get(december)
+    expect shown.json_at("totals.kg") == "210.000"
+    expect [1, 2].map(i => shown.json_at("hours.{i}.kg")) == ["70.000", "100.000"]
+    expect shown.text_at("hours.1.concentration.substitution.cause") == "no_reading"
+    expect admin.get("/boilers/b1/readings/2026-12-31T22:00:00Z").int_at("versions.size") == 1
+
+    report_at(admin, 22, 0, 80_000)
+    later = admin.get(december)
+    expect later.json_at("totals.kg") == "111.000"
+    expect later.text_at("hours.2.concentration.substitution.cause") == "zero_reading"
+    expect later.json_at("hours.2.flow.level") == "1000.000"
   })
 }

@@ -1,7 +1,7 @@
 import server/scenarios { TestClient }
 import ../scenes {
-  december, hire, new_years_eve, open_december, open_plant, report_at, send_readings, send_shutdown,
-  with_server,
+  correct_at, december, hire, new_years_eve, open_december, open_plant, report_at, send_readings,
+  send_shutdown, with_server,
 }
 
 with scenarios
@@ -61,8 +61,7 @@ test "in a shutdown, an hour with only a flow counts, unless that's corrected to
     expect shown.text_at("hours.1.concentration.substitution.cause") == "no_reading"
     expect shown.text_at("hours.1.concentration.substitution.method") == "potential"
 
-    correction = `{"flow":0,"reason":"only a fan ran"}`
-    expect admin.put("/boilers/b1/readings/{new_years_eve(21)}", correction).status() == 200
+    correct_at(admin, 21, none, 0)  // Only a fan ran.
     corrected = admin.get(december)
     expect corrected.text_at("hours.1.status") == "off"
     expect corrected.json_at("totals.kg") == "20.000"
