@@ -1,7 +1,7 @@
 // Compares the figures for random stored records, and all that they say of where they came from,
 // with the plain model's.
 import random
-import ./model { BoilerLog, Logged, World }
+import ./model { BoilerLog, Logged, Version, World }
 import ./permit { Permit, Tier }
 import ./records { Channel, Check, Entry, Reading, Revocable, Shutdown, Stamp, Withdrawal }
 import ./state { State }
@@ -38,17 +38,26 @@ fn random_level(edit rng: random.Rng, outage_percent: Int) -> Level? {
   Level.units(rng.below(20) * 10_001)
 }
 
+fn random_reading(edit rng: random.Rng, outage_percent: Int) -> Reading {
+  concentration = random_level(edit rng, outage_percent)
+  Reading { concentration, flow: random_level(edit rng, outage_percent), reason: none }
+}
+
 fn random_log(edit rng: random.Rng, name: Str) -> BoilerLog {
   boiler = Boiler { first_hour: first, potential_concentration: 150, potential_flow: 900 }
   var log = BoilerLog { name, boiler }
   outage_percent = rng.below(50)
   for hour in first..first + hour_count {
-    if rng.below(400) < outage_percent { continue }
-    concentration = random_level(edit rng, outage_percent)
-    log.readings[hour] = Reading {
-      concentration,
-      flow: random_level(edit rng, outage_percent),
-      reason: none,
+    is_reported = rng.below(400) >= outage_percent
+    if is_reported {
+      log.reported[hour] = Version { number: 1, reading: random_reading(edit rng, outage_percent) }
+    }
+
+    if rng.below(3) == 0 {
+      // An early build numbered an unreported hour's corrections from 1.
+      number = rng.between(if is_reported { 2 } else { 1 }, 3)
+      reading = Reading { ..random_reading(edit rng, outage_percent), reason: "x" }
+      log.corrected[hour] = Version { number, reading }
     }
   }
 
@@ -90,11 +99,11 @@ fn row_of<T: Copy + Owned>(logged: Logged<T>) -> Revocable<T> {
   Revocable { record: logged.record, recorded, withdrawn }
 }
 
-// Each boiler and each reading is stored as a correction to an earlier version.
+// Boilers and corrections are stored with earlier versions, which they replace.
 fn stored(world: World) -> State {
   var state = State()
   for i, record in world.permits { state.permits.put(i + 1, Entry { record, recorded }) }
-  for BoilerLog { name, boiler, readings, checks, shutdowns } in world.boilers {
+  for BoilerLog { name, boiler, reported, corrected, checks, shutdowns } in world.boilers {
     mistaken = Boiler { first_hour: first + 5, potential_concentration: 7, potential_flow: 7 }
     state.boilers.put((name, 1), Entry { record: mistaken, recorded })
     state.boilers.put((name, 2), Entry { record: boiler, recorded })
@@ -103,10 +112,16 @@ fn stored(world: World) -> State {
       state.shutdowns.put((name, shutdown.number), row_of(shutdown))
     }
 
-    replaced = Reading { concentration: 7, flow: 7, reason: none }
-    for hour, record in readings {
-      state.readings.put((name, Hour(hour), 1), Entry { record: replaced, recorded })
-      state.readings.put((name, Hour(hour), 2), Entry { record, recorded })
+    replaced = Reading { concentration: 7, flow: 7, reason: "x" }
+    for hour, last in corrected {
+      for number in 1..=last.number {
+        record = if number == last.number { last.reading } else { replaced }
+        state.readings.put((name, Hour(hour), number), Entry { record, recorded })
+      }
+    }
+
+    for hour, sent in reported {
+      state.readings.put((name, Hour(hour), sent.number), Entry { record: sent.reading, recorded })
     }
   }
 

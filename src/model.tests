@@ -14,10 +14,13 @@ import ./units { Kg, Level, Percent }
 
 pub data Logged<T> { number: Int, record: T, is_withdrawn: Bool = false }
 
+pub data Version { number: Int, reading: Reading }
+
 pub data BoilerLog {
   name: Text,
   boiler: Boiler,
-  readings: Map<Int, Reading> = Map(),  // Each hour's last version.
+  reported: Map<Int, Version> = Map(),   // What the monitors sent for each hour.
+  corrected: Map<Int, Version> = Map(),  // Each hour's last correction.
   checks: List<Logged<Check>> = [],
   shutdowns: List<Logged<Shutdown>> = [],
 }
@@ -40,25 +43,34 @@ fn World.permit_number(self, month: YearMonth) -> Int {
   number
 }
 
-fn BoilerLog.reported(self, monitor: Channel, hour: Int) -> Level? {
-  reading = try @readings.get(hour)
-  if monitor is :flow { reading.flow } else { reading.concentration }
+fn Version.level(self, monitor: Channel) -> Level? {
+  if monitor is :flow { @reading.flow } else { @reading.concentration }
 }
 
-// A reported level in thousandths, or 0 if there's none.
+// The version that counts for a monitor's hour.
+fn BoilerLog.version(self, monitor: Channel, hour: Int) -> read Version? {
+  sent = try @reported.get(hour)
+  if sent.level(monitor) is none | some(0) { sent } else { @corrected.get(hour) else sent }
+}
+
+fn BoilerLog.counted(self, monitor: Channel, hour: Int) -> Level? {
+  (try @version(monitor, hour)).level(monitor)
+}
+
+// A level in thousandths, or 0 if there's none.
 fn BoilerLog.level(self, monitor: Channel, hour: Int) -> Int {
-  @reported(monitor, hour)?.units else 0
+  @counted(monitor, hour)?.units else 0
 }
 
 fn BoilerLog.shutdown_at(self, hour: Int) -> Int? {
-  given = Channel.all.filter_map(monitor => @reported(monitor, hour))
+  given = Channel.all.filter_map(monitor => @counted(monitor, hour))
   if given.size == 1 and given[0] > 0 { return none }
 
   var named: Logged<Shutdown>? = none
   for logged in @shutdowns {
     (from, until) = (Int(logged.record.from), Int(logged.record.until))
     if logged.is_withdrawn or hour < from or until <= hour { continue }
-    has_restarted = @readings.any((other, _) => {
+    has_restarted = @reported.any((other, _) => {
       from <= other <= hour and Channel.all.all(monitor => @level(monitor, other) > 0)
     })
 
@@ -72,7 +84,7 @@ fn BoilerLog.shutdown_at(self, hour: Int) -> Int? {
 
 // Why a monitor's hour is a gap, or none if it's valid.
 fn BoilerLog.cause(self, monitor: Channel, hour: Int) -> Cause? {
-  level = @reported(monitor, hour) else return :no_reading
+  level = @counted(monitor, hour) else return :no_reading
   checks = @checks.filter(check => not check.is_withdrawn and check.record.monitor == monitor)
   passes =
     checks.filter(check => check.record.outcome is :passed).map(check => check.record.at.seconds())

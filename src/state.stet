@@ -19,7 +19,7 @@ import ./records {
 }
 import ./report { Amendment, Summary }
 import ./roles { may }
-import ./units { Kg }
+import ./units { Kg, Level }
 
 pub type State {
   pub permits: store.Table<Int, Entry<Permit>> = store.Table(),

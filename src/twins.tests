@@ -7,18 +7,13 @@ import random
 import time { YearMonth }
 import server/scenarios { TestClient, power_loss, start, wait }
 import ./calendar { Hour }
-import ./model { BoilerLog, Logged, World }
+import ./model { BoilerLog, Logged, Version, World }
 import ./permit { Permit, Tier }
 import ./records { Boiler, Channel, Check, Reading, Shutdown }
 import ./scenes { log_in }
 import ./units { Kg, Level }
 
-pub data Twin {
-  admin: TestClient,
-  world: World,
-  rng: random.Rng,
-  reported: Set<(Int, Int)> = Set(),  // What the monitors have sent, by boiler and hour.
-}
+pub data Twin { admin: TestClient, world: World, rng: random.Rng }
 
 pub const reason = `{"reason":"audit"}`
 
@@ -147,12 +142,10 @@ fn Twin.report_readings(edit self, at: Int) {
   from = max(turn - reach, Int(@world.boilers[at].boiler.first_hour))
   var batch = List<Sent>()
   for hour in from..min(turn + reach, @world.now) {
-    if @reported.has((at, hour)) or @rng.below(8) == 0 { continue }
+    if @world.boilers[at].reported.has(hour) or @rng.below(8) == 0 { continue }
     reading = @some_reading()
     batch.push(Sent { hour: Hour(hour), concentration: reading.concentration, flow: reading.flow })
-    @reported.add((at, hour))
-    edit readings = @world.boilers[at].readings
-    if not readings.has(hour) { readings[hour] = reading }
+    @world.boilers[at].reported[hour] = Version { number: 1, reading }
   }
 
   body = json.object().put("readings", batch).finish()
@@ -163,7 +156,8 @@ fn Twin.correct_reading(edit self, at: Int) {
   hour = @some_hour(at)
   reading = Reading { ..@some_reading(), reason: "drift" }
   expect @admin.put("{@path(at)}/readings/{Hour(hour)}", json.encode(reading)).status() == 200
-  @world.boilers[at].readings[hour] = reading
+  edit corrected = @world.boilers[at].corrected
+  corrected[hour] = Version { number: (corrected.get(hour)?.number else 1) + 1, reading }
 }
 
 fn Twin.add_check(edit self, at: Int) {

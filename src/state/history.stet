@@ -7,9 +7,11 @@ pub fn State.ledger(self, name: Str, now: Hour) -> Ledger? {
   Ledger(try @history(name, now))
 }
 
-// Whether a history runs up to `now`, and has just the boiler's shutdowns and checks that stand.
+// Whether a history runs up to `now`, has every gap that its monitors left, and has just the
+// boiler's shutdowns and checks that stand.
 spec fn State.bears_out(self, boiler: Str, history: History, now: Hour) -> Bool {
   history.hours.size == max(Int(now) - Int(history.boiler.first_hour), 0)
+    and @keeps_gaps(boiler, history.boiler.first_hour, history.hours)
     and @has_stops(boiler, history.stops)
     and @has_checks(boiler, :concentration, history.concentration_checks)
     and @has_checks(boiler, :flow, history.flow_checks)
@@ -35,6 +37,24 @@ pub fn State.history(self, name: Str, now: Hour) -> History? {
     concentration_checks: @calibration(name, :concentration),
     flow_checks: @calibration(name, :flow),
   }
+}
+
+// Whether a level is there only if its hour was reported, and is as reported unless its monitor
+// gave one above zero.
+spec fn State.keeps_gaps(self, boiler: Str, first_hour: Hour, hours: [Levels]) -> Bool {
+  every index, levels in hours {
+    levels == Levels {} or any ((name, hour, _), row) in @readings.entries() {
+      name == boiler
+        and Int(hour) == Int(first_hour) + index
+        and row.record.reason is none
+        and keeps_gap(row.record.concentration, levels.concentration)
+        and keeps_gap(row.record.flow, levels.flow)
+    }
+  }
+}
+
+spec fn keeps_gap(reported: Level?, counted: Level?) -> Bool {
+  if reported is none | some(0) { counted == reported } else { true }
 }
 
 // Whether these are just the monitor's checks that haven't been withdrawn.
