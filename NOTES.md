@@ -2,14 +2,13 @@
 
 ## Open questions
 SPEC.md doesn't settle these. Each has the answer that the service gives today.
-- **Does a technician's correction count as measured?** Yes, even for an hour that no monitor reported, so it avoids an estimate and raises availability. Only that hour's `readings/:hour` shows that it was typed in. The alternatives are to mark it in the month's hours, or to correct only what a monitor reported.
 - **Does a permit revision replace one that was recorded earlier but starts later?** Yes: recording 2029's cap after 2030's cancels 2030's. The alternative is to go by the latest `from`.
 
 ## Rules that must always hold
 1. Every hour that a boiler ran has exactly one figure, measured or substituted.
 2. A gap never counts as zero. Nor does an hour with one level above zero and the other missing, after corrections.
 3. With the same readings to go by, scarcer data or a longer gap never earns a lower estimate.
-4. A reading that a failed calibration check put in doubt never counts as measured.
+4. A value counts as measured only if its monitor's reported level for that hour is above zero, and no failed calibration check put it in doubt.
 5. A plan is refused if any twelve-month total would pass the cap.
 6. A filed report never changes, and later corrections show as amendments.
 7. Nothing that a figure came from is ever erased, and only the right role can record it.
@@ -23,7 +22,8 @@ SPEC.md doesn't settle these. Each has the answer that the service gives today.
 - An hour counts once it has ended, and always as a whole hour. Future hours that no plan covers count as nothing, and so do hours before a boiler's first.
 - A silent boiler ran, unless a shutdown is logged. A running boiler's zero is a gap, and is filled.
 - Repeating an hour's reported reading changes nothing. Sending a different one refuses the whole batch, even if the first lacked a level.
-- A correction replaces both levels, so one that's left out becomes a gap. It doesn't lift a failed check's doubt. Corrections are numbered from 2, and count even if the reported reading comes later.
+- An hour's last correction replaces each level that was reported above zero, so such a level becomes a gap if it's left out. It doesn't lift a failed check's doubt.
+- Corrections are numbered from 2. One that an early build stored as version 1 isn't a reported reading.
 - A failed check reaches back to that monitor's last passed check, and on to its next one. A pass doesn't expire.
 - A failed check may lower a total, since a bad monitor may read high.
 - An hour is in doubt if any part of it is. A pass at the very time of a failure doesn't cancel it, and a check can't be dated in the future.

@@ -54,7 +54,7 @@ every role. An error is `{"error": code, "message": …}`.
 | `POST /permits` | manager | Supplies the permit. A revision may have a `from` month. |
 | `PUT /boilers/:boiler` | manager | Registers a boiler, or corrects it. |
 | `POST /boilers/:boiler/readings` | monitor, technician | Reports up to 10,000 hours that have ended. |
-| `PUT /boilers/:boiler/readings/:hour` | technician | Replaces `concentration` and `flow`, with a `reason`. |
+| `PUT /boilers/:boiler/readings/:hour` | technician | Corrects `concentration` and `flow`, with a `reason`. |
 | `POST /boilers/:boiler/checks` | technician | Records that a monitor `passed` or `failed`. |
 | `POST /boilers/:boiler/shutdowns` | operator | Logs hours when the boiler is off. |
 | `GET /boilers/:boiler/hours/:month` | | Each hour's figure, and where it came from. |
@@ -73,6 +73,12 @@ retry a write safely, send an `Idempotency-Key` header.
 
 Plans, reports and amendments are saved one at a time. One that has waited 20 s for its turn gets 429
 `busy`, saves nothing and can be sent again.
+
+## Corrections
+
+A correction applies only to a monitor whose reported level for that hour is above zero, even if that's
+reported later. Where the monitor reported nothing or zero, the value stays the same gap, though the
+correction is kept and listed.
 
 ## When a boiler is off
 
@@ -111,9 +117,9 @@ Proved, about each hour:
   exactly when it has a level of zero or neither level, a shutdown covers it, and no hour since that
   shutdown began has had both levels above zero. It names such a shutdown. Any other hour's mass is above
   zero: its concentration times its flow, rounded up to the gram.
-- A value counts as measured exactly when its reading is above zero and no failed check puts it in
-  doubt. Otherwise its `cause` is true, and a failed check that it names really reaches that hour.
-  A technician's correction counts as a reading.
+- A value counts as measured exactly when its level, after corrections, is above zero and no failed check
+  puts it in doubt. Otherwise its `cause` is true, and a failed check that it names really reaches that hour.
+- Where a monitor reported nothing or zero, no correction changes that, so the value is never measured.
 - Figures go by all of that boiler's checks and shutdowns that aren't withdrawn, and by no others.
 - A substituted value's permit revision, availability, gap length, neighbors and lookback are the true
   ones. Its level and method are the estimate that follows from them, with the lookback sorted.

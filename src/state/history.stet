@@ -22,17 +22,9 @@ pub fn State.history(self, name: Str, now: Hour) -> History? {
   claim if result is some(history) { @bears_out(name, history, now) }
 
   boiler = try @boiler(name)
-  var hours = List.filled(max(now.since(boiler.first_hour), 0), Levels {})
-
-  // An hour's versions come in order, so the last one is left.
-  for row in @readings.all().under(name).before((name, now)) {
-    Reading { concentration, flow, .. } = row.value().record
-    hours[row.key().1.since(boiler.first_hour)] = Levels { concentration, flow }
-  }
-
   History {
     boiler,
-    hours,
+    hours: @levels(name, boiler.first_hour, now),
     stops: @stops(name),
     concentration_checks: @calibration(name, :concentration),
     flow_checks: @calibration(name, :flow),
@@ -55,6 +47,40 @@ spec fn State.keeps_gaps(self, boiler: Str, first_hour: Hour, hours: [Levels]) -
 
 spec fn keeps_gap(reported: Level?, counted: Level?) -> Bool {
   if reported is none | some(0) { counted == reported } else { true }
+}
+
+fn State.levels(self, boiler: Str, first_hour: Hour, now: Hour) -> List<Levels> {
+  claim result.size == max(Int(now) - Int(first_hour), 0)
+  claim @keeps_gaps(boiler, first_hour, result)
+
+  var hours = List.filled(max(now.since(first_hour), 0), Levels {})
+
+  // An hour's versions come in order, so any reported reading is first, and the last one is left.
+  var last_reported: (Hour, Reading)? = none
+  for row in @readings.all().under(boiler).before((boiler, now)) {
+    invariant @keeps_gaps(boiler, first_hour, hours)
+    invariant if last_reported is some((hour, reading)) {
+      reading.reason is none and any (key, entry) in @readings.entries() {
+        key.0 == boiler and key.1 == hour and entry.record == reading
+      }
+    }
+
+    (hour, reading) = (row.key().1, row.value().record)
+    if reading.reason is none { last_reported = (hour, reading) }
+    if last_reported is some((reported_hour, reported)) and reported_hour == hour {
+      hours[hour.since(first_hour)] = Levels {
+        concentration: counted_level(reported.concentration, reading.concentration),
+        flow: counted_level(reported.flow, reading.flow),
+      }
+    }
+  }
+
+  hours
+}
+
+// A correction can mend what a monitor measured, but can't stand in for a measurement.
+fn counted_level(reported: Level?, latest: Level?) -> Level? {
+  if reported is some(level) and level > 0 { latest } else { reported }
 }
 
 // Whether these are just the monitor's checks that haven't been withdrawn.
