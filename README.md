@@ -80,6 +80,10 @@ A correction applies only to a monitor whose reported level for that hour is abo
 reported later. Where the monitor reported nothing or zero, the value stays the same gap, though the
 correction is kept and listed.
 
+Wherever an hour is shown, each measured value has the `version` of the reading that it came from, and
+`by`, the account that recorded that version. A change in those alone calls for no amendment. Hours that
+were filed before these were kept stay without them.
+
 ## When a boiler is off
 
 A boiler is off only in a logged shutdown. There, each hour goes by its levels after the corrections that
@@ -120,6 +124,7 @@ Proved, about each hour:
 - A value counts as measured exactly when its level, after corrections, is above zero and no failed check
   puts it in doubt. Otherwise its `cause` is true, and a failed check that it names really reaches that hour.
 - Where a monitor reported nothing or zero, no correction changes that, so the value is never measured.
+- A measured value's `version` is a stored one of that hour, with that level, and `by` is who recorded it.
 - Figures go by all of that boiler's checks and shutdowns that aren't withdrawn, and by no others.
 - A substituted value's permit revision, availability, gap length, neighbors and lookback are the true
   ones. Its level and method are the estimate that follows from them, with the lookback sorted.

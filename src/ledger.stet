@@ -11,8 +11,12 @@ import ./records { Boiler, Channel }
 import ./series { Basis, GapHour, Ranking, Sample, Series }
 import ./units { HourlyKg, Kg, Level, Positive }
 
-// What the monitors gave for one hour, after any corrections.
-pub data Levels { concentration: Level? = none, flow: Level? = none }
+// A version of an hour's reading, and the name of the account that recorded it.
+pub data Source { version: Int, by: Text }
+
+// What the monitors gave for one hour, after any corrections. A level above zero is from `source`,
+// an index into its history's `sources`. Holding a name here would slow a long history by half.
+pub data Levels { concentration: Level? = none, flow: Level? = none, source: u32? = none }
 
 fn Levels.signal(self) -> Signal {
   match (@concentration, @flow) {
@@ -26,17 +30,26 @@ fn Levels.signal(self) -> Signal {
 pub data History {
   boiler: Boiler,
   hours: List<Levels>,
+  sources: List<Source>,
   stops: List<Stop>,
   concentration_checks: Calibration,
   flow_checks: Calibration,
 }
+
+fn History.source(self, levels: Levels) -> read Source? { @sources.get(try levels.source) }
 
 pub type Cause = no_reading | zero_reading | failed_check(Int)
 
 pub data Substitution { cause: Cause, permit: Int, basis: Flat<Basis> }
 
 // The concentration or the flow that an hour counts. It was measured unless it has a substitution.
-pub data Value { level: Positive, substitution: Substitution? }
+// A measured one has its source's `version` and `by`, unless it was filed before those were kept.
+pub data Value {
+  level: Positive,
+  substitution: Substitution?,
+  version: Int? = none,
+  by: Text? = none,
+}
 
 pub data Emission { hour: Hour, kg: HourlyKg, concentration: Value, flow: Value }
 pub Emission is Json
@@ -71,11 +84,14 @@ spec fn History.supports(self, figure: Figure, rules: InForce) -> Bool {
     :off(off) => any stop in @stops { stop.number == off.shutdown and @is_covered(index, stop) }
     :measured(emission) | :substituted(emission) => {
       Emission { hour, kg, concentration, flow } = emission
+      source = if reported.source is some(at) { @sources.get(at) } else { none }
       not @is_off(index)
         and figure.kg() > 0
         and kg == units.hourly_kg(concentration.level, flow.level)
         and concentration.is_supported(hour, reported.concentration, @concentration_checks)
         and flow.is_supported(hour, reported.flow, @flow_checks)
+        and concentration.is_credited_to(source)
+        and flow.is_credited_to(source)
         and concentration.is_estimated(@gap_hour(:concentration, index, rules), rules)
         and flow.is_estimated(@gap_hour(:flow, index, rules), rules)
         and (figure is :measured(_))
@@ -120,6 +136,15 @@ spec fn Value.is_supported(self, hour: Hour, reported: Level?, checks: Calibrati
     :failed_check(number) => any failure in checks.failures {
       failure.number == number and checks.reaches(failure, hour)
     }
+  }
+}
+
+// A measured value names its source, and a substituted one names none.
+spec fn Value.is_credited_to(self, source: read Source?) -> Bool {
+  if @substitution is none {
+    @version == source?.version and @by == source?.by
+  } else {
+    @version is none and @by is none
   }
 }
 
@@ -185,20 +210,21 @@ fn Monitor.value(
   hour: Hour,
   position: Int,
   reported: Level?,
+  source: read Source?,
   rules: InForce,
   edit ranking: Ranking,
 ) -> Value {
   proved require @series.hours.get(position) == some(valid_sample(hour, reported, @checks))
   proved require ranking.is_for(@series)
   claim ranking.is_for(@series)
-  claim result.is_supported(hour, reported, @checks)
+  claim result.is_supported(hour, reported, @checks) and result.is_credited_to(source)
   claim result.is_estimated(
     GapHour { hours: @series.hours, position, permit: rules.permit, potential: @series.potential },
     rules,
   )
 
   match @observe(hour, reported) {
-    :valid(level) => Value { level, substitution: none }
+    :valid(level) => Value { level, substitution: none, version: source?.version, by: source?.by }
     :gap(cause) => {
       (level, basis) = @series.fill(position, rules.permit, edit ranking)
       Value {
@@ -317,9 +343,16 @@ fn Ledger.figure(self, index: Int, rules: InForce, edit rankings: Rankings) -> F
   }
 
   levels = @history.hours[index]
-  concentration =
-    @concentration.value(hour, position, levels.concentration, rules, edit rankings.concentration)
-  flow = @flow.value(hour, position, levels.flow, rules, edit rankings.flow)
+  source = @history.source(levels)
+  concentration = @concentration.value(
+    hour,
+    position,
+    levels.concentration,
+    source,
+    rules,
+    edit rankings.concentration,
+  )
+  flow = @flow.value(hour, position, levels.flow, source, rules, edit rankings.flow)
   emission = Emission {
     hour,
     kg: units.hourly_kg(concentration.level, flow.level),

@@ -50,14 +50,15 @@ fn random_log(edit rng: random.Rng, name: Str) -> BoilerLog {
   for hour in first..first + hour_count {
     is_reported = rng.below(400) >= outage_percent
     if is_reported {
-      log.reported[hour] = Version { number: 1, reading: random_reading(edit rng, outage_percent) }
+      reading = random_reading(edit rng, outage_percent)
+      log.reported[hour] = Version { number: 1, by: "logger {rng.below(2)}", reading }
     }
 
     if rng.below(3) == 0 {
       // An early build numbered an unreported hour's corrections from 1.
       number = rng.between(if is_reported { 2 } else { 1 }, 3)
       reading = Reading { ..random_reading(edit rng, outage_percent), reason: "x" }
-      log.corrected[hour] = Version { number, reading }
+      log.corrected[hour] = Version { number, by: "technician {rng.below(2)}", reading }
     }
   }
 
@@ -99,6 +100,10 @@ fn row_of<T: Copy + Owned>(logged: Logged<T>) -> Revocable<T> {
   Revocable { record: logged.record, recorded, withdrawn }
 }
 
+fn entry_of(version: Version) -> Entry<Reading> {
+  Entry { record: version.reading, recorded: Stamp { ..recorded, by: version.by } }
+}
+
 // Boilers and corrections are stored with earlier versions, which they replace.
 fn stored(world: World) -> State {
   var state = State()
@@ -112,16 +117,14 @@ fn stored(world: World) -> State {
       state.shutdowns.put((name, shutdown.number), row_of(shutdown))
     }
 
-    replaced = Reading { concentration: 7, flow: 7, reason: "x" }
+    replaced = Entry { record: Reading { concentration: 7, flow: 7, reason: "x" }, recorded }
     for hour, last in corrected {
-      for number in 1..=last.number {
-        record = if number == last.number { last.reading } else { replaced }
-        state.readings.put((name, Hour(hour), number), Entry { record, recorded })
-      }
+      for number in 1..last.number { state.readings.put((name, Hour(hour), number), replaced) }
+      state.readings.put((name, Hour(hour), last.number), entry_of(last))
     }
 
     for hour, sent in reported {
-      state.readings.put((name, Hour(hour), sent.number), Entry { record: sent.reading, recorded })
+      state.readings.put((name, Hour(hour), sent.number), entry_of(sent))
     }
   }
 

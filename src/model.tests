@@ -14,7 +14,7 @@ import ./units { Kg, Level, Percent }
 
 pub data Logged<T> { number: Int, record: T, is_withdrawn: Bool = false }
 
-pub data Version { number: Int, reading: Reading }
+pub data Version { number: Int, by: Text, reading: Reading }
 
 pub data BoilerLog {
   name: Text,
@@ -114,7 +114,13 @@ fn World.values(self, log: BoilerLog, monitor: Channel, running: [Int]) -> Map<I
 
   var values = Map<Int, Value>()
   for sample in valid {
-    values[Int(sample.hour)] = Value { level: sample.level, substitution: none }
+    source = log.version(monitor, Int(sample.hour)) else panic("a valid hour was reported")
+    values[Int(sample.hour)] = Value {
+      level: sample.level,
+      substitution: none,
+      version: source.number,
+      by: source.by,
+    }
   }
 
   for hour in running {

@@ -95,7 +95,7 @@ pub fn statuses(first_hour: Hour, signals: [Signal], stops: [Stop]) -> List<Stat
     }
 
     if signal is :emitting { longest = none }
-    if signal is :idle and longest is some(stop) and hour < stop.until {
+    if longest is some(stop) and hour < stop.until and signal is :idle {
       found.push(:off(stop.number))
     } else {
       found.push(:running(running_hours))

@@ -145,7 +145,7 @@ fn Twin.report_readings(edit self, at: Int) {
     if @world.boilers[at].reported.has(hour) or @rng.below(8) == 0 { continue }
     reading = @some_reading()
     batch.push(Sent { hour: Hour(hour), concentration: reading.concentration, flow: reading.flow })
-    @world.boilers[at].reported[hour] = Version { number: 1, reading }
+    @world.boilers[at].reported[hour] = Version { number: 1, by: "root", reading }
   }
 
   body = json.object().put("readings", batch).finish()
@@ -157,7 +157,11 @@ fn Twin.correct_reading(edit self, at: Int) {
   reading = Reading { ..@some_reading(), reason: "drift" }
   expect @admin.put("{@path(at)}/readings/{Hour(hour)}", json.encode(reading)).status() == 200
   edit corrected = @world.boilers[at].corrected
-  corrected[hour] = Version { number: (corrected.get(hour)?.number else 1) + 1, reading }
+  corrected[hour] = Version {
+    number: (corrected.get(hour)?.number else 1) + 1,
+    by: "root",
+    reading,
+  }
 }
 
 fn Twin.add_check(edit self, at: Int) {

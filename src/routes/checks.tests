@@ -21,7 +21,7 @@ test "a failed check invalidates that monitor's earlier readings, unless it's wi
     shown = technician.get(march)
     expect shown.json_at("totals.kg") == "9.000" and shown.int_at("totals.substituted_hours") == 2
     expect shown.int_at("hours.6.concentration.substitution.cause.failed_check") == 4
-    expect shown.json_at("hours.6.flow") == `{"level":10000.000}`
+    expect shown.json_at("hours.6.flow") == `{"level":10000.000,"version":1,"by":"tom"}`
 
     reason = `{"reason":"that was boiler 2"}`
     expect technician.post("/boilers/b1/checks/4/withdraw", reason).status() == 200

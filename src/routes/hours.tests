@@ -17,7 +17,8 @@ test "each hour has one figure, which says where it came from" {
     expect shown.int_at("hours.size") == 9
     expect shown.json_at("hours.0")
       == `{"status":"measured","hour":"2027-03-01T00:00:00Z","kg":1.000,`
-        + `"concentration":{"level":100.000},"flow":{"level":10000.000}}`
+        + `"concentration":{"level":100.000,"version":1,"by":"root"},`
+        + `"flow":{"level":10000.000,"version":1,"by":"root"}}`
     expect shown.json_at("hours.4.concentration")
       == `{"level":200.000,"substitution":{"cause":"no_reading","permit":1,`
         + `"method":"neighbors","availability":80.0,"gap_hours":1,`
@@ -25,7 +26,7 @@ test "each hour has one figure, which says where it came from" {
         + `"after":{"hour":"2027-03-01T05:00:00Z","level":300.000},`
         + `"lookback":{"first":"2027-03-01T00:00:00Z","last":"2027-03-01T03:00:00Z",`
         + `"valid_hours":4}}}`
-    expect shown.json_at("hours.4.flow") == `{"level":10000.000}`
+    expect shown.json_at("hours.4.flow") == `{"level":10000.000,"version":1,"by":"root"}`
     expect shown.text_at("hours.7.concentration.substitution.cause") == "zero_reading"
     expect shown.json_at("totals")
       == `{"kg":14.000,"measured_hours":7,"substituted_hours":2,"substituted_kg":5.000,"off_hours":0}`
@@ -73,5 +74,22 @@ test "a correction counts only for a monitor that reports a level above zero, ev
     expect later.json_at("totals.kg") == "111.000"
     expect later.text_at("hours.2.concentration.substitution.cause") == "zero_reading"
     expect later.json_at("hours.2.flow.level") == "1000.000"
+  })
+}
+
+test "a measured value says who recorded which version, and that alone amends nothing" {
+  with_server(() => {
+    admin = plant_with_typed_gaps()
+    report_at(admin, 22, 0, 80_000)
+    shown = admin.get(december)
+    expect shown.json_at("hours.1.flow") == `{"level":70000.000,"version":2,"by":"tom"}`
+    expect shown.json_at("hours.2.flow") == `{"level":1000.000,"version":2,"by":"tom"}`
+
+    filed = admin.post("/reports/2026-12", "")
+    correct_at(admin, 20, 250, 80_000)
+    expect admin.get(december).int_at("hours.0.flow.version") == 2
+    hours = admin.get("/reports/2026-12/boilers/b1")
+    expect hours.int_at("filed.0.flow.version") == 1 and hours.int_at("pending.size") == 0
+    expect admin.get("/reports/2026-12").body == filed.body
   })
 }

@@ -7,11 +7,12 @@ pub fn State.ledger(self, name: Str, now: Hour) -> Ledger? {
   Ledger(try @history(name, now))
 }
 
-// Whether a history runs up to `now`, has every gap that its monitors left, and has just the
-// boiler's shutdowns and checks that stand.
+// Whether a history runs up to `now`, has every gap that its monitors left, names its true sources,
+// and has just the boiler's shutdowns and checks that stand.
 spec fn State.bears_out(self, boiler: Str, history: History, now: Hour) -> Bool {
   history.hours.size == max(Int(now) - Int(history.boiler.first_hour), 0)
     and @keeps_gaps(boiler, history.boiler.first_hour, history.hours)
+    and @has_sources(boiler, history.boiler.first_hour, history.hours, history.sources)
     and @has_stops(boiler, history.stops)
     and @has_checks(boiler, :concentration, history.concentration_checks)
     and @has_checks(boiler, :flow, history.flow_checks)
@@ -22,9 +23,11 @@ pub fn State.history(self, name: Str, now: Hour) -> History? {
   claim if result is some(history) { @bears_out(name, history, now) }
 
   boiler = try @boiler(name)
+  (hours, sources) = @levels(name, boiler.first_hour, now)
   History {
     boiler,
-    hours: @levels(name, boiler.first_hour, now),
+    hours,
+    sources,
     stops: @stops(name),
     concentration_checks: @calibration(name, :concentration),
     flow_checks: @calibration(name, :flow),
@@ -49,33 +52,60 @@ spec fn keeps_gap(reported: Level?, counted: Level?) -> Bool {
   if reported is none | some(0) { counted == reported } else { true }
 }
 
-fn State.levels(self, boiler: Str, first_hour: Hour, now: Hour) -> List<Levels> {
-  claim result.size == max(Int(now) - Int(first_hour), 0)
-  claim @keeps_gaps(boiler, first_hour, result)
+// Whether each level above zero is that of the stored version which its hour names.
+spec fn State.has_sources(
+  self,
+  boiler: Str,
+  first_hour: Hour,
+  hours: [Levels],
+  sources: [Source],
+) -> Bool {
+  every index, levels in hours {
+    levels == Levels {} or any ((name, hour, version), row) in @readings.entries() {
+      name == boiler
+        and Int(hour) == Int(first_hour) + index
+        and levels.source is some(at)
+        and sources.get(at) == Source { version, by: row.recorded.by }
+        and (levels.concentration is none | some(0)
+          or levels.concentration == row.record.concentration)
+        and (levels.flow is none | some(0) or levels.flow == row.record.flow)
+    }
+  }
+}
 
-  var hours = List.filled(max(now.since(first_hour), 0), Levels {})
+fn State.levels(self, boiler: Str, first_hour: Hour, now: Hour) -> (List<Levels>, List<Source>) {
+  claim result.0.size == max(Int(now) - Int(first_hour), 0)
+  claim @keeps_gaps(boiler, first_hour, result.0)
+  claim @has_sources(boiler, first_hour, result.0, result.1)
+
+  var hours = List.filled(max(now.since(first_hour), 0), Levels {}), sources = List<Source>()
 
   // An hour's versions come in order, so any reported reading is first, and the last one is left.
   var last_reported: (Hour, Reading)? = none
   for row in @readings.all().under(boiler).before((boiler, now)) {
     invariant @keeps_gaps(boiler, first_hour, hours)
+    invariant @has_sources(boiler, first_hour, hours, sources)
     invariant if last_reported is some((hour, reading)) {
       reading.reason is none and any (key, entry) in @readings.entries() {
         key.0 == boiler and key.1 == hour and entry.record == reading
       }
     }
 
-    (hour, reading) = (row.key().1, row.value().record)
+    (_, hour, version) = row.key()
+    Entry { record: reading, recorded } = row.value()
     if reading.reason is none { last_reported = (hour, reading) }
     if last_reported is some((reported_hour, reported)) and reported_hour == hour {
+      source = Source { version, by: recorded.by }
+      if sources.last() != source { sources.push(source) }
       hours[hour.since(first_hour)] = Levels {
         concentration: counted_level(reported.concentration, reading.concentration),
         flow: counted_level(reported.flow, reading.flow),
+        source: u32(sources.size - 1),
       }
     }
   }
 
-  hours
+  (hours, sources)
 }
 
 // A correction can mend what a monitor measured, but can't stand in for a measurement.
