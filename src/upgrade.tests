@@ -1,7 +1,7 @@
 // Opens data that earlier builds really wrote. Each folder in upgrade/ is one's DATA, without the
 // space that the store had reserved. Both have `open_december`'s plant, and an admin named meg.
 import server/scenarios { TestClient }
-import ./scenes { correct_at, december, log_in, with_server }
+import ./scenes { correct_at, december, hire, log_in, report_at, with_server }
 
 with scenarios
 
@@ -50,5 +50,20 @@ test "a correction that's stored as version 1 isn't a reported reading" {
     expect gap.text_at("hours.1.flow.substitution.cause") == "no_reading"
     correct_at(admin, 21, 2, 2_000)
     expect admin.get(december).body == gap.body
+  })
+}
+
+test "a monitor can report an hour whose version 1 is a correction, which then counts" {
+  with_data(typed_first, admin => {
+    monitor = hire(admin, "logger", "monitor")
+    report_at(monitor, 21, each(1, 250), 1_000)
+    expect admin.get(december).json_at("hours.1.concentration")
+      == `{"level":1.000,"version":1,"by":"meg"}`
+    expect admin.get("/boilers/b1/readings/2026-12-31T21:00:00Z").int_at("versions.size") == 2
+
+    different = `{"readings":[{"hour":"2026-12-31T21:00:00Z","concentration":9,"flow":9}]}`
+    expect monitor.post("/boilers/b1/readings", different).text_at("error") == "already_reported"
+    correct_at(admin, 21, 2, 2_000)
+    expect admin.get(december).int_at("hours.1.flow.version") == 2
   })
 }
