@@ -23,7 +23,7 @@ SPEC.md doesn't settle these. Each has the answer that the service gives today.
 - A silent boiler ran, unless a shutdown is logged. A running boiler's zero is a gap, and is filled.
 - Repeating an hour's reported reading changes nothing. Sending a different one refuses the whole batch, even if the first lacked a level.
 - An hour's last correction replaces each level that was reported above zero, so such a level becomes a gap if it's left out. It doesn't lift a failed check's doubt.
-- Corrections are numbered from 2. One that an early build stored as version 1 isn't a reported reading.
+- Corrections are numbered from 2. One that an early build stored as version 1 isn't a reported reading, so the monitor can still report that hour, and its reading is listed as version 0.
 - A failed check reaches back to that monitor's last passed check, and on to its next one. A pass doesn't expire.
 - A failed check may lower a total, since a bad monitor may read high.
 - An hour is in doubt if any part of it is. A pass at the very time of a failure doesn't cancel it, and a check can't be dated in the future.

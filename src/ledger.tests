@@ -48,18 +48,18 @@ fn random_log(edit rng: random.Rng, name: Str) -> BoilerLog {
   var log = BoilerLog { name, boiler }
   outage_percent = rng.below(50)
   for hour in first..first + hour_count {
-    is_reported = rng.below(400) >= outage_percent
-    if is_reported {
-      reading = random_reading(edit rng, outage_percent)
-      log.reported[hour] = Version { number: 1, by: "logger {rng.below(2)}", reading }
-    }
-
     if rng.below(3) == 0 {
-      // An early build numbered an unreported hour's corrections from 1.
-      number = rng.between(if is_reported { 2 } else { 1 }, 3)
       reading = Reading { ..random_reading(edit rng, outage_percent), reason: "x" }
+
+      // An early build numbered an unreported hour's corrections from 1.
+      number = rng.between(1, 3)
       log.corrected[hour] = Version { number, by: "technician {rng.below(2)}", reading }
     }
+
+    if rng.below(400) < outage_percent { continue }
+    reading = random_reading(edit rng, outage_percent)
+    number = if log.corrected.get(hour)?.number == 1 { 0 } else { 1 }
+    log.reported[hour] = Version { number, by: "logger {rng.below(2)}", reading }
   }
 
   failure_percent = if rng.below(4) == 0 { 40 } else { 10 }

@@ -27,7 +27,7 @@ pub type State {
   // By name and version. The last version applies.
   pub boilers: store.Table<(Text, Int), Entry<Boiler>> = store.Table(),
 
-  // By boiler, hour and version, where 1 is as reported and may be missing. The last applies.
+  // By boiler, hour and version, where `reported_version` is as reported and may be missing.
   pub readings: store.Table<(Text, Hour, Int), Entry<Reading>> = store.Table(),
 
   // By boiler and number.
@@ -108,8 +108,12 @@ pub State is saved_state.Stored {
     proved require kept_records
 
     // So a correction counts, and leaves room for the monitor's reading, whichever comes first.
-    is_in_order = readings.all_changes(before.readings, ((_, _, version), _, row) => {
-      if row?.record.reason is none { version == 1 } else { version > 1 }
+    is_in_order = readings.all_changes(before.readings, ((boiler, hour, version), _, row) => {
+      if row?.record.reason is none {
+        version == before.reported_version(boiler, hour)
+      } else {
+        version > 1
+      }
     })
 
     kept_versions = tx.keeps_rule("corrections follow the reported reading", is_in_order)
@@ -136,7 +140,7 @@ pub State is saved_state.Stored {
     is_authorized = permits.all_changes(before.permits, (_, _, _) => may(tx.role, :set_up))
       and boilers.all_changes(before.boilers, (_, _, _) => may(tx.role, :set_up))
       and readings.all_changes(before.readings, ((_, _, version), _, _) => {
-        may(tx.role, :correct_readings) or (version == 1 and may(tx.role, :report_readings))
+        may(tx.role, :correct_readings) or (version <= 1 and may(tx.role, :report_readings))
       })
       and checks.all_changes(before.checks, (_, _, _) => may(tx.role, :calibrate))
       and shutdowns.all_changes(before.shutdowns, (_, _, _) => may(tx.role, :operate))
@@ -188,6 +192,12 @@ pub fn State.supplied_revisions(self) -> Revisions? {
 
 pub fn State.boiler(self, name: Str) -> Boiler? {
   @boilers.all().under(name).reversed().limit(1).values().first()?.record
+}
+
+// The number that an hour's reported reading has, or will have. It's 1, unless an early build
+// stored a correction there, which the reading has to come before.
+pub fn State.reported_version(self, boiler: Str, hour: Hour) -> Int {
+  if @readings.get((boiler, hour, 1))?.record.reason is none { 1 } else { 0 }
 }
 
 pub fn State.boiler_names(self) -> List<Text> {

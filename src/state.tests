@@ -60,6 +60,7 @@ fn boiler_from(first_hour: calendar.GivenHour) -> Entry<Boiler> {
 fn is_allowed(role: Role, make_edit: fn(edit State)) -> Bool {
   var before = new_plant()
   before.readings.put(("b", hour, 1), reading)
+  before.readings.put(("d", hour, 1), corrected)  // Only an early build could store this.
   before.checks.put(("b", 1), failure)
   before.checks.put(("b", 2), failure.withdraw("mistake", recorded))
   before.reports.put(month, Entry { record: summary, recorded })
@@ -91,6 +92,8 @@ test "corrections follow the reported reading" {
   key = ("c", hour, version)
   expect is_allowed(:technician, state => state.readings.put(key, reading)) == (version == 1)
   expect is_allowed(:technician, state => state.readings.put(key, corrected)) == (version >= 2)
+  expect is_allowed(:technician, state => state.readings.put(("d", hour, version), reading))
+    == (version == 0)
 }
 
 test "a filed report stays unchanged" {

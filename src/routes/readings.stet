@@ -38,9 +38,11 @@ fn report(caller: SignedIn<Text>, request: Request, boiler: Str, batch: Batch) -
     recorded = access.authorize(tx, :report_readings)
     found = error.found(state.boiler(boiler))
     var added = 0
+    before = copy state  // The rule on versions goes by the state that the change began with.
     for HourlyReading { hour, concentration, flow } in batch.readings {
       check_hour(found, hour, tx.now)
-      if state.readings.get((boiler, hour, 1)) is some(first) {
+      version = before.reported_version(boiler, hour)
+      if state.readings.get((boiler, hour, version)) is some(first) {
         if first.record.concentration != concentration or first.record.flow != flow {
           fail error.conflict(
             "{hour.start()} already has a different reading",
@@ -49,7 +51,7 @@ fn report(caller: SignedIn<Text>, request: Request, boiler: Str, batch: Batch) -
         }
       } else {
         record = Reading { concentration, flow, reason: none }
-        state.readings.insert((boiler, hour, 1), Entry { record, recorded })
+        state.readings.insert((boiler, hour, version), Entry { record, recorded })
         added += 1
       }
     }
