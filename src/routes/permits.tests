@@ -1,5 +1,5 @@
-import server/scenarios
-import ../scenes { log_in, permit_of, with_server }
+import server/scenarios { day, move_clock }
+import ../scenes { log_in, open_december, permit_of, plan_of, with_server }
 
 test "a permit is revised by adding to it, and one with bad rules is refused" with scenarios {
   with_server(() => {
@@ -14,5 +14,24 @@ test "a permit is revised by adding to it, and one with bad rules is refused" wi
 
     listed = admin.get("/permits")
     expect listed.int_at("permits.size") == 2 and listed.json_at("permits.0.cap_kg") == "1000.000"
+  })
+}
+
+test "a cap outlasts those that are recorded after it but start sooner" with scenarios {
+  with_server(() => {
+    move_clock(day * -52)  // By 8 January, the silent boiler hasn't yet used up the cap.
+    admin = open_december()
+    for permit in [permit_of(30_000, "2030-01"), permit_of(40_000, "2029-01"), permit_of(45_000)] {
+      expect admin.post("/permits", permit).status() == 201
+    }
+
+    shown = admin.get("/allowance?from=2028-12&through=2030-01")
+    expect [0, 12, 13].map(i => shown.json_at("months.{i}.cap_kg"))
+      == ["45000.000", "40000.000", "30000.000"]
+
+    plan = plan_of("2030-06-01T00:00:00Z", "2030-06-01T01:00:00Z", 35_000)
+    expect admin.post("/plans", plan).text_at("error") == "over_cap"
+    expect admin.post("/permits", permit_of(35_000, "2030-01")).status() == 201
+    expect admin.post("/plans", plan).status() == 201
   })
 }
