@@ -86,7 +86,8 @@ fn random_log(edit rng: random.Rng, name: Str) -> BoilerLog {
 fn random_world(edit rng: random.Rng) -> World {
   var world = World { now: first + hour_count, permits: [random_permit(edit rng)] }
   for _ in 0..=rng.below(3) {
-    world.permits.push(Permit { ..random_permit(edit rng), from: month_of(2 + rng.below(3)) })
+    from = if rng.below(5) == 0 { none } else { some(month_of(rng.between(1, 4))) }
+    world.permits.push(Permit { ..random_permit(edit rng), from })
   }
 
   for name in ["b", "b1", "c"] { world.boilers.push(random_log(edit rng, name)) }

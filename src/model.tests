@@ -35,12 +35,10 @@ pub data World {
 pub fn month_of(hour: Int) -> YearMonth { time.date(Moment.from_seconds(3600 * hour)).year_month() }
 
 fn World.permit_number(self, month: YearMonth) -> Int {
-  var number = 1
-  for index, permit in @permits {
-    if not (permit.from is some(from) and month < from) { number = index + 1 }
-  }
-
-  number
+  latest = @permits.filter_map(permit => permit.from).filter(from => from <= month).max()
+  1
+    + (@permits.find_last_where(permit => permit.from == latest)
+      else panic("the first has no start"))
 }
 
 fn Version.level(self, monitor: Channel) -> Level? {

@@ -54,3 +54,14 @@ pub fn Revisions.in_force(self, month: YearMonth) -> InForce {
     else panic("the first revision covers every month")
   InForce { number: index + 1, permit: @permits[index] }
 }
+
+// Revisions with different starts give the same cap and rules for gaps, in whatever order they're
+// recorded.
+pub proof fn the_order_of_recording_is_ignored(one: Revisions, other: Revisions, month: YearMonth) {
+  require is_permutation(one.permits, other.permits)
+  require every a in one.permits {
+    every b in one.permits { a.from != b.from or a == b }
+  }
+
+  claim one.in_force(month).permit == other.in_force(month).permit
+}

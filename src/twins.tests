@@ -46,7 +46,7 @@ pub fn Twin.open(seed: u64) -> Twin {
 pub fn Twin.change_records(edit self) {
   at = @rng.below(@world.boilers.size)
   match @rng.below(14) {
-    0 => @add_permit(month_at(@rng.between(-13, 16)))
+    0 => @add_permit(if @rng.below(5) == 0 { none } else { month_at(@rng.between(-13, 16)) })
     1 => @add_boiler()
     2 => @correct_boiler(at)
     3 | 4 => @report_readings(at)
