@@ -1,8 +1,7 @@
 # Notes
 
 ## Open questions
-SPEC.md doesn't settle these. Each has the answer that the service gives today.
-- **Does a permit revision replace one that was recorded earlier but starts later?** Yes: recording 2029's cap after 2030's cancels 2030's. The alternative is to go by the latest `from`.
+None.
 
 ## Rules that must always hold
 1. Every hour that a boiler ran has exactly one figure, measured or substituted.
@@ -12,11 +11,12 @@ SPEC.md doesn't settle these. Each has the answer that the service gives today.
 5. A plan is refused if any twelve-month total would pass the cap.
 6. A filed report never changes, and later corrections show as amendments.
 7. Nothing that a figure came from is ever erased, and only the right role can record it.
+8. Revisions with different starts give the same caps and estimates in whatever order they're recorded.
 
 ## Other rules
 - A server covers one plant and one pollutant. Concentration and flow have to be on the same basis, such as dry gas at standard conditions.
 - Twelve months are any twelve calendar months in a row, in UTC. The total doesn't roll by the day or the hour.
-- The first permit covers every month. After that, a month follows the last-recorded revision that covers it, and a twelve-month total is held to the cap of its last month.
+- The first permit covers every month, so it can't have a `from`. A twelve-month total is held to the cap of its last month.
 - A permit is refused if a tier for lower availability has longer short gaps or a lower percentile.
 - A corrected boiler applies to past hours too. Its `first_hour` can move earlier, but never later. To retire it, log a long shutdown.
 - An hour counts once it has ended, and always as a whole hour. Future hours that no plan covers count as nothing, and so do hours before a boiler's first.

@@ -74,6 +74,11 @@ retry a write safely, send an `Idempotency-Key` header.
 Plans, reports and amendments are saved one at a time. One that has waited 20 s for its turn gets 429
 `busy`, saves nothing and can be sent again.
 
+## Permit revisions
+
+Of the revisions that have begun by a month, the one with the latest `from` applies, for both its cap and
+its rules for gaps. One without `from` begins before every month, and a tie goes to the one recorded last.
+
 ## Corrections
 
 A correction applies only to a monitor whose reported level for that hour is above zero, even if that's
@@ -130,6 +135,10 @@ Proved, about each hour:
   ones. Its level and method are the estimate that follows from them, with the lookback sorted.
 - With those neighbors and that lookback, the hour counts at least what it would with better
   availability or a shorter gap. A percentile is at least as high as that share of the lookback.
+
+Proved, about the permit:
+- A month's revision is the one that "Permit revisions" describes. If their starts differ, the order of
+  recording them changes no month's cap or rules for gaps.
 
 Proved, about plans:
 - A plan that gets a verdict fits exactly when no twelve calendar months that have yet to end, however

@@ -44,15 +44,36 @@ pub data Revisions { permits: List<Permit> } where permits.size > 0 and permits[
 
 pub data InForce { number: Int, permit: Permit }
 
-// The latest revision that covers the month, and its number, counting from 1.
+// A revision without `from` begins before every month.
+spec fn is_earlier(start: YearMonth?, other: YearMonth?) -> Bool {
+  later = other else return false
+  if start is some(month) { month < later } else { true }
+}
+
+// Of the revisions that have begun by the month, the one that began last, and its number, counting
+// from 1. A tie goes to the one that was recorded last.
 pub fn Revisions.in_force(self, month: YearMonth) -> InForce {
   claim @permits.get(result.number - 1) == result.permit
   claim if result.permit.from is some(from) { from <= month }
-  claim every later in @permits[result.number..] { later.from is some(from) and month < from }
+  claim every index, other in @permits {
+    is_earlier(month, other.from)
+      or is_earlier(other.from, result.permit.from)
+      or (other.from == result.permit.from and index < result.number)
+  }
 
-  index = @permits.find_last_where(permit => (permit.from else month) <= month)
-    else panic("the first revision covers every month")
-  InForce { number: index + 1, permit: @permits[index] }
+  var latest = 0
+  for index, permit in @permits {
+    start = @permits[latest].from
+    takes_over = if permit.from is some(from) {
+      (start else from) <= from <= month
+    } else {
+      start is none
+    }
+
+    if takes_over { latest = index }
+  }
+
+  InForce { number: latest + 1, permit: @permits[latest] }
 }
 
 // Revisions with different starts give the same cap and rules for gaps, in whatever order they're

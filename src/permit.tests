@@ -4,12 +4,20 @@ fn revision(from: GivenMonth?) -> Permit {
   Permit { from, cap_kg: 1, availability_hours: 1, lookback_hours: 1, tiers: [] }
 }
 
-test "the latest revision that covers a month is in force" {
+test "of the revisions that have begun, the one that began last is in force" {
   revisions = Revisions {
     permits: [revision(none), revision(month(6)), revision(month(4)), revision(month(9))],
   }
 
-  expect month(3).through(month(9)).map(m => revisions.in_force(m).number) == [1, 3, 3, 3, 3, 3, 4]
+  expect month(3).through(month(9)).map(m => revisions.in_force(m).number) == [1, 3, 3, 2, 2, 2, 4]
+}
+
+test "a tie goes to the revision that was recorded last" {
+  revisions = Revisions {
+    permits: [revision(none), revision(month(4)), revision(month(4)), revision(none)],
+  }
+
+  expect [3, 4].map(number => revisions.in_force(month(number)).number) == [4, 3]
 }
 
 test "a tier for scarcer data can't be milder" {
