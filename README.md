@@ -159,6 +159,10 @@ Proved, about amendments:
   levels differ, or that moved between measured, substituted and off. Laid over the filed hours, they
   leave no such difference.
 
+Proved, about taking turns:
+- A plan, filing or amendment that doesn't get its turn fails. The 20 s, the 429 and sending it again are
+  only tested.
+
 Checked at run time:
 - Before a plan is saved, nothing else has been saved and no hour has ended since its verdict.
 - As it's saved, the adopted runs are added up again, and its verdict can't show more room than they

@@ -21,6 +21,9 @@ pub fn in_turn(
 ) -> Response {
   claim before slots.run_when_free { roles.may(caller.role, duty) } except [write]
 
+  // A write that never got its turn is never answered as if it had.
+  claim if succeeds { slots.run_when_free<Response> returned some(_) }
+
   access.check_role(caller.role, duty)
   slots.run_when_free("slow writes", () => 1, max_wait, write)
     else fail error.new(429, "other plans or reports are ahead, so try again", code: "busy")
