@@ -1,7 +1,8 @@
 # Notes
 
 ## Open questions
-None.
+SPEC.md doesn't settle this. It has the answer that the service gives today.
+- **Should a technician be able to report an hour that no monitor has?** Yes, by `POST …/readings`, as a monitor does. It counts as measured, so a gap can still be typed over that way, though `by` shows who did it. The alternative is to let only monitors report.
 
 ## Rules that must always hold
 1. Every hour that a boiler ran has exactly one figure, measured or substituted.
@@ -32,6 +33,7 @@ None.
 - A plan is judged on top of the adopted ones, and runs that overlap add up. It may reach the cap exactly. Its runs can't start before the current hour.
 - A plan is refused over any twelve months that haven't ended, even if it adds nothing to them. Those that have ended refuse nothing.
 - Once a planned hour ends, its figure counts in place of the plan. An adopted plan stays adopted if the figures then rise, and the allowance goes negative.
+- Today's rules apply to stored records too, and what they change in a filed month shows as a pending amendment.
 - A report calls for an amendment if an hour's level changes, if a value or an hour moves between measured, substituted and off, or if the twelve-month total or the cap changes.
 - By default `/allowance` starts at this month, and ends eleven months after `from` or the last planned hour, whichever is later.
 - Months can be filed in any order, even with an open gap or over the cap.

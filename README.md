@@ -128,7 +128,7 @@ Proved, about each hour:
   zero: its concentration times its flow, rounded up to the gram.
 - A value counts as measured exactly when its level, after corrections, is above zero and no failed check
   puts it in doubt. Otherwise its `cause` is true, and a failed check that it names really reaches that hour.
-- Where a monitor reported nothing or zero, no correction changes that, so the value is never measured.
+- Whatever the corrections say, a value is measured only if its reported level for that hour is above zero.
 - A measured value's `version` is a stored one of that hour, with that level, and `by` is who recorded it.
 - Figures go by all of that boiler's checks and shutdowns that aren't withdrawn, and by no others.
 - A substituted value's permit revision, availability, gap length, neighbors and lookback are the true
@@ -151,6 +151,7 @@ Proved, about what's stored, and also checked on every write:
 - No route changes or erases a filed report, its hours, an amendment or any other plant record, except
   to mark a check, shutdown or plan as withdrawn. No route adds one for a role that isn't given that duty.
 - A reported reading is only ever saved as its hour's first version, and a correction as a later one.
+  That's version 1, or 0 where an early build stored a correction as 1.
 - A report or an amendment is never saved without an entry for its hours, nor hours without one of those.
 - Every write raises the count of changes by which an older verdict or draft is recognized.
 
@@ -169,7 +170,8 @@ Checked at run time:
   leave in any twelve months that have yet to end. The boilers' figures aren't added up again.
 
 Only tested, on drawn histories against a separate, plain model (src/model.tests):
-- Finding each hour's reading, and taking the last version of it and of its boiler.
+- That no reported reading is overlooked, that a correction counts where it should, and that the last
+  version of a reading or a boiler is the one that's taken.
 - An estimate's exact method and level.
 - Which cause, check or shutdown an hour names when several apply.
 - A report's totals, gathering its earlier filings, and that the routes save and show the right hours.
