@@ -16,6 +16,7 @@ import ./routes/readings
 import ./routes/hours
 import ./routes/checks
 import ./routes/shutdowns
+import ./routes/usual_rates
 import ./routes/totals
 import ./routes/plans
 import ./routes/reports
@@ -34,6 +35,7 @@ fn add_routes(edit router: http.Router<Text>) {
   hours.add_routes(edit router)
   checks.add_routes(edit router)
   shutdowns.add_routes(edit router)
+  usual_rates.add_routes(edit router)
   totals.add_routes(edit router)
   plans.add_routes(edit router)
   reports.add_routes(edit router)

@@ -16,6 +16,7 @@ fn every_write() -> List<Write> {
   reading = `{"readings":[{"hour":"2027-02-28T22:00:00Z","concentration":5,"flow":5}]}`
   check = `{"monitor":"flow","at":"2027-02-28T23:30:00Z","outcome":"failed"}`
   shutdown = `{"from":"2027-02-28T23:00:00Z","until":"2027-03-01T02:00:00Z","reason":"service"}`
+  rate = `{"from":"2027-02-01T00:00:00Z","until":"2027-04-01T00:00:00Z","kg_per_hour":1}`
   plan = plan_of("2027-06-01T00:00:00Z", "2027-06-02T00:00:00Z", 1)
   [
     Write { roles: "manager", path: "/permits", body: permit_of(5_000, "2027-01") },
@@ -24,10 +25,12 @@ fn every_write() -> List<Write> {
     Write { roles: "technician", method: "PUT", path: "/boilers/b1/readings/{first_hour}" },
     Write { roles: "technician", path: "/boilers/b1/checks", body: check },
     Write { roles: "operator", path: "/boilers/b1/shutdowns", body: shutdown },
+    Write { roles: "operator", path: "/boilers/b1/usual-rates", body: rate },
     Write { roles: "operator", path: "/plans", body: plan },
     Write { roles: "manager", path: "/reports/2027-02", body: "" },
     Write { roles: "technician", path: "/boilers/b1/checks/1/withdraw" },
     Write { roles: "operator", path: "/boilers/b1/shutdowns/1/withdraw" },
+    Write { roles: "operator", path: "/boilers/b1/usual-rates/1/withdraw" },
     Write { roles: "operator", path: "/plans/1/withdraw" },
     Write { roles: "manager", path: "/reports/2027-02/amendments" },
   ]

@@ -4,7 +4,7 @@ import format { Flat }
 import json { Json }
 import ./allowance { Run, Window }
 import ./calendar { GivenHour }
-import ./units { Level, Positive }
+import ./units { HourlyKg, Level, Positive }
 
 // Who recorded something, and when.
 pub data Stamp { by: Text, at: Moment }
@@ -83,6 +83,12 @@ pub data Shutdown { from: GivenHour, until: GivenHour, reason: Reason }
   where from < until, "must end after it starts"
 
 pub Shutdown is Json
+
+// What the boiler normally gives off from `from` up to, but not including, `until`.
+pub data UsualRate { from: GivenHour, until: GivenHour, kg_per_hour: HourlyKg }
+  where from < until, "must end after it starts"
+
+pub UsualRate is Json
 
 pub type PlanName = Text where 1 <= it.size <= 200
 pub type Runs = List<Run> where 1 <= it.size <= 1_000

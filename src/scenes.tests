@@ -95,6 +95,15 @@ pub fn send_shutdown(client: TestClient, from: Str, until: Str) -> Reply {
   client.post("/boilers/b1/shutdowns", body)
 }
 
+// The start of a day such as "2030-01-31".
+pub fn midnight_on(day: Str) -> Text { "{day}T00:00:00Z" }
+
+// Records a usual rate from the start of one day until the start of another.
+pub fn send_rate(client: TestClient, boiler: Str, from: Str, until: Str, kg_per_hour: Kg) -> Reply {
+  span = json.object().put("from", midnight_on(from)).put("until", midnight_on(until))
+  client.post("/boilers/{boiler}/usual-rates", span.put("kg_per_hour", kg_per_hour).finish())
+}
+
 // A plan of one run of b1.
 pub fn plan_of(from: Str, until: Str, kg_per_hour: Kg) -> Text {
   run = json.object().put("boiler", "b1").put("from", from).put("until", until)

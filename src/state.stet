@@ -15,7 +15,7 @@ import ./planning { Judgment }
 import ./plant
 import ./records {
   Boiler, Channel, Check, Entry, Numbered, Plan, PlanName, Reading, Reason, Revocable, Shutdown,
-  Stamp,
+  Stamp, UsualRate,
 }
 import ./report { Amendment, Summary }
 import ./roles { may }
@@ -33,6 +33,7 @@ pub type State {
   // By boiler and number.
   pub checks: store.Table<(Text, Int), Revocable<Check>> = store.Table(),
   pub shutdowns: store.Table<(Text, Int), Revocable<Shutdown>> = store.Table(),
+  pub usual_rates: store.Table<(Text, Int), Revocable<UsualRate>> = store.Table(),
 
   // Other modules add to these through `adopt`, which takes a verdict.
   pub readonly plans: store.Table<Int, Revocable<Plan>, store.InMemory, PlanIndexes> =
@@ -87,6 +88,7 @@ pub State is saved_state.Stored {
       readings,
       checks,
       shutdowns,
+      usual_rates,
       plans,
       reports,
       amendments,
@@ -103,6 +105,10 @@ pub State is saved_state.Stored {
       and readings.all_old_rows(before.readings, _ => false)
       and checks.all_changes(before.checks, (_, was, now) => is_added_or_withdrawn(was, now))
       and shutdowns.all_changes(before.shutdowns, (_, was, now) => is_added_or_withdrawn(was, now))
+      and usual_rates.all_changes(
+        before.usual_rates,
+        (_, was, now) => is_added_or_withdrawn(was, now),
+      )
       and plans.all_changes(before.plans, (_, was, now) => is_added_or_withdrawn(was, now))
     kept_records = tx.keeps_rule("a record is never changed or erased", is_kept)
     proved require kept_records
@@ -144,6 +150,7 @@ pub State is saved_state.Stored {
       })
       and checks.all_changes(before.checks, (_, _, _) => may(tx.role, :calibrate))
       and shutdowns.all_changes(before.shutdowns, (_, _, _) => may(tx.role, :operate))
+      and usual_rates.all_changes(before.usual_rates, (_, _, _) => may(tx.role, :operate))
       and plans.all_changes(before.plans, (_, _, _) => may(tx.role, :operate))
       and reports.all_changes(before.reports, (_, _, _) => may(tx.role, :file_reports))
       and amendments.all_changes(before.amendments, (_, _, _) => may(tx.role, :file_reports))

@@ -36,6 +36,11 @@ const failure = Revocable {
   recorded,
 }
 
+const usual = Revocable {
+  record: UsualRate { from: hour, until: hour + 1, kg_per_hour: 1 },
+  recorded,
+}
+
 // A plant with a cap of 9 kg, whose boiler starts in `hour`.
 fn new_plant() -> State {
   var state = State()
@@ -63,6 +68,7 @@ fn is_allowed(role: Role, make_edit: fn(edit State)) -> Bool {
   before.readings.put(("d", hour, 1), corrected)  // Only an early build could store this.
   before.checks.put(("b", 1), failure)
   before.checks.put(("b", 2), failure.withdraw("mistake", recorded))
+  before.usual_rates.put(("b", 1), usual)
   before.reports.put(month, Entry { record: summary, recorded })
   before.amendments.put((month, 1), amendment)
   before.filed_hours.put((month, 0), Map())
@@ -78,6 +84,11 @@ test "a record is never changed or erased" {
   expect not is_allowed(:admin, state => state.checks.remove(("b", 1)))
   expect not is_allowed(:admin, state => {
     _ = state.checks.update(("b", 1), row => { row.record.outcome = :passed })
+  })
+
+  expect not is_allowed(:admin, state => state.usual_rates.remove(("b", 1)))
+  expect not is_allowed(:admin, state => {
+    _ = state.usual_rates.update(("b", 1), row => { row.record.kg_per_hour = 2 })
   })
 }
 
@@ -134,6 +145,8 @@ test "only the right role adds a record" {
   expect is_allowed(:monitor, state => state.readings.put(("c", hour, 1), reading))
   expect not is_allowed(:monitor, state => state.readings.put(("b", hour, 2), corrected))
   expect not is_allowed(:operator, state => state.checks.put(("b", 3), failure))
+  expect is_allowed(:operator, state => state.usual_rates.put(("b", 2), usual))
+  expect not is_allowed(:manager, state => state.usual_rates.put(("b", 2), usual))
 }
 
 fn plan_leaving(remaining_kg: Kg) -> Revocable<Plan> {
