@@ -26,8 +26,8 @@ pub proof fn a_divided_run_adds_up(run: Run, from: Hour, middle: Hour, until: Ho
 }
 
 // `emitted_kg` is the whole plant's total for the hours that have ended, and `hours_left` is the
-// rest.
-pub data Month { month: YearMonth, emitted_kg: Kg, hours_left: Span, cap_kg: Cap }
+// rest. `usual_kg` is what the usual rates give for those, where no run takes their place.
+pub data Month { month: YearMonth, emitted_kg: Kg, usual_kg: Kg, hours_left: Span, cap_kg: Cap }
 
 fn Month.planned_kg(self, runs: [Run]) -> Kg {
   claim result.units == grams_between(runs, Int(@hours_left.from), Int(@hours_left.until))
@@ -45,7 +45,9 @@ spec fn Run.grams_between(self, from: Int, until: Int) -> Int {
 }
 
 pub spec fn Month.grams(self, runs: [Run]) -> Int {
-  @emitted_kg.units + grams_between(runs, Int(@hours_left.from), Int(@hours_left.until))
+  @emitted_kg.units
+    + @usual_kg.units
+    + grams_between(runs, Int(@hours_left.from), Int(@hours_left.until))
 }
 
 // A month, and the twelve that end with it. `remaining_kg` is negative if they pass the cap.
@@ -53,6 +55,7 @@ pub data Window {
   month: YearMonth,
   emitted_kg: Kg,
   planned_kg: Kg,
+  usual_kg: Kg = 0,  // The default is for plans that were stored before there were usual rates.
   twelve_month_kg: Kg,
   cap_kg: Cap,
   remaining_kg: Kg,
@@ -77,17 +80,25 @@ pub fn windows(months: [Month], runs: [Run]) -> List<Window> {
     result[last - 11].remaining_kg.units == grams_left(months, runs, last)
   }
 
-  totals = months.map(each => each.emitted_kg + each.planned_kg(runs))
+  totals = months.map(each => each.emitted_kg + each.usual_kg + each.planned_kg(runs))
 
   // Without this step, the proof needs a long search.
   prove every at, each in months { totals[at].units == each.grams(runs) }
   var found = List<Window>()
   for last in 11..months.size {
-    Month { month, emitted_kg, cap_kg, .. } = months[last]
-    planned_kg = totals[last] - emitted_kg
+    Month { month, emitted_kg, usual_kg, cap_kg, .. } = months[last]
+    planned_kg = totals[last] - emitted_kg - usual_kg
     twelve_month_kg = totals[last - 11..last + 1].sum()
     remaining_kg = cap_kg - twelve_month_kg
-    found.push(Window { month, emitted_kg, planned_kg, twelve_month_kg, cap_kg, remaining_kg })
+    found.push(Window {
+      month,
+      emitted_kg,
+      planned_kg,
+      usual_kg,
+      twelve_month_kg,
+      cap_kg,
+      remaining_kg,
+    })
   }
 
   found

@@ -38,6 +38,12 @@ pub data History {
 
 fn History.source(self, levels: Levels) -> read Source? { @sources.get(try levels.source) }
 
+// The shutdowns that no reading has ended.
+pub fn History.unended_stops(self) -> List<Stop> {
+  last = @hours.find_last_where(levels => levels.signal() is :emitting) else return @stops
+  @stops.filter(stop => stop.from > @boiler.first_hour.plus(last))
+}
+
 pub type Cause = no_reading | zero_reading | failed_check(Int)
 
 pub data Substitution { cause: Cause, permit: Int, basis: Flat<Basis> }

@@ -1,10 +1,14 @@
 // Compares the figures for random stored records, and all that they say of where they came from,
 // with the plain model's.
 import random
+import ./allowance { Run }
 import ./model { BoilerLog, Logged, Version, World }
 import ./permit { Permit, Tier }
-import ./records { Channel, Check, Entry, Reading, Revocable, Shutdown, Stamp, Withdrawal }
+import ./records {
+  Channel, Check, Entry, Reading, Revocable, Shutdown, Stamp, UsualRate, Withdrawal,
+}
 import ./state { State }
+import ./plant
 
 // The last 20 hours of February 2027, and the first 20 of March.
 const first = 501_052
@@ -109,7 +113,15 @@ fn entry_of(version: Version) -> Entry<Reading> {
 fn stored(world: World) -> State {
   var state = State()
   for i, record in world.permits { state.permits.put(i + 1, Entry { record, recorded }) }
-  for BoilerLog { name, boiler, reported, corrected, checks, shutdowns } in world.boilers {
+  for BoilerLog {
+    name,
+    boiler,
+    reported,
+    corrected,
+    checks,
+    shutdowns,
+    usual_rates,
+  } in world.boilers {
     mistaken = Boiler { first_hour: first + 5, potential_concentration: 7, potential_flow: 7 }
     state.boilers.put((name, 1), Entry { record: mistaken, recorded })
     state.boilers.put((name, 2), Entry { record: boiler, recorded })
@@ -117,6 +129,8 @@ fn stored(world: World) -> State {
     for shutdown in shutdowns {
       state.shutdowns.put((name, shutdown.number), row_of(shutdown))
     }
+
+    for rate in usual_rates { state.usual_rates.put((name, rate.number), row_of(rate)) }
 
     replaced = Entry { record: Reading { concentration: 7, flow: 7, reason: "x" }, recorded }
     for hour, last in corrected {
@@ -142,4 +156,43 @@ test "figures, and where they came from, agree with a plain model" (seed: u64) {
     expect figures.size == hour_count
     for index, expected in world.figures(log) { expect figures[index] == expected }
   }
+}
+
+// A few hours that start near `hour`, or a month's worth.
+fn random_span(edit rng: random.Rng, hour: Int) -> Span {
+  from = hour + rng.between(-6, 10)
+  Span {
+    from: Hour(from),
+    until: Hour(from + if rng.below(6) == 0 { 725 } else { rng.between(1, 12) }),
+  }
+}
+
+test "the hours to come count their runs, shutdowns and usual rates as a plain model does" (
+  seed: u64,
+) {
+  var rng = random.new(seed), world = random_world(edit rng), runs = List<Run>()
+  now = world.now
+  unstarted = Boiler { ..world.boilers[0].boiler, first_hour: Hour(now + rng.below(9)) }
+  world.boilers.push(BoilerLog { name: "d", boiler: unstarted })
+  for edit log in world.boilers {
+    for _ in 0..rng.below(10) {
+      Span { from, until } = random_span(edit rng, now)
+      kg_per_hour = Kg.units(rng.between(1, 9_999))
+      is_withdrawn = rng.below(5) == 0
+      match rng.below(4) {
+        0 => runs.push(Run { boiler: log.name, from, until, kg_per_hour })
+        1 => {
+          record = Shutdown { from, until, reason: "x" }
+          log.shutdowns.push(Logged { number: log.shutdowns.size + 1, record, is_withdrawn })
+        }
+        else => {
+          record = UsualRate { from, until, kg_per_hour }
+          log.usual_rates.push(Logged { number: log.usual_rates.size + 1, record, is_withdrawn })
+        }
+      }
+    }
+  }
+
+  months = plant.window_months(stored(world), runs, month_of(2), month_of(5), Hour(now))
+  expect allowance.windows(months, runs) == world.windows(month_of(2).through(month_of(5)), runs)
 }

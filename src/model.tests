@@ -7,7 +7,7 @@ import ./calendar { Hour }
 import ./estimate { Method }
 import ./ledger { Cause, Emission, Figure, OffHour, Substitution, Totals, Value }
 import ./permit { Permit }
-import ./records { Boiler, Channel, Check, Reading, Shutdown }
+import ./records { Boiler, Channel, Check, Reading, Shutdown, UsualRate }
 import ./report { BoilerTotals, Summary }
 import ./series { Basis, LookbackRange, Sample }
 import ./units { Kg, Level, Percent }
@@ -23,6 +23,7 @@ pub data BoilerLog {
   corrected: Map<Int, Version> = Map(),  // Each hour's last correction.
   checks: List<Logged<Check>> = [],
   shutdowns: List<Logged<Shutdown>> = [],
+  usual_rates: List<Logged<UsualRate>> = [],
 }
 
 pub data World {
@@ -60,6 +61,12 @@ fn BoilerLog.level(self, monitor: Channel, hour: Int) -> Int {
   @counted(monitor, hour)?.units else 0
 }
 
+fn BoilerLog.has_emitted(self, from: Int, through: Int) -> Bool {
+  @reported.any((hour, _) => {
+    from <= hour <= through and Channel.all.all(monitor => @level(monitor, hour) > 0)
+  })
+}
+
 fn BoilerLog.shutdown_at(self, hour: Int) -> Int? {
   given = Channel.all.filter_map(monitor => @counted(monitor, hour))
   if given.size == 1 and given[0] > 0 { return none }
@@ -68,13 +75,9 @@ fn BoilerLog.shutdown_at(self, hour: Int) -> Int? {
   for logged in @shutdowns {
     (from, until) = (Int(logged.record.from), Int(logged.record.until))
     if logged.is_withdrawn or hour < from or until <= hour { continue }
-    has_restarted = @reported.any((other, _) => {
-      from <= other <= hour and Channel.all.all(monitor => @level(monitor, other) > 0)
-    })
-
     is_outlasted =
       named is some(other) and (Int(other.record.until), -Int(other.record.from)) >= (until, -from)
-    if not has_restarted and not is_outlasted { named = logged }
+    if not @has_emitted(from, hour) and not is_outlasted { named = logged }
   }
 
   named?.number
@@ -264,6 +267,30 @@ pub fn World.summary(self, figures: [BoilerMonth], month: YearMonth) -> Summary 
   }
 }
 
+// The usual rate of each hour from `now` on that counts one. Each rate is written over those before
+// it, and then the hours that have a run or are off are rubbed out.
+fn BoilerLog.usual_hours(self, runs: [Run], now: Int) -> Map<Int, Kg> {
+  var hours = Map<Int, Kg>()
+  for Logged { record: rate, is_withdrawn, .. } in @usual_rates {
+    if is_withdrawn { continue }
+    for hour in Int(rate.from)..Int(rate.until) { hours[hour] = rate.kg_per_hour }
+  }
+
+  hours.retain((hour, _) => hour >= now and hour >= Int(@boiler.first_hour))
+  for run in runs {
+    if run.boiler == @name {
+      hours.retain((hour, _) => not (Int(run.from) <= hour < Int(run.until)))
+    }
+  }
+
+  for Logged { record: shutdown, is_withdrawn, .. } in @shutdowns {
+    if is_withdrawn or @has_emitted(Int(shutdown.from), now) { continue }
+    hours.retain((hour, _) => not (Int(shutdown.from) <= hour < Int(shutdown.until)))
+  }
+
+  hours
+}
+
 // The twelve-month total that ends with each of `months`, if `proposed` were adopted too.
 pub fn World.windows(self, months: [YearMonth], proposed: [Run]) -> List<Window> {
   adopted = @plans.filter(plan => not plan.is_withdrawn).flat_map(plan => plan.record)
@@ -274,15 +301,25 @@ pub fn World.windows(self, months: [YearMonth], proposed: [Run]) -> List<Window>
     }
   }
 
+  var usual = Map<YearMonth, Kg>()
+  for log in @boilers {
+    for hour, kg in log.usual_hours(adopted + proposed, @now) {
+      usual.get_or_insert(month_of(hour), 0) += kg
+    }
+  }
+
   figures = @boiler_months()
   months.map(month => {
     Summary { emitted_kg, twelve_month_kg: past_kg, cap_kg, .. } = @summary(figures, month)
     var twelve_month_kg = past_kg
-    for other, kg in planned {
-      if 0 <= other.months_until(month) < 12 { twelve_month_kg += kg }
+    for coming in [planned, usual] {
+      for other, kg in coming {
+        if 0 <= other.months_until(month) < 12 { twelve_month_kg += kg }
+      }
     }
 
     (planned_kg, remaining_kg) = (planned.get(month) else 0, cap_kg - twelve_month_kg)
-    Window { month, emitted_kg, planned_kg, twelve_month_kg, cap_kg, remaining_kg }
+    usual_kg = usual.get(month) else 0
+    Window { month, emitted_kg, planned_kg, usual_kg, twelve_month_kg, cap_kg, remaining_kg }
   })
 }

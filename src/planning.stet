@@ -11,11 +11,13 @@ import ./state { State }
 
 const max_unfinished_runs = 10_000
 
-// Every boiler's figures for a month, and the runs' hours in it that haven't ended.
+// Every boiler's figures for a month, and the runs and usual rates for its hours that haven't
+// ended.
 spec fn month_grams(state: State, runs: [Run], month: YearMonth, now: Hour) -> Int {
   from = max(calendar.start_of(month), Int(now))
   plant.emitted_grams(state, month, now)
     + allowance.grams_between(runs, from, calendar.end_of(month))
+    + plant.usual_grams(state, runs, month, now)
 }
 
 spec fn twelve_month_grams(state: State, runs: [Run], last: YearMonth, now: Hour) -> Int {
@@ -66,8 +68,8 @@ pub fn judge(state: State, proposed: Runs, now: Hour) -> Judgment {
     fail error.conflict("at most {max_unfinished_runs} runs can be planned", code: "too_many")
   }
 
-  last = plant.last_window(runs, now.month())
-  months = plant.window_months(state, now.month(), last, now)
+  last = plant.horizon(state, runs, now.month())
+  months = plant.window_months(state, runs, now.month(), last, now)
   proof these_windows_decide(state, proposed, runs, months, last, now)
   verdict = allowance.judge(months, runs)
   Judgment { runs: proposed, verdict, now, edition: state.edition, state: proof_only(state) }

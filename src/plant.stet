@@ -42,8 +42,31 @@ pub proof fn nothing_is_emitted_ahead(state: State, month: YearMonth, now: Hour)
   claim emitted_grams(state, month, now) == 0
 }
 
+// What the usual rates give for a month's hours that haven't ended, beside these runs.
+pub spec fn usual_grams(state: State, runs: [Run], month: YearMonth, now: Hour) -> Int {
+  state.boiler_names().sum(boiler => boiler_usual_grams(state, boiler, runs, month, now))
+}
+
+spec fn boiler_usual_grams(
+  state: State,
+  boiler: Text,
+  runs: [Run],
+  month: YearMonth,
+  now: Hour,
+) -> Int {
+  if boiler.size > Size.max_items() { return 0 }
+  outlook = state.outlook(boiler, now) else return 0
+  end = calendar.end_of(month)
+  outlook.grams_between(runs, min(max(calendar.start_of(month), Int(now)), end), end)
+}
+
+// Whether `each` has all that a window needs of it, apart from the runs' own mass.
+pub spec fn is_complete(each: Month, state: State, runs: [Run], now: Hour) -> Bool {
+  has_figures(each, state, now) and each.usual_kg.units == usual_grams(state, runs, each.month, now)
+}
+
 // Whether `each` has every boiler's figures, the hours still to come and the cap in force.
-pub spec fn is_complete(each: Month, state: State, now: Hour) -> Bool {
+spec fn has_figures(each: Month, state: State, now: Hour) -> Bool {
   each.emitted_kg.units == emitted_grams(state, each.month, now)
     and state.supplied_revisions() is some(revisions)
     and is_framed(each, revisions, now)
@@ -63,16 +86,28 @@ pub spec fn are_consecutive(months: [Month], first: YearMonth, last: YearMonth) 
 }
 
 // The months that the windows ending from `first` through `last` are made of.
-pub fn window_months(state: State, first: YearMonth, last: YearMonth, now: Hour) -> List<Month> {
+pub fn window_months(
+  state: State,
+  runs: [Run],
+  first: YearMonth,
+  last: YearMonth,
+  now: Hour,
+) -> List<Month> {
   claim if succeeds { are_consecutive(result, first, last) }
   claim if succeeds {
-    every each in result { is_complete(each, state, now) }
+    every each in result { is_complete(each, state, runs, now) }
   }
 
-  total_months(state, first, last, now, (_, _, _) => {})
+  var months = total_months(state, first, last, now, (_, _, _) => {})
+  for boiler in state.boiler_names() {
+    if state.outlook(boiler, now) is some(outlook) { outlook.add_to(edit months, runs) }
+  }
+
+  months
 }
 
-// Like `window_months`, and shows `visit` each boiler's figures for each month that has any.
+// Like `window_months`, but with no usual rates, so that none can reach a report. It shows `visit`
+// each boiler's figures for each month that has any.
 fn total_months(
   state: State,
   first: YearMonth,
@@ -82,7 +117,7 @@ fn total_months(
 ) -> List<Month> {
   claim if succeeds { are_consecutive(result, first, last) }
   claim if succeeds {
-    every each in result { is_complete(each, state, now) }
+    every each in result { has_figures(each, state, now) and each.usual_kg == 0 }
   }
 
   revisions = state.revisions()
@@ -117,7 +152,7 @@ fn total_months(
   months
 }
 
-// Like `window_months`, but with nothing emitted.
+// Like `total_months`, but with nothing emitted.
 pub fn empty_months(
   revisions: Revisions,
   first: YearMonth,
@@ -125,14 +160,27 @@ pub fn empty_months(
   now: Hour,
 ) -> List<Month> {
   claim are_consecutive(result, first, last)
-  claim every each in result { each.emitted_kg == 0 and is_framed(each, revisions, now) }
+  claim every each in result {
+    each.emitted_kg == 0 and each.usual_kg == 0 and is_framed(each, revisions, now)
+  }
 
   List.filled_by(first.months_until(last) + 12, at => {
     month = calendar.add_months(first, at - 11)
     span = Span.of_month(month)
     hours_left = Span { ..span, from: min(max(span.from, now), span.until) }
-    Month { month, emitted_kg: 0, hours_left, cap_kg: revisions.in_force(month).permit.cap_kg }
+    Month {
+      month,
+      emitted_kg: 0,
+      usual_kg: 0,
+      hours_left,
+      cap_kg: revisions.in_force(month).permit.cap_kg,
+    }
   })
+}
+
+// The month that ends the last window with `month`, any of the runs or a usual rate in it.
+pub fn horizon(state: State, runs: [Run], month: YearMonth) -> YearMonth {
+  last_window(runs, max(month, state.last_usual_hour()?.month() else month))
 }
 
 // The month that ends the last window with `month` or any of the runs in it.

@@ -2,6 +2,7 @@
 // just after 09:00 on 2027-03-01.
 import json
 import server/scenarios { Reply, TestClient, anonymous, as_user }
+import ./allowance { Run, Window }
 import ./calendar { Hour }
 import ./main
 import ./permit { Tier }
@@ -74,7 +75,7 @@ pub fn open_plant(first_hour: Str, cap_kg: Int = 1_000_000) -> TestClient {
 
 // Reports one of b1's hours for each concentration. The flow is 10,000 m³/h, so 100 mg/m³ is 1 kg.
 pub fn send_readings(client: TestClient, first_hour: Str, concentrations: [Int?]) -> Reply {
-  var hour = Hour.read(first_hour) else panic("that isn't an hour"), readings = List<Sent>()
+  var hour = hour_at(first_hour), readings = List<Sent>()
   for concentration in concentrations {
     readings.push(Sent { hour, concentration, flow: 10_000 })
     hour += 1
@@ -114,15 +115,59 @@ pub const december = "/boilers/b1/hours/2026-12"
 
 pub fn new_years_eve(hour: Int) -> Text { "2026-12-31T{hour}:00:00Z" }
 
-// A plant with README.md's permit, whose boiler measured 20 kg in its first hour, which is 20:00 on
-// New Year's Eve. Returns its admin.
-pub fn open_december() -> TestClient {
-  permit = `{"cap_kg":50000,"availability_hours":8760,"lookback_hours":720,"tiers":[`
+pub fn readme_permit(cap_kg: Int) -> Text {
+  `{"cap_kg":`
+    + "{cap_kg}"
+    + `,"availability_hours":8760,"lookback_hours":720,"tiers":[`
     + `{"min_availability":95,"short_gap_hours":24,"percentile":90},`
     + `{"min_availability":90,"short_gap_hours":8,"percentile":95},`
     + `{"min_availability":80,"short_gap_hours":0,"percentile":100}]}`
+}
+
+// A plant with a cap of 200,000 kg, whose boilers b1 and b2 start with 2030. Returns its admin.
+pub fn open_2030() -> TestClient {
   admin = log_in("root")
-  expect admin.post("/permits", permit).status() == 201
+  expect admin.post("/permits", readme_permit(200_000)).status() == 201
+  for name in ["b1", "b2"] {
+    expect admin.put("/boilers/{name}", boiler_from(midnight_on("2030-01-01"))).status() == 201
+  }
+
+  admin
+}
+
+// The same, and b1 has a usual rate of 20 for all of 2030.
+pub fn open_usual_2030() -> TestClient {
+  admin = open_2030()
+  expect send_rate(admin, "b1", "2030-01-01", "2031-01-01", 20).status() == 201
+  admin
+}
+
+// One of the months in a verdict or in `/allowance`.
+pub fn month_in(reply: Reply, month: Str) -> Window {
+  months = json.decode<List<Window>>(reply.json_at("months"))
+  months.first_where(each => "{each.month}" == month) else panic("that month isn't shown")
+}
+
+pub fn total_for_2030(client: TestClient) -> Kg {
+  month_in(client.get("/allowance?through=2030-12"), "2030-12").twelve_month_kg
+}
+
+// A run from the start of one day until the start of another.
+pub fn run_of(boiler: Str, from: Str, until: Str, kg_per_hour: Kg) -> Run {
+  Run { boiler, from: hour_at(midnight_on(from)), until: hour_at(midnight_on(until)), kg_per_hour }
+}
+
+pub fn hour_at(start: Str) -> Hour { Hour.read(start) else panic("that isn't an hour") }
+
+pub fn proposal_of(runs: List<Run>) -> Text { json.encode(Proposal { name: "order 7", runs }) }
+
+data Proposal is json.Json { name: Text, runs: List<Run> }
+
+// A plant with README.md's permit, whose boiler measured 20 kg in its first hour, which is 20:00 on
+// New Year's Eve. Returns its admin.
+pub fn open_december() -> TestClient {
+  admin = log_in("root")
+  expect admin.post("/permits", readme_permit(50_000)).status() == 201
   expect admin.put("/boilers/b1", boiler_from(new_years_eve(20))).status() == 201
   report_at(admin, 20, 250, 80_000)
   admin

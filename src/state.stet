@@ -1,5 +1,5 @@
 // The stored data, and the rules that every change to it follows.
-part state/history, state/plans
+part state/history, state/outlooks, state/plans
 
 import error
 import time { YearMonth }
@@ -20,6 +20,7 @@ import ./records {
 import ./report { Amendment, Summary }
 import ./roles { may }
 import ./units { Kg, Level }
+import ./usual { Outlook }
 
 pub type State {
   pub permits: store.Table<Int, Entry<Permit>> = store.Table(),

@@ -36,7 +36,7 @@ const failure = Revocable {
   recorded,
 }
 
-const usual = Revocable {
+const usual_rate = Revocable {
   record: UsualRate { from: hour, until: hour + 1, kg_per_hour: 1 },
   recorded,
 }
@@ -68,7 +68,7 @@ fn is_allowed(role: Role, make_edit: fn(edit State)) -> Bool {
   before.readings.put(("d", hour, 1), corrected)  // Only an early build could store this.
   before.checks.put(("b", 1), failure)
   before.checks.put(("b", 2), failure.withdraw("mistake", recorded))
-  before.usual_rates.put(("b", 1), usual)
+  before.usual_rates.put(("b", 1), usual_rate)
   before.reports.put(month, Entry { record: summary, recorded })
   before.amendments.put((month, 1), amendment)
   before.filed_hours.put((month, 0), Map())
@@ -145,8 +145,8 @@ test "only the right role adds a record" {
   expect is_allowed(:monitor, state => state.readings.put(("c", hour, 1), reading))
   expect not is_allowed(:monitor, state => state.readings.put(("b", hour, 2), corrected))
   expect not is_allowed(:operator, state => state.checks.put(("b", 3), failure))
-  expect is_allowed(:operator, state => state.usual_rates.put(("b", 2), usual))
-  expect not is_allowed(:manager, state => state.usual_rates.put(("b", 2), usual))
+  expect is_allowed(:operator, state => state.usual_rates.put(("b", 2), usual_rate))
+  expect not is_allowed(:manager, state => state.usual_rates.put(("b", 2), usual_rate))
 }
 
 fn plan_leaving(remaining_kg: Kg) -> Revocable<Plan> {

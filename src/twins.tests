@@ -1,7 +1,7 @@
 // Draws changes to a plant's records, and makes each on both the real server and the plain model.
 //
 // So that a history of over a year stays quick, the boilers run only for the hours around a few
-// turns of the month, and are logged as shut down in between.
+// turns of the month, and are logged as shut down in between, and for a year after the last.
 import json
 import random
 import time { YearMonth }
@@ -9,7 +9,7 @@ import server/scenarios { TestClient, power_loss, start, wait }
 import ./calendar { Hour }
 import ./model { BoilerLog, Logged, Version, World }
 import ./permit { Permit, Tier }
-import ./records { Boiler, Channel, Check, Reading, Shutdown }
+import ./records { Boiler, Channel, Check, Reading, Shutdown, UsualRate }
 import ./scenes { log_in }
 import ./units { Kg, Level }
 
@@ -42,7 +42,7 @@ pub fn Twin.open(seed: u64) -> Twin {
   twin
 }
 
-// Makes one change that may move the plant's figures.
+// Makes one change that may move the plant's figures, and sometimes one to its usual rates.
 pub fn Twin.change_records(edit self) {
   at = @rng.below(@world.boilers.size)
   match @rng.below(14) {
@@ -58,6 +58,12 @@ pub fn Twin.change_records(edit self) {
       @add_shutdown(at, from, from + @rng.between(1, 4))
     }
     else => @withdraw_shutdown(at)
+  }
+
+  match @rng.below(8) {
+    0..=2 => @add_usual_rate(at)
+    3 => @withdraw_usual_rate(at)
+    else => {}
   }
 }
 
@@ -119,7 +125,7 @@ fn Twin.add_boiler(edit self) {
   expect @admin.put("/boilers/{name}", json.encode(boiler)).status() == 201
   @world.boilers.push(BoilerLog { name, boiler })
   for index, turn in turns {
-    next = turns.get(index + 1) else 99
+    next = turns.get(index + 1) else 13
     @add_shutdown(@world.boilers.size - 1, start_of(turn) + reach, start_of(next) - reach)
   }
 }
@@ -182,6 +188,23 @@ fn Twin.add_shutdown(edit self, at: Int, from: Int, until: Int) {
   expect @admin.post("{@path(at)}/shutdowns", json.encode(record)).status() == 201
   edit shutdowns = @world.boilers[at].shutdowns
   shutdowns.push(Logged { number: shutdowns.size + 1, record })
+}
+
+// Rates overlap each other, the present, the shutdowns and the drawn runs, and some outlast them
+// all.
+fn Twin.add_usual_rate(edit self, at: Int) {
+  from = start_of([-12, -1, 0, 1, 12, 13, 13, 24, 30][@rng.below(9)]) + @rng.between(-12, 12)
+  hours = [3, 20, 800, 1_500][@rng.below(4)]
+  kg_per_hour = Kg.units(@rng.between(1, 100_000).ceil_div(hours))
+  record = UsualRate { from: Hour(from), until: Hour(from + hours), kg_per_hour }
+  expect @admin.post("{@path(at)}/usual-rates", json.encode(record)).status() == 201
+  edit rates = @world.boilers[at].usual_rates
+  rates.push(Logged { number: rates.size + 1, record })
+}
+
+fn Twin.withdraw_usual_rate(edit self, at: Int) {
+  path = "{@path(at)}/usual-rates"
+  withdraw_one(@admin, path, edit @world.boilers[at].usual_rates, edit @rng)
 }
 
 fn Twin.withdraw_check(edit self, at: Int) {

@@ -12,12 +12,12 @@ proof fn these_windows_decide(
   require runs == state.adopted_runs().filter(run => run.until > now) + proposed
   require plant.is_past_all(last, runs, now.month())
     and plant.are_consecutive(months, now.month(), last)
-  require every each in months { plant.is_complete(each, state, now) }
+  require every each in months { plant.is_complete(each, state, runs, now) }
 
   claim would_fit(state, proposed, now)
     == every at in 11..months.size { allowance.grams_left(months, runs, at) >= 0 }
 
-  prove plant.is_complete(months[11], state, now)
+  prove plant.is_complete(months[11], state, runs, now)
   prove every month: YearMonth {
     is_within_cap(state, state.adopted_runs() + proposed, month, now)
       == is_within_cap(state, runs, month, now)
@@ -70,7 +70,7 @@ proof fn a_window_is_twelve_whole_months(
   now: Hour,
 ) {
   require plant.are_consecutive(months, now.month(), last) and 11 <= at < months.size
-  require every each in months { plant.is_complete(each, state, now) }
+  require every each in months { plant.is_complete(each, state, runs, now) }
 
   claim allowance.grams_left(months, runs, at)
     == months[at].cap_kg.units - twelve_month_grams(state, runs, months[at].month, now)

@@ -23,7 +23,9 @@ fn show(_: SignedIn<Text>, request: Request, wanted: Wanted) -> Allowance {
 
   database.read(request, state => {
     runs = state.unfinished_runs(now)
-    last = wanted.through else plant.last_window(runs, first)
-    Allowance { months: allowance.windows(plant.window_months(state, first, last, now), runs) }
+    last = wanted.through else plant.horizon(state, runs, first)
+    Allowance {
+      months: allowance.windows(plant.window_months(state, runs, first, last, now), runs),
+    }
   })
 }

@@ -1,5 +1,8 @@
 import server/scenarios
-import ../scenes { boiler_from, hire, open_plant, send_rate, with_server }
+import ../scenes {
+  boiler_from, hire, log_in, midnight_on, month_in, open_plant, open_usual_2030, plan_of,
+  proposal_of, readme_permit, run_of, send_rate, send_shutdown, total_for_2030, with_server,
+}
 import ../units { Kg }
 
 with scenarios
@@ -41,5 +44,102 @@ test "a usual rate has a run's form and range, and a boiler that's registered" {
     expect send_rate(admin, "b1", "2030-01-01", "2030-01-01", 20).status() == 400
     expect send_rate(admin, "b2", "2030-01-01", "2031-01-01", 20).status() == 404
     expect admin.get("/boilers/b2/usual-rates").status() == 404
+  })
+}
+
+test "a plan is judged on top of the usual running, and takes the place of its own hours" {
+  with_server(() => {
+    admin = open_usual_2030()
+    shown = admin.get("/allowance")
+    expect shown.text_at("months.{shown.int_at("months.size") - 1}.month") == "2031-11"
+    expect month_in(shown, "2030-01").usual_kg == 14_880 and total_for_2030(admin) == 175_200
+
+    refused = admin.post("/plans", proposal_of([run_of("b1", "2030-10-01", "2030-11-01", 100)]))
+    expect refused.status() == 409 and refused.json_at("tightest.remaining_kg") == "-34720.000"
+    october = month_in(refused, "2030-10")
+    expect october.planned_kg == 74_400 and october.usual_kg == 0
+  })
+}
+
+test "a boiler's runs add up, and count in place of its usual rate even if they're less" {
+  with_server(() => {
+    runs = [("b1", Kg(5)), ("b1", Kg(7)), ("b2", Kg(3))].map(((boiler, kg)) => {
+      run_of(boiler, "2030-03-01", "2030-03-02", kg)
+    })
+
+    verdict = open_usual_2030().post("/plans/test", proposal_of(runs))
+    march = month_in(verdict, "2030-03")
+    expect verdict.json_at("fits") == "true" and not verdict.contains("would_fit")
+    expect march.planned_kg == 360 and march.usual_kg == 14_400
+    expect month_in(verdict, "2030-12").twelve_month_kg == 175_080
+  })
+}
+
+test "a usual rate doesn't count in a shutdown, where a run does, or before the first hour" {
+  with_server(() => {
+    admin = open_usual_2030()
+    _ = send_shutdown(admin, midnight_on("2030-06-01"), midnight_on("2030-07-01"))
+    expect total_for_2030(admin) == 160_800
+    expect admin.post("/plans", proposal_of([run_of("b1", "2030-06-10", "2030-06-11", 5)])).status()
+      == 201
+    expect total_for_2030(admin) == 160_920
+    _ = admin.post("/boilers/b1/shutdowns/1/withdraw", reason)
+    expect total_for_2030(admin) == 174_840
+
+    _ = send_rate(admin, "b2", "2029-12-01", "2030-01-02", 1)
+    expect month_in(admin.get("/allowance"), "2029-12").usual_kg == 0
+    expect total_for_2030(admin) == 174_864
+  })
+}
+
+test "the last usual rate applies, and neither it nor a withdrawal is refused over the cap" {
+  with_server(() => {
+    admin = open_usual_2030()
+    _ = send_rate(admin, "b1", "2030-12-01", "2031-01-01", 30)
+    expect total_for_2030(admin) == 182_640
+    expect send_rate(admin, "b1", "2030-01-01", "2031-01-01", 25).status() == 201
+    expect total_for_2030(admin) == 219_000
+
+    refused = admin.post("/plans", plan_of("2030-07-01T00:00:00Z", "2030-07-01T01:00:00Z", 1))
+    expect refused.text_at("error") == "over_cap" and not refused.contains("would_fit")
+    expect admin.post("/plans", proposal_of([run_of("b1", "2030-07-01", "2030-09-01", 10)]))
+        .status()
+      == 201
+    expect total_for_2030(admin) == 196_680
+
+    expect admin.post("/plans/1/withdraw", reason).status() == 200
+    expect total_for_2030(admin) == 219_000
+    expect admin.post("/boilers/b1/usual-rates/3/withdraw", reason).status() == 200
+    expect total_for_2030(admin) == 182_640
+  })
+}
+
+test "a reading that ends a shutdown brings back the usual rate" {
+  with_server(() => {
+    admin = log_in("root")
+    _ = admin.post("/permits", readme_permit(200_000))
+    _ = admin.put("/boilers/b1", boiler_from("2027-03-01T07:00:00Z"))
+    _ = send_shutdown(admin, "2027-03-01T07:00:00Z", midnight_on("2027-04-01"))
+    _ = send_rate(admin, "b1", "2027-03-01", "2027-04-01", 20)
+    off = month_in(admin.get("/allowance"), "2027-03")
+    expect off.emitted_kg == 0 and off.usual_kg == 0
+
+    reading = `{"hour":"2027-03-01T08:00:00Z","concentration":250,"flow":80000}`
+    _ = admin.post("/boilers/b1/readings", `{"readings":[` + reading + "]}")
+    march = month_in(admin.get("/allowance"), "2027-03")
+    expect march.emitted_kg == 20 and march.usual_kg == 14_700 and march.twelve_month_kg == 14_720
+  })
+}
+
+test "a usual rate that passes the cap long after a plan refuses it, until it's withdrawn" {
+  with_server(() => {
+    admin = open_usual_2030()
+    _ = send_rate(admin, "b2", "2098-01-01", "2099-01-01", 25)
+    plan = proposal_of([run_of("b1", "2030-03-01", "2030-03-02", 1)])
+    expect admin.post("/plans", plan).text_at("tightest.month") == "2098-12"
+
+    _ = admin.post("/boilers/b2/usual-rates/1/withdraw", reason)
+    expect not admin.get("/allowance").contains("2031-12")
+    expect admin.post("/plans", plan).status() == 201
   })
 }
