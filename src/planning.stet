@@ -33,12 +33,12 @@ spec fn is_within_cap(state: State, runs: [Run], last: YearMonth, now: Hour) -> 
     and twelve_month_grams(state, runs, last, now) <= revisions.in_force(last).permit.cap_kg.units
 }
 
-// SPEC.md's rule: with every adopted run and the proposed ones, no twelve months that have yet to
-// end would pass their cap, however far off they are.
-pub spec fn would_fit(state: State, proposed: [Run], now: Hour) -> Bool {
+// SPEC.md's rule: with every adopted run that isn't replaced and the proposed ones, no twelve
+// months that have yet to end would pass their cap, however far off they are.
+pub spec fn would_fit(state: State, proposed: [Run], replaces: Int?, now: Hour) -> Bool {
   every last: YearMonth {
     if last >= now.month() {
-      is_within_cap(state, state.adopted_runs() + proposed, last, now)
+      is_within_cap(state, state.adopted_runs(replaces) + proposed, last, now)
     }
   }
 }
@@ -46,33 +46,53 @@ pub spec fn would_fit(state: State, proposed: [Run], now: Hour) -> Bool {
 // A verdict, with what it was on. Only `judge` makes one, and a plan can't be saved without one.
 pub type Judgment {
   pub readonly runs: Runs,
+  pub readonly replaces: Int?,
   pub readonly verdict: Verdict,
   pub readonly now: Hour,
   pub readonly edition: Int,
   pub readonly state: ProofOnly<State>,
 }
-  claim @verdict.fits == would_fit(@state, @runs, @now)
+  claim @verdict.fits == would_fit(@state, @runs, @replaces, @now)
   claim @edition == @state.edition
 
   // No hour of a proposal escapes the total by being in the past.
   claim every run in @runs { run.from >= @now }
 
-pub fn judge(state: State, proposed: Runs, now: Hour) -> Judgment {
+pub fn judge(state: State, proposed: Runs, replaces: Int?, now: Hour) -> Judgment {
   claim if succeeds {
-    result.runs == proposed and result.now == now and identical(result.state, state)
+    result.runs == proposed
+      and result.replaces == replaces
+      and result.now == now
+      and identical(result.state, state)
   }
 
+  if replaces is some(number) { check_replaceable(state, number) }
   check_runs(state, proposed, now)
-  runs = state.unfinished_runs(now) + proposed
+  runs = state.unfinished_runs(now, replaces) + proposed
   if runs.size > max_unfinished_runs {
     fail error.conflict("at most {max_unfinished_runs} runs can be planned", code: "too_many")
   }
 
   last = plant.horizon(state, runs, now.month())
   months = plant.window_months(state, runs, now.month(), last, now)
-  proof these_windows_decide(state, proposed, runs, months, last, now)
+  proof these_windows_decide(state, proposed, replaces, runs, months, last, now)
   verdict = allowance.judge(months, runs)
-  Judgment { runs: proposed, verdict, now, edition: state.edition, state: proof_only(state) }
+  Judgment {
+    runs: proposed,
+    replaces,
+    verdict,
+    now,
+    edition: state.edition,
+    state: proof_only(state),
+  }
+}
+
+fn check_replaceable(state: State, number: Int) {
+  plan = state.plans.get(number)
+    else fail error.conflict("there's no plan {number} to replace", code: "no_plan")
+  if plan.withdrawn is not none {
+    fail error.conflict("plan {number} is already withdrawn", code: "already_withdrawn")
+  }
 }
 
 fn check_runs(state: State, proposed: Runs, now: Hour) {

@@ -94,5 +94,6 @@ pub type PlanName = Text where 1 <= it.size <= 200
 pub type Runs = List<Run> where 1 <= it.size <= 1_000
 
 // An adopted plan, with the window that had the least allowance left when it was adopted.
-pub data Plan { name: PlanName, runs: Runs, tightest: Window }
+// `replaces` is the number of the plan that was withdrawn to make way for it.
+pub data Plan { name: PlanName, runs: Runs, tightest: Window, replaces: Int? = none }
 pub Plan is Json

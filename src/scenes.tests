@@ -159,9 +159,11 @@ pub fn run_of(boiler: Str, from: Str, until: Str, kg_per_hour: Kg) -> Run {
 
 pub fn hour_at(start: Str) -> Hour { Hour.read(start) else panic("that isn't an hour") }
 
-pub fn proposal_of(runs: List<Run>) -> Text { json.encode(Proposal { name: "order 7", runs }) }
+pub fn proposal_of(runs: List<Run>, replaces: Int? = none) -> Text {
+  json.encode(Proposal { name: "order 7", runs, replaces })
+}
 
-data Proposal is json.Json { name: Text, runs: List<Run> }
+data Proposal is json.Json { name: Text, runs: List<Run>, replaces: Int? }
 
 // A plant with README.md's permit, whose boiler measured 20 kg in its first hour, which is 20:00 on
 // New Year's Eve. Returns its admin.

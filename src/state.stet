@@ -15,7 +15,7 @@ import ./planning { Judgment }
 import ./plant
 import ./records {
   Boiler, Channel, Check, Entry, Numbered, Plan, PlanName, Reading, Reason, Revocable, Shutdown,
-  Stamp, UsualRate,
+  Stamp, UsualRate, Withdrawal,
 }
 import ./report { Amendment, Summary }
 import ./roles { may }
@@ -158,6 +158,20 @@ pub State is saved_state.Stored {
       and filed_hours.all_changes(before.filed_hours, (_, _, _) => may(tx.role, :file_reports))
     kept_roles = tx.keeps_rule("only the right role adds a record", is_authorized)
     proved require kept_roles
+
+    // The reason names the new plan, so two can't share one withdrawal.
+    is_replaced_whole = plans.all_changes(before.plans, (number, was, now) => {
+      (none, some(added)) = (was, now) else return true
+      replaced = added.record.replaces else return true
+      withdrawal = Withdrawal { reason: replaced_by(number), recorded: added.recorded }
+      before.plans.get(replaced) is some(earlier)
+        and earlier.withdrawn is none
+        and plans.get(replaced)?.withdrawn == withdrawal
+    })
+
+    kept_replacements =
+      tx.keeps_rule("a replacement withdraws a plan that stood", is_replaced_whole)
+    proved require kept_replacements
 
     is_within_cap =
       plans.all_new_values(before.plans, row => row.record.tightest.remaining_kg, kg => kg >= 0)

@@ -69,6 +69,8 @@ fn is_allowed(role: Role, make_edit: fn(edit State)) -> Bool {
   before.checks.put(("b", 1), failure)
   before.checks.put(("b", 2), failure.withdraw("mistake", recorded))
   before.usual_rates.put(("b", 1), usual_rate)
+  before.plans.put(8, finished_plan())
+  before.plans.put(9, finished_plan().withdraw("mistake", recorded))
   before.reports.put(month, Entry { record: summary, recorded })
   before.amendments.put((month, 1), amendment)
   before.filed_hours.put((month, 0), Map())
@@ -194,12 +196,31 @@ test "a plan's verdict leaves room for every adopted run" {
   })
 }
 
+fn finished_plan() -> Revocable<Plan> { lone_plan("2020-01-01T00", 1) }
+
+fn add_replacement(edit state: State, number: Int, replaced: Int) {
+  var plan = finished_plan()
+  plan.record.replaces = replaced
+  state.plans.put(number, plan)
+}
+
+test "a replacement withdraws a plan that stood" {
+  (withdraws, is_repeated) = (each(false, true), each(false, true))
+  expect (withdraws and not is_repeated) == is_allowed(:operator, state => {
+    add_replacement(edit state, 1, 8)
+    if withdraws { _ = state.withdraw_plan(8, "replaced by plan 1", recorded) }
+    if is_repeated { add_replacement(edit state, 2, 8) }
+  })
+
+  expect not is_allowed(:operator, state => add_replacement(edit state, 1, each(7, 9)))
+}
+
 // Whether a judgment that's made in `hour` can be adopted this many times, after the delay.
 fn can_adopt(times: Int, delay: Duration) -> Bool {
   tasks.isolated(() => {
     var state = new_plant()
     run = Run { boiler: "b", from: hour + 5, until: hour + 6, kg_per_hour: 9 }
-    judgment = planning.judge(state, [run], hour)
+    judgment = planning.judge(state, [run], none, hour)
     if not judgment.verdict.fits { return false }
     for _ in 0..times {
       _ = state.adopt("order", judgment, Stamp { by: "ann", at: hour.start() + delay })

@@ -4,25 +4,26 @@ part of planning
 proof fn these_windows_decide(
   state: State,
   proposed: [Run],
+  replaces: Int?,
   runs: [Run],
   months: [Month],
   last: YearMonth,
   now: Hour,
 ) {
-  require runs == state.adopted_runs().filter(run => run.until > now) + proposed
+  require runs == state.adopted_runs(replaces).filter(run => run.until > now) + proposed
   require plant.is_past_all(last, runs, now.month())
     and plant.are_consecutive(months, now.month(), last)
   require every each in months { plant.is_complete(each, state, runs, now) }
 
-  claim would_fit(state, proposed, now)
+  claim would_fit(state, proposed, replaces, now)
     == every at in 11..months.size { allowance.grams_left(months, runs, at) >= 0 }
 
   prove plant.is_complete(months[11], state, runs, now)
   prove every month: YearMonth {
-    is_within_cap(state, state.adopted_runs() + proposed, month, now)
+    is_within_cap(state, state.adopted_runs(replaces) + proposed, month, now)
       == is_within_cap(state, runs, month, now)
   } by {
-    finished_runs_add_nothing(state, state.adopted_runs(), proposed, month, now)
+    finished_runs_add_nothing(state, state.adopted_runs(replaces), proposed, month, now)
   }
 
   prove every at in 11..months.size {

@@ -7,9 +7,9 @@ import server/verbs { Verbs }
 import ../access
 import ../allowance { Verdict }
 import ../calendar { Hour }
-import ../planning
+import ../planning { Judgment }
 import ../records { Numbered, Plan, PlanName, Runs }
-import ../state { database }
+import ../state { database, State }
 import ./inputs { Explained, Paging }
 import ./slow
 
@@ -32,24 +32,28 @@ fn list(_: SignedIn<Text>, request: Request, paging: Paging) -> Plans {
   })
 }
 
-data Proposal is Json { name: PlanName, runs: Runs }
+data Proposal is Json { name: PlanName, runs: Runs, replaces: Int? = none }
+
+fn Proposal.judge(self, state: State, now: Hour) -> Judgment {
+  planning.judge(state, @runs, @replaces, now)
+}
 
 fn try_out(_: SignedIn<Text>, request: Request, proposal: Proposal) -> Verdict {
   now = Hour.containing(Clock.now())
-  database.read(request, state => planning.judge(state, proposal.runs, now).verdict)
+  database.read(request, state => proposal.judge(state, now).verdict)
 }
 
 data Refusal is Json { error: Text, message: Text, verdict: Flat<Verdict> }
 
 // The verdict is on the very state that the plan is added to, so two plans can't both take the same
-// allowance.
+// allowance, or replace the same plan.
 fn adopt(caller: SignedIn<Text>, request: Request, proposal: Proposal) -> Response {
   slow.in_turn(caller, :operate, () => {
-    prepared = slow.prepare(request, (state, now) => planning.judge(state, proposal.runs, now))
+    prepared = slow.prepare(request, (state, now) => proposal.judge(state, now))
     database.write(request, caller, (state, tx) => {
       recorded = access.authorize(tx, :operate)
       now = Hour.containing(tx.now)
-      judgment = prepared.if_current(state, now) else planning.judge(state, proposal.runs, now)
+      judgment = prepared.if_current(state, now) else proposal.judge(state, now)
       verdict = judgment.verdict
       tightest = verdict.tightest
       if not verdict.fits {

@@ -3,7 +3,10 @@ import server/scenarios { TestClient, wait }
 import ../allowance { Run, Window }
 import ../model { Logged }
 import ../twins { Twin, month_at, restart, start_of, withdraw_one }
-import ../scenes { hire, open_plant, permit_of, plan_of, send_check, send_readings, with_server }
+import ../scenes {
+  hire, log_in, open_2030, proposal_of, run_of, total_for_2030, open_plant, permit_of, plan_of,
+  send_check, send_readings, with_server,
+}
 import ../units { Kg }
 
 with scenarios
@@ -105,6 +108,84 @@ test "whatever fails, a plan that's sent again with its idempotency key is adopt
   })
 }
 
+fn all_of_2030_at(kg: Kg, replaces: Int? = none) -> Text {
+  proposal_of([run_of("b1", "2030-01-01", "2031-01-01", kg)], replaces)
+}
+
+test "a replacement is judged without the old plan, which stands unless it's adopted" {
+  with_server(() => {
+    operator = hire(open_2030(), "olga", "operator")
+    expect not operator.post("/plans", all_of_2030_at(20)).contains("replaces")
+    refused = operator.post("/plans", all_of_2030_at(25, replaces: 1))
+    expect refused.status() == 409 and refused.json_at("tightest.remaining_kg") == "-19000.000"
+    expect operator.post("/plans/test", all_of_2030_at(21, replaces: 1)).json_at("fits") == "true"
+    expect not operator.get("/plans").contains("withdrawn") and total_for_2030(operator) == 175_200
+
+    adopted =
+      hire(log_in("root"), "otto", "operator").post("/plans", all_of_2030_at(21, replaces: 1))
+    expect adopted.status() == 201
+      and adopted.int_at("number") == 2
+      and adopted.int_at("replaces") == 1
+    expect total_for_2030(operator) == 183_960
+    listed = operator.get("/plans")
+    expect listed.text_at("plans.0.withdrawn.reason") == "replaced by plan 2"
+    expect listed.text_at("plans.0.withdrawn.recorded.by") == "otto"
+    expect listed.int_at("plans.1.replaces") == 1
+
+    for path in ["/plans", "/plans/test"] {
+      for (number, code) in [
+        (1, "already_withdrawn"),
+        (9, "no_plan"),
+        (3, "no_plan"),
+        (0, "no_plan"),
+      ] {
+        reply = operator.post(path, all_of_2030_at(1, replaces: number))
+        expect reply.status() == 409 and reply.text_at("error") == code
+      }
+    }
+  })
+}
+
+test "a replacement that would pass the cap is refused, even if it's an improvement" {
+  with_server(() => {
+    admin = open_2030()
+    _ = admin.post("/plans", all_of_2030_at(20))
+    _ = admin.post("/permits", permit_of(100_000))
+    expect admin.post("/plans", all_of_2030_at(15, replaces: 1)).text_at("error") == "over_cap"
+    expect total_for_2030(admin) == 175_200
+  })
+}
+
+test "of eight replacements that are sent at once, one is adopted" {
+  with_server(() => {
+    admin = open_2030()
+    _ = admin.post("/plans", all_of_2030_at(20))
+    _ = admin.post("/plans", all_of_2030_at(21, replaces: 1))
+    replies = simulate(
+      only: [],
+      () => tasks.map_index(8, _ => admin.post("/plans", all_of_2030_at(1, replaces: 2))),
+    )
+    expect replies.count(reply => reply.status() == 201) == 1
+    expect replies.count(
+      reply => reply.status() == 409 and reply.text_at("error") == "already_withdrawn"
+    ) == 7
+    expect total_for_2030(admin) == 8_760
+  })
+}
+
+test "whatever fails, a replacement happens whole or not at all" {
+  with_server(() => {
+    admin = open_2030()
+    _ = admin.post("/plans", all_of_2030_at(10))
+    reply = simulate(() => admin.post("/plans", all_of_2030_at(5, replaces: 1)))
+    restart()
+    listed = admin.get("/plans")
+    outcome = (listed.int_at("plans.size"), listed.contains("withdrawn"), total_for_2030(admin))
+    expect outcome == (2, true, 43_800)
+      or (outcome == (1, false, 87_600) and reply.end is not :status(201))
+  })
+}
+
 // The model's totals from this month to long after any drawn run has ended.
 fn coming_windows(twin: Twin, proposed: [Run]) -> List<Window> {
   twin.world.windows(model.month_of(twin.world.now).through(month_at(90)), proposed)
@@ -146,12 +227,17 @@ fn check_windows(shown: [Window], expected: [Window]) {
   expect expected[shown.size..].all(window => window.twelve_month_kg == 0)
 }
 
+// A third of these replace a plan, if one stands.
 fn propose(edit twin: Twin) {
+  standing = twin.world.plans.filter(plan => not plan.is_withdrawn).map(plan => plan.number)
+  replaces = if twin.rng.below(3) == 0 { twin.rng.choice(standing) } else { none }
+  if replaces is some(number) { twin.world.plans[number - 1].is_withdrawn = true }
+
   runs = random_runs(edit twin)
   windows = coming_windows(twin, runs)
   fits = windows.all(window => window.twelve_month_kg <= window.cap_kg)
 
-  body = json.encode(Proposal { name: "order", runs })
+  body = json.encode(Proposal { name: "order", runs, replaces })
   verdict = json.decode<Verdict>(twin.admin.post("/plans/test", body).body)
   expect verdict.fits == fits
   check_windows(verdict.months, windows)
@@ -161,6 +247,8 @@ fn propose(edit twin: Twin) {
   expect json.decode<Window>(reply.json_at("tightest")) == windows.min_by(each => each.remaining_kg)
   if fits {
     twin.world.plans.push(Logged { number: twin.world.plans.size + 1, record: runs })
+  } else if replaces is some(number) {
+    twin.world.plans[number - 1].is_withdrawn = false
   }
 }
 
@@ -184,7 +272,7 @@ test "a plan is adopted exactly when the model has every twelve months within th
   })
 }
 
-test "10,000 runs can be planned, and more only once some have finished" {
+test "10,000 runs can be planned, and more only once some have finished or are replaced" {
   set_time_limit(2m)
   with_server(() => {
     admin = open_plant("2027-03-01T09:00:00Z")
@@ -193,6 +281,7 @@ test "10,000 runs can be planned, and more only once some have finished" {
     largest = json.encode(Proposal { name: "order", runs: List.filled(1_000, run) })
     for _ in 0..10 { expect admin.post("/plans", largest).status() == 201 }
     expect admin.post("/plans", one_hour_in("2027-06", 1)).text_at("error") == "too_many"
+    expect admin.post("/plans", proposal_of(List.filled(1_000, run), replaces: 1)).status() == 201
 
     wait(1h)
     expect admin.post("/plans", one_hour_in("2027-06", 1)).status() == 201

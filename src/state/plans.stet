@@ -1,8 +1,8 @@
 // Saves plans, and finds the runs that they hold.
 part of state
 
-// The only way to add a plan. It panics if anything has been saved since the judgment was made, or
-// another hour has ended.
+// The only way to add a plan, which also withdraws any that it replaces. It panics if anything has
+// been saved since the judgment was made, or another hour has ended.
 pub fn State.adopt(
   edit self,
   name: PlanName,
@@ -10,14 +10,34 @@ pub fn State.adopt(
   recorded: Stamp,
 ) -> Numbered<Plan> {
   require judgment.edition == @edition and judgment.now == Hour.containing(recorded.at)
-  proved require planning.would_fit(judgment.state, judgment.runs, judgment.now)
+  proved require planning.would_fit(judgment.state, judgment.runs, judgment.replaces, judgment.now)
 
-  claim @plans.differs_only_at(old @plans, result.number)
-  claim @plans.row(result.number) is some(saved) and saved.record.runs == judgment.runs
+  claim if succeeds {
+    @plans.row(result.number) is some(saved)
+      and saved.record.runs == judgment.runs
+      and saved.record.replaces == judgment.replaces
+  }
+
+  claim if succeeds {
+    every other: Int {
+      other == result.number
+        or judgment.replaces == other
+        or @plans.row(other) == (old @plans).row(other)
+    }
+  }
 
   number = @plans.size() + 1
+  if judgment.replaces is some(replaced) {
+    _ = @withdraw_plan(replaced, replaced_by(number), recorded)
+  }
+
   row = Revocable {
-    record: Plan { name, runs: judgment.runs, tightest: judgment.verdict.tightest },
+    record: Plan {
+      name,
+      runs: judgment.runs,
+      tightest: judgment.verdict.tightest,
+      replaces: judgment.replaces,
+    },
     recorded,
   }
 
@@ -25,6 +45,8 @@ pub fn State.adopt(
   @edition += 1  // A second plan in the same change has to be judged on top of this one.
   row.numbered(number)
 }
+
+fn replaced_by(number: Int) -> Reason { "replaced by plan {number}" }
 
 pub fn State.withdraw_plan(
   edit self,
@@ -37,24 +59,29 @@ pub fn State.withdraw_plan(
   row.numbered(number)
 }
 
-// The runs of every plan that hasn't been withdrawn.
-pub spec fn State.adopted_runs(self) -> [Run] {
-  @plans.entries().flat_map(((_, row)) => if row.withdrawn is none { row.record.runs } else { [] })
+// The runs of every plan that hasn't been withdrawn, and isn't being replaced.
+pub spec fn State.adopted_runs(self, replaced: Int?) -> [Run] {
+  @plans.entries().flat_map(((number, row)) => if row.withdrawn is none and replaced != number {
+    row.record.runs
+  } else {
+    []
+  })
 }
 
 // The adopted runs that have hours still to come.
-pub fn State.unfinished_runs(self, now: Hour) -> List<Run> {
-  claim result == @adopted_runs().filter(run => run.until > now)
+pub fn State.unfinished_runs(self, now: Hour, replaced: Int? = none) -> List<Run> {
+  claim result == @adopted_runs(replaced).filter(run => run.until > now)
 
-  numbers = in_order(@unfinished_plans(now))
-  spec unfinished = @plans.entries().filter(((_, row)) => is_unfinished(row, now))
+  numbers = in_order(@unfinished_plans(now).filter(number => replaced != number))
+  spec unfinished =
+    @plans.entries().filter(((number, row)) => is_unfinished(row, now) and replaced != number)
   prove numbers == unfinished.map(entry => entry.0) by {
     same_members_sorted(numbers, unfinished.map(entry => entry.0), (a, b) => a < b)
   }
 
   plans = numbers.map(number => @plans.get(number) else panic("an indexed plan is stored"))
   prove plans == unfinished.map(entry => entry.1)
-  proof finished_plans_add_nothing(@plans.entries(), now)
+  proof finished_plans_add_nothing(@plans.entries(), replaced, now)
   plans.flat_map(plan => plan.record.runs.filter(run => run.until > now))
 }
 
@@ -85,13 +112,17 @@ spec fn is_unfinished(plan: Revocable<Plan>, now: Hour) -> Bool {
   plan.withdrawn is none and any run in plan.record.runs { run.until > now }
 }
 
-proof fn finished_plans_add_nothing(plans: [(Int, Revocable<Plan>)], now: Hour) {
+proof fn finished_plans_add_nothing(plans: [(Int, Revocable<Plan>)], replaced: Int?, now: Hour) {
   claim plans
-      .filter(((_, row)) => is_unfinished(row, now))
+      .filter(((number, row)) => is_unfinished(row, now) and replaced != number)
       .map(entry => entry.1)
       .flat_map(plan => plan.record.runs.filter(run => run.until > now))
     == plans
-      .flat_map(((_, row)) => if row.withdrawn is none { row.record.runs } else { [] })
+      .flat_map(((number, row)) => if row.withdrawn is none and replaced != number {
+        row.record.runs
+      } else {
+        []
+      })
       .filter(run => run.until > now)
 }
 
