@@ -1,7 +1,11 @@
 // Opens data that earlier builds really wrote. Each folder in upgrade/ is one's DATA, without the
-// space that the store had reserved. Both have `open_december`'s plant, and an admin named meg.
+// space that the store had reserved. Each has a plant like `open_december`'s, and an admin named
+// meg.
 import server/scenarios { TestClient }
-import ./scenes { correct_at, december, hire, log_in, report_at, with_server }
+import ./scenes {
+  correct_at, december, hire, log_in, month_in, proposal_of, report_at, run_of, send_rate,
+  with_server,
+}
 
 with scenarios
 
@@ -65,5 +69,38 @@ test "a monitor can report an hour whose version 1 is a correction, which then c
     expect monitor.post("/boilers/b1/readings", different).text_at("error") == "already_reported"
     correct_at(admin, 21, 2, 2_000)
     expect admin.get(december).int_at("hours.1.flow.version") == 2
+  })
+}
+
+// Commit f491b30 filed December's four hours at 20 kg each, and adopted b1 at 20 for all of 2030
+// under a cap of 200,000.
+const planned: [(Str, [u8])] = embed "upgrade/planned/"
+
+test "an earlier build's plan shows no usual running, and can be replaced" {
+  with_data(planned, admin => {
+    expect admin.get("/plans").json_at("plans.0.tightest")
+      == `{"month":"2030-12","emitted_kg":0.000,"planned_kg":14880.000,"usual_kg":0.000,`
+        + `"twelve_month_kg":175200.000,"cap_kg":200000.000,"remaining_kg":24800.000}`
+    replacement = proposal_of([run_of("b1", "2030-01-01", "2031-01-01", 21)], replaces: 1)
+    expect admin.post("/plans", replacement).int_at("number") == 2
+    expect admin.get("/plans").text_at("plans.0.withdrawn.reason") == "replaced by plan 2"
+  })
+}
+
+test "a usual rate that covers a filed month leaves its hours and its report as they were" {
+  with_data(planned, admin => {
+    paths = ["/reports/2026-12", "/reports/2026-12/boilers/b1", december]
+    earlier = paths.map(path => admin.get(path).body)
+    for role in ["technician", "manager"] {
+      expect send_rate(hire(admin, role, role), "b1", "2026-12-01", "2027-04-01", 50).status()
+        == 403
+    }
+
+    expect send_rate(admin, "b1", "2026-12-01", "2027-04-01", 50).status() == 201
+    expect month_in(admin.get("/allowance"), "2027-03").usual_kg == 36_750
+    expect paths.map(path => admin.get(path).body) == earlier
+    report = admin.get("/reports/2026-12")
+    expect report.json_at("filed.emitted_kg") == "80.000"
+      and not report.contains("pending_amendment")
   })
 }
