@@ -3,7 +3,7 @@ import json { Json }
 import time { YearMonth }
 import ./calendar { GivenHour, Hour, Span }
 import ./permit { Cap }
-import ./units { HourlyKg, Kg }
+import ./units { HourlyKg, Kg, Percent }
 
 // A boiler is to run from `from` up to, but not including, `until`.
 pub data Run { boiler: Text, from: GivenHour, until: GivenHour, kg_per_hour: HourlyKg }
@@ -104,8 +104,11 @@ pub fn windows(months: [Month], runs: [Run]) -> List<Window> {
   found
 }
 
+// A plan's runs, each cut to `percent` of its rate.
+pub data Cut { percent: Percent, runs: List<Run> }
+
 // `tightest` is the window with the least left, or the first of them.
-pub data Verdict { fits: Bool, tightest: Window, months: List<Window> }
+pub data Verdict { fits: Bool, tightest: Window, months: List<Window>, would_fit: Cut? = none }
   where fits == (tightest.remaining_kg >= 0)
 
 pub Verdict is Json

@@ -323,3 +323,11 @@ pub fn World.windows(self, months: [YearMonth], proposed: [Run]) -> List<Window>
     Window { month, emitted_kg, planned_kg, usual_kg, twelve_month_kg, cap_kg, remaining_kg }
   })
 }
+
+// The runs at this many tenths of a percent, with any part of a gram counted whole.
+pub fn share_of(runs: [Run], tenths: Int) -> List<Run> {
+  runs.map(run => Run {
+    ..run,
+    kg_per_hour: Kg.units((run.kg_per_hour.units * tenths + 999) / 1000),
+  })
+}

@@ -5,6 +5,7 @@ import error
 import time { YearMonth }
 import ./allowance { Month, Run, Verdict }
 import ./calendar { Hour }
+import ./cuts
 import ./plant
 import ./records { Runs }
 import ./state { State }
@@ -35,7 +36,7 @@ spec fn is_within_cap(state: State, runs: [Run], last: YearMonth, now: Hour) -> 
 
 // SPEC.md's rule: with every adopted run that isn't replaced and the proposed ones, no twelve
 // months that have yet to end would pass their cap, however far off they are.
-pub spec fn would_fit(state: State, proposed: [Run], replaces: Int?, now: Hour) -> Bool {
+pub spec fn fits(state: State, proposed: [Run], replaces: Int?, now: Hour) -> Bool {
   every last: YearMonth {
     if last >= now.month() {
       is_within_cap(state, state.adopted_runs(replaces) + proposed, last, now)
@@ -52,7 +53,7 @@ pub type Judgment {
   pub readonly edition: Int,
   pub readonly state: ProofOnly<State>,
 }
-  claim @verdict.fits == would_fit(@state, @runs, @replaces, @now)
+  claim @verdict.fits == fits(@state, @runs, @replaces, @now)
   claim @edition == @state.edition
 
   // No hour of a proposal escapes the total by being in the past.
@@ -68,7 +69,8 @@ pub fn judge(state: State, proposed: Runs, replaces: Int?, now: Hour) -> Judgmen
 
   if replaces is some(number) { check_replaceable(state, number) }
   check_runs(state, proposed, now)
-  runs = state.unfinished_runs(now, replaces) + proposed
+  adopted = state.unfinished_runs(now, replaces)
+  runs = adopted + proposed
   if runs.size > max_unfinished_runs {
     fail error.conflict("at most {max_unfinished_runs} runs can be planned", code: "too_many")
   }
@@ -76,7 +78,11 @@ pub fn judge(state: State, proposed: Runs, replaces: Int?, now: Hour) -> Judgmen
   last = plant.horizon(state, runs, now.month())
   months = plant.window_months(state, runs, now.month(), last, now)
   proof these_windows_decide(state, proposed, replaces, runs, months, last, now)
-  verdict = allowance.judge(months, runs)
+  var verdict = allowance.judge(months, runs)
+  if not verdict.fits {
+    verdict.would_fit = cuts.largest_that_fits(months, adopted, proposed)
+  }
+
   Judgment {
     runs: proposed,
     replaces,

@@ -15,7 +15,7 @@ proof fn these_windows_decide(
     and plant.are_consecutive(months, now.month(), last)
   require every each in months { plant.is_complete(each, state, runs, now) }
 
-  claim would_fit(state, proposed, replaces, now)
+  claim fits(state, proposed, replaces, now)
     == every at in 11..months.size { allowance.grams_left(months, runs, at) >= 0 }
 
   prove plant.is_complete(months[11], state, runs, now)

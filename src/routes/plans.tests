@@ -1,11 +1,11 @@
 import tasks
-import server/scenarios { TestClient, wait }
-import ../allowance { Run, Window }
+import server/scenarios { Reply, TestClient, wait }
+import ../allowance { Cut, Run, Window }
 import ../model { Logged }
 import ../twins { Twin, month_at, restart, start_of, withdraw_one }
 import ../scenes {
-  hire, log_in, open_2030, proposal_of, run_of, total_for_2030, open_plant, permit_of, plan_of,
-  send_check, send_readings, with_server,
+  hire, hour_at, open_usual_2030, log_in, open_2030, proposal_of, run_of, total_for_2030,
+  open_plant, permit_of, plan_of, send_check, send_readings, with_server,
 }
 import ../units { Kg }
 
@@ -186,6 +186,62 @@ test "whatever fails, a replacement happens whole or not at all" {
   })
 }
 
+fn offered(reply: Reply) -> Cut {
+  json.decode<Verdict>(reply.body).would_fit else panic("no cut was offered")
+}
+
+test "a refusal says how much of the plan would fit, and that's adopted" {
+  with_server(() => {
+    admin = open_usual_2030()
+    october = run_of("b1", "2030-10-01", "2030-11-01", 100)
+    reply = admin.post(each("/plans", "/plans/test"), proposal_of([october]))
+    expect reply.json_at("would_fit")
+      == `{"percent":53.3,"runs":[{"boiler":"b1","from":"2030-10-01T00:00:00Z",`
+        + `"until":"2030-11-01T00:00:00Z","kg_per_hour":53.300}]}`
+    expect admin.post("/plans", proposal_of([Run { ..october, kg_per_hour: 53.4 }])).status() == 409
+    expect admin.post("/plans", proposal_of(offered(reply).runs)).json_at("tightest.remaining_kg")
+      == "24.800"
+  })
+}
+
+test "what would fit of a replacement is found without the old plan" {
+  with_server(() => {
+    admin = open_2030()
+    _ = admin.post("/plans", all_of_2030_at(20))
+    cut = offered(admin.post("/plans", all_of_2030_at(25, replaces: 1)))
+    expect cut == Cut { percent: 91.3, runs: [run_of("b1", "2030-01-01", "2031-01-01", 22.825)] }
+    expect admin.post("/plans", proposal_of(cut.runs, replaces: 1)).status() == 201
+  })
+}
+
+// A run of b2 for one of the first hours of May 2030.
+fn hour_of_may(index: Int, kg_per_hour: Kg) -> Run {
+  from = hour_at("2030-05-01T00:00:00Z").plus(index)
+  Run { boiler: "b2", from, until: from + 1, kg_per_hour }
+}
+
+test "a cut run is rounded up to the gram" {
+  with_server(() => {
+    refused =
+      open_usual_2030().post("/plans", proposal_of([hour_of_may(0, 30_000), hour_of_may(1, 0.001)]))
+    expect refused.status() == 409
+    expect offered(refused)
+      == Cut { percent: 82.6, runs: [hour_of_may(0, 24_780), hour_of_may(1, 0.001)] }
+  })
+}
+
+test "a cut is from 0.1 to 99.9 percent" {
+  with_server(() => {
+    admin = open_usual_2030()
+    percents = [Kg(24_800), 24_800.001, 24_800_000, 24_800_000.001].map(kg => {
+      reply = admin.post("/plans/test", proposal_of([hour_of_may(0, kg)]))
+      json.decode<Verdict>(reply.body).would_fit?.percent
+    })
+
+    expect percents == [none, 99.9, 0.1, none]
+  })
+}
+
 // The model's totals from this month to long after any drawn run has ended.
 fn coming_windows(twin: Twin, proposed: [Run]) -> List<Window> {
   twin.world.windows(model.month_of(twin.world.now).through(month_at(90)), proposed)
@@ -227,6 +283,20 @@ fn check_windows(shown: [Window], expected: [Window]) {
   expect expected[shown.size..].all(window => window.twelve_month_kg == 0)
 }
 
+fn model_fits(twin: Twin, runs: [Run]) -> Bool {
+  coming_windows(twin, runs).all(window => window.twelve_month_kg <= window.cap_kg)
+}
+
+// The model agrees that the cut fits and the next tenth of a percent doesn't. With no cut, not even
+// the first tenth does.
+fn check_cut(twin: Twin, refused: [Run], cut: Cut?) {
+  tenths = cut?.percent.units else 0
+  expect not model_fits(twin, model.share_of(refused, tenths + 1))
+  if cut is some(found) {
+    expect found.runs == model.share_of(refused, tenths) and model_fits(twin, found.runs)
+  }
+}
+
 // A third of these replace a plan, if one stands.
 fn propose(edit twin: Twin) {
   standing = twin.world.plans.filter(plan => not plan.is_withdrawn).map(plan => plan.number)
@@ -241,14 +311,19 @@ fn propose(edit twin: Twin) {
   verdict = json.decode<Verdict>(twin.admin.post("/plans/test", body).body)
   expect verdict.fits == fits
   check_windows(verdict.months, windows)
+  if fits { expect verdict.would_fit is none } else { check_cut(twin, runs, verdict.would_fit) }
 
   reply = twin.admin.post("/plans", body)
   expect reply.status() == if fits { 201 } else { 409 }
   expect json.decode<Window>(reply.json_at("tightest")) == windows.min_by(each => each.remaining_kg)
+  number = twin.world.plans.size + 1
   if fits {
-    twin.world.plans.push(Logged { number: twin.world.plans.size + 1, record: runs })
-  } else if replaces is some(number) {
-    twin.world.plans[number - 1].is_withdrawn = false
+    twin.world.plans.push(Logged { number, record: runs })
+  } else if verdict.would_fit is some(cut) and twin.rng.below(4) == 0 {
+    expect twin.admin.post("/plans", proposal_of(cut.runs, replaces)).status() == 201
+    twin.world.plans.push(Logged { number, record: cut.runs })
+  } else if replaces is some(kept) {
+    twin.world.plans[kept - 1].is_withdrawn = false
   }
 }
 

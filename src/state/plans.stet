@@ -10,7 +10,7 @@ pub fn State.adopt(
   recorded: Stamp,
 ) -> Numbered<Plan> {
   require judgment.edition == @edition and judgment.now == Hour.containing(recorded.at)
-  proved require planning.would_fit(judgment.state, judgment.runs, judgment.replaces, judgment.now)
+  proved require planning.fits(judgment.state, judgment.runs, judgment.replaces, judgment.now)
 
   claim if succeeds {
     @plans.row(result.number) is some(saved)
