@@ -1,5 +1,6 @@
 // Runs the built server at its limits: 50 boilers that count from the year 2000, full batches of
-// readings from monitors that drop out every other hour, the longest lookback and the largest plan.
+// readings from monitors that drop out every other hour, the longest lookback, five years of
+// monthly usual rates and the largest plan.
 import error
 import exec
 import json { Json }
@@ -8,8 +9,10 @@ import tasks
 import time
 import web
 
+type Kg = Decimal(3)
+
 data Reading is Json { hour: Moment, concentration: Int, flow: Int }
-data Run is Json { boiler: Text, from: Moment, until: Text, kg_per_hour: Int }
+data Run is Json { boiler: Text, from: Moment, until: Text, kg_per_hour: Kg }
 
 const permit = `{"cap_kg":100000000000,"availability_hours":26304,"lookback_hours":26304,`
   + `"tiers":[{"min_availability":10,"short_gap_hours":0,"percentile":95}]}`
@@ -39,6 +42,8 @@ data Session is Json { token: Text }
 data Receipt is Json { added: Int }
 data Adopted is Json { number: Int }
 data Report is Json { filed: json.Tree, pending_amendment: json.Tree? }
+data Cut is Json { runs: List<Run> }
+data Verdict is Json { would_fit: Cut }
 data Plans is Json { plans: List<Adopted> }
 
 fn add_boiler(api: web.Client, number: Int, readings: [Reading]) {
@@ -46,6 +51,22 @@ fn add_boiler(api: web.Client, number: Int, readings: [Reading]) {
   batch = json.object().put("readings", readings).finish()
   receipt = api.post_json<Receipt>("/boilers/b{number}/readings", batch)
   if receipt.added != readings.size { panic("readings were dropped") }
+}
+
+// A rate for the whole century, and one in its place for each of sixty months.
+fn add_usual_rates(api: web.Client, number: Int, first: time.YearMonth) {
+  path: Url = "/boilers/b{number}/usual-rates"
+  century = `{"from":"2000-01-01T00:00:00Z","until":"2099-12-31T23:00:00Z","kg_per_hour":20}`
+  _ = api.post_json<json.Tree>(path, century)
+  for month in first.through(first.plus_months(59) else panic("five years is in range")) {
+    (from, until) = (month.first_day().start_of_day(), month.last_day().start_of_day() + 24h)
+    rate = json.object().put("from", from).put("until", until).put("kg_per_hour", 30)
+    _ = api.post_json<json.Tree>(path, rate.finish())
+  }
+}
+
+fn replacement(number: Int, runs: [Run]) -> Text {
+  json.object().put("name", "more").put("runs", runs).put("replaces", number).finish()
 }
 
 fn plan_count(api: web.Client) -> Int { api.get_json<Plans>("/plans").plans.size }
@@ -102,8 +123,15 @@ fn main() {
   report_amid_plans(api, small_plan, now - 30_000h)
 
   for number in 10..50 { add_boiler(api, number, readings) }
+  _ = tasks.map_index(50, number => add_usual_rates(api, number, time.date(now).year_month()))
   plan = json.object().put("name", "all").put("runs", List.filled(1_000, run)).finish()
   if api.post_json<Adopted>("/plans", plan).number != 11 { panic("the plan wasn't adopted") }
+
+  too_much = replacement(11, List.filled(1_000, Run { ..run, kg_per_hour: 100_000 }))
+  cut = api.post_json<Verdict>("/plans/test", too_much).would_fit
+  if api.post_json<Adopted>("/plans", replacement(11, cut.runs)).number != 12 {
+    panic("the cut wasn't adopted")
+  }
 
   month = time.date(now).year_month().plus_months(-1) else panic("there's a month before this one")
   report = api.post_json<Report>("/reports/{month}", `{}`)
