@@ -9,6 +9,7 @@ import ./cuts
 import ./plant
 import ./records { Runs }
 import ./state { State }
+import ./usual
 
 const max_unfinished_runs = 10_000
 

@@ -7,6 +7,7 @@ import ./ledger { Figure, Ledger, Totals }
 import ./permit { Revisions }
 import ./report { BoilerTotals, Summary }
 import ./state { State }
+import ./usual
 
 // The total of a boiler's figures for a month, as an inspector is shown them. The functions that
 // it calls have optional results, since a proof can add up only those that it needn't show to
@@ -60,6 +61,62 @@ spec fn boiler_usual_grams(
   outlook.grams_between(runs, min(max(calendar.start_of(month), Int(now)), end), end)
 }
 
+pub proof fn usual_running_goes_by_the_planned_hours(
+  state: State,
+  one: [Run],
+  other: [Run],
+  month: YearMonth,
+  now: Hour,
+) {
+  require usual.have_the_same_hours(one, other, now)
+
+  claim usual_grams(state, one, month, now) == usual_grams(state, other, month, now)
+
+  spec end = calendar.end_of(month)
+  prove every boiler in state.boiler_names() {
+    boiler_usual_grams(state, boiler, one, month, now)
+      == boiler_usual_grams(state, boiler, other, month, now)
+  } by {
+    if state.outlook(boiler, now) is some(outlook) {
+      outlook.goes_by_the_planned_hours(
+        one,
+        other,
+        min(max(calendar.start_of(month), Int(now)), end),
+        end,
+      )
+    }
+  }
+}
+
+pub proof fn nothing_is_usual_past_the_rates(
+  state: State,
+  runs: [Run],
+  last: YearMonth,
+  month: YearMonth,
+  now: Hour,
+) {
+  require is_past_rates(last, state) and month.months_until(last) < 11
+
+  claim usual_grams(state, runs, month, now) == 0
+
+  spec end = calendar.end_of(month)
+  prove every boiler in state.boiler_names() {
+    boiler_usual_grams(state, boiler, runs, month, now) == 0
+  } by {
+    if state.outlook(boiler, now) is some(outlook) {
+      prove every rate in outlook.rates { Int(rate.until) <= calendar.start_of(month) } by {
+        calendar.months_divide_the_hours(rate.until.plus(-1), month)
+      }
+
+      outlook.adds_nothing_after_its_rates(
+        runs,
+        min(max(calendar.start_of(month), Int(now)), end),
+        end,
+      )
+    }
+  }
+}
+
 // Whether `each` has all that a window needs of it, apart from the runs' own mass.
 pub spec fn is_complete(each: Month, state: State, runs: [Run], now: Hour) -> Bool {
   has_figures(each, state, now) and each.usual_kg.units == usual_grams(state, runs, each.month, now)
@@ -99,7 +156,16 @@ pub fn window_months(
   }
 
   var months = total_months(state, first, last, now, (_, _, _) => {})
-  for boiler in state.boiler_names() {
+  spec earlier = months
+  names = state.boiler_names()
+  for done, boiler in names {
+    invariant months.size == earlier.size
+    invariant every at, each in months {
+      each == Month { ..earlier[at], usual_kg: each.usual_kg }
+        and each.usual_kg.units
+          == names[..done].sum(name => boiler_usual_grams(state, name, runs, each.month, now))
+    }
+
     if state.outlook(boiler, now) is some(outlook) { outlook.add_to(edit months, runs) }
   }
 
@@ -180,7 +246,16 @@ pub fn empty_months(
 
 // The month that ends the last window with `month`, any of the runs or a usual rate in it.
 pub fn horizon(state: State, runs: [Run], month: YearMonth) -> YearMonth {
+  claim is_past_all(result, runs, month) and is_past_rates(result, state)
+
   last_window(runs, max(month, state.last_usual_hour()?.month() else month))
+}
+
+// Whether no window that ends after `last` has an hour of a usual rate that isn't withdrawn.
+pub spec fn is_past_rates(last: YearMonth, state: State) -> Bool {
+  every (_, row) in state.usual_rates.entries() {
+    row.withdrawn is not none or row.record.until.plus(-1).month().months_until(last) >= 11
+  }
 }
 
 // The month that ends the last window with `month` or any of the runs in it.

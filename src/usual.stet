@@ -13,18 +13,20 @@ pub spec fn Outlook.is_off(self, hour: Int) -> Bool {
   hour < Int(@first_hour) or any stop in @stops { Int(stop.from) <= hour < Int(stop.until) }
 }
 
-pub spec fn Outlook.is_planned(self, runs: [Run], hour: Int) -> Bool {
+pub spec fn is_planned(runs: [Run], boiler: Text, hour: Int) -> Bool {
   any run in runs {
-    run.boiler == @boiler and Int(run.from) <= hour < Int(run.until)
+    run.boiler == boiler and Int(run.from) <= hour < Int(run.until)
   }
 }
 
 // An hour counts its usual rate only if it has no run and the boiler isn't off.
 pub spec fn Outlook.grams_at(self, runs: [Run], hour: Int) -> Int {
-  if @is_planned(runs, hour) or @is_off(hour) { 0 } else { usual_grams(@rates, hour) }
+  if is_planned(runs, @boiler, hour) or @is_off(hour) { 0 } else { usual_grams(@rates, hour) }
 }
 
 spec fn usual_grams(rates: [UsualRate], hour: Int) -> Int {
+  claim result == 0 or any rate in rates { Int(rate.from) <= hour < Int(rate.until) }
+
   last = rates.last() else return 0
   if Int(last.from) <= hour < Int(last.until) { return last.kg_per_hour.units }
   usual_grams(rates[..rates.size - 1], hour)
@@ -32,6 +34,39 @@ spec fn usual_grams(rates: [UsualRate], hour: Int) -> Int {
 
 pub spec fn Outlook.grams_between(self, runs: [Run], from: Int, until: Int) -> Int {
   range_list(from, until).sum(hour => @grams_at(runs, hour))
+}
+
+// Whether both lists plan the same boilers for the same hours from `now` on, at whatever rates.
+pub spec fn have_the_same_hours(one: [Run], other: [Run], now: Hour) -> Bool {
+  every boiler: Text {
+    every hour: Int {
+      hour < Int(now) or is_planned(one, boiler, hour) == is_planned(other, boiler, hour)
+    }
+  }
+}
+
+pub proof fn Outlook.goes_by_the_planned_hours(
+  self,
+  one: [Run],
+  other: [Run],
+  from: Int,
+  until: Int,
+) {
+  require every hour in from..until {
+    is_planned(one, @boiler, hour) == is_planned(other, @boiler, hour)
+  }
+
+  claim @grams_between(one, from, until) == @grams_between(other, from, until)
+
+  prove every hour in range_list(from, until) { @grams_at(one, hour) == @grams_at(other, hour) }
+}
+
+pub proof fn Outlook.adds_nothing_after_its_rates(self, runs: [Run], from: Int, until: Int) {
+  require every rate in @rates { Int(rate.until) <= from }
+
+  claim @grams_between(runs, from, until) == 0
+
+  prove every hour in range_list(from, until) { @grams_at(runs, hour) == 0 }
 }
 
 // Adds the boiler's share to each month's `usual_kg`.
@@ -44,26 +79,74 @@ pub fn Outlook.add_to(self, edit months: [Month], runs: [Run]) {
   }
 
   own_runs = runs.filter(run => run.boiler == @boiler)
-  skipped = own_runs.map(run => Span { from: run.from, until: run.until })
-    + @stops.map(stop => Span { from: stop.from, until: stop.until })
-  for edit each in months { each.usual_kg += @kg_during(each.hours_left, skipped) }
+  for index, edit each in months {
+    invariant months.size == (old months).size
+    invariant every at, other in months {
+      other == Month { ..(old months)[at], usual_kg: other.usual_kg }
+        and other.usual_kg.units
+          == (old months)[at].usual_kg.units
+            + if at < index {
+              @grams_between(runs, Int(other.hours_left.from), Int(other.hours_left.until))
+            } else {
+              0
+            }
+    }
+
+    Span { from, until } = each.hours_left
+    proof @goes_by_the_planned_hours(runs, own_runs, Int(from), Int(until))
+    each.usual_kg += @kg_during(own_runs, from, until)
+  }
 }
 
 // This goes an hour at a time. It stays quick with any number of records, since an hour's search
-// passes over only those that start or end within `span`.
-fn Outlook.kg_during(self, span: Span, skipped: [Span]) -> Kg {
-  rates = @rates.filter(rate => rate.from < span.until and span.from < rate.until)
+// passes over only those that start or end in the span.
+fn Outlook.kg_during(self, own_runs: [Run], from: Hour, until: Hour) -> Kg {
+  proved require every run in own_runs { run.boiler == @boiler }
+  claim result.units == @grams_between(own_runs, Int(from), Int(until))
+
+  rates = @rates.filter(rate => rate.from < until and from < rate.until)
+  prove every hour in Int(from)..Int(until) {
+    usual_grams(rates, hour) == usual_grams(@rates, hour)
+  } by {
+    other_rates_are_passed_over(@rates, from, until, hour)
+  }
+
   if rates.is_empty() { return 0 }
-  nearby = skipped.filter(each => each.from < span.until and span.from < each.until)
+  runs = own_runs.filter(run => run.from < until and from < run.until)
+  stops = @stops.filter(stop => stop.from < until and from < stop.until)
 
   var total = Kg(0)
-  for number in Int(span.from)..Int(span.until) {
+  for number in Int(from)..Int(until) {
+    invariant total.units == @grams_between(own_runs, Int(from), number)
+
     hour = Hour(number)
-    if hour < @first_hour or nearby.any(each => each.from <= hour < each.until) { continue }
-    if rates.last_where(rate => rate.from <= hour < rate.until) is some(rate) {
-      total += rate.kg_per_hour
-    }
+    has_run = runs.any(run => run.from <= hour < run.until)
+    is_off = hour < @first_hour or stops.any(stop => stop.from <= hour < stop.until)
+    if not has_run and not is_off { total += rate_at(rates, hour) }
   }
 
   total
+}
+
+fn rate_at(rates: [UsualRate], hour: Hour) -> Kg {
+  claim result.units == usual_grams(rates, Int(hour))
+
+  for at, rate in reverse rates {
+    invariant usual_grams(rates, Int(hour)) == usual_grams(rates[..at], Int(hour))
+
+    if rate.from <= hour < rate.until { return rate.kg_per_hour }
+  }
+
+  0
+}
+
+proof fn other_rates_are_passed_over(rates: [UsualRate], from: Hour, until: Hour, hour: Int) {
+  require Int(from) <= hour < Int(until)
+
+  claim usual_grams(rates.filter(rate => rate.from < until and from < rate.until), hour)
+    == usual_grams(rates, hour)
+
+  if rates.size > 0 {
+    other_rates_are_passed_over(rates[..rates.size - 1], from, until, hour)
+  }
 }

@@ -12,6 +12,7 @@ proof fn these_windows_decide(
 ) {
   require runs == state.adopted_runs(replaces).filter(run => run.until > now) + proposed
   require plant.is_past_all(last, runs, now.month())
+    and plant.is_past_rates(last, state)
     and plant.are_consecutive(months, now.month(), last)
   require every each in months { plant.is_complete(each, state, runs, now) }
 
@@ -56,9 +57,18 @@ proof fn finished_runs_add_nothing(
   claim twelve_month_grams(state, adopted + proposed, last, now)
     == twelve_month_grams(state, unfinished + proposed, last, now)
 
+  prove usual.have_the_same_hours(adopted + proposed, unfinished + proposed, now)
   prove every month: YearMonth {
     month_grams(state, adopted + proposed, month, now)
       == month_grams(state, unfinished + proposed, month, now)
+  } by {
+    plant.usual_running_goes_by_the_planned_hours(
+      state,
+      adopted + proposed,
+      unfinished + proposed,
+      month,
+      now,
+    )
   }
 }
 
@@ -92,7 +102,9 @@ proof fn later_windows_are_empty(
   later: YearMonth,
   now: Hour,
 ) {
-  require plant.is_past_all(last, runs, now.month()) and later > last
+  require plant.is_past_all(last, runs, now.month())
+    and plant.is_past_rates(last, state)
+    and later > last
 
   claim twelve_month_grams(state, runs, later, now) == 0
 
@@ -100,6 +112,7 @@ proof fn later_windows_are_empty(
     if month.months_until(last) < 11 { month_grams(state, runs, month, now) == 0 }
   } by {
     plant.nothing_is_emitted_ahead(state, month, now)
+    plant.nothing_is_usual_past_the_rates(state, runs, last, month, now)
     prove every run in runs { Int(run.until) <= calendar.start_of(month) } by {
       calendar.months_divide_the_hours(run.until.plus(-1), month)
     }

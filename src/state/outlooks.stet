@@ -3,6 +3,12 @@ part of state
 
 // Returns none if there's no such boiler, or it has no usual rate.
 pub fn State.outlook(self, name: Str, now: Hour) -> Outlook? {
+  claim if result is some(outlook) {
+    every rate in outlook.rates {
+      any (_, row) in @usual_rates.entries() { row.withdrawn is none and row.record == rate }
+    }
+  }
+
   boiler = try @boiler(name)
   rates = standing(@usual_rates, name).map(((_, rate)) => rate)
   if rates.is_empty() { return none }
