@@ -71,6 +71,49 @@ pub spec fn grams_left(months: [Month], runs: [Run], last: Int) -> Int {
   months[last].cap_kg.units - twelve.sum(each => each.grams(runs))
 }
 
+// Whether every twelve of the months stay within their cap.
+pub spec fn have_room(months: [Month], runs: [Run]) -> Bool {
+  every last in 11..months.size { grams_left(months, runs, last) >= 0 }
+}
+
+// Whether these are the same runs in the same order, and none has a lower rate in `higher`.
+spec fn are_raised(lower: [Run], higher: [Run]) -> Bool {
+  lower.size == higher.size and every at, run in lower {
+    run.from == higher[at].from
+      and run.until == higher[at].until
+      and run.kg_per_hour <= higher[at].kg_per_hour
+  }
+}
+
+pub proof fn higher_rates_need_more_room(
+  months: [Month],
+  adopted: [Run],
+  lower: [Run],
+  higher: [Run],
+) {
+  require are_raised(lower, higher)
+
+  claim if have_room(months, adopted + higher) { have_room(months, adopted + lower) }
+
+  prove every each in months { each.grams(adopted + lower) <= each.grams(adopted + higher) } by {
+    higher_rates_give_more(lower, higher, Int(each.hours_left.from), Int(each.hours_left.until))
+  }
+
+  prove every last in 11..months.size {
+    grams_left(months, adopted + higher, last) <= grams_left(months, adopted + lower, last)
+  }
+}
+
+proof fn higher_rates_give_more(lower: [Run], higher: [Run], from: Int, until: Int) {
+  require are_raised(lower, higher)
+
+  claim grams_between(lower, from, until) <= grams_between(higher, from, until)
+
+  if lower.size > 0 {
+    higher_rates_give_more(lower[..lower.size - 1], higher[..lower.size - 1], from, until)
+  }
+}
+
 // The window that ends with each of the consecutive `months`, from the twelfth on.
 pub fn windows(months: [Month], runs: [Run]) -> List<Window> {
   require months.size >= 12
@@ -116,7 +159,7 @@ pub Verdict is Json
 pub fn judge(months: [Month], runs: [Run]) -> Verdict {
   require months.size >= 12
 
-  claim result.fits == every last in 11..months.size { grams_left(months, runs, last) >= 0 }
+  claim result.fits == have_room(months, runs) and result.would_fit is none
 
   found = windows(months, runs)
   tightest = found.min_by(window => window.remaining_kg) else panic("twelve months make a window")

@@ -40,8 +40,25 @@ fn History.source(self, levels: Levels) -> read Source? { @sources.get(try level
 
 // The shutdowns that no reading has ended.
 pub fn History.unended_stops(self) -> List<Stop> {
+  claim every stop: Stop {
+    result.has(stop) == (@stops.has(stop) and not @has_emitted_since(stop.from))
+  }
+
   last = @hours.find_last_where(levels => levels.signal() is :emitting) else return @stops
   @stops.filter(stop => stop.from > @boiler.first_hour.plus(last))
+}
+
+spec fn History.has_emitted_since(self, hour: Hour) -> Bool {
+  any index, signal in @signals() {
+    signal is :emitting and Int(@boiler.first_hour) + index >= Int(hour)
+  }
+}
+
+// Whether an hour to come is before the boiler's first, or in a shutdown that no reading has ended.
+pub spec fn History.will_be_off(self, hour: Int) -> Bool {
+  hour < Int(@boiler.first_hour) or any stop in @stops {
+    Int(stop.from) <= hour < Int(stop.until) and not @has_emitted_since(stop.from)
+  }
 }
 
 pub type Cause = no_reading | zero_reading | failed_check(Int)

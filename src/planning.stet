@@ -45,6 +45,21 @@ pub spec fn fits(state: State, proposed: [Run], replaces: Int?, now: Hour) -> Bo
   }
 }
 
+// Whether no cut of the proposed runs fits, from this many thousandths up to the whole.
+spec fn no_cut_fits_from(
+  least: Int,
+  state: State,
+  proposed: [Run],
+  replaces: Int?,
+  now: Hour,
+) -> Bool {
+  every thousandths in least..1_001 {
+    every cut: List<Run> {
+      not cuts.is_cut(cut, proposed, thousandths) or not fits(state, cut, replaces, now)
+    }
+  }
+}
+
 // A verdict, with what it was on. Only `judge` makes one, and a plan can't be saved without one.
 pub type Judgment {
   pub readonly runs: Runs,
@@ -56,6 +71,23 @@ pub type Judgment {
 }
   claim @verdict.fits == fits(@state, @runs, @replaces, @now)
   claim @edition == @state.edition
+
+  // What's offered would really fit, and nothing larger would. A refusal with no offer has none to
+  // make.
+  claim if @verdict.would_fit is some(cut) {
+    not @verdict.fits
+      and cuts.is_cut(cut.runs, @runs, cut.percent.units)
+      and fits(@state, cut.runs, @replaces, @now)
+  }
+
+  claim @verdict.fits
+    or no_cut_fits_from(
+      (@verdict.would_fit?.percent.units else 0) + 1,
+      @state,
+      @runs,
+      @replaces,
+      @now,
+    )
 
   // No hour of a proposal escapes the total by being in the past.
   claim every run in @runs { run.from >= @now }
@@ -79,6 +111,7 @@ pub fn judge(state: State, proposed: Runs, replaces: Int?, now: Hour) -> Judgmen
   last = plant.horizon(state, runs, now.month())
   months = plant.window_months(state, runs, now.month(), last, now)
   proof these_windows_decide(state, proposed, replaces, runs, months, last, now)
+  proof these_windows_decide_every_cut(state, proposed, replaces, adopted, months, last, now)
   var verdict = allowance.judge(months, runs)
   if not verdict.fits {
     verdict.would_fit = cuts.largest_that_fits(months, adopted, proposed)

@@ -298,6 +298,9 @@ fn draft_each(
   now: Hour,
   on_changes: fn(Str, [Figure]),
 ) -> List<Draft> {
+  // No usual rate reaches a report.
+  claim State.outlook never called
+
   (some(first), some(last)) = (wanted.min(), wanted.max()) else return []
   var boilers = List.filled(wanted.size, List<BoilerTotals>())
   var changed_hours = List.filled(wanted.size, 0)

@@ -16,8 +16,7 @@ proof fn these_windows_decide(
     and plant.are_consecutive(months, now.month(), last)
   require every each in months { plant.is_complete(each, state, runs, now) }
 
-  claim fits(state, proposed, replaces, now)
-    == every at in 11..months.size { allowance.grams_left(months, runs, at) >= 0 }
+  claim fits(state, proposed, replaces, now) == allowance.have_room(months, runs)
 
   prove plant.is_complete(months[11], state, runs, now)
   prove every month: YearMonth {
@@ -43,6 +42,44 @@ proof fn these_windows_decide(
 
   prove every month: YearMonth {
     if now.month() <= month <= last { months[now.month().months_until(month) + 11].month == month }
+  }
+}
+
+// A cut covers the same hours as the runs that it's made from, so the same months serve for it.
+proof fn these_windows_decide_every_cut(
+  state: State,
+  proposed: [Run],
+  replaces: Int?,
+  adopted: [Run],
+  months: [Month],
+  last: YearMonth,
+  now: Hour,
+) {
+  require adopted == state.adopted_runs(replaces).filter(run => run.until > now)
+  require plant.is_past_all(last, adopted + proposed, now.month())
+    and plant.is_past_rates(last, state)
+    and plant.are_consecutive(months, now.month(), last)
+  require every each in months { plant.is_complete(each, state, adopted + proposed, now) }
+
+  claim every cut: List<Run> {
+    if any thousandths: Int { cuts.is_cut(cut, proposed, thousandths) } {
+      fits(state, cut, replaces, now) == allowance.have_room(months, adopted + cut)
+    }
+  } by {
+    if any thousandths: Int { cuts.is_cut(cut, proposed, thousandths) } {
+      prove usual.have_the_same_hours(adopted + proposed, adopted + cut, now)
+      prove every each in months { plant.is_complete(each, state, adopted + cut, now) } by {
+        plant.usual_running_goes_by_the_planned_hours(
+          state,
+          adopted + proposed,
+          adopted + cut,
+          each.month,
+          now,
+        )
+      }
+
+      these_windows_decide(state, cut, replaces, adopted + cut, months, last, now)
+    }
   }
 }
 

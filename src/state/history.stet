@@ -21,6 +21,7 @@ spec fn State.bears_out(self, boiler: Str, history: History, now: Hour) -> Bool 
 // A boiler's records for the hours before `now`, or none if there's no such boiler.
 pub fn State.history(self, name: Str, now: Hour) -> History? {
   claim if result is some(history) { @bears_out(name, history, now) }
+  claim result?.boiler == @boiler(name)
 
   boiler = try @boiler(name)
   (hours, sources) = @levels(name, boiler.first_hour, now)
