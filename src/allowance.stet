@@ -98,10 +98,6 @@ pub proof fn higher_rates_need_more_room(
   prove every each in months { each.grams(adopted + lower) <= each.grams(adopted + higher) } by {
     higher_rates_give_more(lower, higher, Int(each.hours_left.from), Int(each.hours_left.until))
   }
-
-  prove every last in 11..months.size {
-    grams_left(months, adopted + higher, last) <= grams_left(months, adopted + lower, last)
-  }
 }
 
 proof fn higher_rates_give_more(lower: [Run], higher: [Run], from: Int, until: Int) {

@@ -50,17 +50,13 @@ pub fn largest_that_fits(months: [Month], adopted: [Run], proposed: [Run]) -> Cu
   while refused - fitting > 1 {
     invariant 0 <= fitting < refused <= 1_000 and fitting == (best?.percent.units else 0)
     invariant are_refused_from(refused, months, adopted, proposed)
-    invariant if best is some(cut) {
-      fitting >= 1
-        and is_cut(cut.runs, proposed, fitting)
-        and allowance.have_room(months, adopted + cut.runs)
-    }
 
     middle = (fitting + refused) / 2
     runs = cut_to(proposed, middle)
     if allowance.judge(months, adopted + runs).fits {
       (best, fitting) = (Cut { percent: Percent.units(middle), runs }, middle)
     } else {
+      // This is why halving can't miss a larger cut that fits.
       proof larger_cuts_are_refused(months, adopted, proposed, runs, middle)
       refused = middle
     }

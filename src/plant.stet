@@ -159,7 +159,6 @@ pub fn window_months(
   spec earlier = months
   names = state.boiler_names()
   for done, boiler in names {
-    invariant months.size == earlier.size
     invariant every at, each in months {
       each == Month { ..earlier[at], usual_kg: each.usual_kg }
         and each.usual_kg.units

@@ -57,16 +57,12 @@ pub proof fn Outlook.goes_by_the_planned_hours(
   }
 
   claim @grams_between(one, from, until) == @grams_between(other, from, until)
-
-  prove every hour in range_list(from, until) { @grams_at(one, hour) == @grams_at(other, hour) }
 }
 
 pub proof fn Outlook.adds_nothing_after_its_rates(self, runs: [Run], from: Int, until: Int) {
   require every rate in @rates { Int(rate.until) <= from }
 
   claim @grams_between(runs, from, until) == 0
-
-  prove every hour in range_list(from, until) { @grams_at(runs, hour) == 0 }
 }
 
 // Adds the boiler's share to each month's `usual_kg`.
@@ -79,19 +75,7 @@ pub fn Outlook.add_to(self, edit months: [Month], runs: [Run]) {
   }
 
   own_runs = runs.filter(run => run.boiler == @boiler)
-  for index, edit each in months {
-    invariant months.size == (old months).size
-    invariant every at, other in months {
-      other == Month { ..(old months)[at], usual_kg: other.usual_kg }
-        and other.usual_kg.units
-          == (old months)[at].usual_kg.units
-            + if at < index {
-              @grams_between(runs, Int(other.hours_left.from), Int(other.hours_left.until))
-            } else {
-              0
-            }
-    }
-
+  for edit each in months {
     Span { from, until } = each.hours_left
     proof @goes_by_the_planned_hours(runs, own_runs, Int(from), Int(until))
     each.usual_kg += @kg_during(own_runs, from, until)
@@ -131,9 +115,7 @@ fn Outlook.kg_during(self, own_runs: [Run], from: Hour, until: Hour) -> Kg {
 fn rate_at(rates: [UsualRate], hour: Hour) -> Kg {
   claim result.units == usual_grams(rates, Int(hour))
 
-  for at, rate in reverse rates {
-    invariant usual_grams(rates, Int(hour)) == usual_grams(rates[..at], Int(hour))
-
+  for rate in reverse rates {
     if rate.from <= hour < rate.until { return rate.kg_per_hour }
   }
 

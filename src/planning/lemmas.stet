@@ -18,7 +18,6 @@ proof fn these_windows_decide(
 
   claim fits(state, proposed, replaces, now) == allowance.have_room(months, runs)
 
-  prove plant.is_complete(months[11], state, runs, now)
   prove every month: YearMonth {
     is_within_cap(state, state.adopted_runs(replaces) + proposed, month, now)
       == is_within_cap(state, runs, month, now)
@@ -67,7 +66,6 @@ proof fn these_windows_decide_every_cut(
     }
   } by {
     if any thousandths: Int { cuts.is_cut(cut, proposed, thousandths) } {
-      prove usual.have_the_same_hours(adopted + proposed, adopted + cut, now)
       prove every each in months { plant.is_complete(each, state, adopted + cut, now) } by {
         plant.usual_running_goes_by_the_planned_hours(
           state,
