@@ -57,22 +57,47 @@ every role. An error is `{"error": code, "message": …}`.
 | `PUT /boilers/:boiler/readings/:hour` | technician | Corrects `concentration` and `flow`, with a `reason`. |
 | `POST /boilers/:boiler/checks` | technician | Records that a monitor `passed` or `failed`. |
 | `POST /boilers/:boiler/shutdowns` | operator | Logs hours when the boiler is off. |
+| `POST /boilers/:boiler/usual-rates` | operator | Records the `kg_per_hour` that a boiler normally gives off, `from` one hour `until` another. |
 | `GET /boilers/:boiler/hours/:month` | | Each hour's figure, and where it came from. |
 | `GET /allowance?from=&through=` | | Each month's twelve-month total, and what remains of the cap. |
 | `POST /plans/test` | | Says whether a plan `fits`, and saves nothing. |
-| `POST /plans` | operator | Adopts a plan, or refuses it with 409 `over_cap`. |
-| `POST …/:number/withdraw` | as for adding it | Withdraws a check, shutdown or plan, with a `reason`. |
+| `POST /plans` | operator | Adopts a plan, or refuses it with 409 `over_cap`. It may name a plan that it `replaces`. |
+| `POST …/:number/withdraw` | as for adding it | Withdraws a check, shutdown, usual rate or plan, with a `reason`. |
 | `POST /reports/:month` | manager | Files a month that has ended. |
 | `POST /reports/:month/amendments` | manager | Files the pending amendment, with a `reason`. |
 | `GET /reports`, `/reports/:month` | | What was `filed`, its `amendments`, and any `pending_amendment`. |
 | `GET /reports/:month/boilers/:boiler` | | The hours as filed, and those that have changed since. |
 
-A `GET` of `/permits`, `/boilers`, `/plans`, or a boiler's `checks`, `shutdowns` or `readings/:hour`
-lists those records, with who made each and when. If a list has a `next`, pass it as `?cursor=`. To
-retry a write safely, send an `Idempotency-Key` header.
+A `GET` of `/permits`, `/boilers`, `/plans`, or a boiler's `checks`, `shutdowns`, `usual-rates` or
+`readings/:hour` lists those records, with who made each and when. If a list has a `next`, pass it as
+`?cursor=`. To retry a write safely, send an `Idempotency-Key` header.
 
 Plans, reports and amendments are saved one at a time. One that has waited 20 s for its turn gets 429
 `busy`, saves nothing and can be sent again.
+
+## Hours to come
+
+For each boiler, an hour that hasn't ended counts the first of these that applies:
+
+1. The sum of its runs, adopted or proposed, even if that's less than usual or a shutdown is logged.
+2. Nothing, before its first hour or in a logged shutdown that no reading has ended.
+3. Its usual rate. Of several that aren't withdrawn, the one recorded last applies.
+4. Nothing.
+
+A month in `/allowance` or a verdict shows the first as `planned_kg` and the third as `usual_kg`, and both
+count in `twelve_month_kg`. A usual rate is never refused over the cap, so the allowance may go negative.
+A plan that was stored before there were usual rates shows a `usual_kg` of 0.
+
+## Replacing a plan, and what would fit
+
+`POST /plans` and `/plans/test` take an optional `replaces`, the number of an adopted plan, and judge the
+new plan as if that one were withdrawn. Adopting it withdraws the old one, with the reason "replaced by
+plan N". If it's refused, the old one stands. An unknown number gets 409 `no_plan`, and a withdrawn one
+409 `already_withdrawn`.
+
+A verdict that doesn't fit has `would_fit`, if any share of the plan from 0.1 to 99.9 percent would. Its
+`percent` is the highest such share, in tenths. Its `runs` have each `kg_per_hour` cut to that share and
+rounded up to the gram, and are ready to send with the same `replaces`.
 
 ## Permit revisions
 
@@ -142,23 +167,30 @@ Proved, about the permit:
 
 Proved, about plans:
 - A plan that gets a verdict fits exactly when no twelve calendar months that have yet to end, however
-  far off, would pass the cap in force at their end. Each total has every boiler's figures, and the hours
-  still to come of every adopted run and every proposed one, each counted once.
+  far off, would pass the cap in force at their end. Each total has every boiler's figures, and its hours
+  still to come as "Hours to come" describes, each counted once. A plan that's being replaced is left out.
+- Those hours go by all of the boiler's usual rates and shutdowns that aren't withdrawn, and by no others.
+- The runs in `would_fit` are the plan's own, cut to its `percent`, and they fit. No higher tenth of a
+  percent does, and if a refusal has no `would_fit`, none does at all.
 - A plan is saved only with a verdict that its own runs fit. That verdict may be worked out just ahead
   of the write, and **the proof stops there**: that it's still current is checked at run time.
 
 Proved, about what's stored, and also checked on every write:
 - No route changes or erases a filed report, its hours, an amendment or any other plant record, except
-  to mark a check, shutdown or plan as withdrawn. No route adds one for a role that isn't given that duty.
+  to mark a check, shutdown, usual rate or plan as withdrawn. No route adds one for a role that isn't
+  given that duty.
+- A plan that replaces another is saved only if that one stood until then, and is withdrawn in the same
+  write, by the same account and naming the new plan. So no plan is replaced twice.
 - A reported reading is only ever saved as its hour's first version, and a correction as a later one.
   That's version 1, or 0 where an early build stored a correction as 1.
 - A report or an amendment is never saved without an entry for its hours, nor hours without one of those.
 - Every write raises the count of changes by which an older verdict or draft is recognized.
 
-Proved, about amendments:
+Proved, about reports and amendments:
 - Given a boiler's filed hours and today's, the pending ones are just those that were never filed, whose
   levels differ, or that moved between measured, substituted and off. Laid over the filed hours, they
   leave no such difference.
+- The months that a report or an amendment is totaled from have the boilers' figures, and no usual running.
 
 Proved, about taking turns:
 - A plan, filing or amendment that doesn't get its turn fails. The 20 s, the 429 and sending it again are
@@ -167,7 +199,8 @@ Proved, about taking turns:
 Checked at run time:
 - Before a plan is saved, nothing else has been saved and no hour has ended since its verdict.
 - As it's saved, the adopted runs are added up again, and its verdict can't show more room than they
-  leave in any twelve months that have yet to end. The boilers' figures aren't added up again.
+  leave in any twelve months that have yet to end. The boilers' figures and usual rates aren't added up
+  again.
 
 Only tested, on drawn histories against a separate, plain model (src/model.tests):
 - That no reported reading is overlooked, that a correction counts where it should, and that the last
@@ -176,10 +209,12 @@ Only tested, on drawn histories against a separate, plain model (src/model.tests
 - Which cause, check or shutdown an hour names when several apply.
 - A report's totals, gathering its earlier filings, and that the routes save and show the right hours.
   After drawn corrections and filings, the filed hours, with each amendment and the pending one laid
-  over them, have to give today's figures and totals.
-- That a plan which fits is adopted, and the numbers that a verdict and `/allowance` show.
+  over them, have to give today's figures and totals, whatever usual rates are recorded.
+- That a plan which fits is adopted, as the runs in `would_fit` are if sent, that a refused replacement
+  leaves the old plan standing, and the numbers that a verdict and `/allowance` show.
 
 Only tested, in other ways:
+- The errors for a plan that can't be replaced, and the limit on unfinished runs.
 - Requests that arrive together, that a line of plans doesn't hold up the monitors, that a boiler's
   `first_hour` never moves later, which role has which duty, turning times into hours, signing in,
   disabling accounts, the JSON, and surviving crashes and disk faults.
