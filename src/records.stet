@@ -52,12 +52,16 @@ pub type BoilerName = Text
     "must be 1 to 64 lower-case letters, digits or hyphens"
 
 // Its emissions count from `first_hour` on. The potential levels are the most that it can give off,
-// and fill a gap when there's too little data for anything milder.
+// and fill a gap when there's too little data for anything milder. `idle_flow` is the most that its
+// stack draws when cold.
 pub data Boiler {
   first_hour: GivenHour,
   potential_concentration: Positive,
   potential_flow: Positive,
+  idle_flow: Level = 0,
 }
+  where idle_flow * 10 <= potential_flow,
+    "must have an idle_flow of at most a tenth of its potential_flow"
 
 pub Boiler is Json
 

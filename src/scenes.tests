@@ -6,7 +6,7 @@ import ./allowance { Run, Window }
 import ./calendar { Hour }
 import ./main
 import ./permit { Tier }
-import ./units { Kg }
+import ./units { Kg, Level }
 
 pub fn with_server(files: [(Str, [u8])] = [], scene: fn()) {
   scenarios.run(
@@ -41,12 +41,12 @@ pub fn disabling(admin: TestClient, name: Str) -> Text {
 data Listed is json.Json { id: Text, name: Text }
 
 // At its potential levels, this boiler gives off 100 kg an hour.
-pub fn boiler_from(first_hour: Str) -> Text {
-  json.object()
+pub fn boiler_from(first_hour: Str, idle_flow: Level? = none) -> Text {
+  boiler = json.object()
     .put("first_hour", first_hour)
     .put("potential_concentration", 1000)
     .put("potential_flow", 100_000)
-    .finish()
+  if idle_flow is some(flow) { boiler.put("idle_flow", flow).finish() } else { boiler.finish() }
 }
 
 // A permit with short lookbacks, so that a few readings reach each tier.

@@ -32,3 +32,41 @@ test "a plant with 50 boilers can correct one, but not add another" {
     expect admin.put("/boilers/b50", boiler).status() == 200
   })
 }
+
+test "each version of a boiler shows its idle flow, which is 0 if it's left out" {
+  with_server(() => {
+    (admin, first_hour) = (log_in("root"), "2027-02-01T00:00:00Z")
+    expect admin.put("/boilers/b1", boiler_from(first_hour)).json_at("idle_flow") == "0.000"
+    expect admin.put("/boilers/b1", boiler_from(first_hour, 500.125)).json_at("idle_flow")
+      == "500.125"
+    expect admin.put("/boilers/b1", boiler_from(first_hour)).json_at("idle_flow") == "0.000"
+
+    kill()
+    start([])
+    listed = admin.get("/boilers")
+    expect [0, 1, 2].map(i => listed.json_at("boilers.0.versions.{i}.idle_flow"))
+      == ["0.000", "500.125", "0.000"]
+  })
+}
+
+fn with_flows(potential: Str, idle: Str) -> Text {
+  `{"first_hour":"2027-02-01T00:00:00Z","potential_concentration":1000,`
+    + "\"potential_flow\":{potential},\"idle_flow\":{idle}}"
+}
+
+test "an idle flow may be from 0 to a tenth of the potential flow that's sent with it" {
+  with_server(() => {
+    admin = log_in("root")
+    for (potential, idle) in [("0.001", "0"), ("10000000", "1000000"), ("100000", "10000")] {
+      expect admin.put("/boilers/b1", with_flows(potential, idle)).json_at("idle_flow")
+        == "{idle}.000"
+    }
+
+    for idle in ["10000.001", "-1", "0.0001", "10000000", "1e30", "null"] {
+      expect admin.put("/boilers/b1", with_flows("100000", idle)).status() == 400
+    }
+
+    expect admin.put("/boilers/b1", with_flows("99999.999", "10000")).status() == 400
+    expect admin.get("/boilers").int_at("boilers.0.versions.size") == 3
+  })
+}
