@@ -18,9 +18,10 @@ pub data Source { version: Int, by: Text }
 // an index into its history's `sources`. Holding a name here would slow a long history by half.
 pub data Levels { concentration: Level? = none, flow: Level? = none, source: u32? = none }
 
-fn Levels.signal(self) -> Signal {
+// A draft with no concentration stays one-sided, since such an hour never counts as zero.
+fn Levels.signal(self, idle_flow: Level) -> Signal {
   match (@concentration, @flow) {
-    (some(concentration), some(flow)) if concentration > 0 and flow > 0 => :emitting
+    (some(concentration), some(flow)) if concentration > 0 and flow > idle_flow => :emitting
     (some(level), none) | (none, some(level)) if level > 0 => :one_sided
     else => :idle
   }
@@ -44,7 +45,8 @@ pub fn History.unended_stops(self) -> List<Stop> {
     result.has(stop) == (@stops.has(stop) and not @has_emitted_since(stop.from))
   }
 
-  last = @hours.find_last_where(levels => levels.signal() is :emitting) else return @stops
+  last = @hours.find_last_where(levels => levels.signal(@boiler.idle_flow) is :emitting)
+    else return @stops
   @stops.filter(stop => stop.from > @boiler.first_hour.plus(last))
 }
 
@@ -127,6 +129,7 @@ spec fn History.signals(self) -> [Signal] {
   @hours.map(levels => match (levels.concentration, levels.flow) {
     (some(0), _) | (_, some(0)) | (none, none) => Signal.idle
     (none, _) | (_, none) => Signal.one_sided
+    (_, some(flow)) if flow <= @boiler.idle_flow => Signal.idle
     else => Signal.emitting
   })
 }
@@ -139,10 +142,14 @@ spec fn History.is_off(self, index: Int) -> Bool {
   any stop in @stops { @is_covered(index, stop) }
 }
 
-// Whether a monitor read zero in this hour, or neither gave a level.
+// Whether a monitor read zero in this hour, neither gave a level, or both did and the flow was no
+// more than a cold stack's.
 spec fn History.may_be_idle(self, hour: Hour) -> Bool {
   levels = @hours.get(Int(hour) - Int(@boiler.first_hour)) else return false
   (levels.concentration, levels.flow) is (some(0), _) | (_, some(0)) | (none, none)
+    or (levels.concentration is not none
+      and levels.flow is some(flow)
+      and flow <= @boiler.idle_flow)
 }
 
 // A reading above zero that no check puts in doubt counts as it stands. All else is substituted,
@@ -284,7 +291,7 @@ pub fn Ledger.new(take history: History) -> Ledger {
   }
 
   var flow = Monitor { checks: history.flow_checks, series: Series(history.boiler.potential_flow) }
-  signals = history.hours.map(levels => levels.signal())
+  signals = history.hours.map(levels => levels.signal(history.boiler.idle_flow))
   prove signals == history.signals()
   statuses = operation.statuses(history.boiler.first_hour, signals, history.stops)
   for index, levels in history.hours {

@@ -48,7 +48,16 @@ fn random_reading(edit rng: random.Rng, outage_percent: Int) -> Reading {
 }
 
 fn random_log(edit rng: random.Rng, name: Str) -> BoilerLog {
-  boiler = Boiler { first_hour: first, potential_concentration: 150, potential_flow: 900 }
+  // Half of the boilers have an idle flow, at or just below one of the drawn levels.
+  idle_flow =
+    Level.units(if rng.below(2) == 0 { 0 } else { rng.between(1, 8) * 10_001 - rng.below(2) })
+  boiler = Boiler {
+    first_hour: first,
+    potential_concentration: 150,
+    potential_flow: 900,
+    idle_flow,
+  }
+
   var log = BoilerLog { name, boiler }
   outage_percent = rng.below(50)
   for hour in first..first + hour_count {

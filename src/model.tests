@@ -61,9 +61,15 @@ fn BoilerLog.level(self, monitor: Channel, hour: Int) -> Int {
   @counted(monitor, hour)?.units else 0
 }
 
+fn BoilerLog.is_cold(self, hour: Int) -> Bool {
+  @counted(:flow, hour) is some(flow) and flow <= @boiler.idle_flow
+}
+
 fn BoilerLog.has_emitted(self, from: Int, through: Int) -> Bool {
   @reported.any((hour, _) => {
-    from <= hour <= through and Channel.all.all(monitor => @level(monitor, hour) > 0)
+    from <= hour <= through
+      and Channel.all.all(monitor => @level(monitor, hour) > 0)
+      and not @is_cold(hour)
   })
 }
 

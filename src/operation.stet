@@ -9,8 +9,8 @@ pub data Stop { number: Int, from: Hour, until: Hour }
 // number.
 pub type Status = running(Int) | off(Int)
 
-// What an hour's levels show. It's `emitting` if both are above zero, and `one_sided` if one is and
-// the other is missing.
+// What an hour's levels show. It's `emitting` if the concentration is above zero and the flow is
+// above the boiler's idle flow, and `one_sided` if one is above zero and the other is missing.
 pub type Signal = idle | one_sided | emitting
 
 // Whether this shutdown keeps the boiler off in the hour at `index`. A one-sided hour may be a

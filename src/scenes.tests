@@ -176,14 +176,19 @@ pub fn open_december() -> TestClient {
 }
 
 // Reports one of b1's hours on New Year's Eve, for the first time.
-pub fn report_at(client: TestClient, hour: Int, concentration: Int?, flow: Int?) {
+pub fn report_at(client: TestClient, hour: Int, concentration: Level?, flow: Level?) {
   reading = json.object().put("hour", new_years_eve(hour)).put("concentration", concentration)
   batch = `{"readings":[` + reading.put("flow", flow).finish() + "]}"
   expect client.post("/boilers/b1/readings", batch).body == `{"added":1,"repeated":0}`
 }
 
-pub fn correct_at(client: TestClient, hour: Int, concentration: Int?, flow: Int?) {
+pub fn correct_at(client: TestClient, hour: Int, concentration: Level?, flow: Level?) {
   levels = json.object().put("concentration", concentration).put("flow", flow)
   path = "/boilers/b1/readings/{new_years_eve(hour)}"
   expect client.put(path, levels.put("reason", "by hand").finish()).status() == 200
+}
+
+// Sends b1, whose first hour is 18:00 on New Year's Eve, with this idle flow.
+pub fn set_idle_flow(client: TestClient, idle_flow: Level?) {
+  expect client.put("/boilers/b1", boiler_from(new_years_eve(18), idle_flow)).status() == 200
 }

@@ -100,9 +100,15 @@ fn Twin.some_level(edit self, unit: Int) -> Level? {
   Level(unit * [0, 1, 1, 1, 1, 2, 2, 3][@rng.below(8)])
 }
 
+// Idle flows, and the flows that are near them, are multiples of this.
+const draft = 1_000
+
+fn Twin.some_idle_flow(edit self) -> Level { Level(draft * @rng.below(3)) }
+
 fn Twin.some_reading(edit self) -> Reading {
   concentration = @some_level(100)
-  Reading { concentration, flow: @some_level(10_000), reason: none }
+  flow = @some_level(if @rng.below(4) == 0 { draft } else { 10_000 })
+  Reading { concentration, flow, reason: none }
 }
 
 fn Twin.add_permit(edit self, from: YearMonth?) {
@@ -121,7 +127,13 @@ fn Twin.add_permit(edit self, from: YearMonth?) {
 fn Twin.add_boiler(edit self) {
   name = ["b1", "b", "c"].get(@world.boilers.size) else return
   first_hour = Hour(start_of([-12, -12, -11, -1, 0][@rng.below(5)]) + @rng.between(-4, 2))
-  boiler = Boiler { first_hour, potential_concentration: 300, potential_flow: 20_000 }
+  boiler = Boiler {
+    first_hour,
+    potential_concentration: 300,
+    potential_flow: 20_000,
+    idle_flow: @some_idle_flow(),
+  }
+
   expect @admin.put("/boilers/{name}", json.encode(boiler)).status() == 201
   @world.boilers.push(BoilerLog { name, boiler })
   for index, turn in turns {
@@ -136,6 +148,7 @@ fn Twin.correct_boiler(edit self, at: Int) {
   var boiler = @world.boilers[at].boiler
   boiler.first_hour = Hour(Int(boiler.first_hour) - @rng.below(3))
   boiler.potential_concentration = Level(100 * @rng.between(2, 4))
+  boiler.idle_flow = @some_idle_flow()
   expect @admin.put(@path(at), json.encode(boiler)).status() == 200
   @world.boilers[at].boiler = boiler
 }

@@ -1,8 +1,9 @@
 import server/scenarios { TestClient }
 import ../scenes {
-  correct_at, december, hire, new_years_eve, open_december, open_plant, report_at, send_readings,
-  send_shutdown, with_server,
+  boiler_from, correct_at, december, hire, log_in, new_years_eve, open_december, open_plant,
+  readme_permit, report_at, send_check, send_readings, send_shutdown, set_idle_flow, with_server,
 }
+import ../units { Level }
 
 with scenarios
 
@@ -43,7 +44,7 @@ test "a shutdown can't hide emissions, or end before it starts" {
 }
 
 // A plant that's logged as shut down from 21:00, and reports these levels for that hour.
-fn shut_down_with(concentration: Int?, flow: Int?) -> TestClient {
+fn shut_down_with(concentration: Level?, flow: Level?) -> TestClient {
   admin = open_december()
   expect send_shutdown(admin, new_years_eve(21), "2040-01-01T00:00:00Z").status() == 201
   report_at(admin, 21, concentration, flow)
@@ -72,5 +73,102 @@ test "in a shutdown, an hour with only a concentration counts" {
   with_server(() => {
     shown = shut_down_with(250, none).get(december)
     expect shown.json_at("totals.kg") == "45.000" and shown.json_at("hours.1.kg") == "25.000"
+  })
+}
+
+// A plant that measured 20 kg at 18:00 and at 23:00, is logged as shut down in between, and read a
+// draft at 19:00.
+fn open_overhaul(idle_flow: Level?) -> TestClient {
+  admin = log_in("root")
+  expect admin.post("/permits", readme_permit(50_000)).status() == 201
+  expect admin.put("/boilers/b1", boiler_from(new_years_eve(18), idle_flow)).status() == 201
+  expect send_shutdown(admin, new_years_eve(19), new_years_eve(23)).status() == 201
+  for hour in [18, 23] { report_at(admin, hour, 250, 80_000) }
+  report_at(admin, 19, 0.4, 300)
+  admin
+}
+
+test "a draft doesn't end a shutdown, for as long as the boiler has an idle flow" {
+  with_server(() => {
+    admin = open_overhaul(none)
+    expect admin.get("/boilers").json_at("boilers.0.versions.0.idle_flow") == "0.000"
+    ended = admin.get(december)
+    expect ended.json_at("totals.kg") == "340.001"
+    expect ended.int_at("totals.measured_hours") == 3
+    expect ended.int_at("totals.substituted_hours") == 3
+
+    set_idle_flow(admin, 500)
+    cold = admin.get(december)
+    expect cold.json_at("totals.kg") == "40.000"
+    for i in 1..=4 {
+      expect cold.text_at("hours.{i}.status") == "off" and cold.int_at("hours.{i}.shutdown") == 1
+    }
+
+    set_idle_flow(admin, none)
+    expect admin.get(december).body == ended.body
+  })
+}
+
+test "a draft may be exactly the idle flow" {
+  with_server(() => {
+    admin = open_overhaul(300)
+    expect admin.get(december).json_at("totals.kg") == "40.000"
+    set_idle_flow(admin, 299.999)
+    expect admin.get(december).json_at("totals.kg") == "340.001"
+  })
+}
+
+test "a flow above the idle flow ends a shutdown, until it's corrected" {
+  with_server(() => {
+    admin = open_overhaul(500)
+    report_at(admin, 21, 250, 500.001)
+    shown = admin.get(december)
+    expect [1, 2, 3, 4].map(i => shown.text_at("hours.{i}.status"))
+      == ["off", "off", "measured", "substituted"]
+    expect shown.json_at("hours.3.kg") == "0.126" and shown.json_at("hours.4.kg") == "100.000"
+    expect shown.json_at("totals.kg") == "140.126"
+
+    correct_at(admin, 21, 250, 500)
+    expect admin.get(december).json_at("totals.kg") == "40.000"
+  })
+}
+
+test "a draft counts outside a shutdown" {
+  with_server(() => {
+    admin = open_overhaul(500)
+    expect admin.post("/boilers/b1/shutdowns/1/withdraw", `{"reason":"put off"}`).status() == 200
+    shown = admin.get(december)
+    expect shown.text_at("hours.1.status") == "measured" and shown.json_at("hours.1.kg") == "0.001"
+    expect shown.json_at("totals.kg") == "340.001"
+  })
+}
+
+test "a draft counts once a reading has ended the shutdown" {
+  with_server(() => {
+    admin = open_overhaul(500)
+    report_at(admin, 20, 250, 80_000)
+    report_at(admin, 21, 0.4, 300)
+    shown = admin.get(december)
+    expect shown.text_at("hours.3.status") == "measured" and shown.json_at("hours.3.kg") == "0.001"
+    expect shown.int_at("totals.off_hours") == 1
+  })
+}
+
+test "a draft with no concentration never counts as zero, and the shutdown goes on" {
+  with_server(() => {
+    admin = open_overhaul(500)
+    report_at(admin, 20, none, 300)
+    shown = admin.get(december)
+    expect shown.text_at("hours.2.status") == "substituted"
+    expect shown.json_at("hours.2.kg") == "0.300" and shown.int_at("totals.off_hours") == 3
+  })
+}
+
+test "a doubted draft is off, and so is a later concentration of zero at any flow" {
+  with_server(() => {
+    admin = open_overhaul(500)
+    report_at(admin, 20, 0, 80_000)
+    expect send_check(admin, "flow", new_years_eve(22), "failed").status() == 201
+    expect admin.get(december).int_at("totals.off_hours") == 4
   })
 }

@@ -143,3 +143,21 @@ test "a usual rate that passes the cap long after a plan refuses it, until it's 
     expect admin.post("/plans", plan).status() == 201
   })
 }
+
+test "a draft brings back the usual rate only if it's above the idle flow" {
+  with_server(() => {
+    (admin, first_hour) = (log_in("root"), "2027-03-01T07:00:00Z")
+    _ = admin.post("/permits", readme_permit(50_000))
+    _ = admin.put("/boilers/b1", boiler_from(first_hour, 500))
+    _ = send_shutdown(admin, first_hour, midnight_on("2027-04-01"))
+    _ = send_rate(admin, "b1", "2027-03-01", "2027-04-01", 20)
+    reading = `{"hour":"2027-03-01T08:00:00Z","concentration":0.4,"flow":300}`
+    _ = admin.post("/boilers/b1/readings", `{"readings":[` + reading + "]}")
+    cold = month_in(admin.get("/allowance"), "2027-03")
+    expect cold.emitted_kg == 0 and cold.usual_kg == 0
+
+    _ = admin.put("/boilers/b1", boiler_from(first_hour))
+    ended = month_in(admin.get("/allowance"), "2027-03")
+    expect ended.emitted_kg == 0.001 and ended.usual_kg == 14_700
+  })
+}
