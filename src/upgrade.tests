@@ -4,7 +4,7 @@
 import server/scenarios { TestClient }
 import ./scenes {
   correct_at, december, hire, log_in, month_in, proposal_of, report_at, run_of, send_rate,
-  with_server,
+  set_idle_flow, with_server,
 }
 
 with scenarios
@@ -102,5 +102,27 @@ test "a usual rate that covers a filed month leaves its hours and its report as 
     report = admin.get("/reports/2026-12")
     expect report.json_at("filed.emitted_kg") == "80.000"
       and not report.contains("pending_amendment")
+  })
+}
+
+// Commit cea49e1 filed December at 340.001 kg. Its boiler counts from 18:00, and a draft at 19:00
+// ended a shutdown that was logged from then until 23:00.
+const cold_draft: [(Str, [u8])] = embed "upgrade/cold_draft/"
+
+test "an earlier build's boiler has an idle flow of 0, and raising it calls for an amendment" {
+  with_data(cold_draft, admin => {
+    expect admin.get("/boilers").json_at("boilers.0.versions.0.idle_flow") == "0.000"
+    earlier = admin.get("/reports/2026-12")
+    expect earlier.json_at("filed.emitted_kg") == "340.001"
+    expect not earlier.contains("pending_amendment")
+    filed_hours = admin.get("/reports/2026-12/boilers/b1").json_at("filed")
+    expect admin.get(december).json_at("hours") == filed_hours
+
+    set_idle_flow(admin, 500)
+    later = admin.get("/reports/2026-12")
+    expect later.json_at("filed") == earlier.json_at("filed")
+    expect admin.get("/reports/2026-12/boilers/b1").json_at("filed") == filed_hours
+    expect later.json_at("pending_amendment.change_kg") == "-300.001"
+    expect later.int_at("pending_amendment.changed_hours") == 4
   })
 }
