@@ -134,6 +134,19 @@ spec fn History.signals(self) -> [Signal] {
   })
 }
 
+// With an idle flow of 0, an hour shows emissions whenever both of its levels are above zero, and
+// is one-sided whenever its only level is.
+pub proof fn History.has_no_drafts_without_an_idle_flow(self, index: Int) {
+  require @boiler.idle_flow == 0 and 0 <= index < @hours.size
+
+  spec concentration = @hours[index].concentration
+  spec flow = @hours[index].flow
+  claim (@signals()[index] is :emitting) == ((concentration else 0) > 0 and (flow else 0) > 0)
+  claim (@signals()[index] is :one_sided)
+    == ((concentration is none and (flow else 0) > 0)
+      or (flow is none and (concentration else 0) > 0))
+}
+
 spec fn History.is_covered(self, index: Int, stop: Stop) -> Bool {
   stop.covers(@boiler.first_hour, @signals(), index)
 }
@@ -320,6 +333,11 @@ pub fn Ledger.month(self, month: YearMonth, revisions: Revisions) -> List<Figure
 
   // Whatever is logged, a dead monitor never hides what the other one shows.
   claim every figure in result { figure.kg() > 0 or @history.may_be_idle(figure.hour()) }
+
+  // Whatever the idle flow is, only a logged shutdown's hours count as zero.
+  claim every figure in result {
+    figure.kg() > 0 or any stop in @history.stops { stop.from <= figure.hour() < stop.until }
+  }
 
   rules = revisions.in_force(month)
   first_hour = @history.boiler.first_hour
