@@ -1,6 +1,6 @@
 // Runs the built server at its limits: 50 boilers that count from the year 2000, full batches of
 // readings from monitors that drop out every other hour, the longest lookback, five years of
-// monthly usual rates and the largest plan.
+// monthly usual rates and the largest plan. At the end, every reading becomes a cold stack's draft.
 import error
 import exec
 import json { Json }
@@ -45,6 +45,8 @@ data Report is Json { filed: json.Tree, pending_amendment: json.Tree? }
 data Cut is Json { runs: List<Run> }
 data Verdict is Json { would_fit: Cut }
 data Plans is Json { plans: List<Adopted> }
+data Window is Json { twelve_month_kg: Kg }
+data Allowance is Json { months: List<Window> }
 
 fn add_boiler(api: web.Client, number: Int, readings: [Reading]) {
   _ = api.request("/boilers/b{number}", web.Request { method: "PUT", body: :json(boiler) })
@@ -63,6 +65,14 @@ fn add_usual_rates(api: web.Client, number: Int, first: time.YearMonth) {
     rate = json.object().put("from", from).put("until", until).put("kg_per_hour", 30)
     _ = api.post_json<json.Tree>(path, rate.finish())
   }
+}
+
+// Logs a shutdown for the whole century, with an idle flow that's above every reading's.
+fn mothball(api: web.Client, number: Int) {
+  cold = boiler.replace(`"potential_flow":100000`, `"potential_flow":10000000,"idle_flow":1000000`)
+  _ = api.request("/boilers/b{number}", web.Request { method: "PUT", body: :json(cold) })
+  century = `{"from":"2000-01-01T00:00:00Z","until":"2099-12-31T23:00:00Z","reason":"mothballed"}`
+  _ = api.post_json<json.Tree>("/boilers/b{number}/shutdowns", century)
 }
 
 fn replacement(number: Int, runs: [Run]) -> Text {
@@ -140,5 +150,9 @@ fn main() {
   _ = exec.stop(server, :kill, 0s)
   server = start()
   if api.get_json<Report>("/reports/{month}") != report { panic("the report has changed") }
+
+  for number in 0..50 { mothball(api, number) }
+  past = api.get_json<Allowance>("/allowance?from={month}").months[0]
+  if past.twelve_month_kg != 0 { panic("a draft ended a shutdown") }
   if exec.stop(server, :term, 30s) is not :exited(0) { panic("the server didn't stop cleanly") }
 }
