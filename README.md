@@ -52,7 +52,7 @@ every role. An error is `{"error": code, "message": …}`.
 | `POST /login`, `/logout`, `/password` | | Sessions. `/password` takes `old_password` and `new_password`. |
 | `POST /accounts`, `GET /accounts`, `POST /accounts/:id/disable` | admin | An account has a `name`, `password` and `role`. |
 | `POST /permits` | manager | Supplies the permit. A revision may have a `from` month. |
-| `PUT /boilers/:boiler` | manager | Registers a boiler, or corrects it. |
+| `PUT /boilers/:boiler` | manager | Registers a boiler, or corrects it. It may have an `idle_flow`. |
 | `POST /boilers/:boiler/readings` | monitor, technician | Reports up to 10,000 hours that have ended. |
 | `PUT /boilers/:boiler/readings/:hour` | technician | Corrects `concentration` and `flow`, with a `reason`. |
 | `POST /boilers/:boiler/checks` | technician | Records that a monitor `passed` or `failed`. |
@@ -116,15 +116,23 @@ were filed before these were kept stay without them.
 
 ## When a boiler is off
 
+A boiler's `idle_flow` is the most that its stack draws when cold. It may be from 0 to a tenth of the
+`potential_flow` that's sent with it, and is 0 if it's left out or the boiler was stored without one. Like
+the rest of a corrected boiler, it applies to past hours too.
+
 A boiler is off only in a logged shutdown. There, each hour goes by its levels after the corrections that
 count, whether or not a check doubts them:
 
 - With a level of zero, or with neither level, it's off.
-- With one level above zero and the other missing, it's an operating hour, and the shutdown goes on.
-- With both above zero, it's an operating hour, and ends the shutdown.
+- With one level above zero and the other missing, it's an operating hour, and the shutdown goes on. That
+  holds even for a flow at or below the idle flow.
+- With both above zero, and a flow at or below the idle flow, it's off, and the shutdown goes on.
+- With both above zero, and a higher flow, it's an operating hour, and ends the shutdown.
 
-So in a logged shutdown, **a dead monitor that sends zeros, or two silent ones, look like a boiler that's
-off.**
+Outside a shutdown, or once a reading has ended it, the idle flow makes no difference.
+
+So in a logged shutdown, **a dead monitor that sends zeros, a flow monitor that's stuck at or below the idle
+flow, or two silent monitors, look like a boiler that's off.**
 
 ## How a gap is filled
 
@@ -148,9 +156,13 @@ The proofs take the store's word for what its tables and indexes hold, and cover
 
 Proved, about each hour:
 - A boiler's month has exactly one figure for each hour that has ended since its first. The hour is off
-  exactly when it has a level of zero or neither level, a shutdown covers it, and no hour since that
-  shutdown began has had both levels above zero. It names such a shutdown. Any other hour's mass is above
-  zero: its concentration times its flow, rounded up to the gram.
+  exactly when its levels are ones that "When a boiler is off" calls off, a shutdown covers it, and no hour
+  since that shutdown began has had both a concentration above zero and a flow above the idle flow. It
+  names such a shutdown. Any other hour's mass is above zero: its concentration times its flow, rounded up
+  to the gram.
+- Whatever the idle flow, no hour counts as zero outside a logged shutdown, or with one level above zero
+  and the other missing. Nor does one whose flow is above the idle flow, unless its concentration is zero.
+- With an idle flow of 0, every hour with both levels above zero is an operating hour, and ends a shutdown.
 - A value counts as measured exactly when its level, after corrections, is above zero and no failed check
   puts it in doubt. Otherwise its `cause` is true, and a failed check that it names really reaches that hour.
 - Whatever the corrections say, a value is measured only if its reported level for that hour is above zero.
@@ -215,6 +227,7 @@ Only tested, on drawn histories against a separate, plain model (src/model.tests
 
 Only tested, in other ways:
 - The errors for a plan that can't be replaced, and the limit on unfinished runs.
+- The 400 for a bad `idle_flow`, and that an earlier build's boilers get one of 0 and keep their figures.
 - Requests that arrive together, that a line of plans doesn't hold up the monitors, that a boiler's
   `first_hour` never moves later, which role has which duty, turning times into hours, signing in,
   disabling accounts, the JSON, and surviving crashes and disk faults.
