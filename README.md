@@ -152,26 +152,34 @@ shows its `cause`, `method`, permit revision, availability, gap length, neighbor
 
 ## What's proved, and what's tested
 
-The proofs take the store's word for what its tables and indexes hold, and cover calls that return.
+The proofs trust the store, and cover calls that return. Three gaps apply to all that follows:
 
-Proved, about each hour:
-- A boiler's month has exactly one figure for each hour that has ended since its first. The hour is off
-  exactly when its levels are ones that "When a boiler is off" calls off, a shutdown covers it, and no hour
-  since that shutdown began has had both a concentration above zero and a flow above the idle flow. It
-  names such a shutdown. Any other hour's mass is above zero: its concentration times its flow, rounded up
-  to the gram.
+- **Gathering an hour's levels is partly only tested:** that no reading is overlooked, that a correction
+  counts where it should, and that the last version of a reading or a boiler is taken. The rules below go by
+  the levels and the idle flow that were gathered.
+- **An estimate's exact method and level are only tested.** Totals and verdicts are proved to add the
+  estimates up, whatever they are. An estimate can also follow the rules and be far too low, since a cold
+  stack's reading fills later gaps like any other unless its hour is off. See REVIEWS.md.
+- **That a reply shows what was worked out is only tested.**
+
+Proved, about each hour that has ended:
+- From a boiler's first hour on, each has exactly one figure.
+- It's off exactly when "When a boiler is off" says so, and it then names a shutdown that covers it.
+- Any other hour's mass is above zero: its concentration times its flow, rounded up to the gram.
 - Whatever the idle flow, no hour counts as zero outside a logged shutdown, or with one level above zero
   and the other missing. Nor does one whose flow is above the idle flow, unless its concentration is zero.
 - With an idle flow of 0, every hour with both levels above zero is an operating hour, and ends a shutdown.
-- A value counts as measured exactly when its level, after corrections, is above zero and no failed check
-  puts it in doubt. Otherwise its `cause` is true, and a failed check that it names really reaches that hour.
-- Whatever the corrections say, a value is measured only if its reported level for that hour is above zero.
+- In an operating hour, a value is measured exactly when its level, after corrections, is above zero and no
+  failed check puts it in doubt. Otherwise the `cause` that it shows is true.
+- No correction makes a value measured unless its reported level for that hour is above zero.
 - A measured value's `version` is a stored one of that hour, with that level, and `by` is who recorded it.
 - Figures go by all of that boiler's checks and shutdowns that aren't withdrawn, and by no others.
-- A substituted value's permit revision, availability, gap length, neighbors and lookback are the true
-  ones. Its level and method are the estimate that follows from them, with the lookback sorted.
-- With those neighbors and that lookback, the hour counts at least what it would with better
-  availability or a shorter gap. A percentile is at least as high as that share of the lookback.
+
+Proved, about estimates:
+- A substituted value shows the true permit revision, availability, gap length, neighbors and lookback, and
+  is worked out from just those and the boiler's potential level.
+- With the same neighbors and lookback, lower availability or a longer gap never gives a lower estimate.
+- An estimate by a percentile is at least as high as that share of the lookback.
 
 Proved, about the permit:
 - A month's revision is the one that "Permit revisions" describes. If their starts differ, the order of
@@ -179,55 +187,54 @@ Proved, about the permit:
 
 Proved, about plans:
 - A plan that gets a verdict fits exactly when no twelve calendar months that have yet to end, however
-  far off, would pass the cap in force at their end. Each total has every boiler's figures, and its hours
-  still to come as "Hours to come" describes, each counted once. A plan that's being replaced is left out.
-- Those hours go by all of the boiler's usual rates and shutdowns that aren't withdrawn, and by no others.
+  far off, would pass the cap in force at their end.
+- Each of those totals counts every boiler's hours once: by their figures if they've ended, and otherwise
+  as "Hours to come" describes. It goes by every plan, usual rate and shutdown that isn't withdrawn, apart
+  from a plan that's being replaced.
 - The runs in `would_fit` are the plan's own, cut to its `percent`, and they fit. No higher tenth of a
   percent does, and if a refusal has no `would_fit`, none does at all.
-- A plan is saved only with a verdict that its own runs fit. That verdict may be worked out just ahead
-  of the write, and **the proof stops there**: that it's still current is checked at run time.
+- A plan is saved only with a verdict that its own runs fit. That the verdict is still current isn't
+  proved, but is checked on every call, as described below.
 
 Proved, about what's stored, and also checked on every write:
 - No route changes or erases a filed report, its hours, an amendment or any other plant record, except
-  to mark a check, shutdown, usual rate or plan as withdrawn. No route adds one for a role that isn't
-  given that duty.
-- A plan that replaces another is saved only if that one stood until then, and is withdrawn in the same
-  write, by the same account and naming the new plan. So no plan is replaced twice.
-- A reported reading is only ever saved as its hour's first version, and a correction as a later one.
-  That's version 1, or 0 where an early build stored a correction as 1.
-- A report or an amendment is never saved without an entry for its hours, nor hours without one of those.
-- Every write raises the count of changes by which an older verdict or draft is recognized.
+  to mark a check, shutdown, usual rate or plan as withdrawn.
+- A record is added or withdrawn only by a role that has that duty. Which role has which is only tested.
+- A plan can be replaced only while it stands, so never twice. The same write withdraws it, by the same
+  account and naming the new plan.
+- A correction is saved as version 2 or later, and the reported reading is kept as an earlier version.
+- A report or an amendment is saved together with a list of hours. That they're the right hours is only
+  tested.
 
 Proved, about reports and amendments:
 - Given a boiler's filed hours and today's, the pending ones are just those that were never filed, whose
   levels differ, or that moved between measured, substituted and off. Laid over the filed hours, they
   leave no such difference.
-- The months that a report or an amendment is totaled from have the boilers' figures, and no usual running.
+- The months that a report or an amendment is totaled from have every boiler's figures, and no usual rates.
+  The totals that it then shows are only tested.
 
 Proved, about taking turns:
 - A plan, filing or amendment that doesn't get its turn fails. The 20 s, the 429 and sending it again are
   only tested.
 
-Checked at run time:
-- Before a plan is saved, nothing else has been saved and no hour has ended since its verdict.
-- As it's saved, the adopted runs are added up again, and its verdict can't show more room than they
-  leave in any twelve months that have yet to end. The boilers' figures and usual rates aren't added up
-  again.
+Checked each time that a plan is saved:
+- No record has changed and no hour has ended since its verdict. It's proved that every write is counted,
+  so this check misses none.
+- The adopted runs are added up again, and the verdict can't show more room than they leave in any twelve
+  months that have yet to end. The boilers' figures and usual rates aren't added up again.
 
 Only tested, on drawn histories against a separate, plain model (src/model.tests):
-- That no reported reading is overlooked, that a correction counts where it should, and that the last
-  version of a reading or a boiler is the one that's taken.
-- An estimate's exact method and level.
+- Gathering an hour's levels, and an estimate's exact method and level.
 - Which cause, check or shutdown an hour names when several apply.
-- A report's totals, gathering its earlier filings, and that the routes save and show the right hours.
-  After drawn corrections and filings, the filed hours, with each amendment and the pending one laid
-  over them, have to give today's figures and totals, whatever usual rates are recorded.
-- That a plan which fits is adopted, as the runs in `would_fit` are if sent, that a refused replacement
-  leaves the old plan standing, and the numbers that a verdict and `/allowance` show.
+- That a report's hours and totals, with each amendment and the pending one laid over them, give today's
+  figures, whatever usual rates are recorded.
+- That a plan which fits is adopted, and so are the runs in `would_fit` if they're sent.
+- That a refused replacement leaves the old plan standing.
+- The numbers that a verdict and `/allowance` show.
 
 Only tested, in other ways:
 - The errors for a plan that can't be replaced, and the limit on unfinished runs.
 - The 400 for a bad `idle_flow`, and that an earlier build's boilers get one of 0 and keep their figures.
-- Requests that arrive together, that a line of plans doesn't hold up the monitors, that a boiler's
-  `first_hour` never moves later, which role has which duty, turning times into hours, signing in,
-  disabling accounts, the JSON, and surviving crashes and disk faults.
+- That a boiler's `first_hour` never moves later.
+- Requests that arrive together, and that a line of plans doesn't hold up the monitors.
+- Turning times into hours, signing in, disabling accounts, the JSON, and surviving crashes and disk faults.
