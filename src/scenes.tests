@@ -1,7 +1,7 @@
 // Helpers for tests that run the real server on a simulated network, disk and clock. A scene starts
 // just after 09:00 on 2027-03-01.
 import json
-import server/scenarios { Reply, TestClient, anonymous, as_user }
+import server/scenarios { Reply, TestClient, anonymous, as_user, move_clock }
 import ./allowance { Run, Window }
 import ./calendar { Hour }
 import ./main
@@ -191,4 +191,52 @@ pub fn correct_at(client: TestClient, hour: Int, concentration: Level?, flow: Le
 // Sends b1, whose first hour is 18:00 on New Year's Eve, with this idle flow.
 pub fn set_idle_flow(client: TestClient, idle_flow: Level?) {
   expect client.put("/boilers/b1", boiler_from(new_years_eve(18), idle_flow)).status() == 200
+}
+
+// Sets the clock to 12:45 on 2027-01-08, and supplies README.md's permit. Returns the admin.
+pub fn open_january(cap_kg: Int) -> TestClient {
+  move_clock(scenarios.day * -52 + 3h + 45m)
+  admin = log_in("root")
+  expect admin.post("/permits", readme_permit(cap_kg)).status() == 201
+  admin
+}
+
+// The same, with a cap of 175,000 kg. b1 counts from 2026 and is shut down for January 2027. It
+// read 250 and 80,000 all year, but has no readings yet from the day `from` until the day `until`.
+pub fn open_2026_without(from: Str, until: Str, idle_flow: Level = 500) -> TestClient {
+  admin = open_january(175_000)
+  expect admin.put("/boilers/b1", boiler_from(midnight_on("2026-01-01"), idle_flow)).status() == 201
+  shut_down(admin, "2027-01-01", "2027-02-01")
+  report_hours(admin, midnight_on("2026-01-01"), midnight_on(from), 250, 80_000)
+  report_hours(admin, midnight_on(until), midnight_on("2027-01-01"), 250, 80_000)
+  admin
+}
+
+// Logs b1 as shut down from the start of one day until the start of another.
+pub fn shut_down(client: TestClient, from: Str, until: Str) {
+  expect send_shutdown(client, midnight_on(from), midnight_on(until)).status() == 201
+}
+
+// Reports the same levels for each of these hours of b1's.
+pub fn report_hours(
+  client: TestClient,
+  from: Str,
+  until: Str,
+  concentration: Level?,
+  flow: Level?,
+) {
+  first = hour_at(from)
+  readings = List.filled_by(hour_at(until).since(first), i => {
+    SentLevels { hour: first.plus(i), concentration, flow }
+  })
+
+  batch = json.object().put("readings", readings).finish()
+  expect client.post("/boilers/b1/readings", batch).int_at("added") == readings.size
+}
+
+data SentLevels is json.Json { hour: Hour, concentration: Level?, flow: Level? }
+
+// What b1 gave off in a month such as "2026-12".
+pub fn kg_in(client: TestClient, month: Str) -> Kg {
+  json.decode<Kg>(client.get("/boilers/b1/hours/{month}").json_at("totals.kg"))
 }

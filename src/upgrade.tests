@@ -1,6 +1,9 @@
 // Opens data that earlier builds really wrote. Each folder in upgrade/ is one's DATA, without the
-// space that the store had reserved. Each has a plant like `open_december`'s, and an admin named
-// meg.
+// space that the store had reserved, and with any long file gzipped. Each has an admin named meg,
+// and unless it says otherwise, a plant like `open_december`'s.
+import codec
+import gzip
+import sha256
 import server/scenarios { TestClient }
 import ./scenes {
   correct_at, december, hire, log_in, month_in, proposal_of, report_at, run_of, send_rate,
@@ -11,10 +14,21 @@ with scenarios
 
 // Runs the scene on this data, as a new admin.
 fn with_data(stored: [(Str, [u8])], scene: fn(TestClient)) {
-  paths = stored.map(((name, _)) => "data/{name}")
+  paths = stored.map(((name, _)) => "data/{name.trim_suffix(".gz")}")
+  contents = stored.map(((name, bytes)) => if name.ends_with(".gz") {
+    gzip.decompress(bytes)
+  } else {
+    copy bytes
+  })
+
   var files = List<(Str, [u8])>()
-  for index, path in paths { files.push((path, stored[index].1)) }
+  for index, path in paths { files.push((path, contents[index])) }
   with_server(files: files, () => scene(log_in("root")))
+}
+
+// The SHA-256 of December's filed hours, to compare with what the earlier build replied.
+fn digest_of_filed_hours(client: TestClient) -> Text {
+  codec.hex(sha256.sha256(client.get("/reports/2026-12/boilers/b1").json_at("filed")))
 }
 
 // Commit 808da7d filed December at 20 kg, with only a flow at 21:00 and a shutdown from then on.
@@ -124,5 +138,23 @@ test "an earlier build's boiler has an idle flow of 0, and raising it calls for 
     expect admin.get("/reports/2026-12/boilers/b1").json_at("filed") == filed_hours
     expect later.json_at("pending_amendment.change_kg") == "-300.001"
     expect later.int_at("pending_amendment.changed_hours") == 4
+  })
+}
+
+// Commit 875b7ce filed December for a plant like `open_2026_without`'s. November is a shutdown that
+// reports only a flow of 300, and December reports only a concentration of 250.
+const cold_fill: [(Str, [u8])] = embed "upgrade/cold_fill/"
+
+test "a month that was filed at a cold stack's flow reads as it did, and calls for an amendment" {
+  with_data(cold_fill, admin => {
+    shown = admin.get("/reports/2026-12")
+    expect shown.json_at("filed")
+      == `{"emitted_kg":55.800,"twelve_month_kg":146029.800,"cap_kg":175000.000,`
+        + `"is_over_cap":false,"boilers":[{"boiler":"b1","kg":55.800,"measured_hours":0,`
+        + `"substituted_hours":744,"substituted_kg":55.800,"off_hours":0}]}`
+    expect digest_of_filed_hours(admin)
+      == "27df7fc1138bbc8ecd016be59de4f5bcf2e100b28aab58f1cef3ebe6ef503aed"
+    expect shown.json_at("pending_amendment.change_kg") == "14824.200"
+    expect shown.int_at("pending_amendment.changed_hours") == 744
   })
 }

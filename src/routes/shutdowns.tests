@@ -1,7 +1,8 @@
 import server/scenarios { TestClient }
 import ../scenes {
-  boiler_from, correct_at, december, hire, log_in, new_years_eve, open_december, open_plant,
-  readme_permit, report_at, send_check, send_readings, send_shutdown, set_idle_flow, with_server,
+  boiler_from, correct_at, december, hire, log_in, new_years_eve, open_december, open_plant, kg_in,
+  midnight_on, open_2026_without, proposal_of, report_hours, run_of, shut_down, readme_permit,
+  report_at, send_check, send_readings, send_shutdown, set_idle_flow, with_server,
 }
 import ../units { Level }
 
@@ -170,5 +171,60 @@ test "a doubted draft is off, and so is a later concentration of zero at any flo
     report_at(admin, 20, 0, 80_000)
     expect send_check(admin, "flow", new_years_eve(22), "failed").status() == 201
     expect admin.get(december).int_at("totals.off_hours") == 4
+  })
+}
+
+// A plant that's shut down for November, and has no readings yet from then on.
+fn open_cold_november() -> TestClient {
+  admin = open_2026_without("2026-11-01", "2027-01-01")
+  shut_down(admin, "2026-11-01", "2026-12-01")
+  admin
+}
+
+test "a flow that's measured in a shutdown counts for its own hour, and fills no gap" {
+  with_server(() => {
+    admin = open_cold_november()
+    report_hours(admin, midnight_on("2026-11-01"), midnight_on("2026-12-01"), none, 300)
+    report_hours(admin, midnight_on("2026-12-01"), midnight_on("2027-01-01"), 250, none)
+    expect kg_in(admin, "2026-11") == 54
+    expect kg_in(admin, "2026-12") == 14_880
+
+    shown = admin.get(december)
+    expect shown.json_at("hours.743.flow.level") == "80000.000"
+    expect shown.int_at("hours.743.flow.substitution.method.percentile") == 95
+    expect shown.json_at("hours.743.flow.substitution.availability") == "90.7"
+    expect shown.text_at("hours.743.flow.substitution.lookback.last") == "2026-10-31T23:00:00Z"
+
+    refused = admin.post("/plans", proposal_of([run_of("b1", "2027-01-10", "2027-01-31", 70)]))
+    expect refused.status() == 409 and refused.json_at("tightest.remaining_kg") == "-6254.000"
+  })
+}
+
+test "nor does a concentration that's measured in a shutdown fill a gap" {
+  with_server(() => {
+    admin = open_cold_november()
+    report_hours(admin, midnight_on("2026-11-01"), midnight_on("2026-12-01"), 0.4, none)
+    report_hours(admin, midnight_on("2026-12-01"), midnight_on("2027-01-01"), none, 80_000)
+    expect kg_in(admin, "2026-11") == 23.04
+    expect kg_in(admin, "2026-12") == 14_880
+  })
+}
+
+test "a gap at a restart has its neighbor from before the shutdown" {
+  with_server(() => {
+    (admin, noon) = (open_cold_november(), "2026-12-01T12:00:00Z")
+    report_hours(admin, "2026-11-30T23:00:00Z", midnight_on("2026-12-01"), none, 300)
+    report_hours(admin, midnight_on("2026-12-01"), noon, 250, none)
+    report_hours(admin, noon, midnight_on("2027-01-01"), 250, 80_000)
+    expect kg_in(admin, "2026-11") == 0.075
+
+    shown = admin.get(december)
+    expect shown.json_at("totals.substituted_kg") == "240.000"
+    for i in 0..12 {
+      basis = "hours.{i}.flow.substitution"
+      expect shown.text_at("{basis}.method") == "neighbors"
+      expect shown.int_at("{basis}.gap_hours") == 12
+      expect shown.text_at("{basis}.before.hour") == "2026-10-31T23:00:00Z"
+    }
   })
 }
