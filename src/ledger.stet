@@ -155,6 +155,19 @@ spec fn History.is_off(self, index: Int) -> Bool {
   any stop in @stops { @is_covered(index, stop) }
 }
 
+// Whether the hour is in a logged shutdown that no reading had ended by then.
+spec fn History.is_shut_down(self, index: Int) -> Bool {
+  any stop in @stops { stop.is_under_way(@boiler.first_hour, @signals(), index) }
+}
+
+spec fn History.has_none_from_a_shutdown(self, samples: [Sample?]) -> Bool {
+  every each in samples {
+    if each is some(sample) {
+      not @is_shut_down(Int(sample.hour) - Int(@boiler.first_hour))
+    }
+  }
+}
+
 // Whether a monitor read zero in this hour, neither gave a level, or both did and the flow was no
 // more than a cold stack's.
 spec fn History.may_be_idle(self, hour: Hour) -> Bool {
@@ -290,6 +303,9 @@ pub type Ledger {
     and @flow.series.potential == @history.boiler.potential_flow
   claim @concentration.series.hours == @history.samples(:concentration, @history.hours.size)
     and @flow.series.hours == @history.samples(:flow, @history.hours.size)
+  // No gap is filled from a level that was measured in a shutdown that no reading had ended.
+  claim @history.has_none_from_a_shutdown(@concentration.series.hours)
+    and @history.has_none_from_a_shutdown(@flow.series.hours)
   claim @statuses.size == @history.hours.size and operation.are_numbered(@statuses)
   claim every index, status in @statuses {
     status.is_right(@history.boiler.first_hour, @history.signals(), @history.stops, index)

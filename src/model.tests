@@ -73,10 +73,13 @@ fn BoilerLog.has_emitted(self, from: Int, through: Int) -> Bool {
   })
 }
 
+// The shutdown that the boiler is off for, if it's off.
 fn BoilerLog.shutdown_at(self, hour: Int) -> Int? {
   given = Channel.all.filter_map(monitor => @counted(monitor, hour))
-  if given.size == 1 and given[0] > 0 { return none }
+  if given.size == 1 and given[0] > 0 { none } else { @unended_shutdown_at(hour) }
+}
 
+fn BoilerLog.unended_shutdown_at(self, hour: Int) -> Int? {
   var named: Logged<Shutdown>? = none
   for logged in @shutdowns {
     (from, until) = (Int(logged.record.from), Int(logged.record.until))
@@ -130,10 +133,15 @@ fn World.values(self, log: BoilerLog, monitor: Channel, running: [Int]) -> Map<I
     }
   }
 
+  // In filling gaps, an hour that was measured in a shutdown is passed over.
+  passed_over =
+    valid.map(sample => Int(sample.hour)).filter(hour => log.unended_shutdown_at(hour) is not none)
+  hours = running.filter(hour => not passed_over.has(hour))
+  samples = valid.filter(sample => not passed_over.has(Int(sample.hour)))
   for hour in running {
     cause = log.cause(monitor, hour) else continue
     permit = @permit_number(month_of(hour))
-    (level, basis) = fill(hour, running, valid, @permits[permit - 1], potential.units)
+    (level, basis) = fill(hour, hours, samples, @permits[permit - 1], potential.units)
     substitution = Substitution { cause, permit, basis: Flat(basis) }
     values[hour] = Value { level: Level.units(level), substitution }
   }

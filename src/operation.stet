@@ -21,7 +21,7 @@ pub spec fn Stop.covers(self, first_hour: Hour, signals: [Signal], index: Int) -
 
 // A reading that shows emissions ends any shutdown that's under way, so that after an early restart
 // neither readings nor gaps are hidden.
-spec fn Stop.is_under_way(self, first_hour: Hour, signals: [Signal], index: Int) -> Bool {
+pub spec fn Stop.is_under_way(self, first_hour: Hour, signals: [Signal], index: Int) -> Bool {
   Int(first_hour) + index < Int(@until) and @is_unbroken(first_hour, signals, index)
 }
 
