@@ -18,6 +18,7 @@
 11. While nothing else changes, the runs in `would_fit` are adopted if sent, and a tenth of a percent more would be refused.
 12. An idle flow never makes an hour off outside a logged shutdown, or one whose flow is above it.
 13. A boiler with an idle flow of 0 has the same figures as before there were idle flows.
+14. No gap is filled from a level that was measured in a shutdown that no reading had ended.
 
 ## Other rules
 - A server covers one plant and one pollutant. Concentration and flow have to be on the same basis, such as dry gas at standard conditions.
@@ -37,7 +38,7 @@
 - A failed check reaches back to that monitor's last passed check, and on to its next one. A pass doesn't expire.
 - A failed check may lower a total, since a bad monitor may read high.
 - An hour is in doubt if any part of it is. A pass at the very time of a failure doesn't cancel it, and a check can't be dated in the future.
-- Hours that are off neither end a gap nor lengthen it, and cost no availability.
+- Hours that are off neither end a gap nor lengthen it, and cost no availability. For one monitor's gaps, the same goes for an hour that it measured in a shutdown that no reading had ended. The reading that ends a shutdown fills gaps like any other.
 - A gap's cause is `no_reading` if its monitor gave nothing, or else the earliest failed check that puts it in doubt, or else `zero_reading`. Of several shutdowns, an hour names the one that ends last, and then the one that began first. Other ties go to the lower number.
 - A plan is judged on top of the adopted ones and the usual rates, and runs that overlap add up. It may reach the cap exactly. Its runs can't start before the current hour.
 - A plan is refused over any twelve months that haven't ended, even if it adds nothing to them. Those that have ended refuse nothing.

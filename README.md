@@ -150,6 +150,9 @@ failed check. Concentration and flow are filled separately, an hour at a time:
 Steps 3 and 4 never give less than the average of whatever neighbors the gap has. A substituted value
 shows its `cause`, `method`, permit revision, availability, gap length, neighbors and lookback.
 
+A level that's measured in a shutdown that no reading has ended counts for its own hour. But in filling that
+monitor's gaps, the hour is passed over like an off hour: for neighbors, lookback, availability and gap length.
+
 ## What's proved, and what's tested
 
 The proofs trust the store, and cover calls that return. Three gaps apply to all that follows:
@@ -158,8 +161,7 @@ The proofs trust the store, and cover calls that return. Three gaps apply to all
   counts where it should, and that the last version of a reading or a boiler is taken. The rules below go by
   the levels and the idle flow that were gathered.
 - **An estimate's exact method and level are only tested.** Totals and verdicts are proved to add the
-  estimates up, whatever they are. An estimate can also follow the rules and be far too low, since a cold
-  stack's reading fills later gaps like any other unless its hour is off. See REVIEWS.md.
+  estimates up, whatever they are.
 - **That a reply shows what was worked out is only tested.**
 
 Proved, about each hour that has ended:
@@ -178,6 +180,7 @@ Proved, about each hour that has ended:
 Proved, about estimates:
 - A substituted value shows the true permit revision, availability, gap length, neighbors and lookback, and
   is worked out from just those and the boiler's potential level.
+- No gap is filled from a level that was measured in a shutdown that no reading had ended.
 - With the same neighbors and lookback, lower availability or a longer gap never gives a lower estimate.
 - An estimate by a percentile is at least as high as that share of the lookback.
 

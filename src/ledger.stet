@@ -215,13 +215,17 @@ spec fn valid_sample(hour: Hour, reported: Level?, checks: Calibration) -> Sampl
   if checks.is_in_doubt(hour) { none } else { Sample { hour, level } }
 }
 
-// A monitor's sample, or none, for each operating hour before the one at `end`.
+// A monitor's sample, or none, for each hour before the one at `end` that isn't passed over.
 spec fn History.samples(self, monitor: Channel, end: Int) -> [Sample?] {
   decreases end
 
   if end <= 0 { return [] }
-  if @is_off(end - 1) { return @samples(monitor, end - 1) }
+  if @is_passed_over(monitor, end - 1) { return @samples(monitor, end - 1) }
   @samples(monitor, end - 1) + [@sample(monitor, end - 1)]
+}
+
+spec fn History.is_passed_over(self, monitor: Channel, index: Int) -> Bool {
+  @is_off(index) or (@is_shut_down(index) and @sample(monitor, index) is not none)
 }
 
 spec fn History.sample(self, monitor: Channel, index: Int) -> Sample? {
@@ -247,7 +251,15 @@ spec fn History.gap_hour(self, monitor: Channel, index: Int, rules: InForce) -> 
 
 type Observation = valid(Positive) | gap(Cause)
 
-type Monitor { checks: Calibration, series: Series }
+// `positions` has the size that the series had at the start of each of the boiler's hours.
+type Monitor { checks: Calibration, series: Series, positions: List<Int> = [] }
+
+// Whether it has been given just the history's hours before the one at `end`.
+spec fn Monitor.follows(self, history: History, monitor: Channel, end: Int) -> Bool {
+  @series.hours == history.samples(monitor, end)
+    and @positions.size == end
+    and every index, position in @positions { position == history.samples(monitor, index).size }
+}
 
 fn Monitor.observe(self, hour: Hour, reported: Level?) -> Observation {
   level = reported else return :gap(:no_reading)
@@ -255,10 +267,23 @@ fn Monitor.observe(self, hour: Hour, reported: Level?) -> Observation {
   :valid(Positive.of(level) else return :gap(:zero_reading))
 }
 
-fn Monitor.push(edit self, hour: Hour, reported: Level?) {
-  claim @series.hours == old @series.hours + [valid_sample(hour, reported, @checks)]
+// A level that's measured in a shutdown may be a cold stack's, which says nothing of a running
+// boiler. So its hour is passed over, like one that's off.
+fn Monitor.push(edit self, hour: Hour, reported: Level?, status: Status) {
+  spec sample = valid_sample(hour, reported, old @checks)
+  claim @positions == old @positions + [old @series.hours.size]
+  claim if status is :running or (status is :running_in_shutdown and sample is none) {
+    @series.hours == old @series.hours + [sample]
+  } else {
+    @series.hours == old @series.hours
+  }
 
-  @series.push(hour, if @observe(hour, reported) is :valid(level) { level } else { none })
+  @positions.push(@series.size)
+  if status is :off(_) { return }
+  match @observe(hour, reported) {
+    :valid(level) => if status is :running { @series.push(hour, level) }
+    :gap(_) => @series.push(hour, none)
+  }
 }
 
 fn Monitor.value(
@@ -270,7 +295,8 @@ fn Monitor.value(
   rules: InForce,
   edit ranking: Ranking,
 ) -> Value {
-  proved require @series.hours.get(position) == some(valid_sample(hour, reported, @checks))
+  proved require valid_sample(hour, reported, @checks) is not none
+    or @series.hours.get(position) is some(none)
   proved require ranking.is_for(@series)
   claim ranking.is_for(@series)
   claim result.is_supported(hour, reported, @checks) and result.is_credited_to(source)
@@ -301,12 +327,12 @@ pub type Ledger {
     and @flow.checks == @history.flow_checks
   claim @concentration.series.potential == @history.boiler.potential_concentration
     and @flow.series.potential == @history.boiler.potential_flow
-  claim @concentration.series.hours == @history.samples(:concentration, @history.hours.size)
-    and @flow.series.hours == @history.samples(:flow, @history.hours.size)
+  claim @concentration.follows(@history, :concentration, @history.hours.size)
+    and @flow.follows(@history, :flow, @history.hours.size)
   // No gap is filled from a level that was measured in a shutdown that no reading had ended.
   claim @history.has_none_from_a_shutdown(@concentration.series.hours)
     and @history.has_none_from_a_shutdown(@flow.series.hours)
-  claim @statuses.size == @history.hours.size and operation.are_numbered(@statuses)
+  claim @statuses.size == @history.hours.size
   claim every index, status in @statuses {
     status.is_right(@history.boiler.first_hour, @history.signals(), @history.stops, index)
   }
@@ -324,13 +350,12 @@ pub fn Ledger.new(take history: History) -> Ledger {
   prove signals == history.signals()
   statuses = operation.statuses(history.boiler.first_hour, signals, history.stops)
   for index, levels in history.hours {
-    invariant concentration.series.hours == history.samples(:concentration, index)
-    invariant flow.series.hours == history.samples(:flow, index)
+    invariant concentration.follows(history, :concentration, index)
+    invariant flow.follows(history, :flow, index)
 
-    if statuses[index] is :off(_) { continue }
     hour = history.boiler.first_hour.plus(index)
-    concentration.push(hour, levels.concentration)
-    flow.push(hour, levels.flow)
+    concentration.push(hour, levels.concentration, statuses[index])
+    flow.push(hour, levels.flow, statuses[index])
   }
 
   Ledger { history, statuses, concentration, flow }
@@ -373,13 +398,6 @@ spec fn Rankings.are_for(self, ledger: Ledger) -> Bool {
   @concentration.is_for(ledger.concentration.series) and @flow.is_for(ledger.flow.series)
 }
 
-proof fn Ledger.has_a_sample_per_running_hour(self, monitor: Channel, end: Int) {
-  require 0 <= end <= @statuses.size
-  claim @history.samples(monitor, end).size == @statuses[..end].count(each => each is :running(_))
-
-  if end > 0 { @has_a_sample_per_running_hour(monitor, end - 1) }
-}
-
 proof fn History.keeps_earlier_samples(self, monitor: Channel, earlier: Int, end: Int) {
   require 0 <= earlier <= end <= @hours.size
   claim @samples(monitor, earlier).is_prefix_of(@samples(monitor, end))
@@ -394,14 +412,9 @@ fn Ledger.figure(self, index: Int, rules: InForce, edit rankings: Rankings) -> F
   claim @history.supports(result, rules)
 
   hour = @history.boiler.first_hour.plus(index)
-  position = match @statuses[index] {
-    :off(shutdown) => return :off(OffHour { hour, shutdown })
-    :running(at) => at
-  }
+  if @statuses[index] is :off(shutdown) { return :off(OffHour { hour, shutdown }) }
 
   proof {
-    @has_a_sample_per_running_hour(:concentration, index)
-    @has_a_sample_per_running_hour(:flow, index)
     @history.keeps_earlier_samples(:concentration, index + 1, @history.hours.size)
     @history.keeps_earlier_samples(:flow, index + 1, @history.hours.size)
   }
@@ -410,13 +423,13 @@ fn Ledger.figure(self, index: Int, rules: InForce, edit rankings: Rankings) -> F
   source = @history.source(levels)
   concentration = @concentration.value(
     hour,
-    position,
+    @concentration.positions[index],
     levels.concentration,
     source,
     rules,
     edit rankings.concentration,
   )
-  flow = @flow.value(hour, position, levels.flow, source, rules, edit rankings.flow)
+  flow = @flow.value(hour, @flow.positions[index], levels.flow, source, rules, edit rankings.flow)
   emission = Emission {
     hour,
     kg: units.hourly_kg(concentration.level, flow.level),

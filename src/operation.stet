@@ -5,9 +5,9 @@ import ./calendar { Hour }
 // A shutdown that hasn't been withdrawn.
 pub data Stop { number: Int, from: Hour, until: Hour }
 
-// A running hour has its position among the running hours, and the others have their shutdown's
-// number.
-pub type Status = running(Int) | off(Int)
+// An hour that's off has its shutdown's number. One that's `running_in_shutdown` is an operating
+// hour in a shutdown that no reading has ended.
+pub type Status = running | running_in_shutdown | off(Int)
 
 // What an hour's levels show. It's `emitting` if the concentration is above zero and the flow is
 // above the boiler's idle flow, and `one_sided` if one is above zero and the other is missing.
@@ -44,30 +44,24 @@ pub spec fn Status.is_right(
     :off(number) => any stop in stops {
       stop.number == number and stop.covers(first_hour, signals, index)
     }
-    :running(_) => every stop in stops { not stop.covers(first_hour, signals, index) }
-  }
-}
-
-// Whether each running hour's position counts the running hours before it.
-pub spec fn are_numbered(all: [Status]) -> Bool {
-  every index, status in all {
-    if status is :running(position) { position == all[..index].count(each => each is :running(_)) }
+    :running_in_shutdown => signals.get(index) is not some(:idle)
+      and any stop in stops { stop.is_under_way(first_hour, signals, index) }
+    :running => every stop in stops { not stop.is_under_way(first_hour, signals, index) }
   }
 }
 
 // Each hour's status, given what its levels show.
 pub fn statuses(first_hour: Hour, signals: [Signal], stops: [Stop]) -> List<Status> {
-  claim result.size == signals.size and are_numbered(result)
+  claim result.size == signals.size
   claim every index, status in result { status.is_right(first_hour, signals, stops, index) }
 
   by_start = stops.sorted_by(stop => stop.from)
-  var found = List<Status>(), running_hours = 0, started = 0
+  var found = List<Status>(), started = 0
 
   // Of the shutdowns that have started, the one that ends last.
   var longest: Stop? = none
   for index, signal in signals {
     invariant 0 <= started <= by_start.size and found.size == index
-    invariant are_numbered(found) and running_hours == found.count(each => each is :running(_))
 
     // No shutdown that's under way in this hour outlasts `longest`.
     invariant every at in 0..started {
@@ -95,11 +89,10 @@ pub fn statuses(first_hour: Hour, signals: [Signal], stops: [Stop]) -> List<Stat
     }
 
     if signal is :emitting { longest = none }
-    if longest is some(stop) and hour < stop.until and signal is :idle {
-      found.push(:off(stop.number))
+    if longest is some(stop) and hour < stop.until {
+      found.push(if signal is :idle { :off(stop.number) } else { :running_in_shutdown })
     } else {
-      found.push(:running(running_hours))
-      running_hours += 1
+      found.push(:running)
     }
   }
 

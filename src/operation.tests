@@ -1,5 +1,5 @@
-// Draws the hours, with a shutdown's number for each that's off. In `readings`, * shows emissions,
-// and ? is one-sided.
+// Draws the hours, with a shutdown's number for each that's off, and s for each that runs though
+// its shutdown goes on. In `readings`, * shows emissions, and ? is one-sided.
 fn drawn(readings: Str, spans: [(Hour, Hour)]) -> Text {
   var stops = List<Stop>()
   for (from, until) in spans { stops.push(Stop { number: stops.size + 1, from, until }) }
@@ -10,7 +10,13 @@ fn drawn(readings: Str, spans: [(Hour, Hour)]) -> Text {
   })
 
   found = statuses(0, signals, stops)
-  found.map(status => if status is :off(number) { "{number}" } else { "r" }).join("")
+  marks = found.map(status => match status {
+    :off(number) => "{number}"
+    :running_in_shutdown => "s"
+    :running => "r"
+  })
+
+  marks.join("")
 }
 
 test "a silent boiler is running unless a shutdown is logged" {
@@ -25,5 +31,5 @@ test "emissions end a shutdown early, but not one that starts later" {
 }
 
 test "a one-sided hour runs, and doesn't end its shutdown" {
-  expect drawn("?.?.*.", [(0, 6)]) == "r1r1rr"
+  expect drawn("?.?.*.", [(0, 6)]) == "s1s1rr"
 }

@@ -1,5 +1,6 @@
 // One monitor's record over a boiler's operating hours, from which its gaps are filled. An hour's
-// *position* counts only operating hours, so a shutdown neither ends a gap nor lengthens it.
+// *position* counts only the hours that were added, so one that's passed over neither ends a gap
+// nor lengthens it.
 import ./calendar { Hour }
 import ./estimate { Estimate, Evidence, Method }
 import ./permit { Permit }
@@ -16,7 +17,7 @@ pub type Series {
   pub readonly hours: ProofOnly<List<Sample?>> = proof_only([]),
   samples: List<Sample> = [],
   positions: List<Int> = [],  // Each sample's position.
-  size: Int = 0,
+  pub readonly size: Int = 0,
 }
   claim @size == @hours.size and @samples == valid_in(@hours) and @positions.size == @samples.size
   claim every position in @positions { @hours.get(position) is some(some(_)) }
@@ -52,7 +53,7 @@ pub data Basis {
   lookback: LookbackRange?,
 }
 
-// An hour of a gap, with all of the monitor's operating hours.
+// An hour of a gap, with all of the hours in its monitor's series.
 pub spec data GapHour { hours: List<Sample?>, position: Int, permit: Permit, potential: Positive }
 
 spec fn GapHour.earlier(self) -> [Sample?] { @hours[..@position.clamp(0, @hours.size)] }
