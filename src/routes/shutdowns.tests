@@ -4,7 +4,7 @@ import ../scenes {
   midnight_on, open_2026_without, proposal_of, report_hours, run_of, shut_down, readme_permit,
   report_at, send_check, send_readings, send_shutdown, set_idle_flow, with_server,
 }
-import ../units { Level }
+import ../units { Kg, Level }
 
 with scenarios
 
@@ -226,5 +226,74 @@ test "a gap at a restart has its neighbor from before the shutdown" {
       expect shown.int_at("{basis}.gap_hours") == 12
       expect shown.text_at("{basis}.before.hour") == "2026-10-31T23:00:00Z"
     }
+  })
+}
+
+const overhaul_starts = "2026-12-05T00:00:00Z"
+const overhaul_ends = "2026-12-19T00:00:00Z"
+
+// A plant that's shut down for 336 hours in December, which have no readings yet.
+fn open_long_overhaul(idle_flow: Level = 500) -> TestClient {
+  admin = open_2026_without("2026-12-05", "2026-12-19", idle_flow)
+  shut_down(admin, "2026-12-05", "2026-12-19")
+  admin
+}
+
+test "in a shutdown, a zero concentration doesn't hide a flow above the idle flow" {
+  with_server(() => {
+    (admin, second_hour) = (open_long_overhaul(), "2026-12-05T01:00:00Z")
+    report_hours(admin, overhaul_starts, second_hour, 0.4, 300)
+    report_hours(admin, second_hour, overhaul_ends, 0, 80_000)
+    shown = admin.get(december)
+    expect shown.json_at("totals.kg") == "14860.000"
+    expect shown.text_at("hours.96.status") == "off"
+    expect shown.int_at("totals.substituted_hours") == 335
+    expect shown.body.count(`"cause":"zero_reading"`) == 335
+  })
+}
+
+test "a zero concentration is off only at or below the idle flow, even if that's 0" {
+  with_server(() => {
+    (idle_flow, flow, kg) = each((0, 80_000, 14_880), (500, 500, 8_160), (0, 0, 8_160))
+    admin = open_long_overhaul(Level(idle_flow))
+    report_hours(admin, overhaul_starts, overhaul_ends, 0, Level(flow))
+    expect kg_in(admin, "2026-12") == Kg(kg)
+  })
+}
+
+test "a shutdown goes on after a zero concentration with a high flow" {
+  with_server(() => {
+    admin = open_long_overhaul()
+    report_hours(admin, overhaul_starts, "2026-12-05T01:00:00Z", 0, 80_000)
+    expect kg_in(admin, "2026-12") == 8_180
+    expect admin.get(december).int_at("totals.off_hours") == 335
+  })
+}
+
+// The second of these checks puts the overhaul's flows in doubt, and no others.
+fn doubt_the_overhauls_flows(admin: TestClient) {
+  expect send_check(admin, "flow", overhaul_starts, "passed").status() == 201
+  expect send_check(admin, "flow", "2026-12-18T23:30:00Z", "failed").status() == 201
+  expect send_check(admin, "flow", overhaul_ends, "passed").status() == 201
+}
+
+test "a low flow doesn't make a boiler off while a failed check doubts it" {
+  with_server(() => {
+    admin = open_long_overhaul()
+    report_hours(admin, overhaul_starts, overhaul_ends, 250, Level(each(300, 0)))
+    expect kg_in(admin, "2026-12") == 8_160
+    doubt_the_overhauls_flows(admin)
+    expect kg_in(admin, "2026-12") == 14_880
+    expect admin.post("/boilers/b1/checks/2/withdraw", `{"reason":"mistake"}`).status() == 200
+    expect kg_in(admin, "2026-12") == 8_160
+  })
+}
+
+test "a doubted low flow is still off with a zero concentration" {
+  with_server(() => {
+    admin = open_long_overhaul()
+    report_hours(admin, overhaul_starts, overhaul_ends, 0, 300)
+    doubt_the_overhauls_flows(admin)
+    expect kg_in(admin, "2026-12") == 8_160
   })
 }
