@@ -168,14 +168,15 @@ spec fn History.has_none_from_a_shutdown(self, samples: [Sample?]) -> Bool {
   }
 }
 
-// Whether a monitor read zero in this hour, neither gave a level, or both did and the flow was no
-// more than a cold stack's.
+// Whether nothing in this hour shows that the boiler ran. The flow is no more than a cold stack's,
+// and a level above zero has the other beside it. For a concentration, that's a flow that no check
+// doubts.
 spec fn History.may_be_idle(self, hour: Hour) -> Bool {
   levels = @hours.get(Int(hour) - Int(@boiler.first_hour)) else return false
-  (levels.concentration, levels.flow) is (some(0), _) | (_, some(0)) | (none, none)
-    or (levels.concentration is not none
-      and levels.flow is some(flow)
-      and flow <= @boiler.idle_flow)
+  (levels.flow else 0) <= @boiler.idle_flow
+    and ((levels.flow else 0) == 0 or levels.concentration is not none)
+    and ((levels.concentration else 0) == 0
+      or (levels.flow is not none and not @flow_checks.is_in_doubt(hour)))
 }
 
 // A reading above zero that no check puts in doubt counts as it stands. All else is substituted,
@@ -372,7 +373,7 @@ pub fn Ledger.month(self, month: YearMonth, revisions: Revisions) -> List<Figure
     Int(figure.hour()) == from + at and @history.supports(figure, revisions.in_force(month))
   }
 
-  // Whatever is logged, a dead monitor never hides what the other one shows.
+  // Whatever is logged, a dead or doubted monitor never hides what the other one shows.
   claim every figure in result { figure.kg() > 0 or @history.may_be_idle(figure.hour()) }
 
   // Whatever the idle flow is, only a logged shutdown's hours count as zero.

@@ -76,7 +76,16 @@ fn BoilerLog.has_emitted(self, from: Int, through: Int) -> Bool {
 // The shutdown that the boiler is off for, if it's off.
 fn BoilerLog.shutdown_at(self, hour: Int) -> Int? {
   given = Channel.all.filter_map(monitor => @counted(monitor, hour))
-  if given.size == 1 and given[0] > 0 { none } else { @unended_shutdown_at(hour) }
+  if given.size == 1 and given[0] > 0 { return none }
+  if @counted(:concentration, hour) == 0 and @level(:flow, hour) > @boiler.idle_flow.units {
+    return none
+  }
+
+  if @level(:concentration, hour) > 0 and @is_cold(hour) and @doubt(:flow, hour) is not none {
+    return none
+  }
+
+  @unended_shutdown_at(hour)
 }
 
 fn BoilerLog.unended_shutdown_at(self, hour: Int) -> Int? {
@@ -92,9 +101,8 @@ fn BoilerLog.unended_shutdown_at(self, hour: Int) -> Int? {
   named?.number
 }
 
-// Why a monitor's hour is a gap, or none if it's valid.
-fn BoilerLog.cause(self, monitor: Channel, hour: Int) -> Cause? {
-  level = @counted(monitor, hour) else return :no_reading
+// The number of the earliest failed check that puts a monitor's hour in doubt.
+fn BoilerLog.doubt(self, monitor: Channel, hour: Int) -> Int? {
   checks = @checks.filter(check => not check.is_withdrawn and check.record.monitor == monitor)
   passes =
     checks.filter(check => check.record.outcome is :passed).map(check => check.record.at.seconds())
@@ -104,10 +112,13 @@ fn BoilerLog.cause(self, monitor: Channel, hour: Int) -> Cause? {
     check.record.outcome is :failed and from < 3600 * (hour + 1) and 3600 * hour < until
   })
 
-  if doubting.min_by(check => (check.record.at.seconds(), check.number)) is some(earliest) {
-    return :failed_check(earliest.number)
-  }
+  doubting.min_by(check => (check.record.at.seconds(), check.number))?.number
+}
 
+// Why a monitor's hour is a gap, or none if it's valid.
+fn BoilerLog.cause(self, monitor: Channel, hour: Int) -> Cause? {
+  level = @counted(monitor, hour) else return :no_reading
+  if @doubt(monitor, hour) is some(check) { return :failed_check(check) }
   if level == 0 { :zero_reading } else { none }
 }
 
