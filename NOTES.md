@@ -2,7 +2,6 @@
 
 ## Open questions
 - **Should a draft be off when its concentration is missing?** The idle flow's ticket says that a flow at or below it is off in a shutdown. Rule 2, which that ticket doesn't name, says that an hour with one level above zero and the other missing never counts as zero. Rule 2 is kept: that hour counts its flow with a substituted concentration, and the shutdown goes on. At 300 m³/h and a potential 1,000 mg/m³, that's 0.3 kg.
-- **Should a concentration of zero still be off when the flow is above the idle flow?** It is, in any shutdown that hasn't ended, as rule 13 needs for an idle flow of 0. Rule 12 is read as allowing that, since it's the zero that makes the hour off, even where the shutdown has only lasted because of the idle flow.
 
 ## Rules that must always hold
 1. Every hour that a boiler ran has exactly one figure, measured or substituted.
@@ -17,7 +16,7 @@
 10. A replacement happens whole or not at all, and no plan is replaced twice.
 11. While nothing else changes, the runs in `would_fit` are adopted if sent, and a tenth of a percent more would be refused.
 12. An idle flow never makes an hour off outside a logged shutdown, or one whose flow is above it.
-13. A boiler with an idle flow of 0 has the same figures as before there were idle flows.
+13. An hour whose flow is above the idle flow never counts as zero.
 14. No gap is filled from a level that was measured in a shutdown that no reading had ended.
 
 ## Other rules
@@ -29,7 +28,7 @@
 - An hour counts once it has ended, and always as a whole hour. Hours before a boiler's first count as nothing.
 - A boiler's hour that hasn't ended counts its runs, or else nothing in a shutdown that no reading has ended, or else the last recorded of its usual rates, or else nothing.
 - A silent boiler ran, unless a shutdown is logged. A running boiler's zero is a gap, and is filled.
-- In a shutdown, an hour with both levels is off if its flow, after corrections, is at or below the boiler's idle flow, and doesn't end the shutdown. That holds however high its concentration is, and even if a failed check doubts the flow.
+- In a shutdown, an hour with both levels is off if its flow, after corrections, is at or below the boiler's idle flow, and doesn't end the shutdown. That holds however high its concentration is, unless it's above zero and a failed check doubts the flow. A check that doubts only the concentration makes no hour run.
 - A boiler that's sent again without `idle_flow` goes back to 0. A null gets 400.
 - A technician may report an hour that no monitor has, since loggers are sometimes read by hand. It counts as measured.
 - Repeating an hour's reported reading changes nothing. Sending a different one refuses the whole batch, even if the first lacked a level.

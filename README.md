@@ -121,18 +121,20 @@ A boiler's `idle_flow` is the most that its stack draws when cold. It may be fro
 the rest of a corrected boiler, it applies to past hours too.
 
 A boiler is off only in a logged shutdown. There, each hour goes by its levels after the corrections that
-count, whether or not a check doubts them:
+count. A *low* flow is one above zero and at or below the idle flow, and a *high* one is above the idle flow.
 
-- With a level of zero, or with neither level, it's off.
-- With one level above zero and the other missing, it's an operating hour, and the shutdown goes on. That
-  holds even for a flow at or below the idle flow.
-- With both above zero, and a flow at or below the idle flow, it's off, and the shutdown goes on.
-- With both above zero, and a higher flow, it's an operating hour, and ends the shutdown.
+| Concentration | No flow | A flow of zero | A low flow | A high flow |
+|-|-|-|-|-|
+| None | off | off | operating | operating |
+| Zero | off | off | off | operating |
+| Above zero | operating | off, unless the flow is doubted | off, unless the flow is doubted | operating, and ends the shutdown |
 
-Outside a shutdown, or once a reading has ended it, the idle flow makes no difference.
+A flow is doubted if a failed check puts it in doubt, and the hour is then an operating hour. Only a
+concentration above zero with a high flow ends a shutdown, whether or not a check doubts them. After any other
+hour it goes on. Outside a shutdown, or once a reading has ended it, the idle flow makes no difference.
 
-So in a logged shutdown, **a dead monitor that sends zeros, a flow monitor that's stuck at or below the idle
-flow, or two silent monitors, look like a boiler that's off.**
+So in a logged shutdown, **two monitors that are silent or send zeros, or a flow monitor that's stuck at or below
+the idle flow and hasn't failed a check, look like a boiler that's off.**
 
 ## How a gap is filled
 
@@ -169,7 +171,8 @@ Proved, about each hour that has ended:
 - It's off exactly when "When a boiler is off" says so, and it then names a shutdown that covers it.
 - Any other hour's mass is above zero: its concentration times its flow, rounded up to the gram.
 - Whatever the idle flow, no hour counts as zero outside a logged shutdown, or with one level above zero
-  and the other missing. Nor does one whose flow is above the idle flow, unless its concentration is zero.
+  and the other missing. Nor does one whose flow is above the idle flow, or one with a concentration above
+  zero and a doubted flow.
 - With an idle flow of 0, every hour with both levels above zero is an operating hour, and ends a shutdown.
 - In an operating hour, a value is measured exactly when its level, after corrections, is above zero and no
   failed check puts it in doubt. Otherwise the `cause` that it shows is true.

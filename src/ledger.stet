@@ -18,15 +18,6 @@ pub data Source { version: Int, by: Text }
 // an index into its history's `sources`. Holding a name here would slow a long history by half.
 pub data Levels { concentration: Level? = none, flow: Level? = none, source: u32? = none }
 
-// A draft with no concentration stays one-sided, since such an hour never counts as zero.
-fn Levels.signal(self, idle_flow: Level) -> Signal {
-  match (@concentration, @flow) {
-    (some(concentration), some(flow)) if concentration > 0 and flow > idle_flow => :emitting
-    (some(level), none) | (none, some(level)) if level > 0 => :one_sided
-    else => :idle
-  }
-}
-
 // A boiler's records. `hours` has each hour that has ended, starting with the boiler's first.
 pub data History {
   boiler: Boiler,
@@ -39,15 +30,38 @@ pub data History {
 
 fn History.source(self, levels: Levels) -> read Source? { @sources.get(try levels.source) }
 
+// A draft with no concentration is one-sided, since such an hour never counts as zero.
+fn History.signal(self, index: Int) -> Signal {
+  claim @signals().get(index) == result
+
+  Levels { concentration, flow, .. } = @hours[index]
+  has_concentration = (concentration else 0) > 0
+  level = flow else return if has_concentration { :one_sided } else { :idle }
+  if level > @boiler.idle_flow {
+    return if has_concentration { :emitting } else { :one_sided }
+  }
+
+  if level > 0 and concentration is none { return :one_sided }
+  if has_concentration and @is_flow_in_doubt(index) { :one_sided } else { :idle }
+}
+
+fn History.is_flow_in_doubt(self, index: Int) -> Bool {
+  @flow_checks.doubt(@boiler.first_hour.plus(index)) is not none
+}
+
 // The shutdowns that no reading has ended.
 pub fn History.unended_stops(self) -> List<Stop> {
   claim every stop: Stop {
     result.has(stop) == (@stops.has(stop) and not @has_emitted_since(stop.from))
   }
 
-  last = @hours.find_last_where(levels => levels.signal(@boiler.idle_flow) is :emitting)
-    else return @stops
-  @stops.filter(stop => stop.from > @boiler.first_hour.plus(last))
+  for index in reverse 0..@hours.size {
+    if @signal(index) is :emitting {
+      return @stops.filter(stop => stop.from > @boiler.first_hour.plus(index))
+    }
+  }
+
+  @stops
 }
 
 spec fn History.has_emitted_since(self, hour: Hour) -> Bool {
@@ -126,25 +140,30 @@ spec fn History.supports(self, figure: Figure, rules: InForce) -> Bool {
 }
 
 spec fn History.signals(self) -> [Signal] {
-  @hours.map(levels => match (levels.concentration, levels.flow) {
-    (some(0), _) | (_, some(0)) | (none, none) => Signal.idle
-    (none, _) | (_, none) => Signal.one_sided
-    (_, some(flow)) if flow <= @boiler.idle_flow => Signal.idle
-    else => Signal.emitting
-  })
+  range_list(0, @hours.size).map(index => @shown_at(index))
 }
 
-// With an idle flow of 0, an hour shows emissions whenever both of its levels are above zero, and
-// is one-sided whenever its only level is.
+// README.md's "When a boiler is off", for an hour in a shutdown.
+spec fn History.shown_at(self, index: Int) -> Signal {
+  levels = @hours.get(index) else return :idle
+  is_doubted =
+    Hour.of(Int(@boiler.first_hour) + index) is some(hour) and @flow_checks.is_in_doubt(hour)
+  match (levels.concentration, levels.flow) {
+    (none, none | some(0)) | (some(0), none) => :idle
+    (none, _) | (_, none) => :one_sided
+    (some(0), some(flow)) => if flow <= @boiler.idle_flow { :idle } else { :one_sided }
+    (_, some(flow)) if flow <= @boiler.idle_flow => if is_doubted { :one_sided } else { :idle }
+    else => :emitting
+  }
+}
+
+// With an idle flow of 0, an hour shows emissions whenever both of its levels are above zero.
 pub proof fn History.has_no_drafts_without_an_idle_flow(self, index: Int) {
   require @boiler.idle_flow == 0 and 0 <= index < @hours.size
 
   spec concentration = @hours[index].concentration
   spec flow = @hours[index].flow
   claim (@signals()[index] is :emitting) == ((concentration else 0) > 0 and (flow else 0) > 0)
-  claim (@signals()[index] is :one_sided)
-    == ((concentration is none and (flow else 0) > 0)
-      or (flow is none and (concentration else 0) > 0))
 }
 
 spec fn History.is_covered(self, index: Int, stop: Stop) -> Bool {
@@ -347,7 +366,7 @@ pub fn Ledger.new(take history: History) -> Ledger {
   }
 
   var flow = Monitor { checks: history.flow_checks, series: Series(history.boiler.potential_flow) }
-  signals = history.hours.map(levels => levels.signal(history.boiler.idle_flow))
+  signals = List.filled_by(history.hours.size, index => history.signal(index))
   prove signals == history.signals()
   statuses = operation.statuses(history.boiler.first_hour, signals, history.stops)
   for index, levels in history.hours {

@@ -10,11 +10,12 @@ pub data Stop { number: Int, from: Hour, until: Hour }
 pub type Status = running | running_in_shutdown | off(Int)
 
 // What an hour's levels show. It's `emitting` if the concentration is above zero and the flow is
-// above the boiler's idle flow, and `one_sided` if one is above zero and the other is missing.
+// above the boiler's idle flow, and `one_sided` if one monitor shows that the boiler may have run,
+// and the other gave nothing to rule that out.
 pub type Signal = idle | one_sided | emitting
 
 // Whether this shutdown keeps the boiler off in the hour at `index`. A one-sided hour may be a
-// restart with a dead monitor, so it counts, though the shutdown goes on.
+// restart with a bad monitor, so it counts, though the shutdown goes on.
 pub spec fn Stop.covers(self, first_hour: Hour, signals: [Signal], index: Int) -> Bool {
   signals.get(index) is some(:idle) and @is_under_way(first_hour, signals, index)
 }

@@ -31,7 +31,8 @@ fn digest_of_filed_hours(client: TestClient) -> Text {
   codec.hex(sha256.sha256(client.get("/reports/2026-12/boilers/b1").json_at("filed")))
 }
 
-// Commit 808da7d filed December at 20 kg, with only a flow at 21:00 and a shutdown from then on.
+// Commit 808da7d filed December at 20 kg, with a shutdown from 21:00 on. That hour has only a flow,
+// and 22:00 has a zero concentration.
 const hidden_restart: [(Str, [u8])] = embed "upgrade/hidden_restart/"
 
 test "an earlier build's report reads as it did, and what it missed is a pending amendment" {
@@ -42,8 +43,8 @@ test "an earlier build's report reads as it did, and what it missed is a pending
         + `"boilers":[{"boiler":"b1","kg":20.000,"measured_hours":1,"substituted_hours":0,`
         + `"substituted_kg":0.000,"off_hours":3}]}`
     expect shown.json_at("recorded") == `{"by":"meg","at":"2027-01-08T05:50:45.323Z"}`
-    expect shown.json_at("pending_amendment.change_kg") == "80.000"
-    expect shown.int_at("pending_amendment.changed_hours") == 1
+    expect shown.json_at("pending_amendment.change_kg") == "160.000"
+    expect shown.int_at("pending_amendment.changed_hours") == 2
 
     hours = admin.get("/reports/2026-12/boilers/b1")
     expect hours.json_at("filed")
@@ -52,9 +53,11 @@ test "an earlier build's report reads as it did, and what it missed is a pending
         + `{"status":"off","hour":"2026-12-31T21:00:00Z","shutdown":1},`
         + `{"status":"off","hour":"2026-12-31T22:00:00Z","shutdown":1},`
         + `{"status":"off","hour":"2026-12-31T23:00:00Z","shutdown":1}]`
-    expect hours.int_at("pending.size") == 1 and hours.json_at("pending.0.kg") == "80.000"
+    expect hours.int_at("pending.size") == 2 and hours.json_at("pending.0.kg") == "80.000"
+    expect hours.text_at("pending.1.concentration.substitution.cause") == "zero_reading"
+    expect hours.json_at("pending.1.flow.level") == "80000.000"
     expect admin.post("/reports/2026-12/amendments", `{"reason":"restart"}`).json_at("emitted_kg")
-      == "100.000"
+      == "180.000"
   })
 }
 

@@ -15,7 +15,8 @@ test "a shutdown's hours count for nothing, until it's withdrawn" {
   with_server(() => {
     admin = open_plant(midnight)
     operator = hire(admin, "olga", "operator")
-    _ = send_readings(admin, midnight, [100, 100, 100, 100, 0])
+    _ = send_readings(admin, midnight, [100, 100, 100, 100])
+    report_hours(admin, "2027-03-01T04:00:00Z", "2027-03-01T05:00:00Z", 0, 0)
     _ = send_readings(admin, "2027-03-01T07:00:00Z", [none, 300])
     expect send_shutdown(operator, "2027-03-01T04:00:00Z", "2027-03-01T07:00:00Z").status() == 201
 
@@ -44,7 +45,8 @@ test "a shutdown can't hide emissions, or end before it starts" {
   })
 }
 
-// A plant that's logged as shut down from 21:00, and reports these levels for that hour.
+// A plant that's logged as shut down from 21:00, and reports these levels for that hour. At 22:00
+// it has a full flow and a zero concentration, which count 80 kg.
 fn shut_down_with(concentration: Level?, flow: Level?) -> TestClient {
   admin = open_december()
   expect send_shutdown(admin, new_years_eve(21), "2040-01-01T00:00:00Z").status() == 201
@@ -57,23 +59,23 @@ test "in a shutdown, an hour with only a flow counts, unless that's corrected to
   with_server(() => {
     admin = shut_down_with(none, 80_000)
     shown = admin.get(december)
-    expect shown.json_at("totals.kg") == "100.000" and shown.json_at("hours.1.kg") == "80.000"
+    expect shown.json_at("totals.kg") == "180.000" and shown.json_at("hours.1.kg") == "80.000"
     expect [0, 1, 2, 3].map(i => shown.text_at("hours.{i}.status"))
-      == ["measured", "substituted", "off", "off"]
+      == ["measured", "substituted", "substituted", "off"]
     expect shown.text_at("hours.1.concentration.substitution.cause") == "no_reading"
     expect shown.text_at("hours.1.concentration.substitution.method") == "potential"
 
     correct_at(admin, 21, none, 0)  // Only a fan ran.
     corrected = admin.get(december)
     expect corrected.text_at("hours.1.status") == "off"
-    expect corrected.json_at("totals.kg") == "20.000"
+    expect corrected.json_at("totals.kg") == "100.000"
   })
 }
 
 test "in a shutdown, an hour with only a concentration counts" {
   with_server(() => {
     shown = shut_down_with(250, none).get(december)
-    expect shown.json_at("totals.kg") == "45.000" and shown.json_at("hours.1.kg") == "25.000"
+    expect shown.json_at("totals.kg") == "125.000" and shown.json_at("hours.1.kg") == "25.000"
   })
 }
 
@@ -165,12 +167,14 @@ test "a draft with no concentration never counts as zero, and the shutdown goes 
   })
 }
 
-test "a doubted draft is off, and so is a later concentration of zero at any flow" {
+test "a doubted draft counts, as does a zero concentration with a full flow, and the shutdown goes on" {
   with_server(() => {
     admin = open_overhaul(500)
     report_at(admin, 20, 0, 80_000)
     expect send_check(admin, "flow", new_years_eve(22), "failed").status() == 201
-    expect admin.get(december).int_at("totals.off_hours") == 4
+    shown = admin.get(december)
+    expect [1, 2, 3, 4].map(i => shown.text_at("hours.{i}.status"))
+      == ["substituted", "substituted", "off", "off"]
   })
 }
 
