@@ -1,8 +1,8 @@
 import server/scenarios { TestClient }
 import ../scenes {
-  boiler_from, correct_at, december, hire, log_in, new_years_eve, open_december, open_plant, kg_in,
-  midnight_on, open_2026_without, proposal_of, report_hours, run_of, shut_down, readme_permit,
-  report_at, send_check, send_readings, send_shutdown, set_idle_flow, with_server,
+  boiler_from, correct_at, december, hire, kg_in, log_in, midnight_on, new_years_eve,
+  open_2026_without, open_december, open_plant, proposal_of, readme_permit, report_at, report_hours,
+  run_of, send_check, send_readings, send_shutdown, set_idle_flow, shut_down, with_server,
 }
 import ../units { Kg, Level }
 

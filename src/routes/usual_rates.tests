@@ -1,9 +1,10 @@
-import server/scenarios
+import server/scenarios { TestClient }
 import ../scenes {
-  boiler_from, hire, log_in, midnight_on, month_in, open_plant, open_usual_2030, plan_of,
-  proposal_of, readme_permit, run_of, send_rate, send_shutdown, total_for_2030, with_server,
+  boiler_from, hire, log_in, midnight_on, month_in, open_january, open_plant, open_usual_2030,
+  plan_of, proposal_of, readme_permit, report_hours, run_of, send_check, send_rate, send_shutdown,
+  shut_down, total_for_2030, with_server,
 }
-import ../units { Kg }
+import ../units { Kg, Level }
 
 with scenarios
 
@@ -159,5 +160,48 @@ test "a draft brings back the usual rate only if it's above the idle flow" {
     _ = admin.put("/boilers/b1", boiler_from(first_hour))
     ended = month_in(admin.get("/allowance"), "2027-03")
     expect ended.emitted_kg == 0.001 and ended.usual_kg == 14_700
+  })
+}
+
+const january_8 = "2027-01-08T12:00:00Z"
+
+// b1 ran through November, is shut down from then until 2028, and has a usual rate of 20 until May.
+// Each of January's hours so far has these levels. b2 starts with February.
+fn open_restart(concentration: Level?, flow: Level?) -> TestClient {
+  admin = open_january(100_000)
+  expect admin.put("/boilers/b1", boiler_from(midnight_on("2026-11-01"), 500)).status() == 201
+  expect admin.put("/boilers/b2", boiler_from(midnight_on("2027-02-01"))).status() == 201
+  shut_down(admin, "2026-12-01", "2028-01-01")
+  expect send_rate(admin, "b1", "2026-11-01", "2027-05-01", 20).status() == 201
+  report_hours(admin, midnight_on("2026-11-01"), midnight_on("2026-12-01"), 250, 80_000)
+  report_hours(admin, midnight_on("2027-01-01"), january_8, concentration, flow)
+  admin
+}
+
+fn february_plan() -> Text { proposal_of([run_of("b2", "2027-02-01", "2027-03-01", 100)]) }
+
+fn left_by_february_plan(admin: TestClient) -> Text {
+  admin.post("/plans/test", february_plan()).json_at("tightest.remaining_kg")
+}
+
+test "a restart with one monitor dead brings back the usual rate, until a new shutdown" {
+  with_server(() => {
+    admin = if each(true, false) { open_restart(none, 80_000) } else { open_restart(250, none) }
+    january = month_in(admin.get("/allowance"), "2027-01")
+    expect january.emitted_kg == 3_600 and january.usual_kg == 11_280
+    expect admin.post("/plans", february_plan()).status() == 409
+    expect left_by_february_plan(admin) == "-39200.000"
+
+    expect send_shutdown(admin, january_8, midnight_on("2028-01-01")).status() == 201
+    expect left_by_february_plan(admin) == "14800.000"
+  })
+}
+
+test "a draft with no concentration brings back the usual rate only once its flow is doubted" {
+  with_server(() => {
+    admin = open_restart(none, 300)
+    expect left_by_february_plan(admin) == "18386.500"
+    expect send_check(admin, "flow", january_8, "failed").status() == 201
+    expect month_in(admin.get("/allowance"), "2027-01").usual_kg == 11_280
   })
 }
