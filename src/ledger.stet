@@ -70,10 +70,20 @@ spec fn History.has_emitted_since(self, hour: Hour) -> Bool {
   }
 }
 
-// Whether an hour to come is before the boiler's first, or in a shutdown that no reading has ended.
+// Whether an hour to come is before the boiler's first, or in a shutdown that it hasn't run in.
 pub spec fn History.will_be_off(self, hour: Int) -> Bool {
   hour < Int(@boiler.first_hour) or any stop in @stops {
-    Int(stop.from) <= hour < Int(stop.until) and not @has_emitted_since(stop.from)
+    Int(stop.from) <= hour < Int(stop.until) and not @has_run_in(stop)
+  }
+}
+
+// Whether the shutdown has had an operating hour, apart from any with a measured flow that's no
+// more than a cold stack's.
+spec fn History.has_run_in(self, stop: Stop) -> Bool {
+  any index in 0..@hours.size {
+    Int(stop.from) <= Int(@boiler.first_hour) + index < Int(stop.until)
+      and not @is_off(index)
+      and not (@sample(:flow, index) is some(flow) and flow.level <= @boiler.idle_flow)
   }
 }
 

@@ -292,6 +292,16 @@ pub fn World.summary(self, figures: [BoilerMonth], month: YearMonth) -> Summary 
   }
 }
 
+// Whether the shutdown has had an operating hour, other than one with a measured, cold flow.
+fn BoilerLog.has_run_in(self, shutdown: Shutdown, now: Int) -> Bool {
+  for hour in max(Int(shutdown.from), Int(@boiler.first_hour))..min(Int(shutdown.until), now) {
+    is_excepted = @is_cold(hour) and @cause(:flow, hour) is none
+    if @shutdown_at(hour) is none and not is_excepted { return true }
+  }
+
+  false
+}
+
 // The usual rate of each hour from `now` on that counts one. Each rate is written over those before
 // it, and then the hours that have a run or are off are rubbed out.
 fn BoilerLog.usual_hours(self, runs: [Run], now: Int) -> Map<Int, Kg> {
@@ -309,7 +319,7 @@ fn BoilerLog.usual_hours(self, runs: [Run], now: Int) -> Map<Int, Kg> {
   }
 
   for Logged { record: shutdown, is_withdrawn, .. } in @shutdowns {
-    if is_withdrawn or @has_emitted(Int(shutdown.from), now) { continue }
+    if is_withdrawn or Int(shutdown.until) <= now or @has_run_in(shutdown, now) { continue }
     hours.retain((hour, _) => not (Int(shutdown.from) <= hour < Int(shutdown.until)))
   }
 
