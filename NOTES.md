@@ -26,7 +26,7 @@
 - A permit is refused if a tier for lower availability has longer short gaps or a lower percentile.
 - A corrected boiler applies to past hours too. Its `first_hour` can move earlier, but never later. To retire it, log a long shutdown.
 - An hour counts once it has ended, and always as a whole hour. Hours before a boiler's first count as nothing.
-- A boiler's hour that hasn't ended counts its runs, or else nothing in a shutdown that no reading has ended, or else the last recorded of its usual rates, or else nothing.
+- A boiler's hour that hasn't ended counts its runs, or else nothing in a shutdown that has had no operating hour (apart from any with a measured flow at or below the idle flow), or else the last recorded of its usual rates, or else nothing.
 - A silent boiler ran, unless a shutdown is logged. A running boiler's zero is a gap, and is filled.
 - In a shutdown, an hour with both levels is off if its flow, after corrections, is at or below the boiler's idle flow, and doesn't end the shutdown. That holds however high its concentration is, unless it's above zero and a failed check doubts the flow. A check that doubts only the concentration makes no hour run.
 - A boiler that's sent again without `idle_flow` goes back to 0. A null gets 400.

@@ -80,7 +80,8 @@ Plans, reports and amendments are saved one at a time. One that has waited 20 s 
 For each boiler, an hour that hasn't ended counts the first of these that applies:
 
 1. The sum of its runs, adopted or proposed, even if that's less than usual or a shutdown is logged.
-2. Nothing, before its first hour or in a logged shutdown that no reading has ended.
+2. Nothing, before its first hour or in a logged shutdown that has had no operating hour. One with a
+   measured flow at or below the idle flow is left out of that. A later shutdown starts afresh.
 3. Its usual rate. Of several that aren't withdrawn, the one recorded last applies.
 4. Nothing.
 

@@ -49,25 +49,38 @@ fn History.is_flow_in_doubt(self, index: Int) -> Bool {
   @flow_checks.doubt(@boiler.first_hour.plus(index)) is not none
 }
 
-// The shutdowns that no reading has ended.
-pub fn History.unended_stops(self) -> List<Stop> {
+// Whether this would be an operating hour in a shutdown, and its flow isn't a measured draft.
+fn History.shows_restart(self, index: Int) -> Bool {
+  claim result == @is_restart(index)
+
+  if @signal(index) is :idle { return false }
+  flow = @hours[index].flow else return true
+  flow > @boiler.idle_flow or @is_flow_in_doubt(index)
+}
+
+spec fn History.is_restart(self, index: Int) -> Bool {
+  @shown_at(index) is not :idle and not @has_cold_flow(index)
+}
+
+spec fn History.has_cold_flow(self, index: Int) -> Bool {
+  @sample(:flow, index) is some(flow) and flow.level <= @boiler.idle_flow
+}
+
+// The shutdowns that began after the boiler last ran, which keep it off in their hours to come.
+pub fn History.stops_since_running(self) -> List<Stop> {
   claim every stop: Stop {
-    result.has(stop) == (@stops.has(stop) and not @has_emitted_since(stop.from))
+    if @hours.size == 0 or Int(stop.until) >= Int(@boiler.first_hour) + @hours.size {
+      result.has(stop) == (@stops.has(stop) and not @has_run_in(stop))
+    }
   }
 
   for index in reverse 0..@hours.size {
-    if @signal(index) is :emitting {
+    if @shows_restart(index) {
       return @stops.filter(stop => stop.from > @boiler.first_hour.plus(index))
     }
   }
 
   @stops
-}
-
-spec fn History.has_emitted_since(self, hour: Hour) -> Bool {
-  any index, signal in @signals() {
-    signal is :emitting and Int(@boiler.first_hour) + index >= Int(hour)
-  }
 }
 
 // Whether an hour to come is before the boiler's first, or in a shutdown that it hasn't run in.
@@ -83,7 +96,7 @@ spec fn History.has_run_in(self, stop: Stop) -> Bool {
   any index in 0..@hours.size {
     Int(stop.from) <= Int(@boiler.first_hour) + index < Int(stop.until)
       and not @is_off(index)
-      and not (@sample(:flow, index) is some(flow) and flow.level <= @boiler.idle_flow)
+      and not @has_cold_flow(index)
   }
 }
 

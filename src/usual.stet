@@ -5,7 +5,7 @@ import ./operation { Stop }
 import ./records { UsualRate }
 import ./units { Kg }
 
-// What's known of a boiler's hours to come, apart from its runs. No reading has ended any of the
+// What's known of a boiler's hours to come, apart from its runs. It hasn't run in any of the
 // `stops` that reach those hours, and the `rates` are in the order that they were recorded.
 pub data Outlook { boiler: Text, first_hour: Hour, stops: List<Stop>, rates: List<UsualRate> }
 

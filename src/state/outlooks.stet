@@ -21,7 +21,7 @@ pub fn State.outlook(self, name: Str, now: Hour) -> Outlook? {
   // A history is slow to gather, and matters only to a shutdown that's under way.
   var stops = @stops(name)
   if stops.any(stop => stop.from < now < stop.until) {
-    stops = (try @history(name, now)).unended_stops()
+    stops = (try @history(name, now)).stops_since_running()
   }
 
   Outlook { boiler: name, first_hour: boiler.first_hour, stops, rates }
