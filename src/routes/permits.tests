@@ -1,5 +1,5 @@
 import server/scenarios { day, move_clock }
-import ../scenes { log_in, open_december, permit_of, plan_of, with_server }
+import ../scenes { log_in, month_in, open_december, open_january, permit_of, plan_of, with_server }
 
 test "a permit is revised by adding to it, and one with bad rules is refused" with scenarios {
   with_server(() => {
@@ -33,5 +33,25 @@ test "a cap outlasts those that are recorded after it but start sooner" with sce
     expect admin.post("/plans", plan).text_at("error") == "over_cap"
     expect admin.post("/permits", permit_of(35_000, "2030-01")).status() == 201
     expect admin.post("/plans", plan).status() == 201
+  })
+}
+
+test "a revision needs a `from` once another's has come" with scenarios {
+  with_server(() => {
+    admin = open_january(175_000)
+    for permit in [
+      permit_of(150_000, "2027-02"),
+      permit_of(160_000),
+      permit_of(140_000, "2027-01"),
+    ] {
+      expect admin.post("/permits", permit).status() == 201
+    }
+
+    refused = admin.post("/permits", permit_of(50_000))
+    expect refused.status() == 409 and refused.text_at("error") == "needs_from"
+    expect admin.get("/permits").int_at("permits.size") == 4
+
+    expect admin.post("/permits", permit_of(50_000, "2027-01")).status() == 201
+    expect month_in(admin.get("/allowance"), "2027-01").cap_kg == 50_000
   })
 }
