@@ -42,6 +42,11 @@ fn World.permit_number(self, month: YearMonth) -> Int {
       else panic("the first has no start"))
 }
 
+// Whether a new revision has to have a `from`.
+pub fn World.needs_from(self) -> Bool {
+  @permits.filter_map(permit => permit.from).any(from => from <= month_of(@now))
+}
+
 fn Version.level(self, monitor: Channel) -> Level? {
   if monitor is :flow { @reading.flow } else { @reading.concentration }
 }

@@ -114,6 +114,17 @@ pub State is saved_state.Stored {
     kept_records = tx.keeps_rule("a record is never changed or erased", is_kept)
     proved require kept_records
 
+    // Otherwise a lower cap could be accepted and ignored.
+    takes_effect = permits.all_changes(before.permits, (number, _, row) => {
+      month = row?.record.from else Hour.containing(tx.now).month()
+      after.supplied_revisions() is some(revisions) and revisions.in_force(month).number == number
+    })
+
+    tx.guard_rule(
+      "a new revision is in force in its first month, or else in this one",
+      takes_effect,
+    )
+
     // So a correction counts, and leaves room for the monitor's reading, whichever comes first.
     is_in_order = readings.all_changes(before.readings, ((boiler, hour, version), _, row) => {
       if row?.record.reason is none {

@@ -100,6 +100,16 @@ test "a withdrawal is final" {
   expect not is_allowed(:admin, state => state.checks.put(("b", 2), failure))
 }
 
+test "a new revision is in force in its first month, or else in this one" {
+  from = calendar.add_months(hour.month(), each(-1, 0, 1))
+  dated = Entry { record: Permit { ..first_permit, from }, recorded }
+  expect is_allowed(:manager, state => state.permits.put(2, dated))
+  expect (from > hour.month()) == is_allowed(:manager, state => {
+    state.permits.put(2, dated)
+    state.permits.put(3, Entry { record: first_permit, recorded })
+  })
+}
+
 test "corrections follow the reported reading" {
   version = each(0, 1, 2, 3)
   key = ("c", hour, version)

@@ -120,8 +120,13 @@ fn Twin.add_permit(edit self, from: YearMonth?) {
     tiers: [Tier { min_availability: 50, short_gap_hours: @rng.below(3), percentile: 80 }],
   }
 
-  expect @admin.post("/permits", json.encode(permit)).status() == 201
-  @world.permits.push(permit)
+  reply = @admin.post("/permits", json.encode(permit))
+  if @world.needs_from() and from is none {
+    expect reply.status() == 409 and reply.text_at("error") == "needs_from"
+  } else {
+    expect reply.status() == 201
+    @world.permits.push(permit)
+  }
 }
 
 fn Twin.add_boiler(edit self) {
