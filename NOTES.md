@@ -18,6 +18,7 @@
 12. An idle flow never makes an hour off outside a logged shutdown, or one whose flow is above it.
 13. An hour whose flow is above the idle flow never counts as zero.
 14. No gap is filled from a level that was measured in a shutdown that no reading had ended.
+15. A new revision of the permit is in force in its first month, or in this month if it has no `from`.
 
 ## Other rules
 - A server covers one plant and one pollutant. Concentration and flow have to be on the same basis, such as dry gas at standard conditions.

@@ -105,6 +105,9 @@ rounded up to the gram, and are ready to send with the same `replaces`.
 Of the revisions that have begun by a month, the one with the latest `from` applies, for both its cap and
 its rules for gaps. One without `from` begins before every month, and a tie goes to the one recorded last.
 
+So once a revision's `from` is this month or earlier, a new one without `from` gets 409 `needs_from`, and
+isn't saved.
+
 ## Corrections
 
 A correction applies only to a monitor whose reported level for that hour is above zero, even if that's
@@ -223,6 +226,9 @@ Proved, about reports and amendments:
 Proved, about taking turns:
 - A plan, filing or amendment that doesn't get its turn fails. The 20 s, the 429 and sending it again are
   only tested.
+
+Checked each time that a revision of the permit is saved:
+- It's the one in force in its first month, or in this month if it has no `from`. The 409 is only tested.
 
 Checked each time that a plan is saved:
 - No record has changed and no hour has ended since its verdict. It's proved that every write is counted,

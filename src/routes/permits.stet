@@ -4,6 +4,7 @@ import json { Json }
 import server/http { Request, Response, SignedIn }
 import server/verbs { Verbs }
 import ../access
+import ../calendar { Hour }
 import ../permit { Permit }
 import ../records { Entry, Numbered }
 import ../state { database }
@@ -31,6 +32,15 @@ fn add(caller: SignedIn<Text>, request: Request, record: Permit) -> Response {
       fail error.conflict(
         "the first permit covers every month, so it can't have a `from`",
         code: "first_permit",
+      )
+    }
+
+    if record.from is none
+        and state.supplied_revisions() is some(revisions)
+        and revisions.in_force(Hour.containing(tx.now).month()).permit.from is not none {
+      fail error.conflict(
+        "a revision with a `from` has begun, so a new one needs a `from` too",
+        code: "needs_from",
       )
     }
 
