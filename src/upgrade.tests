@@ -161,3 +161,18 @@ test "a month that was filed at a cold stack's flow reads as it did, and calls f
     expect shown.int_at("pending_amendment.changed_hours") == 744
   })
 }
+
+// Commit 875b7ce filed December for a plant like `open_2026_without`'s, after tom had corrected
+// each hour of the 15th with only a reason.
+const struck_out: [(Str, [u8])] = embed "upgrade/struck_out/"
+
+test "hours that were filed as an outage stay so, and their true cause calls for no amendment" {
+  with_data(struck_out, admin => {
+    hours = admin.get("/reports/2026-12/boilers/b1")
+    expect hours.body.count(`"cause":"no_reading"`) == 48 and hours.int_at("pending.size") == 0
+    expect digest_of_filed_hours(admin)
+      == "cf4367eb17342fc98ad79c48b2bf3c3a82fb27bf14f759dbf711e20b2e213fe7"
+    expect not admin.get("/reports/2026-12").contains("pending_amendment")
+    expect admin.get(december).body.count(`"cause":"corrected"`) == 48
+  })
+}

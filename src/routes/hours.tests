@@ -1,6 +1,7 @@
-import server/scenarios { TestClient, wait }
+import server/scenarios { Reply, TestClient, wait }
 import ../scenes {
-  correct_at, december, hire, open_december, open_plant, report_at, send_readings, with_server,
+  correct_at, december, hire, kg_in, midnight_on, new_years_eve, open_2026_without, open_december,
+  open_plant, report_at, report_hours, send_check, send_readings, shut_down, with_server,
 }
 
 with scenarios
@@ -91,5 +92,74 @@ test "a measured value says who recorded which version, and that alone amends no
     hours = admin.get("/reports/2026-12/boilers/b1")
     expect hours.int_at("filed.0.flow.version") == 1 and hours.int_at("pending.size") == 0
     expect admin.get("/reports/2026-12").body == filed.body
+  })
+}
+
+// The hour that starts 15 December, among the month's.
+const fifteenth = 14 * 24
+
+// Reports high readings for 15 December, and has tom correct each with only a reason. Returns tom.
+fn strike_out_a_day(admin: TestClient) -> TestClient {
+  report_hours(admin, midnight_on("2026-12-15"), midnight_on("2026-12-16"), 1_000, 100_000)
+  expect kg_in(admin, "2026-12") == 16_800
+  technician = hire(admin, "tom", "technician")
+  for hour in 0..24 {
+    path = "/boilers/b1/readings/2026-12-15T{hour.zero_pad(2)}:00:00Z"
+    expect technician.put(path, `{"reason":"bad data"}`).status() == 200
+  }
+
+  technician
+}
+
+fn expect_struck_out(shown: Reply, index: Int, version: Int) {
+  for monitor in ["concentration", "flow"] {
+    substitution = "hours.{index}.{monitor}.substitution"
+    expect shown.text_at("{substitution}.cause") == "corrected"
+    expect shown.int_at("{substitution}.version") == version
+    expect shown.text_at("{substitution}.by") == "tom"
+  }
+}
+
+test "readings that are struck out say so, and by whom, even in an hour that's off" {
+  with_server(() => {
+    admin = open_2026_without("2026-12-15", "2026-12-16")
+    technician = strike_out_a_day(admin)
+    struck = admin.get(december)
+    expect struck.json_at("totals.kg") == "14880.000"
+    for hour in 0..24 { expect_struck_out(struck, fifteenth + hour, 2) }
+
+    zeros = `{"concentration":0,"flow":0,"reason":"bad data"}`
+    expect technician.put("/boilers/b1/readings/2026-12-15T00:00:00Z", zeros).status() == 200
+    expect_struck_out(admin.get(december), fifteenth, 3)
+
+    shut_down(admin, "2026-12-15", "2026-12-16")
+    off = admin.get(december)
+    expect off.json_at("totals.kg") == "14400.000" and off.int_at("totals.off_hours") == 24
+    for hour in 0..24 {
+      expect off.int_at("hours.{fifteenth + hour}.version") == if hour == 0 { 3 } else { 2 }
+      expect off.text_at("hours.{fifteenth + hour}.by") == "tom"
+    }
+
+    january = admin.get("/boilers/b1/hours/2027-01")
+    expect january.int_at("totals.off_hours") == 180
+    expect not january.body.contains(`"version"`) and not january.body.contains(`"by"`)
+  })
+}
+
+test "a correction is a gap's cause ahead of a failed check, but only for a level that it removed" {
+  with_server(() => {
+    admin = open_december()
+    report_at(admin, 21, none, 80_000)
+    expect send_check(admin, "flow", new_years_eve(23), "failed").status() == 201
+    correct_at(admin, 20, 250, 70_000)
+    correct_at(admin, 21, 250, 0)
+
+    shown = admin.get(december)
+    expect shown.text_at("hours.1.flow.substitution.cause") == "corrected"
+    expect shown.text_at("hours.1.concentration.substitution.cause") == "no_reading"
+    expect shown.int_at("hours.0.flow.substitution.cause.failed_check") == 1
+    for value in ["hours.0.flow", "hours.1.concentration"] {
+      expect not shown.json_at(value).contains("version")
+    }
   })
 }

@@ -1,0 +1,2 @@
+
+1412843634 511319 40 2 5973
