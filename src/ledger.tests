@@ -155,16 +155,42 @@ fn stored(world: World) -> State {
   state
 }
 
+fn figures_of(state: State, boiler: Str) -> List<Figure> {
+  history = state.history(boiler, Hour(first + hour_count)) else panic("the boiler is stored")
+  ledger = Ledger(history)
+  [2, 3].flat_map(number => ledger.month(month_of(number), state.revisions()))
+}
+
 test "figures, and where they came from, agree with a plain model" (seed: u64) {
   var rng = random.new(seed)
   world = random_world(edit rng)
   state = stored(world)
   for log in world.boilers {
-    ledger = Ledger(state.history(log.name, Hour(world.now)) else panic("the boiler is stored"))
-    figures = [2, 3].flat_map(number => ledger.month(month_of(number), state.revisions()))
+    figures = figures_of(state, log.name)
     expect figures.size == hour_count
     for index, expected in world.figures(log) { expect figures[index] == expected }
   }
+}
+
+// This goes by what the monitors sent, and not by the model's rules.
+test "a monitor is said to have given nothing, or zero, only if it did" (seed: u64) {
+  var rng = random.new(seed)
+  world = random_world(edit rng)
+  state = stored(world)
+  for log in world.boilers {
+    for figure in figures_of(state, log.name) {
+      :substituted(emission) = figure else continue
+      sent = log.reported.get(Int(emission.hour))
+      expect_true_cause(emission.concentration, sent?.reading.concentration)
+      expect_true_cause(emission.flow, sent?.reading.flow)
+    }
+  }
+}
+
+fn expect_true_cause(value: Value, sent: Level?) {
+  cause = value.substitution?.cause
+  expect (cause is some(:no_reading)) == (sent is none)
+  expect cause is not some(:zero_reading) or sent is some(0)
 }
 
 // A few hours that start near `hour`, or a month's worth.
