@@ -19,6 +19,7 @@
 13. An hour whose flow is above the idle flow never counts as zero.
 14. No gap is filled from a level that was measured in a shutdown that no reading had ended.
 15. A new revision of the permit is in force in its first month, or in this month if it has no `from`.
+16. `no_reading` and `zero_reading` are shown only where the monitor itself reported nothing or zero. Hours that an earlier build filed stay as they were, under rule 6.
 
 ## Other rules
 - A server covers one plant and one pollutant. Concentration and flow have to be on the same basis, such as dry gas at standard conditions.
@@ -39,7 +40,7 @@
 - A failed check may lower a total, since a bad monitor may read high.
 - An hour is in doubt if any part of it is. A pass at the very time of a failure doesn't cancel it, and a check can't be dated in the future.
 - Hours that are off neither end a gap nor lengthen it, and cost no availability. For one monitor's gaps, the same goes for an hour that it measured in a shutdown that no reading had ended. The reading that ends a shutdown fills gaps like any other.
-- A gap's cause is `no_reading` if its monitor gave nothing, or else the earliest failed check that puts it in doubt, or else `zero_reading`. Of several shutdowns, an hour names the one that ends last, and then the one that began first. Other ties go to the lower number.
+- A gap's cause is `corrected` if a correction left out or zeroed its level, or else `no_reading` if its monitor gave nothing, or else the earliest failed check that puts it in doubt, or else `zero_reading`. Of several shutdowns, an hour names the one that ends last, and then the one that began first. Other ties go to the lower number.
 - A plan is judged on top of the adopted ones and the usual rates, and runs that overlap add up. It may reach the cap exactly. Its runs can't start before the current hour.
 - A plan is refused over any twelve months that haven't ended, even if it adds nothing to them. Those that have ended refuse nothing.
 - Once a planned hour ends, its figure counts in place of the plan. An adopted plan stays adopted if the figures or the usual rates then rise, and the allowance goes negative.

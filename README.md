@@ -114,9 +114,14 @@ A correction applies only to a monitor whose reported level for that hour is abo
 reported later. Where the monitor reported nothing or zero, the value stays the same gap, though the
 correction is kept and listed.
 
+Where a correction leaves out or zeroes a level that was reported above zero, the gap's cause is `corrected`,
+ahead of any other.
+
 Wherever an hour is shown, each measured value has the `version` of the reading that it came from, and
-`by`, the account that recorded that version. A change in those alone calls for no amendment. Hours that
-were filed before these were kept stay without them.
+`by`, the account that recorded that version. So does the `substitution` of a `corrected` gap, and an off hour
+if a correction applies to either of its levels. A change in those or in a cause alone calls for no amendment.
+Filed hours stay as they were filed, so an earlier build's may lack them, or show a `corrected` gap by another
+cause.
 
 ## When a boiler is off
 
@@ -142,8 +147,8 @@ the idle flow and hasn't failed a check, look like a boiler that's off.**
 
 ## How a gap is filled
 
-A gap is a run of operating hours in which a monitor gave nothing, gave zero, or was put in doubt by a
-failed check. Concentration and flow are filled separately, an hour at a time:
+A gap is a run of operating hours in which a monitor gave nothing, gave zero, was struck out by a correction
+or was put in doubt by a failed check. Concentration and flow are filled separately, an hour at a time:
 
 1. The monitor's *availability* is the valid share of the last `availability_hours` operating hours,
    including this one. The first tier whose `min_availability` it reaches applies.
@@ -182,6 +187,7 @@ Proved, about each hour that has ended:
   failed check puts it in doubt. Otherwise the `cause` that it shows is true.
 - No correction makes a value measured unless its reported level for that hour is above zero.
 - A measured value's `version` is a stored one of that hour, with that level, and `by` is who recorded it.
+  That of a `corrected` gap or an off hour is a stored correction of a level that was reported above zero.
 - Figures go by all of that boiler's checks and shutdowns that aren't withdrawn, and by no others.
 
 Proved, about estimates:

@@ -11,11 +11,13 @@ import ./records { Boiler, Channel }
 import ./series { Basis, GapHour, Ranking, Sample, Series }
 import ./units { HourlyKg, Kg, Level, Positive }
 
-// A version of an hour's reading, and the name of the account that recorded it.
-pub data Source { version: Int, by: Text }
+// A version of an hour's reading, the name of the account that recorded it, and whether it's a
+// correction that applies to each level.
+pub data Source { version: Int, by: Text, corrects_concentration: Bool, corrects_flow: Bool }
 
-// What the monitors gave for one hour, after any corrections. A level above zero is from `source`,
-// an index into its history's `sources`. Holding a name here would slow a long history by half.
+// What the monitors gave for one hour, after any corrections. A level that's above zero or
+// corrected is from `source`, an index into its history's `sources`. Holding a name here would slow
+// a long history by half.
 pub data Levels { concentration: Level? = none, flow: Level? = none, source: u32? = none }
 
 // A boiler's records. `hours` has each hour that has ended, starting with the boiler's first.
@@ -100,9 +102,16 @@ spec fn History.has_run_in(self, stop: Stop) -> Bool {
   }
 }
 
-pub type Cause = no_reading | zero_reading | failed_check(Int)
+pub type Cause = no_reading | zero_reading | failed_check(Int) | corrected
 
-pub data Substitution { cause: Cause, permit: Int, basis: Flat<Basis> }
+// If the cause is `corrected`, it has that correction's `version` and `by`.
+pub data Substitution {
+  cause: Cause,
+  permit: Int,
+  basis: Flat<Basis>,
+  version: Int? = none,
+  by: Text? = none,
+}
 
 // The concentration or the flow that an hour counts. It was measured unless it has a substitution.
 // A measured one has its source's `version` and `by`, unless it was filed before those were kept.
@@ -116,7 +125,8 @@ pub data Value {
 pub data Emission { hour: Hour, kg: HourlyKg, concentration: Value, flow: Value }
 pub Emission is Json
 
-pub data OffHour { hour: Hour, shutdown: Int }
+// If a correction applies to either of its levels, it has that correction's `version` and `by`.
+pub data OffHour { hour: Hour, shutdown: Int, version: Int? = none, by: Text? = none }
 pub OffHour is Json
 
 // An hour is substituted if either of its values is.
@@ -142,16 +152,21 @@ pub fn Figure.kg(self) -> Kg {
 spec fn History.supports(self, figure: Figure, rules: InForce) -> Bool {
   index = Int(figure.hour()) - Int(@boiler.first_hour)
   reported = @hours.get(index) else return false
+  source = if reported.source is some(at) { @sources.get(at) } else { none }
+  corrects_concentration = source?.corrects_concentration else false
+  corrects_flow = source?.corrects_flow else false
   match figure {
-    :off(off) => any stop in @stops { stop.number == off.shutdown and @is_covered(index, stop) }
+    :off(off) => is_credited(off.version, off.by, source, corrects_concentration or corrects_flow)
+      and any stop in @stops { stop.number == off.shutdown and @is_covered(index, stop) }
     :measured(emission) | :substituted(emission) => {
       Emission { hour, kg, concentration, flow } = emission
-      source = if reported.source is some(at) { @sources.get(at) } else { none }
       not @is_off(index)
         and figure.kg() > 0
         and kg == units.hourly_kg(concentration.level, flow.level)
-        and concentration.is_supported(hour, reported.concentration, @concentration_checks)
-        and flow.is_supported(hour, reported.flow, @flow_checks)
+        and concentration.is_supported(
+          hour, reported.concentration, corrects_concentration, @concentration_checks,
+        )
+        and flow.is_supported(hour, reported.flow, corrects_flow, @flow_checks)
         and concentration.is_credited_to(source)
         and flow.is_credited_to(source)
         and concentration.is_estimated(@gap_hour(:concentration, index, rules), rules)
@@ -223,27 +238,42 @@ spec fn History.may_be_idle(self, hour: Hour) -> Bool {
 
 // A reading above zero that no check puts in doubt counts as it stands. All else is substituted,
 // for a cause that's true.
-spec fn Value.is_supported(self, hour: Hour, reported: Level?, checks: Calibration) -> Bool {
+spec fn Value.is_supported(
+  self,
+  hour: Hour,
+  reported: Level?,
+  is_corrected: Bool,
+  checks: Calibration,
+) -> Bool {
   if reported is some(level) and level > 0 and not checks.is_in_doubt(hour) {
     return @substitution is none and @level == level
   }
 
   substitution = @substitution else return false
+  is_struck_out = is_corrected and reported is none | some(0)
   match substitution.cause {
-    :no_reading => reported is none
-    :zero_reading => reported is some(0)
-    :failed_check(number) => any failure in checks.failures {
+    :corrected => is_struck_out
+    :no_reading => not is_corrected and reported is none
+    :zero_reading => not is_corrected and reported is some(0)
+    :failed_check(number) => not is_struck_out and any failure in checks.failures {
       failure.number == number and checks.reaches(failure, hour)
     }
   }
 }
 
-// A measured value names its source, and a substituted one names none.
+// A measured value names its source. A substituted one names none, though its substitution does if
+// a correction caused it.
 spec fn Value.is_credited_to(self, source: read Source?) -> Bool {
-  if @substitution is none {
-    @version == source?.version and @by == source?.by
+  substitution = @substitution else return is_credited(@version, @by, source, true)
+  is_credited(@version, @by, source, false)
+    and is_credited(substitution.version, substitution.by, source, substitution.cause is :corrected)
+}
+
+spec fn is_credited(version: Int?, by: Text?, source: read Source?, is_due: Bool) -> Bool {
+  if is_due {
+    version == source?.version and by == source?.by
   } else {
-    @version is none and @by is none
+    version is none and by is none
   }
 }
 
@@ -335,6 +365,7 @@ fn Monitor.value(
   position: Int,
   reported: Level?,
   source: read Source?,
+  is_corrected: Bool,
   rules: InForce,
   edit ranking: Ranking,
 ) -> Value {
@@ -342,7 +373,7 @@ fn Monitor.value(
     or @series.hours.get(position) is some(none)
   proved require ranking.is_for(@series)
   claim ranking.is_for(@series)
-  claim result.is_supported(hour, reported, @checks) and result.is_credited_to(source)
+  claim result.is_supported(hour, reported, is_corrected, @checks) and result.is_credited_to(source)
   claim result.is_estimated(
     GapHour { hours: @series.hours, position, permit: rules.permit, potential: @series.potential },
     rules,
@@ -352,10 +383,14 @@ fn Monitor.value(
     :valid(level) => Value { level, substitution: none, version: source?.version, by: source?.by }
     :gap(cause) => {
       (level, basis) = @series.fill(position, rules.permit, edit ranking)
-      Value {
-        level,
-        substitution: Substitution { cause, permit: rules.number, basis: Flat(basis) },
+      var substitution = Substitution { cause, permit: rules.number, basis: Flat(basis) }
+      if is_corrected and reported is none | some(0) {
+        substitution.cause = :corrected
+        substitution.version = source?.version
+        substitution.by = source?.by
       }
+
+      Value { level, substitution }
     }
   }
 }
@@ -455,24 +490,39 @@ fn Ledger.figure(self, index: Int, rules: InForce, edit rankings: Rankings) -> F
   claim @history.supports(result, rules)
 
   hour = @history.boiler.first_hour.plus(index)
-  if @statuses[index] is :off(shutdown) { return :off(OffHour { hour, shutdown }) }
+  levels = @history.hours[index]
+  source = @history.source(levels)
+  if @statuses[index] is :off(shutdown) {
+    if source is some(found) and (found.corrects_concentration or found.corrects_flow) {
+      return :off(OffHour { hour, shutdown, version: found.version, by: found.by })
+    }
+
+    return :off(OffHour { hour, shutdown })
+  }
 
   proof {
     @history.keeps_earlier_samples(:concentration, index + 1, @history.hours.size)
     @history.keeps_earlier_samples(:flow, index + 1, @history.hours.size)
   }
 
-  levels = @history.hours[index]
-  source = @history.source(levels)
   concentration = @concentration.value(
     hour,
     @concentration.positions[index],
     levels.concentration,
     source,
+    source?.corrects_concentration else false,
     rules,
     edit rankings.concentration,
   )
-  flow = @flow.value(hour, @flow.positions[index], levels.flow, source, rules, edit rankings.flow)
+  flow = @flow.value(
+    hour,
+    @flow.positions[index],
+    levels.flow,
+    source,
+    source?.corrects_flow else false,
+    rules,
+    edit rankings.flow,
+  )
   emission = Emission {
     hour,
     kg: units.hourly_kg(concentration.level, flow.level),

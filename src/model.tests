@@ -57,6 +57,12 @@ fn BoilerLog.version(self, monitor: Channel, hour: Int) -> read Version? {
   if sent.level(monitor) is none | some(0) { sent } else { @corrected.get(hour) else sent }
 }
 
+// The correction that applies to a monitor's hour.
+fn BoilerLog.correction(self, monitor: Channel, hour: Int) -> read Version? {
+  counting = try @version(monitor, hour)
+  if counting.reading.reason is none { none } else { counting }
+}
+
 fn BoilerLog.counted(self, monitor: Channel, hour: Int) -> Level? {
   (try @version(monitor, hour)).level(monitor)
 }
@@ -122,6 +128,7 @@ fn BoilerLog.doubt(self, monitor: Channel, hour: Int) -> Int? {
 
 // Why a monitor's hour is a gap, or none if it's valid.
 fn BoilerLog.cause(self, monitor: Channel, hour: Int) -> Cause? {
+  if @correction(monitor, hour) is not none and @level(monitor, hour) == 0 { return :corrected }
   level = @counted(monitor, hour) else return :no_reading
   if @doubt(monitor, hour) is some(check) { return :failed_check(check) }
   if level == 0 { :zero_reading } else { none }
@@ -158,7 +165,15 @@ fn World.values(self, log: BoilerLog, monitor: Channel, running: [Int]) -> Map<I
     cause = log.cause(monitor, hour) else continue
     permit = @permit_number(month_of(hour))
     (level, basis) = fill(hour, hours, samples, @permits[permit - 1], potential.units)
-    substitution = Substitution { cause, permit, basis: Flat(basis) }
+    correction = if cause is :corrected { log.correction(monitor, hour) } else { none }
+    substitution = Substitution {
+      cause,
+      permit,
+      basis: Flat(basis),
+      version: correction?.number,
+      by: correction?.by,
+    }
+
     values[hour] = Value { level: Level.units(level), substitution }
   }
 
@@ -217,7 +232,13 @@ pub fn World.figures(self, log: BoilerLog) -> List<Figure> {
   (concentrations, flows) = (@values(log, :concentration, running), @values(log, :flow, running))
   hours.map(hour => {
     if log.shutdown_at(hour) is some(shutdown) {
-      return Figure.off(OffHour { hour: Hour(hour), shutdown })
+      correction = log.correction(:concentration, hour) else log.correction(:flow, hour)
+      return Figure.off(OffHour {
+        hour: Hour(hour),
+        shutdown,
+        version: correction?.number,
+        by: correction?.by,
+      })
     }
 
     (concentration, flow) = (concentrations[hour], flows[hour])

@@ -11,7 +11,7 @@ pub fn State.ledger(self, name: Str, now: Hour) -> Ledger? {
 // and has just the boiler's shutdowns and checks that stand.
 spec fn State.bears_out(self, boiler: Str, history: History, now: Hour) -> Bool {
   history.hours.size == max(Int(now) - Int(history.boiler.first_hour), 0)
-    and @keeps_gaps(boiler, history.boiler.first_hour, history.hours)
+    and @keeps_gaps(boiler, history.boiler.first_hour, history.hours, history.sources)
     and @has_sources(boiler, history.boiler.first_hour, history.hours, history.sources)
     and @has_stops(boiler, history.stops)
     and @has_checks(boiler, :concentration, history.concentration_checks)
@@ -35,25 +35,34 @@ pub fn State.history(self, name: Str, now: Hour) -> History? {
   }
 }
 
-// Whether a level is there only if its hour was reported, and is as reported unless its monitor
-// gave one above zero.
-spec fn State.keeps_gaps(self, boiler: Str, first_hour: Hour, hours: [Levels]) -> Bool {
+// Whether a level is there only if its hour was reported, and is as reported unless it's marked as
+// corrected, which takes a reported level above zero.
+spec fn State.keeps_gaps(
+  self,
+  boiler: Str,
+  first_hour: Hour,
+  hours: [Levels],
+  sources: [Source],
+) -> Bool {
   every index, levels in hours {
     levels == Levels {} or any ((name, hour, _), row) in @readings.entries() {
       name == boiler
         and Int(hour) == Int(first_hour) + index
         and row.record.reason is none
-        and keeps_gap(row.record.concentration, levels.concentration)
-        and keeps_gap(row.record.flow, levels.flow)
+        and levels.source is some(at)
+        and sources.get(at) is some(source)
+        and keeps_gap(row.record.concentration, levels.concentration, source.corrects_concentration)
+        and keeps_gap(row.record.flow, levels.flow, source.corrects_flow)
     }
   }
 }
 
-spec fn keeps_gap(reported: Level?, counted: Level?) -> Bool {
-  if reported is none | some(0) { counted == reported } else { true }
+spec fn keeps_gap(reported: Level?, counted: Level?, is_corrected: Bool) -> Bool {
+  if is_corrected { (reported else 0) > 0 } else { counted == reported }
 }
 
-// Whether each level above zero is that of the stored version which its hour names.
+// Whether each level that's above zero or corrected is that of the stored version which its hour
+// names.
 spec fn State.has_sources(
   self,
   boiler: Str,
@@ -66,17 +75,28 @@ spec fn State.has_sources(
       name == boiler
         and Int(hour) == Int(first_hour) + index
         and levels.source is some(at)
-        and sources.get(at) == Source { version, by: row.recorded.by }
-        and (levels.concentration is none | some(0)
-          or levels.concentration == row.record.concentration)
-        and (levels.flow is none | some(0) or levels.flow == row.record.flow)
+        and sources.get(at) is some(source)
+        and source.version == version
+        and source.by == row.recorded.by
+        and is_from(
+          row.record, row.record.concentration, levels.concentration, source.corrects_concentration,
+        )
+        and is_from(row.record, row.record.flow, levels.flow, source.corrects_flow)
     }
+  }
+}
+
+spec fn is_from(version: Reading, stored: Level?, counted: Level?, is_corrected: Bool) -> Bool {
+  if is_corrected {
+    version.reason is not none and counted == stored
+  } else {
+    counted is none | some(0) or (version.reason is none and counted == stored)
   }
 }
 
 fn State.levels(self, boiler: Str, first_hour: Hour, now: Hour) -> (List<Levels>, List<Source>) {
   claim result.0.size == max(Int(now) - Int(first_hour), 0)
-  claim @keeps_gaps(boiler, first_hour, result.0)
+  claim @keeps_gaps(boiler, first_hour, result.0, result.1)
   claim @has_sources(boiler, first_hour, result.0, result.1)
 
   var hours = List.filled(max(now.since(first_hour), 0), Levels {}), sources = List<Source>()
@@ -84,7 +104,7 @@ fn State.levels(self, boiler: Str, first_hour: Hour, now: Hour) -> (List<Levels>
   // An hour's versions come in order, so any reported reading is first, and the last one is left.
   var last_reported: (Hour, Reading)? = none
   for row in @readings.all().under(boiler).before((boiler, now)) {
-    invariant @keeps_gaps(boiler, first_hour, hours)
+    invariant @keeps_gaps(boiler, first_hour, hours, sources)
     invariant @has_sources(boiler, first_hour, hours, sources)
     invariant if last_reported is some((hour, reading)) {
       reading.reason is none and any (key, entry) in @readings.entries() {
@@ -96,11 +116,21 @@ fn State.levels(self, boiler: Str, first_hour: Hour, now: Hour) -> (List<Levels>
     Entry { record: reading, recorded } = row.value()
     if reading.reason is none { last_reported = (hour, reading) }
     if last_reported is some((reported_hour, reported)) and reported_hour == hour {
-      source = Source { version, by: recorded.by }
+      source = Source {
+        version,
+        by: recorded.by,
+        corrects_concentration: corrects(reading, reported.concentration),
+        corrects_flow: corrects(reading, reported.flow),
+      }
+
       if sources.last() != source { sources.push(source) }
       hours[hour.since(first_hour)] = Levels {
-        concentration: counted_level(reported.concentration, reading.concentration),
-        flow: counted_level(reported.flow, reading.flow),
+        concentration: if source.corrects_concentration {
+          reading.concentration
+        } else {
+          reported.concentration
+        },
+        flow: if source.corrects_flow { reading.flow } else { reported.flow },
         source: u32(sources.size - 1),
       }
     }
@@ -110,8 +140,8 @@ fn State.levels(self, boiler: Str, first_hour: Hour, now: Hour) -> (List<Levels>
 }
 
 // A correction can mend what a monitor measured, but can't stand in for a measurement.
-fn counted_level(reported: Level?, latest: Level?) -> Level? {
-  if reported is some(level) and level > 0 { latest } else { reported }
+fn corrects(version: Reading, reported: Level?) -> Bool {
+  version.reason is not none and (reported else 0) > 0
 }
 
 // Whether these are just the monitor's checks that haven't been withdrawn.
