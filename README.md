@@ -168,9 +168,9 @@ monitor's gaps, the hour is passed over like an off hour: for neighbors, lookbac
 
 The proofs trust the store, and cover calls that return. Three gaps apply to all that follows:
 
-- **Gathering an hour's levels is partly only tested:** that no reading is overlooked, that a correction
-  counts where it should, and that the last version of a reading or a boiler is taken. The rules below go by
-  the levels and the idle flow that were gathered.
+- **Gathering an hour's levels is partly only tested:** that a correction counts where it should, and that
+  the last version of a reading or a boiler is taken. The rules below go by the levels and the idle flow that
+  were gathered.
 - **An estimate's exact method and level are only tested.** Totals and verdicts are proved to add the
   estimates up, whatever they are.
 - **That a reply shows what was worked out is only tested.**
@@ -185,6 +185,7 @@ Proved, about each hour that has ended:
 - With an idle flow of 0, every hour with both levels above zero is an operating hour, and ends a shutdown.
 - In an operating hour, a value is measured exactly when its level, after corrections, is above zero and no
   failed check puts it in doubt. Otherwise the `cause` that it shows is true.
+- `no_reading` and `zero_reading` are shown only where the monitor itself reported nothing or zero.
 - No correction makes a value measured unless its reported level for that hour is above zero.
 - A measured value's `version` is a stored one of that hour, with that level, and `by` is who recorded it.
   That of a `corrected` gap or an off hour is a stored correction of a level that was reported above zero.

@@ -7,12 +7,13 @@ pub fn State.ledger(self, name: Str, now: Hour) -> Ledger? {
   Ledger(try @history(name, now))
 }
 
-// Whether a history runs up to `now`, has every gap that its monitors left, names its true sources,
-// and has just the boiler's shutdowns and checks that stand.
+// Whether a history runs up to `now`, has just the gaps that its monitors and corrections left,
+// names its true sources, and has just the boiler's shutdowns and checks that stand.
 spec fn State.bears_out(self, boiler: Str, history: History, now: Hour) -> Bool {
   history.hours.size == max(Int(now) - Int(history.boiler.first_hour), 0)
     and @keeps_gaps(boiler, history.boiler.first_hour, history.hours, history.sources)
     and @has_sources(boiler, history.boiler.first_hour, history.hours, history.sources)
+    and @overlooks_none(boiler, history.boiler.first_hour, history.hours)
     and @has_stops(boiler, history.stops)
     and @has_checks(boiler, :concentration, history.concentration_checks)
     and @has_checks(boiler, :flow, history.flow_checks)
@@ -94,18 +95,40 @@ spec fn is_from(version: Reading, stored: Level?, counted: Level?, is_corrected:
   }
 }
 
+// Whether each of these hours that a monitor reported has its levels.
+spec fn State.overlooks_none(self, boiler: Str, first_hour: Hour, hours: [Levels]) -> Bool {
+  every (key, row) in @readings.entries() { not is_overlooked(key, row, boiler, first_hour, hours) }
+}
+
+spec fn is_overlooked(
+  key: (Text, Hour, Int),
+  row: Entry<Reading>,
+  boiler: Str,
+  first_hour: Hour,
+  hours: [Levels],
+) -> Bool {
+  key.0 == boiler
+    and row.record.reason is none
+    and hours.get(Int(key.1) - Int(first_hour)) == Levels {}
+}
+
 fn State.levels(self, boiler: Str, first_hour: Hour, now: Hour) -> (List<Levels>, List<Source>) {
   claim result.0.size == max(Int(now) - Int(first_hour), 0)
   claim @keeps_gaps(boiler, first_hour, result.0, result.1)
   claim @has_sources(boiler, first_hour, result.0, result.1)
+  claim @overlooks_none(boiler, first_hour, result.0)
 
   var hours = List.filled(max(now.since(first_hour), 0), Levels {}), sources = List<Source>()
 
   // An hour's versions come in order, so any reported reading is first, and the last one is left.
   var last_reported: (Hour, Reading)? = none
-  for row in @readings.all().under(boiler).before((boiler, now)) {
+  for row in @readings.all().under(boiler) {
     invariant @keeps_gaps(boiler, first_hour, hours, sources)
     invariant @has_sources(boiler, first_hour, hours, sources)
+    invariant every (key, entry) in @readings.entries() {
+      if is_overlooked(key, entry, boiler, first_hour, hours) { _rest.rows_left().has(key) }
+    }
+
     invariant if last_reported is some((hour, reading)) {
       reading.reason is none and any (key, entry) in @readings.entries() {
         key.0 == boiler and key.1 == hour and entry.record == reading
@@ -113,6 +136,7 @@ fn State.levels(self, boiler: Str, first_hour: Hour, now: Hour) -> (List<Levels>
     }
 
     (_, hour, version) = row.key()
+    if hour >= now { continue }
     Entry { record: reading, recorded } = row.value()
     if reading.reason is none { last_reported = (hour, reading) }
     if last_reported is some((reported_hour, reported)) and reported_hour == hour {
