@@ -53,15 +53,11 @@ fn History.is_flow_in_doubt(self, index: Int) -> Bool {
 
 // Whether this would be an operating hour in a shutdown, and its flow isn't a measured draft.
 fn History.shows_restart(self, index: Int) -> Bool {
-  claim result == @is_restart(index)
+  claim result == (@shown_at(index) is not :idle and not @has_cold_flow(index))
 
   if @signal(index) is :idle { return false }
   flow = @hours[index].flow else return true
   flow > @boiler.idle_flow or @is_flow_in_doubt(index)
-}
-
-spec fn History.is_restart(self, index: Int) -> Bool {
-  @shown_at(index) is not :idle and not @has_cold_flow(index)
 }
 
 spec fn History.has_cold_flow(self, index: Int) -> Bool {
@@ -384,6 +380,8 @@ fn Monitor.value(
     :gap(cause) => {
       (level, basis) = @series.fill(position, rules.permit, edit ranking)
       var substitution = Substitution { cause, permit: rules.number, basis: Flat(basis) }
+
+      // A level that was struck out is neither silence nor a zero, whatever a check says of it.
       if is_corrected and reported is none | some(0) {
         substitution.cause = :corrected
         substitution.version = source?.version

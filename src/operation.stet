@@ -33,7 +33,8 @@ spec fn Stop.is_unbroken(self, first_hour: Hour, signals: [Signal], index: Int) 
   }
 }
 
-// An hour that's off names a shutdown that covers it, and none covers an hour that's running.
+// An hour that's off names a shutdown that covers it. None covers any other hour, whose status says
+// whether one is under way.
 pub spec fn Status.is_right(
   self,
   first_hour: Hour,
