@@ -1,6 +1,7 @@
 // Runs the built server at its limits: 50 boilers that count from the year 2000, full batches of
 // readings from monitors that drop out every other hour, the longest lookback, five years of
-// monthly usual rates and the largest plan. At the end, every reading becomes a cold stack's draft.
+// monthly usual rates and the largest plan. At the end, every reading becomes a cold stack's draft,
+// and then a doubted one.
 import error
 import exec
 import json { Json }
@@ -154,5 +155,13 @@ fn main() {
   for number in 0..50 { mothball(api, number) }
   past = api.get_json<Allowance>("/allowance?from={month}").months[0]
   if past.twelve_month_kg != 0 { panic("a draft ended a shutdown") }
+
+  for number in 0..50 {
+    failure = json.object().put("monitor", "flow").put("at", now).put("outcome", "failed")
+    _ = api.post_json<json.Tree>("/boilers/b{number}/checks", failure.finish())
+  }
+
+  doubted = api.get_json<Allowance>("/allowance?from={month}").months[0]
+  if doubted.twelve_month_kg == 0 { panic("a doubted flow kept a boiler off") }
   if exec.stop(server, :term, 30s) is not :exited(0) { panic("the server didn't stop cleanly") }
 }
