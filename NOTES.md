@@ -1,7 +1,7 @@
 # Notes
 
 ## Open questions
-- **Should a draft be off when its concentration is missing?** The idle flow's ticket says that a flow at or below it is off in a shutdown. Rule 2, which that ticket doesn't name, says that an hour with one level above zero and the other missing never counts as zero. Rule 2 is kept: that hour counts its flow with a substituted concentration, and the shutdown goes on. At 300 m³/h and a potential 1,000 mg/m³, that's 0.3 kg.
+None.
 
 ## Rules that must always hold
 1. Every hour that a boiler ran has exactly one figure, measured or substituted.

@@ -80,8 +80,8 @@ Plans, reports and amendments are saved one at a time. One that has waited 20 s 
 For each boiler, an hour that hasn't ended counts the first of these that applies:
 
 1. The sum of its runs, adopted or proposed, even if that's less than usual or a shutdown is logged.
-2. Nothing, before its first hour or in a logged shutdown that has had no operating hour. One with a
-   measured flow at or below the idle flow is left out of that. A later shutdown starts afresh.
+2. Nothing, before its first hour or in a logged shutdown that has had no operating hour. An hour with a
+   measured flow at or below the idle flow doesn't count as one. Each shutdown goes by its own hours.
 3. Its usual rate. Of several that aren't withdrawn, the one recorded last applies.
 4. Nothing.
 
@@ -164,6 +164,35 @@ shows its `cause`, `method`, permit revision, availability, gap length, neighbor
 A level that's measured in a shutdown that no reading has ended counts for its own hour. But in filling that
 monitor's gaps, the hour is passed over like an off hour: for neighbors, lookback, availability and gap length.
 
+## Known limits
+
+These follow the rules above, but may surprise you. REVIEWS.md has a case for most of them.
+
+Figures:
+- **A cold reading outside a shutdown, or after one has ended, still fills gaps,** and can make an estimate far
+  too low. Log a shutdown for every hour that the stack is cold.
+- A draft with no concentration is an operating hour, so it counts a little though the boiler is cold.
+- One warm hour, with a concentration and a flow just above the idle flow, ends a whole shutdown. Its other
+  hours are then filled as gaps, with no warning, unless a new shutdown is logged from the next hour.
+- A manager can raise the limit on `idle_flow` by raising `potential_flow`, and so turn off measured hours in a
+  logged shutdown. The boiler's versions show who did it.
+- A `first_hour` that's mistyped as too early can't be put right. Only a logged shutdown clears those hours.
+- While the clock is set back, hours that are already reported stop counting, so a plan over the cap may be
+  adopted. It stays adopted once the clock is right.
+
+Readings and corrections:
+- An hour's two levels have to be reported together. If one comes first, the other gets 409, and that gap stays.
+- A correction replaces both levels, so one that gives a single level makes the other a gap.
+- A correction that leaves out the levels of the reading that ended a shutdown brings the shutdown back, and
+  later hours may go off with it. Only the corrected hour shows the correction.
+- A correction gets 200 even if it counts for nothing, because its monitors reported nothing or zero.
+
+Size:
+- With 50 boilers and a long lookback, a request that spans about ten years of readings can get 504. For
+  `/allowance`, ask for fewer months. `GET /reports` does so if its page's months are that far apart, and each
+  report can still be read singly.
+- Filed hours are kept in memory and on disk. 72 filings that each changed every hour of 49 boilers took 1 GB.
+
 ## What's proved, and what's tested
 
 The proofs trust the store, and cover calls that return. Three gaps apply to all that follows:
@@ -172,7 +201,8 @@ The proofs trust the store, and cover calls that return. Three gaps apply to all
   the last version of a reading or a boiler is taken. The rules below go by the levels and the idle flow that
   were gathered.
 - **An estimate's exact method and level are only tested.** Totals and verdicts are proved to add the
-  estimates up, whatever they are.
+  estimates up, whatever they are. An estimate can also follow the rules and be far too low, as "Known limits"
+  says.
 - **That a reply shows what was worked out is only tested.**
 
 Proved, about each hour that has ended:
@@ -254,7 +284,8 @@ Only tested, on drawn histories against a separate, plain model (src/model.tests
 
 Only tested, in other ways:
 - The errors for a plan that can't be replaced, and the limit on unfinished runs.
-- The 400 for a bad `idle_flow`, and that an earlier build's boilers get one of 0 and keep their figures.
+- The 400 for a bad `idle_flow`, and that an earlier build's boilers get one of 0.
+- That what an earlier build filed reads as it did, and that today's rules show as a pending amendment.
 - That a boiler's `first_hour` never moves later.
 - Requests that arrive together, and that a line of plans doesn't hold up the monitors.
 - Turning times into hours, signing in, disabling accounts, the JSON, and surviving crashes and disk faults.
