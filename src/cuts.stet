@@ -46,7 +46,6 @@ pub fn largest_that_fits(months: [Month], adopted: [Run], proposed: [Run]) -> Cu
   claim are_refused_from((result?.percent.units else 0) + 1, months, adopted, proposed)
 
   var best: Cut? = none, fitting = 0, refused = 1_000
-  proof larger_cuts_are_refused(months, adopted, proposed, proposed, refused)
   while refused - fitting > 1 {
     invariant 0 <= fitting < refused <= 1_000 and fitting == (best?.percent.units else 0)
     invariant are_refused_from(refused, months, adopted, proposed)

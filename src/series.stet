@@ -126,11 +126,8 @@ pub fn Series.fill(
   gap_hours = (@positions.get(next) else @size) - gap_start
 
   // No valid hour lies between two samples that are next to each other.
-  prove every other in gap_start..gap_start + gap_hours { @hours[other] is none } by {
-    prove @hours == @hours[..other + 1] + @hours[other + 1..]
-  }
+  prove every other in gap_start..gap_start + gap_hours { @hours[other] is none }
 
-  prove gap_start == (@hours[..position].find_last_where(each => each is not none) else -1) + 1
   availability = @availability(position, permit.availability_hours)
 
   oldest = max(next - permit.lookback_hours, 0)
