@@ -166,7 +166,7 @@ monitor's gaps, the hour is passed over like an off hour: for neighbors, lookbac
 
 ## Known limits
 
-These follow the rules above, but may surprise you. REVIEWS.md has a case for most of them.
+These follow the rules above, but may surprise you.
 
 Figures:
 - **A cold reading outside a shutdown, or after one has ended, still fills gaps,** and can make an estimate far
