@@ -3,7 +3,8 @@ import server/access_test { Customer }
 import server/request_search
 import server/scenarios { TestClient, anonymous }
 import ./scenes {
-  boiler_from, disabling, hire, log_in, open_plant, permit_of, plan_of, with_server,
+  boiler_from, disabling, hire, log_in, permit_of, plant_with_short_lookbacks, proposal_of, run_of,
+  with_server,
 }
 
 const first_hour = "2027-02-28T22:00:00Z"
@@ -17,7 +18,7 @@ fn every_write() -> List<Write> {
   check = `{"monitor":"flow","at":"2027-02-28T23:30:00Z","outcome":"failed"}`
   shutdown = `{"from":"2027-02-28T23:00:00Z","until":"2027-03-01T02:00:00Z","reason":"service"}`
   rate = `{"from":"2027-02-01T00:00:00Z","until":"2027-04-01T00:00:00Z","kg_per_hour":1}`
-  plan = plan_of("2027-06-01T00:00:00Z", "2027-06-02T00:00:00Z", 1)
+  plan = proposal_of([run_of("b1", "2027-06-01T00:00:00Z", "2027-06-02T00:00:00Z", 1)])
   [
     Write { roles: "manager", path: "/permits", body: permit_of(5_000, "2027-01") },
     Write { roles: "manager", method: "PUT", path: "/boilers/b2", body: boiler_from(first_hour) },
@@ -39,7 +40,7 @@ fn every_write() -> List<Write> {
 test "each role can make its own writes and no others" with scenarios {
   with_server(() => {
     role = each("inspector", "monitor", "technician", "operator", "manager")
-    admin = open_plant(first_hour)
+    admin = plant_with_short_lookbacks(first_hour)
     person = hire(admin, "pat", role)
     for Write { roles, method, path, body } in every_write() {
       status = person.call(method, path, body).status()
@@ -57,7 +58,7 @@ test "each role can make its own writes and no others" with scenarios {
 
 test "anyone can be disabled, whatever their role, and can then do nothing" with scenarios {
   with_server(() => {
-    admin = open_plant(first_hour)
+    admin = plant_with_short_lookbacks(first_hour)
     person = hire(admin, "pat", each(Role.all).name)
     expect admin.post(disabling(admin, "pat"), "").status() == 204
 
@@ -73,7 +74,7 @@ test "anyone can be disabled, whatever their role, and can then do nothing" with
 test "no write takes a time outside the years 2000 to 2099" with scenarios {
   with_server(() => {
     year = each("0000", "0027", "1999", "2100", "9999")
-    admin = open_plant(first_hour)
+    admin = plant_with_short_lookbacks(first_hour)
     for Write { method, path, body, .. } in every_write() {
       if path.contains("2027") {
         expect admin.call(method, path.replace("2027", year), body).status() == 404
@@ -90,7 +91,7 @@ test "no write takes a time outside the years 2000 to 2099" with scenarios {
 
 fn with_plant(scene: fn()) {
   with_server(() => {
-    _ = open_plant(first_hour)
+    _ = plant_with_short_lookbacks(first_hour)
     scene()
   })
 }

@@ -1,5 +1,8 @@
-// Helpers for tests that run the real server on a simulated network, disk and clock. A scene starts
-// just after 09:00 on 2027-03-01.
+// Helpers for tests that run the real server on a simulated network, disk and clock.
+//
+// Every time is a timestamp, as the API takes it. A helper that's named `send_…` returns the reply,
+// and any other that makes a request expects it to succeed. Unless one takes a boiler's name, it's
+// about b1.
 import json
 import server/scenarios { Reply, TestClient, anonymous, as_user, move_clock }
 import ./allowance { Run, Window }
@@ -8,6 +11,9 @@ import ./main
 import ./permit { Tier }
 import ./units { Kg, Level }
 
+// Scenes
+
+// The scene starts just after 09:00 on 2027-03-01.
 pub fn with_server(files: [(Str, [u8])] = [], scene: fn()) {
   scenarios.run(
     main.main,
@@ -16,6 +22,25 @@ pub fn with_server(files: [(Str, [u8])] = [], scene: fn()) {
     scene,
   )
 }
+
+// The scene starts just after 12:45 on 2027-01-08.
+pub fn with_server_on_january_8(scene: fn()) {
+  with_server(() => {
+    move_clock(scenarios.day * -52 + 3h + 45m)
+    scene()
+  })
+}
+
+// Times
+
+pub const march_1 = "2027-03-01T00:00:00Z"
+
+// The timestamp of an hour on 2026-12-31.
+pub fn new_years_eve(hour: Int) -> Text { "2026-12-31T{hour.zero_pad(2)}:00:00Z" }
+
+pub fn hour_at(start: Str) -> Hour { Hour.read(start) else panic("that isn't an hour") }
+
+// Accounts
 
 pub fn log_in(name: Str) -> TestClient {
   as_user(name)
@@ -40,14 +65,7 @@ pub fn disabling(admin: TestClient, name: Str) -> Text {
 
 data Listed is json.Json { id: Text, name: Text }
 
-// At its potential levels, this boiler gives off 100 kg an hour.
-pub fn boiler_from(first_hour: Str, idle_flow: Level? = none) -> Text {
-  boiler = json.object()
-    .put("first_hour", first_hour)
-    .put("potential_concentration", 1000)
-    .put("potential_flow", 100_000)
-  if idle_flow is some(flow) { boiler.put("idle_flow", flow).finish() } else { boiler.finish() }
-}
+// Permits and boilers
 
 // A permit with short lookbacks, so that a few readings reach each tier.
 pub fn permit_of(cap_kg: Int, from: Str? = none) -> Text {
@@ -65,26 +83,81 @@ pub fn permit_of(cap_kg: Int, from: Str? = none) -> Text {
     .finish()
 }
 
-// Sets up a plant whose one boiler, b1, counts from `first_hour`, and returns its admin.
-pub fn open_plant(first_hour: Str, cap_kg: Int = 1_000_000) -> TestClient {
-  admin = log_in("root")
-  expect admin.post("/permits", permit_of(cap_kg)).status() == 201
-  expect admin.put("/boilers/b1", boiler_from(first_hour)).status() == 201
-  admin
+fn readme_permit(cap_kg: Int) -> Text {
+  `{"cap_kg":`
+    + "{cap_kg}"
+    + `,"availability_hours":8760,"lookback_hours":720,"tiers":[`
+    + `{"min_availability":95,"short_gap_hours":24,"percentile":90},`
+    + `{"min_availability":90,"short_gap_hours":8,"percentile":95},`
+    + `{"min_availability":80,"short_gap_hours":0,"percentile":100}]}`
 }
 
-// Reports one of b1's hours for each concentration. The flow is 10,000 m³/h, so 100 mg/m³ is 1 kg.
-pub fn send_readings(client: TestClient, first_hour: Str, concentrations: [Int?]) -> Reply {
-  var hour = hour_at(first_hour), readings = List<Sent>()
-  for concentration in concentrations {
-    readings.push(Sent { hour, concentration, flow: 10_000 })
-    hour += 1
-  }
+// At its potential levels, this boiler gives off 100 kg an hour.
+pub fn boiler_from(first_hour: Str, idle_flow: Level? = none) -> Text {
+  boiler = json.object()
+    .put("first_hour", first_hour)
+    .put("potential_concentration", 1000)
+    .put("potential_flow", 100_000)
+  if idle_flow is some(flow) { boiler.put("idle_flow", flow).finish() } else { boiler.finish() }
+}
 
+pub fn add_boiler(client: TestClient, boiler: Str, first_hour: Str, idle_flow: Level? = none) {
+  expect client.put("/boilers/{boiler}", boiler_from(first_hour, idle_flow)).status() == 201
+}
+
+// Sends b1 again, with this idle flow and the first hour that it has now.
+pub fn set_idle_flow(client: TestClient, idle_flow: Level?) {
+  listed = client.get("/boilers")
+  expect listed.text_at("boilers.0.name") == "b1"
+  last = listed.int_at("boilers.0.versions.size") - 1
+  first_hour = listed.text_at("boilers.0.versions.{last}.first_hour")
+  expect client.put("/boilers/b1", boiler_from(first_hour, idle_flow)).status() == 200
+}
+
+// Readings
+
+pub data Sent is json.Json { hour: Hour, concentration: Level?, flow: Level? }
+
+pub fn one_hour(hour: Str, concentration: Level?, flow: Level?) -> List<Sent> {
+  [Sent { hour: hour_at(hour), concentration, flow }]
+}
+
+// The same levels in each of these hours.
+pub fn steady(from: Str, until: Str, concentration: Level?, flow: Level?) -> List<Sent> {
+  first = hour_at(from)
+  List.filled_by(hour_at(until).since(first), i => Sent {
+    hour: first.plus(i),
+    concentration,
+    flow,
+  })
+}
+
+// One hour for each concentration. The flow is 10,000 m³/h, so 100 mg/m³ is 1 kg.
+pub fn hourly(from: Str, concentrations: [Int?]) -> List<Sent> {
+  List.filled_by(concentrations.size, i => Sent {
+    hour: hour_at(from).plus(i),
+    concentration: concentrations[i].map(level => Level(level)),
+    flow: 10_000,
+  })
+}
+
+pub fn send_readings(client: TestClient, readings: [Sent]) -> Reply {
   client.post("/boilers/b1/readings", json.object().put("readings", readings).finish())
 }
 
-data Sent is json.Json { hour: Hour, concentration: Int?, flow: Int }
+// None of these hours may have been reported before.
+pub fn add_readings(client: TestClient, readings: [Sent]) {
+  receipt = json.object().put("added", readings.size).put("repeated", 0).finish()
+  expect send_readings(client, readings).body == receipt
+}
+
+pub fn correct_reading(client: TestClient, hour: Str, concentration: Level?, flow: Level?) {
+  levels = json.object().put("concentration", concentration).put("flow", flow)
+  body = levels.put("reason", "by hand").finish()
+  expect client.put("/boilers/b1/readings/{hour}", body).status() == 200
+}
+
+// Checks, shutdowns and usual rates
 
 pub fn send_check(client: TestClient, monitor: Str, at: Str, outcome: Str) -> Reply {
   body = json.object().put("monitor", monitor).put("at", at).put("outcome", outcome).finish()
@@ -96,50 +169,31 @@ pub fn send_shutdown(client: TestClient, from: Str, until: Str) -> Reply {
   client.post("/boilers/b1/shutdowns", body)
 }
 
-// The start of a day such as "2030-01-31".
-pub fn midnight_on(day: Str) -> Text { "{day}T00:00:00Z" }
-
-// Records a usual rate from the start of one day until the start of another.
 pub fn send_rate(client: TestClient, boiler: Str, from: Str, until: Str, kg_per_hour: Kg) -> Reply {
-  span = json.object().put("from", midnight_on(from)).put("until", midnight_on(until))
-  client.post("/boilers/{boiler}/usual-rates", span.put("kg_per_hour", kg_per_hour).finish())
+  body = json.object().put("from", from).put("until", until).put("kg_per_hour", kg_per_hour)
+  client.post("/boilers/{boiler}/usual-rates", body.finish())
 }
 
-// A plan of one run of b1.
-pub fn plan_of(from: Str, until: Str, kg_per_hour: Kg) -> Text {
-  run = json.object().put("boiler", "b1").put("from", from).put("until", until)
-  `{"name":"order 7","runs":[` + run.put("kg_per_hour", kg_per_hour).finish() + "]}"
+// Plans
+
+pub fn run_of(boiler: Str, from: Str, until: Str, kg_per_hour: Kg) -> Run {
+  Run { boiler, from: hour_at(from), until: hour_at(until), kg_per_hour }
 }
 
-pub const december = "/boilers/b1/hours/2026-12"
-
-pub fn new_years_eve(hour: Int) -> Text { "2026-12-31T{hour}:00:00Z" }
-
-pub fn readme_permit(cap_kg: Int) -> Text {
-  `{"cap_kg":`
-    + "{cap_kg}"
-    + `,"availability_hours":8760,"lookback_hours":720,"tiers":[`
-    + `{"min_availability":95,"short_gap_hours":24,"percentile":90},`
-    + `{"min_availability":90,"short_gap_hours":8,"percentile":95},`
-    + `{"min_availability":80,"short_gap_hours":0,"percentile":100}]}`
+pub fn proposal_of(runs: List<Run>, replaces: Int? = none) -> Text {
+  json.encode(Proposal { name: "order 7", runs, replaces })
 }
 
-// A plant with a cap of 200,000 kg, whose boilers b1 and b2 start with 2030. Returns its admin.
-pub fn open_2030() -> TestClient {
-  admin = log_in("root")
-  expect admin.post("/permits", readme_permit(200_000)).status() == 201
-  for name in ["b1", "b2"] {
-    expect admin.put("/boilers/{name}", boiler_from(midnight_on("2030-01-01"))).status() == 201
-  }
+data Proposal is json.Json { name: Text, runs: List<Run>, replaces: Int? }
 
-  admin
-}
+// Figures and totals
 
-// The same, and b1 has a usual rate of 20 for all of 2030.
-pub fn open_usual_2030() -> TestClient {
-  admin = open_2030()
-  expect send_rate(admin, "b1", "2030-01-01", "2031-01-01", 20).status() == 201
-  admin
+pub const december_hours = "/boilers/b1/hours/2026-12"
+pub const march_hours = "/boilers/b1/hours/2027-03"
+
+// What b1 gave off in a month such as "2026-12".
+pub fn kg_in(client: TestClient, month: Str) -> Kg {
+  json.decode<Kg>(client.get("/boilers/b1/hours/{month}").json_at("totals.kg"))
 }
 
 // One of the months in a verdict or in `/allowance`.
@@ -152,91 +206,52 @@ pub fn total_for_2030(client: TestClient) -> Kg {
   month_in(client.get("/allowance?through=2030-12"), "2030-12").twelve_month_kg
 }
 
-// A run from the start of one day until the start of another.
-pub fn run_of(boiler: Str, from: Str, until: Str, kg_per_hour: Kg) -> Run {
-  Run { boiler, from: hour_at(midnight_on(from)), until: hour_at(midnight_on(until)), kg_per_hour }
-}
+// Plants. Each returns its admin, and all but the first have README.md's permit.
 
-pub fn hour_at(start: Str) -> Hour { Hour.read(start) else panic("that isn't an hour") }
-
-pub fn proposal_of(runs: List<Run>, replaces: Int? = none) -> Text {
-  json.encode(Proposal { name: "order 7", runs, replaces })
-}
-
-data Proposal is json.Json { name: Text, runs: List<Run>, replaces: Int? }
-
-// A plant with README.md's permit, whose boiler measured 20 kg in its first hour, which is 20:00 on
-// New Year's Eve. Returns its admin.
-pub fn open_december() -> TestClient {
+// Its one boiler counts from `first_hour`, and has no readings.
+pub fn plant_with_short_lookbacks(first_hour: Str, cap_kg: Int = 1_000_000) -> TestClient {
   admin = log_in("root")
-  expect admin.post("/permits", readme_permit(50_000)).status() == 201
-  expect admin.put("/boilers/b1", boiler_from(new_years_eve(20))).status() == 201
-  report_at(admin, 20, 250, 80_000)
+  expect admin.post("/permits", permit_of(cap_kg)).status() == 201
+  add_boiler(admin, "b1", first_hour)
   admin
 }
 
-// Reports one of b1's hours on New Year's Eve, for the first time.
-pub fn report_at(client: TestClient, hour: Int, concentration: Level?, flow: Level?) {
-  reading = json.object().put("hour", new_years_eve(hour)).put("concentration", concentration)
-  batch = `{"readings":[` + reading.put("flow", flow).finish() + "]}"
-  expect client.post("/boilers/b1/readings", batch).body == `{"added":1,"repeated":0}`
-}
-
-pub fn correct_at(client: TestClient, hour: Int, concentration: Level?, flow: Level?) {
-  levels = json.object().put("concentration", concentration).put("flow", flow)
-  path = "/boilers/b1/readings/{new_years_eve(hour)}"
-  expect client.put(path, levels.put("reason", "by hand").finish()).status() == 200
-}
-
-// Sends b1, whose first hour is 18:00 on New Year's Eve, with this idle flow.
-pub fn set_idle_flow(client: TestClient, idle_flow: Level?) {
-  expect client.put("/boilers/b1", boiler_from(new_years_eve(18), idle_flow)).status() == 200
-}
-
-// Sets the clock to 12:45 on 2027-01-08, and supplies README.md's permit. Returns the admin.
-pub fn open_january(cap_kg: Int) -> TestClient {
-  move_clock(scenarios.day * -52 + 3h + 45m)
+pub fn plant_with_no_boilers(cap_kg: Int) -> TestClient {
   admin = log_in("root")
   expect admin.post("/permits", readme_permit(cap_kg)).status() == 201
   admin
 }
 
-// The same, with a cap of 175,000 kg. b1 counts from 2026 and is shut down for January 2027. It
-// read 250 and 80,000 all year, but has no readings yet from the day `from` until the day `until`.
-pub fn open_2026_without(from: Str, until: Str, idle_flow: Level = 500) -> TestClient {
-  admin = open_january(175_000)
-  expect admin.put("/boilers/b1", boiler_from(midnight_on("2026-01-01"), idle_flow)).status() == 201
-  shut_down(admin, "2027-01-01", "2027-02-01")
-  report_hours(admin, midnight_on("2026-01-01"), midnight_on(from), 250, 80_000)
-  report_hours(admin, midnight_on(until), midnight_on("2027-01-01"), 250, 80_000)
+// The cap is 50,000 kg. b1 measured 20 kg in its first hour, which is 20:00 on New Year's Eve.
+pub fn plant_with_one_measured_hour() -> TestClient {
+  admin = plant_with_no_boilers(50_000)
+  add_boiler(admin, "b1", new_years_eve(20))
+  add_readings(admin, one_hour(new_years_eve(20), 250, 80_000))
   admin
 }
 
-// Logs b1 as shut down from the start of one day until the start of another.
-pub fn shut_down(client: TestClient, from: Str, until: Str) {
-  expect send_shutdown(client, midnight_on(from), midnight_on(until)).status() == 201
+// The cap is 175,000 kg. b1 measured 20 kg in each hour of 2026, apart from these, which have no
+// readings yet. It's shut down for January 2027, so this is for `with_server_on_january_8`.
+pub fn plant_measured_in_2026_except(from: Str, until: Str, idle_flow: Level = 500) -> TestClient {
+  (start, end) = ("2026-01-01T00:00:00Z", "2027-01-01T00:00:00Z")
+  admin = plant_with_no_boilers(175_000)
+  add_boiler(admin, "b1", start, idle_flow)
+  expect send_shutdown(admin, end, "2027-02-01T00:00:00Z").status() == 201
+  add_readings(admin, steady(start, from, 250, 80_000))
+  add_readings(admin, steady(until, end, 250, 80_000))
+  admin
 }
 
-// Reports the same levels for each of these hours of b1's.
-pub fn report_hours(
-  client: TestClient,
-  from: Str,
-  until: Str,
-  concentration: Level?,
-  flow: Level?,
-) {
-  first = hour_at(from)
-  readings = List.filled_by(hour_at(until).since(first), i => {
-    SentLevels { hour: first.plus(i), concentration, flow }
-  })
-
-  batch = json.object().put("readings", readings).finish()
-  expect client.post("/boilers/b1/readings", batch).int_at("added") == readings.size
+// The cap is 200,000 kg, and its boilers are b1 and b2.
+pub fn plant_starting_in_2030() -> TestClient {
+  admin = plant_with_no_boilers(200_000)
+  for boiler in ["b1", "b2"] { add_boiler(admin, boiler, "2030-01-01T00:00:00Z") }
+  admin
 }
 
-data SentLevels is json.Json { hour: Hour, concentration: Level?, flow: Level? }
-
-// What b1 gave off in a month such as "2026-12".
-pub fn kg_in(client: TestClient, month: Str) -> Kg {
-  json.decode<Kg>(client.get("/boilers/b1/hours/{month}").json_at("totals.kg"))
+// The same, and b1 has a usual rate of 20 for all of 2030.
+pub fn plant_with_usual_rate_in_2030() -> TestClient {
+  admin = plant_starting_in_2030()
+  expect send_rate(admin, "b1", "2030-01-01T00:00:00Z", "2031-01-01T00:00:00Z", 20).status() == 201
+  admin
 }

@@ -10,7 +10,7 @@ import ./calendar { Hour }
 import ./model { BoilerLog, Logged, Version, World }
 import ./permit { Permit, Tier }
 import ./records { Boiler, Channel, Check, Reading, Shutdown, UsualRate }
-import ./scenes { log_in }
+import ./scenes { Sent, log_in }
 import ./units { Kg, Level }
 
 pub data Twin { admin: TestClient, world: World, rng: random.Rng }
@@ -157,8 +157,6 @@ fn Twin.correct_boiler(edit self, at: Int) {
   expect @admin.put(@path(at), json.encode(boiler)).status() == 200
   @world.boilers[at].boiler = boiler
 }
-
-data Sent is json.Json { hour: Hour, concentration: Level?, flow: Level? }
 
 // Reports most of the hours around one turn that haven't been, even if they've been corrected.
 fn Twin.report_readings(edit self, at: Int) {

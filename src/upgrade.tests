@@ -1,13 +1,13 @@
 // Opens data that earlier builds really wrote. Each folder in upgrade/ is one's DATA, without the
 // space that the store had reserved, and with any long file gzipped. Each has an admin named meg,
-// and unless it says otherwise, a plant like `open_december`'s.
+// and unless it says otherwise, a plant like `plant_with_one_measured_hour`'s.
 import codec
 import gzip
 import sha256
 import server/scenarios { TestClient }
 import ./scenes {
-  correct_at, december, hire, log_in, month_in, proposal_of, report_at, run_of, send_rate,
-  set_idle_flow, with_server,
+  add_readings, correct_reading, december_hours, hire, log_in, month_in, new_years_eve, one_hour,
+  proposal_of, run_of, send_rate, set_idle_flow, with_server,
 }
 
 with scenarios
@@ -66,26 +66,26 @@ const typed_first: [(Str, [u8])] = embed "upgrade/typed_first/"
 
 test "a correction that's stored as version 1 isn't a reported reading" {
   with_data(typed_first, admin => {
-    gap = admin.get(december)
+    gap = admin.get(december_hours)
     expect gap.json_at("hours.1.kg") == "100.000"
     expect gap.text_at("hours.1.flow.substitution.cause") == "no_reading"
-    correct_at(admin, 21, 2, 2_000)
-    expect admin.get(december).body == gap.body
+    correct_reading(admin, new_years_eve(21), 2, 2_000)
+    expect admin.get(december_hours).body == gap.body
   })
 }
 
 test "a monitor can report an hour whose version 1 is a correction, which then counts" {
   with_data(typed_first, admin => {
     monitor = hire(admin, "logger", "monitor")
-    report_at(monitor, 21, each(1, 250), 1_000)
-    expect admin.get(december).json_at("hours.1.concentration")
+    add_readings(monitor, one_hour(new_years_eve(21), each(1, 250), 1_000))
+    expect admin.get(december_hours).json_at("hours.1.concentration")
       == `{"level":1.000,"version":1,"by":"meg"}`
     expect admin.get("/boilers/b1/readings/2026-12-31T21:00:00Z").int_at("versions.size") == 2
 
     different = `{"readings":[{"hour":"2026-12-31T21:00:00Z","concentration":9,"flow":9}]}`
     expect monitor.post("/boilers/b1/readings", different).text_at("error") == "already_reported"
-    correct_at(admin, 21, 2, 2_000)
-    expect admin.get(december).int_at("hours.1.flow.version") == 2
+    correct_reading(admin, new_years_eve(21), 2, 2_000)
+    expect admin.get(december_hours).int_at("hours.1.flow.version") == 2
   })
 }
 
@@ -98,7 +98,8 @@ test "an earlier build's plan shows no usual running, and can be replaced" {
     expect admin.get("/plans").json_at("plans.0.tightest")
       == `{"month":"2030-12","emitted_kg":0.000,"planned_kg":14880.000,"usual_kg":0.000,`
         + `"twelve_month_kg":175200.000,"cap_kg":200000.000,"remaining_kg":24800.000}`
-    replacement = proposal_of([run_of("b1", "2030-01-01", "2031-01-01", 21)], replaces: 1)
+    replacement =
+      proposal_of([run_of("b1", "2030-01-01T00:00:00Z", "2031-01-01T00:00:00Z", 21)], replaces: 1)
     expect admin.post("/plans", replacement).int_at("number") == 2
     expect admin.get("/plans").text_at("plans.0.withdrawn.reason") == "replaced by plan 2"
   })
@@ -106,14 +107,14 @@ test "an earlier build's plan shows no usual running, and can be replaced" {
 
 test "a usual rate that covers a filed month leaves its hours and its report as they were" {
   with_data(planned, admin => {
-    paths = ["/reports/2026-12", "/reports/2026-12/boilers/b1", december]
+    paths = ["/reports/2026-12", "/reports/2026-12/boilers/b1", december_hours]
     earlier = paths.map(path => admin.get(path).body)
+    (from, until) = ("2026-12-01T00:00:00Z", "2027-04-01T00:00:00Z")
     for role in ["technician", "manager"] {
-      expect send_rate(hire(admin, role, role), "b1", "2026-12-01", "2027-04-01", 50).status()
-        == 403
+      expect send_rate(hire(admin, role, role), "b1", from, until, 50).status() == 403
     }
 
-    expect send_rate(admin, "b1", "2026-12-01", "2027-04-01", 50).status() == 201
+    expect send_rate(admin, "b1", from, until, 50).status() == 201
     expect month_in(admin.get("/allowance"), "2027-03").usual_kg == 36_750
     expect paths.map(path => admin.get(path).body) == earlier
     report = admin.get("/reports/2026-12")
@@ -133,7 +134,7 @@ test "an earlier build's boiler has an idle flow of 0, and raising it calls for 
     expect earlier.json_at("filed.emitted_kg") == "340.001"
     expect not earlier.contains("pending_amendment")
     filed_hours = admin.get("/reports/2026-12/boilers/b1").json_at("filed")
-    expect admin.get(december).json_at("hours") == filed_hours
+    expect admin.get(december_hours).json_at("hours") == filed_hours
 
     set_idle_flow(admin, 500)
     later = admin.get("/reports/2026-12")
@@ -144,8 +145,8 @@ test "an earlier build's boiler has an idle flow of 0, and raising it calls for 
   })
 }
 
-// Commit 875b7ce filed December for a plant like `open_2026_without`'s. November is a shutdown that
-// reports only a flow of 300, and December reports only a concentration of 250.
+// Commit 875b7ce filed December for a plant like `plant_measured_in_2026_except`'s. November is a
+// shutdown that reports only a flow of 300, and December reports only a concentration of 250.
 const cold_fill: [(Str, [u8])] = embed "upgrade/cold_fill/"
 
 test "a month that was filed at a cold stack's flow reads as it did, and calls for an amendment" {
@@ -162,8 +163,8 @@ test "a month that was filed at a cold stack's flow reads as it did, and calls f
   })
 }
 
-// Commit 875b7ce filed December for a plant like `open_2026_without`'s, after tom had corrected
-// each hour of the 15th with only a reason.
+// Commit 875b7ce filed December for a plant like `plant_measured_in_2026_except`'s, after tom had
+// corrected each hour of the 15th with only a reason.
 const struck_out: [(Str, [u8])] = embed "upgrade/struck_out/"
 
 test "hours that were filed as an outage stay so, and their true cause calls for no amendment" {
@@ -173,6 +174,6 @@ test "hours that were filed as an outage stay so, and their true cause calls for
     expect digest_of_filed_hours(admin)
       == "cf4367eb17342fc98ad79c48b2bf3c3a82fb27bf14f759dbf711e20b2e213fe7"
     expect not admin.get("/reports/2026-12").contains("pending_amendment")
-    expect admin.get(december).body.count(`"cause":"corrected"`) == 48
+    expect admin.get(december_hours).body.count(`"cause":"corrected"`) == 48
   })
 }

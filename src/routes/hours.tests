@@ -1,20 +1,19 @@
 import server/scenarios { Reply, TestClient, wait }
 import ../scenes {
-  correct_at, december, hire, kg_in, midnight_on, new_years_eve, open_2026_without, open_december,
-  open_plant, report_at, report_hours, send_check, send_readings, shut_down, with_server,
+  add_readings, correct_reading, december_hours, hire, hourly, kg_in, march_1, march_hours,
+  new_years_eve, one_hour, plant_measured_in_2026_except, plant_with_one_measured_hour,
+  plant_with_short_lookbacks, send_check, send_shutdown, steady, with_server,
+  with_server_on_january_8,
 }
 
 with scenarios
 
-const midnight = "2027-03-01T00:00:00Z"
-const march = "/boilers/b1/hours/2027-03"
-
 test "each hour has one figure, which says where it came from" {
   with_server(() => {
-    admin = open_plant(midnight)
-    _ = send_readings(admin, midnight, [100, 100, 100, 100, none, 300, 100, 0, 100])
+    admin = plant_with_short_lookbacks(march_1)
+    add_readings(admin, hourly(march_1, [100, 100, 100, 100, none, 300, 100, 0, 100]))
 
-    shown = admin.get(march)
+    shown = admin.get(march_hours)
     expect shown.int_at("hours.size") == 9
     expect shown.json_at("hours.0")
       == `{"status":"measured","hour":"2027-03-01T00:00:00Z","kg":1.000,`
@@ -36,12 +35,12 @@ test "each hour has one figure, which says where it came from" {
 
 test "silence counts as it goes on, until a late reading replaces the estimate" {
   with_server(() => {
-    admin = open_plant("2027-03-01T08:00:00Z")
-    expect admin.get(march).json_at("totals.kg") == "100.000"
+    admin = plant_with_short_lookbacks("2027-03-01T08:00:00Z")
+    expect admin.get(march_hours).json_at("totals.kg") == "100.000"
     wait(1h)
-    expect admin.get(march).json_at("totals.kg") == "200.000"
-    _ = send_readings(admin, "2027-03-01T08:00:00Z", [100, 100])
-    expect admin.get(march).json_at("totals.kg") == "2.000"
+    expect admin.get(march_hours).json_at("totals.kg") == "200.000"
+    add_readings(admin, hourly("2027-03-01T08:00:00Z", [100, 100]))
+    expect admin.get(march_hours).json_at("totals.kg") == "2.000"
     expect admin.get("/boilers/b1/hours/2027-02").int_at("hours.size") == 0
     expect admin.get("/boilers/b1/hours/2027-04").int_at("hours.size") == 0
     expect admin.get("/boilers/b2/hours/2027-03").status() == 404
@@ -50,28 +49,28 @@ test "silence counts as it goes on, until a late reading replaces the estimate" 
 
 // 21:00 has only a flow, and 22:00 isn't reported. Then tom types low levels over both.
 fn plant_with_typed_gaps() -> TestClient {
-  admin = open_december()
-  report_at(admin, 21, none, 80_000)
-  report_at(admin, 23, 250, 80_000)
-  expect admin.get(december).json_at("totals.kg") == "220.000"
+  admin = plant_with_one_measured_hour()
+  add_readings(admin, one_hour(new_years_eve(21), none, 80_000))
+  add_readings(admin, one_hour(new_years_eve(23), 250, 80_000))
+  expect admin.get(december_hours).json_at("totals.kg") == "220.000"
 
   technician = hire(admin, "tom", "technician")
-  correct_at(technician, 21, 1, 70_000)
-  correct_at(technician, 22, 1, 1_000)
+  correct_reading(technician, new_years_eve(21), 1, 70_000)
+  correct_reading(technician, new_years_eve(22), 1, 1_000)
   admin
 }
 
 test "a correction counts only for a monitor that reports a level above zero, even later" {
   with_server(() => {
     admin = plant_with_typed_gaps()
-    shown = admin.get(december)
+    shown = admin.get(december_hours)
     expect shown.json_at("totals.kg") == "210.000"
     expect [1, 2].map(i => shown.json_at("hours.{i}.kg")) == ["70.000", "100.000"]
     expect shown.text_at("hours.1.concentration.substitution.cause") == "no_reading"
     expect admin.get("/boilers/b1/readings/2026-12-31T22:00:00Z").int_at("versions.size") == 1
 
-    report_at(admin, 22, 0, 80_000)
-    later = admin.get(december)
+    add_readings(admin, one_hour(new_years_eve(22), 0, 80_000))
+    later = admin.get(december_hours)
     expect later.json_at("totals.kg") == "111.000"
     expect later.text_at("hours.2.concentration.substitution.cause") == "zero_reading"
     expect later.json_at("hours.2.flow.level") == "1000.000"
@@ -81,14 +80,14 @@ test "a correction counts only for a monitor that reports a level above zero, ev
 test "a measured value says who recorded which version, and that alone amends nothing" {
   with_server(() => {
     admin = plant_with_typed_gaps()
-    report_at(admin, 22, 0, 80_000)
-    shown = admin.get(december)
+    add_readings(admin, one_hour(new_years_eve(22), 0, 80_000))
+    shown = admin.get(december_hours)
     expect shown.json_at("hours.1.flow") == `{"level":70000.000,"version":2,"by":"tom"}`
     expect shown.json_at("hours.2.flow") == `{"level":1000.000,"version":2,"by":"tom"}`
 
     filed = admin.post("/reports/2026-12", "")
-    correct_at(admin, 20, 250, 80_000)
-    expect admin.get(december).int_at("hours.0.flow.version") == 2
+    correct_reading(admin, new_years_eve(20), 250, 80_000)
+    expect admin.get(december_hours).int_at("hours.0.flow.version") == 2
     hours = admin.get("/reports/2026-12/boilers/b1")
     expect hours.int_at("filed.0.flow.version") == 1 and hours.int_at("pending.size") == 0
     expect admin.get("/reports/2026-12").body == filed.body
@@ -100,7 +99,7 @@ const fifteenth = 14 * 24
 
 // Reports high readings for 15 December, and has tom correct each with only a reason. Returns tom.
 fn strike_out_a_day(admin: TestClient) -> TestClient {
-  report_hours(admin, midnight_on("2026-12-15"), midnight_on("2026-12-16"), 1_000, 100_000)
+  add_readings(admin, steady("2026-12-15T00:00:00Z", "2026-12-16T00:00:00Z", 1_000, 100_000))
   expect kg_in(admin, "2026-12") == 16_800
   technician = hire(admin, "tom", "technician")
   for hour in 0..24 {
@@ -121,19 +120,19 @@ fn expect_struck_out(shown: Reply, index: Int, version: Int) {
 }
 
 test "readings that are struck out say so, and by whom, even in an hour that's off" {
-  with_server(() => {
-    admin = open_2026_without("2026-12-15", "2026-12-16")
+  with_server_on_january_8(() => {
+    admin = plant_measured_in_2026_except("2026-12-15T00:00:00Z", "2026-12-16T00:00:00Z")
     technician = strike_out_a_day(admin)
-    struck = admin.get(december)
+    struck = admin.get(december_hours)
     expect struck.json_at("totals.kg") == "14880.000"
     for hour in 0..24 { expect_struck_out(struck, fifteenth + hour, 2) }
 
     zeros = `{"concentration":0,"flow":0,"reason":"bad data"}`
     expect technician.put("/boilers/b1/readings/2026-12-15T00:00:00Z", zeros).status() == 200
-    expect_struck_out(admin.get(december), fifteenth, 3)
+    expect_struck_out(admin.get(december_hours), fifteenth, 3)
 
-    shut_down(admin, "2026-12-15", "2026-12-16")
-    off = admin.get(december)
+    expect send_shutdown(admin, "2026-12-15T00:00:00Z", "2026-12-16T00:00:00Z").status() == 201
+    off = admin.get(december_hours)
     expect off.json_at("totals.kg") == "14400.000" and off.int_at("totals.off_hours") == 24
     for hour in 0..24 {
       expect off.int_at("hours.{fifteenth + hour}.version") == if hour == 0 { 3 } else { 2 }
@@ -148,13 +147,13 @@ test "readings that are struck out say so, and by whom, even in an hour that's o
 
 test "a correction is a gap's cause ahead of a failed check, but only for a level that it removed" {
   with_server(() => {
-    admin = open_december()
-    report_at(admin, 21, none, 80_000)
+    admin = plant_with_one_measured_hour()
+    add_readings(admin, one_hour(new_years_eve(21), none, 80_000))
     expect send_check(admin, "flow", new_years_eve(23), "failed").status() == 201
-    correct_at(admin, 20, 250, 70_000)
-    correct_at(admin, 21, 250, 0)
+    correct_reading(admin, new_years_eve(20), 250, 70_000)
+    correct_reading(admin, new_years_eve(21), 250, 0)
 
-    shown = admin.get(december)
+    shown = admin.get(december_hours)
     expect shown.text_at("hours.1.flow.substitution.cause") == "corrected"
     expect shown.text_at("hours.1.concentration.substitution.cause") == "no_reading"
     expect shown.int_at("hours.0.flow.substitution.cause.failed_check") == 1

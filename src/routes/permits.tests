@@ -1,5 +1,8 @@
-import server/scenarios { day, move_clock }
-import ../scenes { log_in, month_in, open_december, open_january, permit_of, plan_of, with_server }
+import server/scenarios
+import ../scenes {
+  log_in, month_in, permit_of, plant_with_no_boilers, plant_with_one_measured_hour, proposal_of,
+  run_of, with_server, with_server_on_january_8,
+}
 
 test "a permit is revised by adding to it, and one with bad rules is refused" with scenarios {
   with_server(() => {
@@ -18,9 +21,9 @@ test "a permit is revised by adding to it, and one with bad rules is refused" wi
 }
 
 test "a cap outlasts those that are recorded after it but start sooner" with scenarios {
-  with_server(() => {
-    move_clock(day * -52)  // By 8 January, the silent boiler hasn't yet used up the cap.
-    admin = open_december()
+  // By then, the silent boiler hasn't yet used up the cap.
+  with_server_on_january_8(() => {
+    admin = plant_with_one_measured_hour()
     for permit in [permit_of(30_000, "2030-01"), permit_of(40_000, "2029-01"), permit_of(45_000)] {
       expect admin.post("/permits", permit).status() == 201
     }
@@ -29,7 +32,7 @@ test "a cap outlasts those that are recorded after it but start sooner" with sce
     expect [0, 12, 13].map(i => shown.json_at("months.{i}.cap_kg"))
       == ["45000.000", "40000.000", "30000.000"]
 
-    plan = plan_of("2030-06-01T00:00:00Z", "2030-06-01T01:00:00Z", 35_000)
+    plan = proposal_of([run_of("b1", "2030-06-01T00:00:00Z", "2030-06-01T01:00:00Z", 35_000)])
     expect admin.post("/plans", plan).text_at("error") == "over_cap"
     expect admin.post("/permits", permit_of(35_000, "2030-01")).status() == 201
     expect admin.post("/plans", plan).status() == 201
@@ -37,8 +40,8 @@ test "a cap outlasts those that are recorded after it but start sooner" with sce
 }
 
 test "a revision needs a `from` once another's has come" with scenarios {
-  with_server(() => {
-    admin = open_january(175_000)
+  with_server_on_january_8(() => {
+    admin = plant_with_no_boilers(175_000)
     for permit in [
       permit_of(150_000, "2027-02"),
       permit_of(160_000),

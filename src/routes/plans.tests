@@ -4,8 +4,9 @@ import ../allowance { Cut, Run, Window }
 import ../model { Logged }
 import ../twins { Twin, month_at, restart, start_of, withdraw_one }
 import ../scenes {
-  hire, hour_at, open_usual_2030, log_in, open_2030, proposal_of, run_of, total_for_2030,
-  open_plant, permit_of, plan_of, send_check, send_readings, with_server,
+  add_readings, hire, hour_at, hourly, log_in, permit_of, plant_starting_in_2030,
+  plant_with_short_lookbacks, plant_with_usual_rate_in_2030, proposal_of, run_of, send_check,
+  total_for_2030, with_server,
 }
 import ../units { Kg }
 
@@ -13,13 +14,13 @@ with scenarios
 
 // A plant that has used 1 kg of its 101.
 fn plant_with_100_kg_left() -> TestClient {
-  admin = open_plant("2027-03-01T08:00:00Z", cap_kg: 101)
-  _ = send_readings(admin, "2027-03-01T08:00:00Z", [100])
+  admin = plant_with_short_lookbacks("2027-03-01T08:00:00Z", cap_kg: 101)
+  add_readings(admin, hourly("2027-03-01T08:00:00Z", [100]))
   admin
 }
 
 fn one_hour_in(month: Str, kg: Kg) -> Text {
-  plan_of("{month}-15T00:00:00Z", "{month}-15T01:00:00Z", kg)
+  proposal_of([run_of("b1", "{month}-15T00:00:00Z", "{month}-15T01:00:00Z", kg)])
 }
 
 test "a plan may reach the cap, but not pass it by a gram" {
@@ -58,20 +59,20 @@ test "a plan is held to a lower cap that starts after its last run" {
     admin = plant_with_100_kg_left()
     _ = admin.post("/permits", permit_of(10, "2028-05"))
     expect admin.post("/plans", one_hour_in("2027-06", 50)).text_at("tightest.month") == "2028-05"
-    expect admin.post("/plans", plan_of("2027-05-31T23:00:00Z", "2027-06-01T00:00:00Z", 50))
-        .status()
-      == 201
+    expect admin.post("/plans", proposal_of([
+      run_of("b1", "2027-05-31T23:00:00Z", "2027-06-01T00:00:00Z", 50),
+    ])).status() == 201
   })
 }
 
 test "as a planned hour passes, its figure takes its place" {
   with_server(() => {
     admin = plant_with_100_kg_left()
-    plan = plan_of("2027-03-01T09:00:00Z", "2027-03-01T12:00:00Z", 10)
+    plan = proposal_of([run_of("b1", "2027-03-01T09:00:00Z", "2027-03-01T12:00:00Z", 10)])
     expect admin.post("/plans", plan).json_at("tightest.twelve_month_kg") == "31.000"
 
     wait(1h)
-    _ = send_readings(admin, "2027-03-01T09:00:00Z", [400])
+    add_readings(admin, hourly("2027-03-01T09:00:00Z", [400]))
     expect admin.get("/allowance").json_at("months.0.twelve_month_kg") == "25.000"
     expect admin.post("/plans", plan).text_at("error") == "too_early"
     expect admin.post("/plans", plan.replace("b1", "b2")).text_at("error") == "no_boiler"
@@ -109,12 +110,12 @@ test "whatever fails, a plan that's sent again with its idempotency key is adopt
 }
 
 fn all_of_2030_at(kg: Kg, replaces: Int? = none) -> Text {
-  proposal_of([run_of("b1", "2030-01-01", "2031-01-01", kg)], replaces)
+  proposal_of([run_of("b1", "2030-01-01T00:00:00Z", "2031-01-01T00:00:00Z", kg)], replaces)
 }
 
 test "a replacement is judged without the old plan, which stands unless it's adopted" {
   with_server(() => {
-    operator = hire(open_2030(), "olga", "operator")
+    operator = hire(plant_starting_in_2030(), "olga", "operator")
     expect not operator.post("/plans", all_of_2030_at(20)).contains("replaces")
     refused = operator.post("/plans", all_of_2030_at(25, replaces: 1))
     expect refused.status() == 409 and refused.json_at("tightest.remaining_kg") == "-19000.000"
@@ -148,7 +149,7 @@ test "a replacement is judged without the old plan, which stands unless it's ado
 
 test "a replacement that would pass the cap is refused, even if it's an improvement" {
   with_server(() => {
-    admin = open_2030()
+    admin = plant_starting_in_2030()
     _ = admin.post("/plans", all_of_2030_at(20))
     _ = admin.post("/permits", permit_of(100_000))
     expect admin.post("/plans", all_of_2030_at(15, replaces: 1)).text_at("error") == "over_cap"
@@ -158,7 +159,7 @@ test "a replacement that would pass the cap is refused, even if it's an improvem
 
 test "of eight replacements that are sent at once, one is adopted" {
   with_server(() => {
-    admin = open_2030()
+    admin = plant_starting_in_2030()
     _ = admin.post("/plans", all_of_2030_at(20))
     _ = admin.post("/plans", all_of_2030_at(21, replaces: 1))
     replies = simulate(
@@ -175,7 +176,7 @@ test "of eight replacements that are sent at once, one is adopted" {
 
 test "whatever fails, a replacement happens whole or not at all" {
   with_server(() => {
-    admin = open_2030()
+    admin = plant_starting_in_2030()
     _ = admin.post("/plans", all_of_2030_at(10))
     reply = simulate(() => admin.post("/plans", all_of_2030_at(5, replaces: 1)))
     restart()
@@ -192,8 +193,8 @@ fn offered(reply: Reply) -> Cut {
 
 test "a refusal says how much of the plan would fit, and that's adopted" {
   with_server(() => {
-    admin = open_usual_2030()
-    october = run_of("b1", "2030-10-01", "2030-11-01", 100)
+    admin = plant_with_usual_rate_in_2030()
+    october = run_of("b1", "2030-10-01T00:00:00Z", "2030-11-01T00:00:00Z", 100)
     reply = admin.post(each("/plans", "/plans/test"), proposal_of([october]))
     expect reply.json_at("would_fit")
       == `{"percent":53.3,"runs":[{"boiler":"b1","from":"2030-10-01T00:00:00Z",`
@@ -206,10 +207,14 @@ test "a refusal says how much of the plan would fit, and that's adopted" {
 
 test "what would fit of a replacement is found without the old plan" {
   with_server(() => {
-    admin = open_2030()
+    admin = plant_starting_in_2030()
     _ = admin.post("/plans", all_of_2030_at(20))
     cut = offered(admin.post("/plans", all_of_2030_at(25, replaces: 1)))
-    expect cut == Cut { percent: 91.3, runs: [run_of("b1", "2030-01-01", "2031-01-01", 22.825)] }
+    expect cut == Cut {
+      percent: 91.3,
+      runs: [run_of("b1", "2030-01-01T00:00:00Z", "2031-01-01T00:00:00Z", 22.825)],
+    }
+
     expect admin.post("/plans", proposal_of(cut.runs, replaces: 1)).status() == 201
   })
 }
@@ -222,8 +227,8 @@ fn hour_of_may(index: Int, kg_per_hour: Kg) -> Run {
 
 test "a cut run is rounded up to the gram" {
   with_server(() => {
-    refused =
-      open_usual_2030().post("/plans", proposal_of([hour_of_may(0, 30_000), hour_of_may(1, 0.001)]))
+    refused = plant_with_usual_rate_in_2030()
+      .post("/plans", proposal_of([hour_of_may(0, 30_000), hour_of_may(1, 0.001)]))
     expect refused.status() == 409
     expect offered(refused)
       == Cut { percent: 82.6, runs: [hour_of_may(0, 24_780), hour_of_may(1, 0.001)] }
@@ -232,7 +237,7 @@ test "a cut run is rounded up to the gram" {
 
 test "a cut is from 0.1 to 99.9 percent" {
   with_server(() => {
-    admin = open_usual_2030()
+    admin = plant_with_usual_rate_in_2030()
     percents = [Kg(24_800), 24_800.001, 24_800_000, 24_800_000.001].map(kg => {
       reply = admin.post("/plans/test", proposal_of([hour_of_may(0, kg)]))
       json.decode<Verdict>(reply.body).would_fit?.percent
@@ -350,7 +355,7 @@ test "a plan is adopted exactly when the model has every twelve months within th
 test "10,000 runs can be planned, and more only once some have finished or are replaced" {
   set_time_limit(2m)
   with_server(() => {
-    admin = open_plant("2027-03-01T09:00:00Z")
+    admin = plant_with_short_lookbacks("2027-03-01T09:00:00Z")
     from = Hour(start_of(0) + 9)
     run = Run { boiler: "b1", from, until: from + 1, kg_per_hour: 1 }
     largest = json.encode(Proposal { name: "order", runs: List.filled(1_000, run) })

@@ -1,24 +1,26 @@
 import tasks
 import server/scenarios
-import ../scenes { hire, open_plant, send_readings, with_server }
+import ../scenes {
+  hire, hourly, march_1, march_hours, one_hour, plant_with_short_lookbacks, send_readings,
+  with_server,
+}
 
 with scenarios
 
-const midnight = "2027-03-01T00:00:00Z"
-
 test "a monitor can repeat a reading, and only a technician can correct it" {
   with_server(() => {
-    admin = open_plant(midnight)
+    admin = plant_with_short_lookbacks(march_1)
     (monitor, technician) = (hire(admin, "logger", "monitor"), hire(admin, "tom", "technician"))
-    expect send_readings(monitor, midnight, [100, 200]).body == `{"added":2,"repeated":0}`
-    expect send_readings(monitor, midnight, [90]).text_at("error") == "already_reported"
+    expect send_readings(monitor, hourly(march_1, [100, 200])).body == `{"added":2,"repeated":0}`
+    expect send_readings(monitor, hourly(march_1, [90])).text_at("error") == "already_reported"
 
-    path = "/boilers/b1/readings/{midnight}"
+    path = "/boilers/b1/readings/{march_1}"
     correction = `{"concentration":90.5,"flow":10000,"reason":"wrong range"}`
     expect monitor.put(path, correction).status() == 403
     expect technician.put(path, `{"concentration":90.5,"flow":10000}`).text_at("field") == "reason"
     expect technician.put(path, correction).int_at("number") == 2
-    expect send_readings(monitor, midnight, [100, 200, 300]).body == `{"added":1,"repeated":2}`
+    expect send_readings(monitor, hourly(march_1, [100, 200, 300])).body
+      == `{"added":1,"repeated":2}`
 
     kept = monitor.get(path)
     expect kept.int_at("versions.size") == 2
@@ -30,20 +32,24 @@ test "a monitor can repeat a reading, and only a technician can correct it" {
 
 test "one bad reading refuses its whole batch" {
   with_server(() => {
-    admin = open_plant(midnight)
-    expect send_readings(admin, "2027-02-28T23:00:00Z", [1, 1]).text_at("error") == "too_early"
-    expect send_readings(admin, "2027-03-01T08:00:00Z", [1, 1]).text_at("error") == "not_ended"
-    expect send_readings(admin, "2027-03-01T07:00:00Z", [1, -1]).status() == 400
-    expect send_readings(admin, "2027-03-01T07:00:00Z", [2, 2]).int_at("added") == 2
+    admin = plant_with_short_lookbacks(march_1)
+    expect send_readings(admin, hourly("2027-02-28T23:00:00Z", [1, 1])).text_at("error")
+      == "too_early"
+    expect send_readings(admin, hourly("2027-03-01T08:00:00Z", [1, 1])).text_at("error")
+      == "not_ended"
+    negative = `{"readings":[{"hour":"2027-03-01T07:00:00Z","concentration":1,"flow":10000},`
+      + `{"hour":"2027-03-01T08:00:00Z","concentration":-1,"flow":10000}]}`
+    expect admin.post("/boilers/b1/readings", negative).status() == 400
+    expect send_readings(admin, hourly("2027-03-01T07:00:00Z", [2, 2])).int_at("added") == 2
   })
 }
 
 test "of two different readings sent at once for one hour, only one is kept" {
   with_server(() => {
-    admin = open_plant(midnight)
+    admin = plant_with_short_lookbacks(march_1)
     statuses = simulate(
       only: [],
-      () => tasks.map_index(2, i => send_readings(admin, midnight, [100 + i]).status()),
+      () => tasks.map_index(2, i => send_readings(admin, hourly(march_1, [100 + i])).status()),
     )
     expect statuses.sorted() == [200, 409]
   })
@@ -51,24 +57,33 @@ test "of two different readings sent at once for one hour, only one is kept" {
 
 test "whatever fails, an acknowledged batch is kept, and no batch is kept in part" {
   with_server(() => {
-    admin = open_plant(midnight)
-    reply = simulate(() => send_readings(admin, midnight, [1, 2, 3]))
-    kept = send_readings(admin, midnight, [1, 2, 3]).int_at("repeated")
+    admin = plant_with_short_lookbacks(march_1)
+    reply = simulate(() => send_readings(admin, hourly(march_1, [1, 2, 3])))
+    kept = send_readings(admin, hourly(march_1, [1, 2, 3])).int_at("repeated")
     expect kept == 3 or (kept == 0 and reply.end is not :status(200))
   })
 }
 
 test "a monitor's backlog is kept, even if a technician has filled in one of its hours" {
   with_server(() => {
-    admin = open_plant(midnight)
+    admin = plant_with_short_lookbacks(march_1)
     path = "/boilers/b1/readings/2027-03-01T01:00:00Z"
     expect admin.put(path, `{"concentration":50,"flow":10000,"reason":"by hand"}`).status() == 200
-    expect send_readings(hire(admin, "logger", "monitor"), midnight, [100, 200, 300]).body
+    expect send_readings(hire(admin, "logger", "monitor"), hourly(march_1, [100, 200, 300])).body
       == `{"added":3,"repeated":0}`
 
     // The correction counts, and an inspector can see what the monitor read.
-    hours = admin.get("/boilers/b1/hours/2027-03")
+    hours = admin.get(march_hours)
     expect [0, 1, 2].map(i => hours.json_at("hours.{i}.kg")) == ["1.000", "0.500", "3.000"]
     expect admin.get(path).json_at("versions.0.concentration") == "200.000"
+  })
+}
+
+test "a level that's null is the same as one that's left out" {
+  with_server(() => {
+    admin = plant_with_short_lookbacks(march_1)
+    nulls = `{"readings":[{"hour":"2027-03-01T00:00:00Z","concentration":null,"flow":null}]}`
+    expect admin.post("/boilers/b1/readings", nulls).int_at("added") == 1
+    expect send_readings(admin, one_hour(march_1, none, none)).int_at("repeated") == 1
   })
 }

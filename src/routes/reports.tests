@@ -2,7 +2,10 @@ import tasks
 import server/scenarios { TestClient, power_loss, start, wait }
 import ../ledger { Emission }
 import ../model { BoilerMonth, World }
-import ../scenes { boiler_from, hire, open_plant, send_check, send_readings, with_server }
+import ../scenes {
+  add_readings, boiler_from, correct_reading, hire, hourly, plant_with_short_lookbacks, send_check,
+  with_server,
+}
 import ../twins { Twin, month_at, restart }
 import ../units { Kg, Level }
 
@@ -12,16 +15,12 @@ const february = "/reports/2027-02"
 
 // A plant that measured 1 kg in each of February's last six hours, and in March's first.
 fn plant_with_february(cap_kg: Int = 1_000) -> TestClient {
-  admin = open_plant("2027-02-28T18:00:00Z", cap_kg)
-  _ = send_readings(admin, "2027-02-28T18:00:00Z", [100, 100, 100, 100, 100, 100, 100])
+  admin = plant_with_short_lookbacks(february_28(18), cap_kg)
+  add_readings(admin, hourly(february_28(18), [100, 100, 100, 100, 100, 100, 100]))
   admin
 }
 
-fn correct(client: TestClient, hour: Int, concentration: Int) {
-  body =
-    json.object().put("concentration", concentration).put("flow", 10_000).put("reason", "drift")
-  expect client.put("/boilers/b1/readings/2027-02-28T{hour}:00:00Z", body.finish()).status() == 200
-}
+fn february_28(hour: Int) -> Text { "2027-02-28T{hour}:00:00Z" }
 
 test "a filed report and its hours outlast a correction and a power loss" {
   with_server(() => {
@@ -31,7 +30,7 @@ test "a filed report and its hours outlast a correction and a power loss" {
     hours = admin.get("{february}/boilers/b1").json_at("filed")
     expect hours == admin.get("/boilers/b1/hours/2027-02").json_at("hours")
 
-    correct(admin, 20, 500)
+    correct_reading(admin, february_28(20), 500, 10_000)
     power_loss()
     start([])
     expect admin.get(february).json_at("filed") == filed.json_at("filed")
@@ -67,11 +66,11 @@ test "a correction shows at once, and each amendment holds what changed since th
     expect admin.get(february).body == filed.body
     expect admin.post("{february}/amendments", reason).text_at("error") == "unchanged"
 
-    correct(admin, 20, 500)
+    correct_reading(admin, february_28(20), 500, 10_000)
     expect admin.get(february).json_at("pending_amendment.change_kg") == "4.000"
     expect admin.get("{february}/boilers/b1").json_at("pending.0.kg") == "5.000"
     expect admin.post("{february}/amendments", reason).json_at("emitted_kg") == "10.000"
-    correct(admin, 20, 100)
+    correct_reading(admin, february_28(20), 100, 10_000)
     expect admin.post("{february}/amendments", reason).json_at("change_kg") == "-4.000"
 
     power_loss()
@@ -89,8 +88,8 @@ test "corrections that cancel out still show" {
   with_server(() => {
     admin = plant_with_february()
     _ = admin.post(february, "")
-    correct(admin, 20, 150)
-    correct(admin, 21, 50)
+    correct_reading(admin, february_28(20), 150, 10_000)
+    correct_reading(admin, february_28(21), 50, 10_000)
     shown = admin.get(february)
     expect shown.json_at("pending_amendment.change_kg") == "0.000"
     expect shown.int_at("pending_amendment.changed_hours") == 2
@@ -101,7 +100,7 @@ test "a check that fails in March amends February" {
   with_server(() => {
     admin = plant_with_february()
     _ = admin.post(february, "")
-    _ = send_check(admin, "flow", "2027-02-28T22:00:00Z", "passed")
+    _ = send_check(admin, "flow", february_28(22), "passed")
     _ = send_check(admin, "flow", "2027-03-01T08:00:00Z", "failed")
     expect admin.post("{february}/amendments", reason).int_at("changed_hours") == 2
 
@@ -131,9 +130,9 @@ test "corrections and amendments that are sent at once each count just once" {
   with_server(() => {
     admin = plant_with_february()
     _ = admin.post(february, "")
-    correct(admin, 18, 200)
+    correct_reading(admin, february_28(18), 200, 10_000)
     _ = simulate(only: [], () => tasks.map_index(3, i => {
-      if i > 0 { correct(admin, 18 + i, 200) }
+      if i > 0 { correct_reading(admin, february_28(18 + i), 200, 10_000) }
       reply = admin.post("{february}/amendments", reason)
       expect reply.status() == 201 or reply.text_at("error") == "unchanged"
     }))

@@ -1,33 +1,31 @@
 import server/scenarios { TestClient }
 import ../scenes {
-  boiler_from, correct_at, december, hire, kg_in, log_in, midnight_on, new_years_eve,
-  open_2026_without, open_december, open_plant, proposal_of, readme_permit, report_at, report_hours,
-  run_of, send_check, send_readings, send_shutdown, set_idle_flow, shut_down, with_server,
+  add_boiler, add_readings, correct_reading, december_hours, hire, hourly, kg_in, march_1,
+  march_hours, new_years_eve, one_hour, plant_measured_in_2026_except, plant_with_no_boilers,
+  plant_with_one_measured_hour, plant_with_short_lookbacks, proposal_of, run_of, send_check,
+  send_shutdown, set_idle_flow, steady, with_server, with_server_on_january_8,
 }
 import ../units { Kg, Level }
 
 with scenarios
 
-const midnight = "2027-03-01T00:00:00Z"
-const march = "/boilers/b1/hours/2027-03"
-
 test "a shutdown's hours count for nothing, until it's withdrawn" {
   with_server(() => {
-    admin = open_plant(midnight)
+    admin = plant_with_short_lookbacks(march_1)
     operator = hire(admin, "olga", "operator")
-    _ = send_readings(admin, midnight, [100, 100, 100, 100])
-    report_hours(admin, "2027-03-01T04:00:00Z", "2027-03-01T05:00:00Z", 0, 0)
-    _ = send_readings(admin, "2027-03-01T07:00:00Z", [none, 300])
+    add_readings(admin, hourly(march_1, [100, 100, 100, 100]))
+    add_readings(admin, steady("2027-03-01T04:00:00Z", "2027-03-01T05:00:00Z", 0, 0))
+    add_readings(admin, hourly("2027-03-01T07:00:00Z", [none, 300]))
     expect send_shutdown(operator, "2027-03-01T04:00:00Z", "2027-03-01T07:00:00Z").status() == 201
 
     // The shutdown costs no availability, so the hour after it is a short gap.
-    shown = operator.get(march)
+    shown = operator.get(march_hours)
     expect shown.json_at("hours.4") == `{"status":"off","hour":"2027-03-01T04:00:00Z","shutdown":1}`
     expect shown.json_at("hours.7.kg") == "2.000" and shown.json_at("totals.kg") == "9.000"
     expect shown.int_at("totals.off_hours") == 3
 
     expect operator.post("/boilers/b1/shutdowns/1/withdraw", `{"reason":"put off"}`).status() == 200
-    expect operator.get(march).int_at("totals.substituted_hours") == 4
+    expect operator.get(march_hours).int_at("totals.substituted_hours") == 4
     expect operator.get("/boilers/b1/shutdowns").text_at("shutdowns.0.withdrawn.reason")
       == "put off"
   })
@@ -35,12 +33,12 @@ test "a shutdown's hours count for nothing, until it's withdrawn" {
 
 test "a shutdown can't hide emissions, or end before it starts" {
   with_server(() => {
-    admin = open_plant(midnight)
-    _ = send_readings(admin, "2027-03-01T02:00:00Z", [100])
-    expect send_shutdown(admin, midnight, midnight).status() == 400
-    expect send_shutdown(admin, midnight, "2027-04-01T00:00:00Z").status() == 201
+    admin = plant_with_short_lookbacks(march_1)
+    add_readings(admin, hourly("2027-03-01T02:00:00Z", [100]))
+    expect send_shutdown(admin, march_1, march_1).status() == 400
+    expect send_shutdown(admin, march_1, "2027-04-01T00:00:00Z").status() == 201
 
-    shown = admin.get(march)
+    shown = admin.get(march_hours)
     expect shown.int_at("totals.off_hours") == 2 and shown.int_at("totals.substituted_hours") == 6
   })
 }
@@ -48,25 +46,25 @@ test "a shutdown can't hide emissions, or end before it starts" {
 // A plant that's logged as shut down from 21:00, and reports these levels for that hour. At 22:00
 // it has a full flow and a zero concentration, which count 80 kg.
 fn shut_down_with(concentration: Level?, flow: Level?) -> TestClient {
-  admin = open_december()
+  admin = plant_with_one_measured_hour()
   expect send_shutdown(admin, new_years_eve(21), "2040-01-01T00:00:00Z").status() == 201
-  report_at(admin, 21, concentration, flow)
-  report_at(admin, 22, 0, 80_000)
+  add_readings(admin, one_hour(new_years_eve(21), concentration, flow))
+  add_readings(admin, one_hour(new_years_eve(22), 0, 80_000))
   admin
 }
 
 test "in a shutdown, an hour with only a flow counts, unless that's corrected to zero" {
   with_server(() => {
     admin = shut_down_with(none, 80_000)
-    shown = admin.get(december)
+    shown = admin.get(december_hours)
     expect shown.json_at("totals.kg") == "180.000" and shown.json_at("hours.1.kg") == "80.000"
     expect [0, 1, 2, 3].map(i => shown.text_at("hours.{i}.status"))
       == ["measured", "substituted", "substituted", "off"]
     expect shown.text_at("hours.1.concentration.substitution.cause") == "no_reading"
     expect shown.text_at("hours.1.concentration.substitution.method") == "potential"
 
-    correct_at(admin, 21, none, 0)  // Only a fan ran.
-    corrected = admin.get(december)
+    correct_reading(admin, new_years_eve(21), none, 0)  // Only a fan ran.
+    corrected = admin.get(december_hours)
     expect corrected.text_at("hours.1.status") == "off"
     expect corrected.json_at("totals.kg") == "100.000"
   })
@@ -74,73 +72,75 @@ test "in a shutdown, an hour with only a flow counts, unless that's corrected to
 
 test "in a shutdown, an hour with only a concentration counts" {
   with_server(() => {
-    shown = shut_down_with(250, none).get(december)
+    shown = shut_down_with(250, none).get(december_hours)
     expect shown.json_at("totals.kg") == "125.000" and shown.json_at("hours.1.kg") == "25.000"
   })
 }
 
 // A plant that measured 20 kg at 18:00 and at 23:00, is logged as shut down in between, and read a
 // draft at 19:00.
-fn open_overhaul(idle_flow: Level?) -> TestClient {
-  admin = log_in("root")
-  expect admin.post("/permits", readme_permit(50_000)).status() == 201
-  expect admin.put("/boilers/b1", boiler_from(new_years_eve(18), idle_flow)).status() == 201
+fn plant_with_overhaul(idle_flow: Level?) -> TestClient {
+  admin = plant_with_no_boilers(50_000)
+  add_boiler(admin, "b1", new_years_eve(18), idle_flow)
   expect send_shutdown(admin, new_years_eve(19), new_years_eve(23)).status() == 201
-  for hour in [18, 23] { report_at(admin, hour, 250, 80_000) }
-  report_at(admin, 19, 0.4, 300)
+  for hour in [18, 23] {
+    add_readings(admin, one_hour(new_years_eve(hour), 250, 80_000))
+  }
+
+  add_readings(admin, one_hour(new_years_eve(19), 0.4, 300))
   admin
 }
 
 test "a draft doesn't end a shutdown, for as long as the boiler has an idle flow" {
   with_server(() => {
-    admin = open_overhaul(none)
+    admin = plant_with_overhaul(none)
     expect admin.get("/boilers").json_at("boilers.0.versions.0.idle_flow") == "0.000"
-    ended = admin.get(december)
+    ended = admin.get(december_hours)
     expect ended.json_at("totals.kg") == "340.001"
     expect ended.int_at("totals.measured_hours") == 3
     expect ended.int_at("totals.substituted_hours") == 3
 
     set_idle_flow(admin, 500)
-    cold = admin.get(december)
+    cold = admin.get(december_hours)
     expect cold.json_at("totals.kg") == "40.000"
     for i in 1..=4 {
       expect cold.text_at("hours.{i}.status") == "off" and cold.int_at("hours.{i}.shutdown") == 1
     }
 
     set_idle_flow(admin, none)
-    expect admin.get(december).body == ended.body
+    expect admin.get(december_hours).body == ended.body
   })
 }
 
 test "a draft may be exactly the idle flow" {
   with_server(() => {
-    admin = open_overhaul(300)
-    expect admin.get(december).json_at("totals.kg") == "40.000"
+    admin = plant_with_overhaul(300)
+    expect admin.get(december_hours).json_at("totals.kg") == "40.000"
     set_idle_flow(admin, 299.999)
-    expect admin.get(december).json_at("totals.kg") == "340.001"
+    expect admin.get(december_hours).json_at("totals.kg") == "340.001"
   })
 }
 
 test "a flow above the idle flow ends a shutdown, until it's corrected" {
   with_server(() => {
-    admin = open_overhaul(500)
-    report_at(admin, 21, 250, 500.001)
-    shown = admin.get(december)
+    admin = plant_with_overhaul(500)
+    add_readings(admin, one_hour(new_years_eve(21), 250, 500.001))
+    shown = admin.get(december_hours)
     expect [1, 2, 3, 4].map(i => shown.text_at("hours.{i}.status"))
       == ["off", "off", "measured", "substituted"]
     expect shown.json_at("hours.3.kg") == "0.126" and shown.json_at("hours.4.kg") == "100.000"
     expect shown.json_at("totals.kg") == "140.126"
 
-    correct_at(admin, 21, 250, 500)
-    expect admin.get(december).json_at("totals.kg") == "40.000"
+    correct_reading(admin, new_years_eve(21), 250, 500)
+    expect admin.get(december_hours).json_at("totals.kg") == "40.000"
   })
 }
 
 test "a draft counts outside a shutdown" {
   with_server(() => {
-    admin = open_overhaul(500)
+    admin = plant_with_overhaul(500)
     expect admin.post("/boilers/b1/shutdowns/1/withdraw", `{"reason":"put off"}`).status() == 200
-    shown = admin.get(december)
+    shown = admin.get(december_hours)
     expect shown.text_at("hours.1.status") == "measured" and shown.json_at("hours.1.kg") == "0.001"
     expect shown.json_at("totals.kg") == "340.001"
   })
@@ -148,10 +148,10 @@ test "a draft counts outside a shutdown" {
 
 test "a draft counts once a reading has ended the shutdown" {
   with_server(() => {
-    admin = open_overhaul(500)
-    report_at(admin, 20, 250, 80_000)
-    report_at(admin, 21, 0.4, 300)
-    shown = admin.get(december)
+    admin = plant_with_overhaul(500)
+    add_readings(admin, one_hour(new_years_eve(20), 250, 80_000))
+    add_readings(admin, one_hour(new_years_eve(21), 0.4, 300))
+    shown = admin.get(december_hours)
     expect shown.text_at("hours.3.status") == "measured" and shown.json_at("hours.3.kg") == "0.001"
     expect shown.int_at("totals.off_hours") == 1
   })
@@ -159,9 +159,9 @@ test "a draft counts once a reading has ended the shutdown" {
 
 test "a draft with no concentration never counts as zero, and the shutdown goes on" {
   with_server(() => {
-    admin = open_overhaul(500)
-    report_at(admin, 20, none, 300)
-    shown = admin.get(december)
+    admin = plant_with_overhaul(500)
+    add_readings(admin, one_hour(new_years_eve(20), none, 300))
+    shown = admin.get(december_hours)
     expect shown.text_at("hours.2.status") == "substituted"
     expect shown.json_at("hours.2.kg") == "0.300" and shown.int_at("totals.off_hours") == 3
   })
@@ -169,60 +169,62 @@ test "a draft with no concentration never counts as zero, and the shutdown goes 
 
 test "a doubted draft counts, as does a zero concentration with a full flow, and the shutdown goes on" {
   with_server(() => {
-    admin = open_overhaul(500)
-    report_at(admin, 20, 0, 80_000)
+    admin = plant_with_overhaul(500)
+    add_readings(admin, one_hour(new_years_eve(20), 0, 80_000))
     expect send_check(admin, "flow", new_years_eve(22), "failed").status() == 201
-    shown = admin.get(december)
+    shown = admin.get(december_hours)
     expect [1, 2, 3, 4].map(i => shown.text_at("hours.{i}.status"))
       == ["substituted", "substituted", "off", "off"]
   })
 }
 
 // A plant that's shut down for November, and has no readings yet from then on.
-fn open_cold_november() -> TestClient {
-  admin = open_2026_without("2026-11-01", "2027-01-01")
-  shut_down(admin, "2026-11-01", "2026-12-01")
+fn plant_with_cold_november() -> TestClient {
+  admin = plant_measured_in_2026_except("2026-11-01T00:00:00Z", "2027-01-01T00:00:00Z")
+  expect send_shutdown(admin, "2026-11-01T00:00:00Z", "2026-12-01T00:00:00Z").status() == 201
   admin
 }
 
 test "a flow that's measured in a shutdown counts for its own hour, and fills no gap" {
-  with_server(() => {
-    admin = open_cold_november()
-    report_hours(admin, midnight_on("2026-11-01"), midnight_on("2026-12-01"), none, 300)
-    report_hours(admin, midnight_on("2026-12-01"), midnight_on("2027-01-01"), 250, none)
+  with_server_on_january_8(() => {
+    admin = plant_with_cold_november()
+    add_readings(admin, steady("2026-11-01T00:00:00Z", "2026-12-01T00:00:00Z", none, 300))
+    add_readings(admin, steady("2026-12-01T00:00:00Z", "2027-01-01T00:00:00Z", 250, none))
     expect kg_in(admin, "2026-11") == 54
     expect kg_in(admin, "2026-12") == 14_880
 
-    shown = admin.get(december)
+    shown = admin.get(december_hours)
     expect shown.json_at("hours.743.flow.level") == "80000.000"
     expect shown.int_at("hours.743.flow.substitution.method.percentile") == 95
     expect shown.json_at("hours.743.flow.substitution.availability") == "90.7"
     expect shown.text_at("hours.743.flow.substitution.lookback.last") == "2026-10-31T23:00:00Z"
 
-    refused = admin.post("/plans", proposal_of([run_of("b1", "2027-01-10", "2027-01-31", 70)]))
+    refused = admin.post("/plans", proposal_of([
+      run_of("b1", "2027-01-10T00:00:00Z", "2027-01-31T00:00:00Z", 70),
+    ]))
     expect refused.status() == 409 and refused.json_at("tightest.remaining_kg") == "-6254.000"
   })
 }
 
 test "nor does a concentration that's measured in a shutdown fill a gap" {
-  with_server(() => {
-    admin = open_cold_november()
-    report_hours(admin, midnight_on("2026-11-01"), midnight_on("2026-12-01"), 0.4, none)
-    report_hours(admin, midnight_on("2026-12-01"), midnight_on("2027-01-01"), none, 80_000)
+  with_server_on_january_8(() => {
+    admin = plant_with_cold_november()
+    add_readings(admin, steady("2026-11-01T00:00:00Z", "2026-12-01T00:00:00Z", 0.4, none))
+    add_readings(admin, steady("2026-12-01T00:00:00Z", "2027-01-01T00:00:00Z", none, 80_000))
     expect kg_in(admin, "2026-11") == 23.04
     expect kg_in(admin, "2026-12") == 14_880
   })
 }
 
 test "a gap at a restart has its neighbor from before the shutdown" {
-  with_server(() => {
-    (admin, noon) = (open_cold_november(), "2026-12-01T12:00:00Z")
-    report_hours(admin, "2026-11-30T23:00:00Z", midnight_on("2026-12-01"), none, 300)
-    report_hours(admin, midnight_on("2026-12-01"), noon, 250, none)
-    report_hours(admin, noon, midnight_on("2027-01-01"), 250, 80_000)
+  with_server_on_january_8(() => {
+    (admin, noon) = (plant_with_cold_november(), "2026-12-01T12:00:00Z")
+    add_readings(admin, steady("2026-11-30T23:00:00Z", "2026-12-01T00:00:00Z", none, 300))
+    add_readings(admin, steady("2026-12-01T00:00:00Z", noon, 250, none))
+    add_readings(admin, steady(noon, "2027-01-01T00:00:00Z", 250, 80_000))
     expect kg_in(admin, "2026-11") == 0.075
 
-    shown = admin.get(december)
+    shown = admin.get(december_hours)
     expect shown.json_at("totals.substituted_kg") == "240.000"
     for i in 0..12 {
       basis = "hours.{i}.flow.substitution"
@@ -237,18 +239,18 @@ const overhaul_starts = "2026-12-05T00:00:00Z"
 const overhaul_ends = "2026-12-19T00:00:00Z"
 
 // A plant that's shut down for 336 hours in December, which have no readings yet.
-fn open_long_overhaul(idle_flow: Level = 500) -> TestClient {
-  admin = open_2026_without("2026-12-05", "2026-12-19", idle_flow)
-  shut_down(admin, "2026-12-05", "2026-12-19")
+fn plant_with_long_overhaul(idle_flow: Level = 500) -> TestClient {
+  admin = plant_measured_in_2026_except(overhaul_starts, overhaul_ends, idle_flow)
+  expect send_shutdown(admin, overhaul_starts, overhaul_ends).status() == 201
   admin
 }
 
 test "in a shutdown, a zero concentration doesn't hide a flow above the idle flow" {
-  with_server(() => {
-    (admin, second_hour) = (open_long_overhaul(), "2026-12-05T01:00:00Z")
-    report_hours(admin, overhaul_starts, second_hour, 0.4, 300)
-    report_hours(admin, second_hour, overhaul_ends, 0, 80_000)
-    shown = admin.get(december)
+  with_server_on_january_8(() => {
+    (admin, second_hour) = (plant_with_long_overhaul(), "2026-12-05T01:00:00Z")
+    add_readings(admin, steady(overhaul_starts, second_hour, 0.4, 300))
+    add_readings(admin, steady(second_hour, overhaul_ends, 0, 80_000))
+    shown = admin.get(december_hours)
     expect shown.json_at("totals.kg") == "14860.000"
     expect shown.text_at("hours.96.status") == "off"
     expect shown.int_at("totals.substituted_hours") == 335
@@ -257,20 +259,20 @@ test "in a shutdown, a zero concentration doesn't hide a flow above the idle flo
 }
 
 test "a zero concentration is off only at or below the idle flow, even if that's 0" {
-  with_server(() => {
+  with_server_on_january_8(() => {
     (idle_flow, flow, kg) = each((0, 80_000, 14_880), (500, 500, 8_160), (0, 0, 8_160))
-    admin = open_long_overhaul(Level(idle_flow))
-    report_hours(admin, overhaul_starts, overhaul_ends, 0, Level(flow))
+    admin = plant_with_long_overhaul(Level(idle_flow))
+    add_readings(admin, steady(overhaul_starts, overhaul_ends, 0, Level(flow)))
     expect kg_in(admin, "2026-12") == Kg(kg)
   })
 }
 
 test "a shutdown goes on after a zero concentration with a high flow" {
-  with_server(() => {
-    admin = open_long_overhaul()
-    report_hours(admin, overhaul_starts, "2026-12-05T01:00:00Z", 0, 80_000)
+  with_server_on_january_8(() => {
+    admin = plant_with_long_overhaul()
+    add_readings(admin, steady(overhaul_starts, "2026-12-05T01:00:00Z", 0, 80_000))
     expect kg_in(admin, "2026-12") == 8_180
-    expect admin.get(december).int_at("totals.off_hours") == 335
+    expect admin.get(december_hours).int_at("totals.off_hours") == 335
   })
 }
 
@@ -282,9 +284,9 @@ fn doubt_the_overhauls_flows(admin: TestClient) {
 }
 
 test "a low flow doesn't make a boiler off while a failed check doubts it" {
-  with_server(() => {
-    admin = open_long_overhaul()
-    report_hours(admin, overhaul_starts, overhaul_ends, 250, Level(each(300, 0)))
+  with_server_on_january_8(() => {
+    admin = plant_with_long_overhaul()
+    add_readings(admin, steady(overhaul_starts, overhaul_ends, 250, Level(each(300, 0))))
     expect kg_in(admin, "2026-12") == 8_160
     doubt_the_overhauls_flows(admin)
     expect kg_in(admin, "2026-12") == 14_880
@@ -294,9 +296,9 @@ test "a low flow doesn't make a boiler off while a failed check doubts it" {
 }
 
 test "a doubted low flow is still off with a zero concentration" {
-  with_server(() => {
-    admin = open_long_overhaul()
-    report_hours(admin, overhaul_starts, overhaul_ends, 0, 300)
+  with_server_on_january_8(() => {
+    admin = plant_with_long_overhaul()
+    add_readings(admin, steady(overhaul_starts, overhaul_ends, 0, 300))
     doubt_the_overhauls_flows(admin)
     expect kg_in(admin, "2026-12") == 8_160
   })

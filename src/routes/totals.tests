@@ -1,12 +1,12 @@
 import server/scenarios
-import ../scenes { boiler_from, log_in, open_plant, permit_of, with_server }
+import ../scenes { boiler_from, log_in, permit_of, plant_with_short_lookbacks, with_server }
 
 with scenarios
 
 test "every boiler's month counts for twelve months, against the cap in force at their end" {
   with_server(() => {
     // Both boilers are silent, so each of their hours counts as 100 kg.
-    admin = open_plant("2027-02-28T00:00:00Z", cap_kg: 5_000)
+    admin = plant_with_short_lookbacks("2027-02-28T00:00:00Z", cap_kg: 5_000)
     _ = admin.put("/boilers/b2", boiler_from("2027-03-01T08:00:00Z"))
     _ = admin.post("/permits", permit_of(3_000, "2028-01"))
 
