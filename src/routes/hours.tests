@@ -1,9 +1,9 @@
 import server/scenarios { Reply, TestClient, wait }
 import ../scenes {
-  add_readings, correct_reading, december_hours, hire, hourly, kg_in, march_1, march_hours,
-  new_years_eve, one_hour, plant_measured_in_2026_except, plant_with_one_measured_hour,
-  plant_with_short_lookbacks, send_check, send_shutdown, steady, with_server,
-  with_server_on_january_8,
+  add_boiler, add_readings, correct_reading, december_hours, hire, hourly, kg_in, march_1,
+  march_hours, new_years_eve, one_hour, plant_measured_in_2026_except, plant_with_no_boilers,
+  plant_with_one_measured_hour, plant_with_short_lookbacks, send_check, send_shutdown, steady,
+  with_server, with_server_on_january_8,
 }
 
 with scenarios
@@ -160,5 +160,81 @@ test "a correction is a gap's cause ahead of a failed check, but only for a leve
     for value in ["hours.0.flow", "hours.1.concentration"] {
       expect not shown.json_at(value).contains("version")
     }
+  })
+}
+
+// b1 measured 20 kg in each of December's hours before 20:00 on New Year's Eve, and is shut down
+// for January.
+fn plant_with_four_hours_to_report() -> TestClient {
+  admin = plant_with_no_boilers(175_000)
+  add_boiler(admin, "b1", "2026-12-01T00:00:00Z", 500)
+  add_readings(admin, steady("2026-12-01T00:00:00Z", new_years_eve(20), 250, 80_000))
+  expect send_shutdown(admin, new_year, "2027-02-01T00:00:00Z").status() == 201
+  admin
+}
+
+const new_year = "2027-01-01T00:00:00Z"
+
+// Where December's hours have this hour of New Year's Eve.
+fn eve_at(hour: Int) -> Text { "hours.{30 * 24 + hour}" }
+
+// The mass of each of December's last four hours, or "off".
+fn last_four(shown: Reply) -> List<Text> {
+  [20, 21, 22, 23].map(hour => if shown.text_at("{eve_at(hour)}.status") == "off" {
+    "off"
+  } else {
+    shown.json_at("{eve_at(hour)}.kg")
+  })
+}
+
+test "the reading that ends a shutdown fills gaps, and striking it out brings the shutdown back" {
+  with_server_on_january_8(() => {
+    admin = plant_with_four_hours_to_report()
+    expect send_shutdown(admin, new_years_eve(20), new_year).status() == 201
+    add_readings(admin, one_hour(new_years_eve(21), 250, 40_000))
+    add_readings(admin, one_hour(new_years_eve(23), 250, 80_000))
+    ended = admin.get(december_hours)
+    expect last_four(ended) == ["off", "10.000", "15.000", "20.000"]
+    expect ended.json_at("{eve_at(22)}.flow.level") == "60000.000"
+    expect ended.text_at("{eve_at(22)}.flow.substitution.method") == "neighbors"
+
+    path = "/boilers/b1/readings/{new_years_eve(21)}"
+    expect admin.put(path, `{"reason":"bad data"}`).status() == 200
+    struck = admin.get(december_hours)
+    expect last_four(struck) == ["off", "off", "off", "20.000"]
+    expect struck.int_at("{eve_at(21)}.version") == 2
+    for hour in [20, 22] { expect not struck.json_at(eve_at(hour)).contains("version") }
+  })
+}
+
+test "a cold flow fills gaps until a shutdown is logged over it" {
+  with_server_on_january_8(() => {
+    admin = plant_with_four_hours_to_report()
+    add_readings(admin, one_hour(new_years_eve(20), none, 300))
+    add_readings(admin, one_hour(new_years_eve(21), 250, none))
+    add_readings(admin, steady(new_years_eve(22), new_year, 250, 80_000))
+    shown = admin.get(december_hours)
+    expect last_four(shown) == ["0.075", "10.038", "20.000", "20.000"]
+    expect shown.json_at("{eve_at(21)}.flow.level") == "40150.000"
+
+    expect send_shutdown(admin, new_years_eve(20), new_years_eve(21)).status() == 201
+    expect last_four(admin.get(december_hours)) == ["0.075", "20.000", "20.000", "20.000"]
+  })
+}
+
+test "a correction that gives one level makes the other a gap" {
+  with_server_on_january_8(() => {
+    admin = plant_with_four_hours_to_report()
+    add_readings(admin, steady(new_years_eve(20), new_year, 250, 80_000))
+    path = "/boilers/b1/readings/{new_years_eve(21)}"
+    expect admin.put(path, `{"concentration":300,"reason":"drift"}`).status() == 200
+
+    (shown, hour) = (admin.get(december_hours), eve_at(21))
+    expect shown.text_at("{hour}.status") == "substituted"
+    expect shown.json_at("{hour}.kg") == "24.000"
+    expect shown.json_at("{hour}.concentration") == `{"level":300.000,"version":2,"by":"root"}`
+    expect shown.json_at("{hour}.flow.level") == "80000.000"
+    expect shown.text_at("{hour}.flow.substitution.cause") == "corrected"
+    expect shown.int_at("{hour}.flow.substitution.version") == 2
   })
 }

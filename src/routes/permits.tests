@@ -58,3 +58,36 @@ test "a revision needs a `from` once another's has come" with scenarios {
     expect month_in(admin.get("/allowance"), "2027-01").cap_kg == 50_000
   })
 }
+
+test "a revision that's dated before the one in force changes only the earlier months"
+    with scenarios {
+  with_server_on_january_8(() => {
+    admin = plant_with_no_boilers(175_000)
+    for permit in [permit_of(150_000, "2027-01"), permit_of(50_000, "2026-06")] {
+      expect admin.post("/permits", permit).status() == 201
+    }
+
+    shown = admin.get("/allowance?from=2026-05&through=2027-01")
+    expect month_in(shown, "2026-05").cap_kg == 175_000
+    for month in 6..=12 {
+      expect month_in(shown, "2026-{month.zero_pad(2)}").cap_kg == 50_000
+    }
+
+    expect month_in(shown, "2027-01").cap_kg == 150_000
+  })
+}
+
+test "a permit may have 1,000 revisions, and `needs_from` comes before that limit" with scenarios {
+  set_time_limit(2m)
+  with_server_on_january_8(() => {
+    admin = plant_with_no_boilers(175_000)
+    for _ in 0..999 {
+      expect admin.post("/permits", permit_of(175_000, "2026-01")).status() == 201
+    }
+
+    dated = admin.post("/permits", permit_of(175_000, "2027-01"))
+    expect dated.status() == 409 and dated.text_at("error") == "too_many"
+    undated = admin.post("/permits", permit_of(175_000))
+    expect undated.status() == 409 and undated.text_at("error") == "needs_from"
+  })
+}

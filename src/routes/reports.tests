@@ -3,8 +3,8 @@ import server/scenarios { TestClient, power_loss, start, wait }
 import ../ledger { Emission }
 import ../model { BoilerMonth, World }
 import ../scenes {
-  add_readings, boiler_from, correct_reading, hire, hourly, plant_with_short_lookbacks, send_check,
-  with_server,
+  add_boiler, add_readings, boiler_from, correct_reading, hire, hourly, plant_with_no_boilers,
+  plant_with_short_lookbacks, send_check, with_server, with_server_on_january_8,
 }
 import ../twins { Twin, month_at, restart }
 import ../units { Kg, Level }
@@ -53,6 +53,24 @@ test "a month is filed after it ends, and only once even if two try together" {
     expect admin.get(february).status() == 404
     statuses = simulate(only: [], () => tasks.map_index(2, _ => admin.post(february, "").status()))
     expect statuses.sorted() == [201, 409]
+  })
+}
+
+test "reports are listed twelve at a time, newest first" {
+  with_server_on_january_8(() => {
+    admin = plant_with_no_boilers(175_000)
+    add_boiler(admin, "b1", "2027-02-01T00:00:00Z")
+    months = YearMonth { year: 2025, month: 12 }.through(YearMonth { year: 2026, month: 12 })
+    for month in months { expect admin.post("/reports/{month}", "").status() == 201 }
+
+    first = json.decode<Reports>(admin.get("/reports").body)
+    expect first.reports.map(shown => shown.month) == months[1..].reversed()
+    cursor = first.next else panic("there's another page")
+    last = json.decode<Reports>(admin.get("/reports?cursor={cursor}").body)
+    expect last.reports.map(shown => shown.month) == [months[0]] and last.next is none
+
+    again = admin.post("/reports/2026-12", "")
+    expect again.status() == 409 and again.text_at("error") == "already_filed"
   })
 }
 
