@@ -1,15 +1,15 @@
 // Works out one boiler's figure for each hour. Figures aren't stored, apart from those in a filed
 // report, so they always follow from the records as they stand.
 import format { Flat }
-import json { Json }
 import time { YearMonth }
 import ./calendar { Hour, Span }
 import ./calibration { Calibration }
+import ./figure { Cause, Emission, Figure, OffHour, Substitution, Value }
 import ./operation { Signal, Status, Stop }
 import ./permit { InForce, Revisions }
 import ./records { Boiler, Channel }
-import ./series { Basis, GapHour, Ranking, Sample, Series }
-import ./units { HourlyKg, Kg, Level, Positive }
+import ./series { GapHour, Ranking, Sample, Series }
+import ./units { Level, Positive }
 
 // A version of an hour's reading, the name of the account that recorded it, and whether it's a
 // correction that applies to each level.
@@ -98,51 +98,6 @@ spec fn History.has_run_in(self, stop: Stop) -> Bool {
   }
 }
 
-pub type Cause = no_reading | zero_reading | failed_check(Int) | corrected
-
-// If the cause is `corrected`, it has that correction's `version` and `by`.
-pub data Substitution {
-  cause: Cause,
-  permit: Int,
-  basis: Flat<Basis>,
-  version: Int? = none,
-  by: Text? = none,
-}
-
-// The concentration or the flow that an hour counts. It was measured unless it has a substitution.
-// A measured one has its source's `version` and `by`, unless it was filed before those were kept.
-pub data Value {
-  level: Positive,
-  substitution: Substitution?,
-  version: Int? = none,
-  by: Text? = none,
-}
-
-pub data Emission { hour: Hour, kg: HourlyKg, concentration: Value, flow: Value }
-pub Emission is Json
-
-// If a correction applies to either of its levels, it has that correction's `version` and `by`.
-pub data OffHour { hour: Hour, shutdown: Int, version: Int? = none, by: Text? = none }
-pub OffHour is Json
-
-// An hour is substituted if either of its values is.
-pub type Figure = measured(Emission) | substituted(Emission) | off(OffHour)
-pub Figure is Json { tag = :member("status") }
-
-pub fn Figure.hour(self) -> Hour {
-  match self {
-    :measured(emission) | :substituted(emission) => emission.hour
-    :off(off) => off.hour
-  }
-}
-
-pub fn Figure.kg(self) -> Kg {
-  match self {
-    :measured(emission) | :substituted(emission) => emission.kg
-    :off(_) => 0
-  }
-}
-
 // An hour is off exactly when a shutdown covers it, and it names one that does. Otherwise its mass
 // follows from its two values, and it's called measured only if both are.
 spec fn History.supports(self, figure: Figure, rules: InForce) -> Bool {
@@ -159,14 +114,15 @@ spec fn History.supports(self, figure: Figure, rules: InForce) -> Bool {
       not @is_off(index)
         and figure.kg() > 0
         and kg == units.hourly_kg(concentration.level, flow.level)
-        and concentration.is_supported(
-          hour, reported.concentration, corrects_concentration, @concentration_checks,
+        and is_supported(
+          concentration, hour, reported.concentration, corrects_concentration,
+          @concentration_checks,
         )
-        and flow.is_supported(hour, reported.flow, corrects_flow, @flow_checks)
-        and concentration.is_credited_to(source)
-        and flow.is_credited_to(source)
-        and concentration.is_estimated(@gap_hour(:concentration, index, rules), rules)
-        and flow.is_estimated(@gap_hour(:flow, index, rules), rules)
+        and is_supported(flow, hour, reported.flow, corrects_flow, @flow_checks)
+        and is_credited_to(concentration, source)
+        and is_credited_to(flow, source)
+        and is_estimated(concentration, @gap_hour(:concentration, index, rules), rules)
+        and is_estimated(flow, @gap_hour(:flow, index, rules), rules)
         and (figure is :measured(_))
           == (concentration.substitution is none and flow.substitution is none)
     }
@@ -234,18 +190,18 @@ spec fn History.may_be_idle(self, hour: Hour) -> Bool {
 
 // A reading above zero that no check puts in doubt counts as it stands. All else is substituted,
 // for a cause that's true.
-spec fn Value.is_supported(
-  self,
+spec fn is_supported(
+  value: Value,
   hour: Hour,
   reported: Level?,
   is_corrected: Bool,
   checks: Calibration,
 ) -> Bool {
   if reported is some(level) and level > 0 and not checks.is_in_doubt(hour) {
-    return @substitution is none and @level == level
+    return value.substitution is none and value.level == level
   }
 
-  substitution = @substitution else return false
+  substitution = value.substitution else return false
   is_struck_out = is_corrected and reported is none | some(0)
   match substitution.cause {
     :corrected => is_struck_out
@@ -259,9 +215,9 @@ spec fn Value.is_supported(
 
 // A measured value names its source. A substituted one names none, though its substitution does if
 // a correction caused it.
-spec fn Value.is_credited_to(self, source: read Source?) -> Bool {
-  substitution = @substitution else return is_credited(@version, @by, source, true)
-  is_credited(@version, @by, source, false)
+spec fn is_credited_to(value: Value, source: read Source?) -> Bool {
+  substitution = value.substitution else return is_credited(value.version, value.by, source, true)
+  is_credited(value.version, value.by, source, false)
     and is_credited(substitution.version, substitution.by, source, substitution.cause is :corrected)
 }
 
@@ -274,9 +230,9 @@ spec fn is_credited(version: Int?, by: Text?, source: read Source?, is_due: Bool
 }
 
 // A substituted value names the revision in force, and is that revision's estimate.
-spec fn Value.is_estimated(self, hour: GapHour, rules: InForce) -> Bool {
-  substitution = @substitution else return true
-  substitution.permit == rules.number and hour.is_filled_by(@level, substitution.basis.value)
+spec fn is_estimated(value: Value, hour: GapHour, rules: InForce) -> Bool {
+  substitution = value.substitution else return true
+  substitution.permit == rules.number and hour.is_filled_by(value.level, substitution.basis.value)
 }
 
 spec fn valid_sample(hour: Hour, reported: Level?, checks: Calibration) -> Sample? {
@@ -369,8 +325,10 @@ fn Monitor.value(
     or @series.hours.get(position) is some(none)
   proved require ranking.is_for(@series)
   claim ranking.is_for(@series)
-  claim result.is_supported(hour, reported, is_corrected, @checks) and result.is_credited_to(source)
-  claim result.is_estimated(
+  claim is_supported(result, hour, reported, is_corrected, @checks)
+    and is_credited_to(result, source)
+  claim is_estimated(
+    result,
     GapHour { hours: @series.hours, position, permit: rules.permit, potential: @series.potential },
     rules,
   )
@@ -530,28 +488,4 @@ fn Ledger.figure(self, index: Int, rules: InForce, edit rankings: Rankings) -> F
 
   is_measured = concentration.substitution is none and flow.substitution is none
   if is_measured { :measured(emission) } else { :substituted(emission) }
-}
-
-pub data Totals {
-  kg: Kg,
-  measured_hours: Int,
-  substituted_hours: Int,
-  substituted_kg: Kg,
-  off_hours: Int,
-}
-
-pub Totals is Json
-
-pub fn Totals.of(figures: [Figure]) -> Totals {
-  Totals {
-    kg: figures.sum(figure => figure.kg()),
-    measured_hours: figures.count(figure => figure is :measured(_)),
-    substituted_hours: figures.count(figure => figure is :substituted(_)),
-    substituted_kg: figures.sum(figure => if figure is :substituted(_) {
-      figure.kg()
-    } else {
-      Kg(0)
-    }),
-    off_hours: figures.count(figure => figure is :off(_)),
-  }
 }

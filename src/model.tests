@@ -5,7 +5,7 @@ import time { YearMonth }
 import ./allowance { Run, Window }
 import ./calendar { Hour }
 import ./estimate { Method }
-import ./ledger { Cause, Emission, Figure, OffHour, Substitution, Totals, Value }
+import ./figure { Cause, Emission, Figure, OffHour, Substitution, Totals, Value }
 import ./permit { Permit }
 import ./records { Boiler, Channel, Check, Reading, Shutdown, UsualRate }
 import ./report { BoilerTotals, Summary }

@@ -3,7 +3,8 @@ import format { Flat }
 import time { YearMonth }
 import ./allowance { Month, Run }
 import ./calendar { Hour, Span }
-import ./ledger { Figure, Ledger, Totals }
+import ./figure { Figure, Totals }
+import ./ledger { Ledger }
 import ./permit { Revisions }
 import ./report { BoilerTotals, Summary }
 import ./state { State }

@@ -3,7 +3,7 @@ import format { Flat }
 import json { Json }
 import ./allowance { Window }
 import ./calendar { Hour }
-import ./ledger { Figure, Totals, Value }
+import ./figure { Figure, Totals, Value }
 import ./permit { Cap }
 import ./records { Reason }
 import ./units { Kg, Positive }

@@ -8,7 +8,8 @@ import server/store
 import ./allowance { Run }
 import ./calendar { Hour }
 import ./calibration { Calibration, FailedCheck }
-import ./ledger { Figure, History, Ledger, Levels, Source }
+import ./figure { Figure }
+import ./ledger { History, Ledger, Levels, Source }
 import ./operation { Stop }
 import ./permit { Permit, Revisions }
 import ./planning { Judgment }

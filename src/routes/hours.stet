@@ -5,7 +5,7 @@ import time { YearMonth }
 import server/http { Request, SignedIn }
 import server/verbs { Verbs }
 import ../calendar { GivenMonth, Hour }
-import ../ledger { Figure, Totals }
+import ../figure { Figure, Totals }
 import ../state { database }
 
 pub fn add_routes(edit router: http.Router<Text>) {

@@ -7,7 +7,7 @@ import server/http { Request, Response, SignedIn }
 import server/verbs { Verbs }
 import ../access
 import ../calendar { GivenMonth, Hour }
-import ../ledger { Figure }
+import ../figure { Figure }
 import ../plant { Draft }
 import ../records { Entry, Numbered, Stamp }
 import ../report { Amendment, Correction, Summary }

@@ -1,6 +1,6 @@
 import tasks
 import server/scenarios { TestClient, power_loss, start, wait }
-import ../ledger { Emission }
+import ../figure { Emission }
 import ../model { BoilerMonth, World }
 import ../scenes {
   add_boiler, add_readings, boiler_from, correct_reading, hire, hourly, plant_with_no_boilers,
