@@ -5,7 +5,7 @@ import ./allowance { Run }
 import ./model { BoilerLog, Logged, Version, World }
 import ./permit { Permit, Tier }
 import ./records {
-  Channel, Check, Entry, Reading, Revocable, Shutdown, Stamp, UsualRate, Withdrawal,
+  Boiler, Channel, Check, Entry, Reading, Revocable, Shutdown, Stamp, UsualRate, Withdrawal,
 }
 import ./state { State }
 import ./plant

@@ -1,59 +1,57 @@
-// Which hours a boiler ran. It's taken to be running unless an operator says otherwise, so an hour
-// that nobody reported is a gap and not a rest.
-import ./calendar { Hour }
+// When a boiler is off. It's taken to be running unless an operator says otherwise, so an hour that
+// nobody reported is a gap and not a rest.
+part operation/specs
 
-// A shutdown that hasn't been withdrawn.
-pub data Stop { number: Int, from: Hour, until: Hour }
+import ./calendar { Hour }
+import ./history { History, Levels, Stop }
+
+// What an hour's levels show, which matters only in a logged shutdown.
+// - `idle`: nothing shows that the boiler ran, so it's off.
+// - `may_have_run`: one monitor shows that it may have, and the other can't rule that out. The hour
+//   counts, since this may be a restart with a bad monitor, but the shutdown goes on.
+// - `emitting`: both show that it ran. The hour counts, and ends the shutdown.
+type Signal = idle | may_have_run | emitting
+
+fn signal(history: History, index: Int) -> Signal {
+  claim signals(history).get(index) == result
+
+  Levels { concentration, flow, .. } = history.hours[index]
+  has_concentration = (concentration else 0) > 0
+
+  // With no flow, there's nothing to say that a concentration is only a cold stack's.
+  level = flow else return if has_concentration { :may_have_run } else { :idle }
+
+  // A cold stack can't draw this much, whatever the other monitor says.
+  if level > history.boiler.idle_flow {
+    return if has_concentration { :emitting } else { :may_have_run }
+  }
+
+  // A draft with no concentration has a gap, and a gap never counts as zero.
+  if level > 0 and concentration is none { return :may_have_run }
+
+  // A low flow or a zero outweighs a concentration, unless a failed check doubts that flow.
+  if has_concentration and is_flow_in_doubt(history, index) { :may_have_run } else { :idle }
+}
+
+fn is_flow_in_doubt(history: History, index: Int) -> Bool {
+  history.flow_checks.doubt(history.boiler.first_hour.plus(index)) is not none
+}
 
 // An hour that's off has its shutdown's number. One that's `running_in_shutdown` is an operating
 // hour in a shutdown that no reading has ended.
 pub type Status = running | running_in_shutdown | off(Int)
 
-// What an hour's levels show. It's `emitting` if the concentration is above zero and the flow is
-// above the boiler's idle flow, and `one_sided` if one monitor shows that the boiler may have run,
-// and the other gave nothing to rule that out.
-pub type Signal = idle | one_sided | emitting
+// The status of each hour that has ended.
+pub fn statuses(history: History) -> List<Status> {
+  claim are_right(result, history)
 
-// Whether this shutdown keeps the boiler off in the hour at `index`. A one-sided hour may be a
-// restart with a bad monitor, so it counts, though the shutdown goes on.
-pub spec fn Stop.covers(self, first_hour: Hour, signals: [Signal], index: Int) -> Bool {
-  signals.get(index) is some(:idle) and @is_under_way(first_hour, signals, index)
+  shown = List.filled_by(history.hours.size, index => signal(history, index))
+  prove shown == signals(history)
+  statuses_from(history.boiler.first_hour, shown, history.stops)
 }
 
-// A reading that shows emissions ends any shutdown that's under way, so that after an early restart
-// neither readings nor gaps are hidden.
-pub spec fn Stop.is_under_way(self, first_hour: Hour, signals: [Signal], index: Int) -> Bool {
-  Int(first_hour) + index < Int(@until) and @is_unbroken(first_hour, signals, index)
-}
-
-// Whether it has begun by the hour at `index`, and no reading since has shown emissions.
-spec fn Stop.is_unbroken(self, first_hour: Hour, signals: [Signal], index: Int) -> Bool {
-  Int(@from) <= Int(first_hour) + index and every earlier, signal in signals {
-    if Int(@from) <= Int(first_hour) + earlier and earlier <= index { signal is not :emitting }
-  }
-}
-
-// An hour that's off names a shutdown that covers it. None covers any other hour, whose status says
-// whether one is under way.
-pub spec fn Status.is_right(
-  self,
-  first_hour: Hour,
-  signals: [Signal],
-  stops: [Stop],
-  index: Int,
-) -> Bool {
-  match self {
-    :off(number) => any stop in stops {
-      stop.number == number and stop.covers(first_hour, signals, index)
-    }
-    :running_in_shutdown => signals.get(index) is not some(:idle)
-      and any stop in stops { stop.is_under_way(first_hour, signals, index) }
-    :running => every stop in stops { not stop.is_under_way(first_hour, signals, index) }
-  }
-}
-
-// Each hour's status, given what its levels show.
-pub fn statuses(first_hour: Hour, signals: [Signal], stops: [Stop]) -> List<Status> {
+// Lays the shutdowns over the hours' signals.
+fn statuses_from(first_hour: Hour, signals: [Signal], stops: [Stop]) -> List<Status> {
   claim result.size == signals.size
   claim every index, status in result { status.is_right(first_hour, signals, stops, index) }
 
@@ -67,7 +65,7 @@ pub fn statuses(first_hour: Hour, signals: [Signal], stops: [Stop]) -> List<Stat
 
     // No shutdown that's under way in this hour outlasts `longest`.
     invariant every at in 0..started {
-      if by_start[at].is_under_way(first_hour, signals, index) {
+      if is_under_way(by_start[at], first_hour, signals, index) {
         longest is some(other) and other.until >= by_start[at].until
       }
     }
@@ -76,12 +74,12 @@ pub fn statuses(first_hour: Hour, signals: [Signal], stops: [Stop]) -> List<Stat
     while by_start.get(started) is some(stop) and stop.from <= hour {
       invariant every at in 0..started { by_start[at].from <= hour }
       invariant if longest is some(other) {
-        stops.has(other) and (signal is :emitting or other.is_unbroken(first_hour, signals, index))
+        stops.has(other) and (signal is :emitting or is_unbroken(other, first_hour, signals, index))
       }
 
       invariant every at in started..by_start.size { index == 0 or by_start[at].from >= hour }
       invariant every at in 0..started {
-        if by_start[at].is_under_way(first_hour, signals, index) {
+        if is_under_way(by_start[at], first_hour, signals, index) {
           longest is some(other) and other.until >= by_start[at].until
         }
       }
@@ -99,4 +97,31 @@ pub fn statuses(first_hour: Hour, signals: [Signal], stops: [Stop]) -> List<Stat
   }
 
   found
+}
+
+// The shutdowns that began after the boiler last ran, which keep it off in their hours to come.
+pub fn stops_since_running(history: History) -> List<Stop> {
+  claim every stop: Stop {
+    if history.hours.size == 0
+        or Int(stop.until) >= Int(history.boiler.first_hour) + history.hours.size {
+      result.has(stop) == (history.stops.has(stop) and not has_run_in(history, stop))
+    }
+  }
+
+  for index in reverse 0..history.hours.size {
+    if shows_restart(history, index) {
+      return history.stops.filter(stop => stop.from > history.boiler.first_hour.plus(index))
+    }
+  }
+
+  history.stops
+}
+
+// Whether this would be an operating hour in a shutdown, and its flow isn't a measured draft.
+fn shows_restart(history: History, index: Int) -> Bool {
+  claim result == (shown_at(history, index) is not :idle and not has_cold_flow(history, index))
+
+  if signal(history, index) is :idle { return false }
+  flow = history.hours[index].flow else return true
+  flow > history.boiler.idle_flow or is_flow_in_doubt(history, index)
 }

@@ -9,8 +9,9 @@ import ./allowance { Run }
 import ./calendar { Hour }
 import ./calibration { Calibration, FailedCheck }
 import ./figure { Figure }
-import ./ledger { History, Ledger, Levels, Source }
-import ./operation { Stop }
+import ./history { History, Levels, Source, Stop }
+import ./ledger { Ledger }
+import ./operation
 import ./permit { Permit, Revisions }
 import ./planning { Judgment }
 import ./plant

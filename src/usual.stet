@@ -1,7 +1,7 @@
 // What a boiler's usual rates add to the hours that haven't ended.
 import ./allowance { Month, Run }
 import ./calendar { Hour, Span }
-import ./operation { Stop }
+import ./history { Stop }
 import ./records { UsualRate }
 import ./units { Kg }
 

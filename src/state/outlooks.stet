@@ -10,7 +10,7 @@ pub fn State.outlook(self, name: Str, now: Hour) -> Outlook? {
 
   claim if result is some(outlook) and @history(name, now) is some(history) {
     every hour: Int {
-      hour < Int(now) or outlook.is_off(hour) == history.will_be_off(hour)
+      hour < Int(now) or outlook.is_off(hour) == operation.will_be_off(history, hour)
     }
   }
 
@@ -21,7 +21,7 @@ pub fn State.outlook(self, name: Str, now: Hour) -> Outlook? {
   // A history is slow to gather, and matters only to a shutdown that's under way.
   var stops = @stops(name)
   if stops.any(stop => stop.from < now < stop.until) {
-    stops = (try @history(name, now)).stops_since_running()
+    stops = operation.stops_since_running(try @history(name, now))
   }
 
   Outlook { boiler: name, first_hour: boiler.first_hour, stops, rates }
