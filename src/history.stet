@@ -5,14 +5,28 @@ import ./records { Boiler, Channel }
 import ./series { Sample }
 import ./units { Level, Positive }
 
-// A version of an hour's reading, the name of the account that recorded it, and whether it's a
-// correction that applies to each level.
-pub data Source { version: Int, by: Text, corrects_concentration: Bool, corrects_flow: Bool }
+// The level that counts for one monitor's hour.
+// - `missing`: the monitor gave nothing.
+// - `reported`: it's what the monitor sent.
+// - `corrected`: a correction took the place of what the monitor sent.
+// - `left_out`: so did a correction that has no level for this monitor.
+pub type Counted = missing | reported(Level) | corrected(Level) | left_out
 
-// What the monitors gave for one hour, after any corrections. A level that's above zero or
-// corrected is from `source`, an index into its history's `sources`. Holding a name here would slow
-// a long history by half.
-pub data Levels { concentration: Level? = none, flow: Level? = none, source: u32? = none }
+pub fn Counted.level(self) -> Level? {
+  match self {
+    :reported(level) | :corrected(level) => level
+    :missing | :left_out => none
+  }
+}
+
+pub fn Counted.is_corrected(self) -> Bool { self is :corrected(_) | :left_out }
+
+// A version of an hour's reading, and the name of the account that recorded it.
+pub data Source { version: Int, by: Text }
+
+// One hour's levels. One that's above zero or corrected is from `source`, an index into its
+// history's `sources`. Holding a name here would slow a long history by half.
+pub data Levels { concentration: Counted = :missing, flow: Counted = :missing, source: u32? = none }
 
 // A shutdown that hasn't been withdrawn.
 pub data Stop { number: Int, from: Hour, until: Hour }
@@ -27,18 +41,34 @@ pub data History {
   flow_checks: Calibration,
 }
 
-pub fn History.source(self, levels: Levels) -> read Source? { @sources.get(try levels.source) }
+pub fn History.hour(self, index: Int) -> Hour { @boiler.first_hour.plus(index) }
 
-// A monitor's level for the hour at `index`, if it's above zero and no check puts it in doubt.
-pub spec fn History.sample(self, monitor: Channel, index: Int) -> Sample? {
-  (hour, reported) = (try Hour.of(Int(@boiler.first_hour) + index), try @hours.get(index))
+pub fn History.counted(self, monitor: Channel, index: Int) -> Counted {
   match monitor {
-    :concentration => valid_sample(hour, reported.concentration, @concentration_checks)
-    :flow => valid_sample(hour, reported.flow, @flow_checks)
+    :concentration => @hours[index].concentration
+    :flow => @hours[index].flow
   }
 }
 
-pub spec fn valid_sample(hour: Hour, reported: Level?, checks: Calibration) -> Sample? {
-  level = try Positive.of(try reported)
+pub fn History.source(self, index: Int) -> read Source? { @sources.get(try @hours[index].source) }
+
+pub fn History.checks(self, monitor: Channel) -> read Calibration {
+  match monitor {
+    :concentration => @concentration_checks
+    :flow => @flow_checks
+  }
+}
+
+// A monitor's level for the hour at `index`, if it's above zero and no check puts it in doubt.
+pub spec fn History.sample(self, monitor: Channel, index: Int) -> Sample? {
+  (hour, levels) = (try Hour.of(Int(@boiler.first_hour) + index), try @hours.get(index))
+  match monitor {
+    :concentration => valid_sample(hour, levels.concentration, @concentration_checks)
+    :flow => valid_sample(hour, levels.flow, @flow_checks)
+  }
+}
+
+spec fn valid_sample(hour: Hour, counted: Counted, checks: Calibration) -> Sample? {
+  level = try Positive.of(try counted.level())
   if checks.is_in_doubt(hour) { none } else { Sample { hour, level } }
 }

@@ -7,28 +7,39 @@ import time { YearMonth }
 import ./calendar { Hour, Span }
 import ./calibration { Calibration }
 import ./figure { Cause, Emission, Figure, OffHour, Substitution, Value }
-import ./history { History, Source, valid_sample }
+import ./history { Counted, History, Levels, Source }
 import ./operation { Status }
 import ./permit { InForce, Revisions }
 import ./records { Channel }
 import ./series { GapHour, Ranking, Sample, Series }
-import ./units { Level, Positive }
+import ./units { Positive }
 
 type Observation = valid(Positive) | gap(Cause)
 
-// `positions` has the size that the series had at the start of each of the boiler's hours.
-type Monitor { checks: Calibration, series: Series, positions: List<Int> = [] }
+// Whether a monitor's hour is measured, or else why it's a gap.
+fn observe(history: History, monitor: Channel, index: Int) -> Observation {
+  match history.counted(monitor, index) {
+    :missing => :gap(:no_reading)
 
-fn Monitor.observe(self, hour: Hour, reported: Level?) -> Observation {
-  level = reported else return :gap(:no_reading)
-  if @checks.doubt(hour) is some(failure) { return :gap(:failed_check(failure.number)) }
-  :valid(Positive.of(level) else return :gap(:zero_reading))
+    // A level that was struck out is neither silence nor a zero, whatever a check says of it.
+    :left_out | :corrected(0) => :gap(:corrected)
+    :reported(level) | :corrected(level) => {
+      if history.checks(monitor).doubt(history.hour(index)) is some(failure) {
+        return :gap(:failed_check(failure.number))
+      }
+
+      :valid(Positive.of(level) else return :gap(:zero_reading))
+    }
+  }
 }
+
+// `positions` has the size that the series had at the start of each of the boiler's hours.
+type Monitor { channel: Channel, series: Series, positions: List<Int> = [] }
 
 // A level that's measured in a shutdown may be a cold stack's, which says nothing of a running
 // boiler. So its hour is passed over, like one that's off.
-fn Monitor.push(edit self, hour: Hour, reported: Level?, status: Status) {
-  spec sample = valid_sample(hour, reported, old @checks)
+fn Monitor.push(edit self, history: History, index: Int, status: Status) {
+  spec sample = history.sample(old @channel, index)
   claim @positions == old @positions + [old @series.hours.size]
   claim if status is :running or (status is :running_in_shutdown and sample is none) {
     @series.hours == old @series.hours + [sample]
@@ -38,45 +49,51 @@ fn Monitor.push(edit self, hour: Hour, reported: Level?, status: Status) {
 
   @positions.push(@series.size)
   if status is :off(_) { return }
-  match @observe(hour, reported) {
+  hour = history.hour(index)
+  match observe(history, @channel, index) {
     :valid(level) => if status is :running { @series.push(hour, level) }
     :gap(_) => @series.push(hour, none)
   }
 }
 
+// The value that the operating hour at `index` counts.
 fn Monitor.value(
   self,
-  hour: Hour,
-  position: Int,
-  reported: Level?,
-  source: read Source?,
-  is_corrected: Bool,
+  history: History,
+  index: Int,
   rules: InForce,
   edit ranking: Ranking,
 ) -> Value {
-  proved require valid_sample(hour, reported, @checks) is not none
-    or @series.hours.get(position) is some(none)
+  proved require 0 <= index < history.hours.size and index < @positions.size
+  proved require Hour.of(Int(history.boiler.first_hour) + index) is not none
+  proved require history.sample(@channel, index) is not none
+    or @series.hours.get(@positions[index]) is some(none)
   proved require ranking.is_for(@series)
   claim ranking.is_for(@series)
-  claim is_supported(result, hour, reported, is_corrected, @checks)
-    and is_credited_to(result, source)
+  claim is_borne_out(result, history, @channel, index)
   claim is_estimated(
     result,
-    GapHour { hours: @series.hours, position, permit: rules.permit, potential: @series.potential },
+    GapHour {
+      hours: @series.hours,
+      position: @positions[index],
+      permit: rules.permit,
+      potential: @series.potential,
+    },
     rules,
   )
 
-  match @observe(hour, reported) {
+  source = history.source(index)
+  match observe(history, @channel, index) {
     :valid(level) => Value { level, substitution: none, version: source?.version, by: source?.by }
     :gap(cause) => {
-      (level, basis) = @series.fill(position, rules.permit, edit ranking)
-      var substitution = Substitution { cause, permit: rules.number, basis: Flat(basis) }
-
-      // A level that was struck out is neither silence nor a zero, whatever a check says of it.
-      if is_corrected and reported is none | some(0) {
-        substitution.cause = :corrected
-        substitution.version = source?.version
-        substitution.by = source?.by
+      (level, basis) = @series.fill(@positions[index], rules.permit, edit ranking)
+      correction = if cause is :corrected { source } else { none }
+      substitution = Substitution {
+        cause,
+        permit: rules.number,
+        basis: Flat(basis),
+        version: correction?.version,
+        by: correction?.by,
       }
 
       Value { level, substitution }
@@ -90,8 +107,7 @@ pub type Ledger {
   concentration: Monitor,
   flow: Monitor,
 }
-  claim @concentration.checks == @history.concentration_checks
-    and @flow.checks == @history.flow_checks
+  claim @concentration.channel is :concentration and @flow.channel is :flow
   claim @concentration.series.potential == @history.boiler.potential_concentration
     and @flow.series.potential == @history.boiler.potential_flow
   claim @concentration.follows(@history, :concentration, @history.hours.size)
@@ -105,19 +121,18 @@ pub fn Ledger.new(take history: History) -> Ledger {
   claim result.history == history
 
   var concentration = Monitor {
-    checks: history.concentration_checks,
+    channel: :concentration,
     series: Series(history.boiler.potential_concentration),
   }
 
-  var flow = Monitor { checks: history.flow_checks, series: Series(history.boiler.potential_flow) }
+  var flow = Monitor { channel: :flow, series: Series(history.boiler.potential_flow) }
   statuses = operation.statuses(history)
-  for index, levels in history.hours {
+  for index in 0..history.hours.size {
     invariant concentration.follows(history, :concentration, index)
     invariant flow.follows(history, :flow, index)
 
-    hour = history.boiler.first_hour.plus(index)
-    concentration.push(hour, levels.concentration, statuses[index])
-    flow.push(hour, levels.flow, statuses[index])
+    concentration.push(history, index, statuses[index])
+    flow.push(history, index, statuses[index])
   }
 
   Ledger { history, statuses, concentration, flow }
@@ -162,15 +177,12 @@ fn Ledger.figure(self, index: Int, rules: InForce, edit rankings: Rankings) -> F
   claim Int(result.hour()) == Int(@history.boiler.first_hour) + index
   claim supports(@history, result, rules)
 
-  hour = @history.boiler.first_hour.plus(index)
-  levels = @history.hours[index]
-  source = @history.source(levels)
+  hour = @history.hour(index)
   if @statuses[index] is :off(shutdown) {
-    if source is some(found) and (found.corrects_concentration or found.corrects_flow) {
-      return :off(OffHour { hour, shutdown, version: found.version, by: found.by })
-    }
-
-    return :off(OffHour { hour, shutdown })
+    levels = @history.hours[index]
+    is_corrected = levels.concentration.is_corrected() or levels.flow.is_corrected()
+    correction = if is_corrected { @history.source(index) } else { none }
+    return :off(OffHour { hour, shutdown, version: correction?.version, by: correction?.by })
   }
 
   proof {
@@ -178,24 +190,8 @@ fn Ledger.figure(self, index: Int, rules: InForce, edit rankings: Rankings) -> F
     keeps_earlier_samples(@history, :flow, index + 1, @history.hours.size)
   }
 
-  concentration = @concentration.value(
-    hour,
-    @concentration.positions[index],
-    levels.concentration,
-    source,
-    source?.corrects_concentration else false,
-    rules,
-    edit rankings.concentration,
-  )
-  flow = @flow.value(
-    hour,
-    @flow.positions[index],
-    levels.flow,
-    source,
-    source?.corrects_flow else false,
-    rules,
-    edit rankings.flow,
-  )
+  concentration = @concentration.value(@history, index, rules, edit rankings.concentration)
+  flow = @flow.value(@history, index, rules, edit rankings.flow)
   emission = Emission {
     hour,
     kg: units.hourly_kg(concentration.level, flow.level),

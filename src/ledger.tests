@@ -9,7 +9,7 @@ import ./records {
 }
 import ./state { State }
 import ./plant
-import ./units { Kg }
+import ./units { Kg, Level }
 
 // The last 20 hours of February 2027, and the first 20 of March.
 const first = 501_052

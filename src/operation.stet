@@ -3,7 +3,7 @@
 part operation/specs
 
 import ./calendar { Hour }
-import ./history { History, Levels, Stop }
+import ./history { History, Stop }
 
 // What an hour's levels show, which matters only in a logged shutdown.
 // - `idle`: nothing shows that the boiler ran, so it's off.
@@ -15,26 +15,27 @@ type Signal = idle | may_have_run | emitting
 fn signal(history: History, index: Int) -> Signal {
   claim signals(history).get(index) == result
 
-  Levels { concentration, flow, .. } = history.hours[index]
+  levels = history.hours[index]
+  concentration = levels.concentration.level()
   has_concentration = (concentration else 0) > 0
 
   // With no flow, there's nothing to say that a concentration is only a cold stack's.
-  level = flow else return if has_concentration { :may_have_run } else { :idle }
+  flow = levels.flow.level() else return if has_concentration { :may_have_run } else { :idle }
 
   // A cold stack can't draw this much, whatever the other monitor says.
-  if level > history.boiler.idle_flow {
+  if flow > history.boiler.idle_flow {
     return if has_concentration { :emitting } else { :may_have_run }
   }
 
   // A draft with no concentration has a gap, and a gap never counts as zero.
-  if level > 0 and concentration is none { return :may_have_run }
+  if flow > 0 and concentration is none { return :may_have_run }
 
   // A low flow or a zero outweighs a concentration, unless a failed check doubts that flow.
   if has_concentration and is_flow_in_doubt(history, index) { :may_have_run } else { :idle }
 }
 
 fn is_flow_in_doubt(history: History, index: Int) -> Bool {
-  history.flow_checks.doubt(history.boiler.first_hour.plus(index)) is not none
+  history.flow_checks.doubt(history.hour(index)) is not none
 }
 
 // An hour that's off has its shutdown's number. One that's `running_in_shutdown` is an operating
@@ -110,7 +111,7 @@ pub fn stops_since_running(history: History) -> List<Stop> {
 
   for index in reverse 0..history.hours.size {
     if shows_restart(history, index) {
-      return history.stops.filter(stop => stop.from > history.boiler.first_hour.plus(index))
+      return history.stops.filter(stop => stop.from > history.hour(index))
     }
   }
 
@@ -122,6 +123,6 @@ fn shows_restart(history: History, index: Int) -> Bool {
   claim result == (shown_at(history, index) is not :idle and not has_cold_flow(history, index))
 
   if signal(history, index) is :idle { return false }
-  flow = history.hours[index].flow else return true
+  flow = history.hours[index].flow.level() else return true
   flow > history.boiler.idle_flow or is_flow_in_doubt(history, index)
 }

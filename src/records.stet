@@ -76,6 +76,13 @@ pub Reading is Json
 // Each boiler has these two monitors.
 pub type Channel = concentration | flow
 
+pub fn Reading.level(self, monitor: Channel) -> Level? {
+  match monitor {
+    :concentration => @concentration
+    :flow => @flow
+  }
+}
+
 pub type Outcome = passed | failed
 
 // A calibration check.

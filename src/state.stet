@@ -9,7 +9,7 @@ import ./allowance { Run }
 import ./calendar { Hour }
 import ./calibration { Calibration, FailedCheck }
 import ./figure { Figure }
-import ./history { History, Levels, Source, Stop }
+import ./history { Counted, History, Levels, Source, Stop }
 import ./ledger { Ledger }
 import ./operation
 import ./permit { Permit, Revisions }

@@ -6,27 +6,20 @@ part of ledger
 // follows from its two values, and it's called measured only if both are.
 spec fn supports(history: History, figure: Figure, rules: InForce) -> Bool {
   index = Int(figure.hour()) - Int(history.boiler.first_hour)
-  reported = history.hours.get(index) else return false
-  source = if reported.source is some(at) { history.sources.get(at) } else { none }
-  corrects_concentration = source?.corrects_concentration else false
-  corrects_flow = source?.corrects_flow else false
+  levels = history.hours.get(index) else return false
+  is_corrected = levels.concentration.is_corrected() or levels.flow.is_corrected()
   match figure {
-    :off(off) => is_credited(off.version, off.by, source, corrects_concentration or corrects_flow)
+    :off(off) => is_credited(off.version, off.by, source_of(history, levels), is_corrected)
       and any stop in history.stops {
         stop.number == off.shutdown and operation.is_covered(history, index, stop)
       }
     :measured(emission) | :substituted(emission) => {
-      Emission { hour, kg, concentration, flow } = emission
+      Emission { kg, concentration, flow, .. } = emission
       not operation.is_off(history, index)
         and figure.kg() > 0
         and kg == units.hourly_kg(concentration.level, flow.level)
-        and is_supported(
-          concentration, hour, reported.concentration, corrects_concentration,
-          history.concentration_checks,
-        )
-        and is_supported(flow, hour, reported.flow, corrects_flow, history.flow_checks)
-        and is_credited_to(concentration, source)
-        and is_credited_to(flow, source)
+        and is_borne_out(concentration, history, :concentration, index)
+        and is_borne_out(flow, history, :flow, index)
         and is_estimated(concentration, gap_hour(history, :concentration, index, rules), rules)
         and is_estimated(flow, gap_hour(history, :flow, index, rules), rules)
         and (figure is :measured(_))
@@ -35,25 +28,33 @@ spec fn supports(history: History, figure: Figure, rules: InForce) -> Bool {
   }
 }
 
-// A reading above zero that no check puts in doubt counts as it stands. All else is substituted,
-// for a cause that's true.
-spec fn is_supported(
-  value: Value,
-  hour: Hour,
-  reported: Level?,
-  is_corrected: Bool,
-  checks: Calibration,
-) -> Bool {
-  if reported is some(level) and level > 0 and not checks.is_in_doubt(hour) {
+// Whether the value is true to its own monitor's level and checks, and to the hour's source.
+spec fn is_borne_out(value: Value, history: History, monitor: Channel, index: Int) -> Bool {
+  hour = Hour.of(Int(history.boiler.first_hour) + index) else return false
+  levels = history.hours.get(index) else return false
+  is_credited_to(value, source_of(history, levels)) and match monitor {
+    :concentration => is_supported(value, hour, levels.concentration, history.concentration_checks)
+    :flow => is_supported(value, hour, levels.flow, history.flow_checks)
+  }
+}
+
+spec fn source_of(history: History, levels: Levels) -> Source? {
+  history.sources.get(try levels.source)
+}
+
+// A level above zero that no check puts in doubt counts as it stands. All else is substituted, for
+// a cause that's true.
+spec fn is_supported(value: Value, hour: Hour, counted: Counted, checks: Calibration) -> Bool {
+  if counted.level() is some(level) and level > 0 and not checks.is_in_doubt(hour) {
     return value.substitution is none and value.level == level
   }
 
   substitution = value.substitution else return false
-  is_struck_out = is_corrected and reported is none | some(0)
+  is_struck_out = counted.is_corrected() and counted.level() is none | some(0)
   match substitution.cause {
     :corrected => is_struck_out
-    :no_reading => not is_corrected and reported is none
-    :zero_reading => not is_corrected and reported is some(0)
+    :no_reading => not counted.is_corrected() and counted.level() is none
+    :zero_reading => not counted.is_corrected() and counted.level() is some(0)
     :failed_check(number) => not is_struck_out and any failure in checks.failures {
       failure.number == number and checks.reaches(failure, hour)
     }
@@ -62,13 +63,13 @@ spec fn is_supported(
 
 // A measured value names its source. A substituted one names none, though its substitution does if
 // a correction caused it.
-spec fn is_credited_to(value: Value, source: read Source?) -> Bool {
+spec fn is_credited_to(value: Value, source: Source?) -> Bool {
   substitution = value.substitution else return is_credited(value.version, value.by, source, true)
   is_credited(value.version, value.by, source, false)
     and is_credited(substitution.version, substitution.by, source, substitution.cause is :corrected)
 }
 
-spec fn is_credited(version: Int?, by: Text?, source: read Source?, is_due: Bool) -> Bool {
+spec fn is_credited(version: Int?, by: Text?, source: Source?, is_due: Bool) -> Bool {
   if is_due {
     version == source?.version and by == source?.by
   } else {
@@ -87,10 +88,11 @@ spec fn is_estimated(value: Value, hour: GapHour, rules: InForce) -> Bool {
 // doubts.
 spec fn may_be_idle(history: History, hour: Hour) -> Bool {
   levels = history.hours.get(Int(hour) - Int(history.boiler.first_hour)) else return false
-  (levels.flow else 0) <= history.boiler.idle_flow
-    and ((levels.flow else 0) == 0 or levels.concentration is not none)
-    and ((levels.concentration else 0) == 0
-      or (levels.flow is not none and not history.flow_checks.is_in_doubt(hour)))
+  (concentration, flow) = (levels.concentration.level(), levels.flow.level())
+  (flow else 0) <= history.boiler.idle_flow
+    and ((flow else 0) == 0 or concentration is not none)
+    and ((concentration else 0) == 0
+      or (flow is not none and not history.flow_checks.is_in_doubt(hour)))
 }
 
 // A monitor's sample, or none, for each hour before the one at `end` that isn't passed over.

@@ -12,7 +12,7 @@ spec fn shown_at(history: History, index: Int) -> Signal {
   is_doubted = Hour.of(Int(history.boiler.first_hour) + index) is some(hour)
     and history.flow_checks.is_in_doubt(hour)
   idle_flow = history.boiler.idle_flow
-  match (levels.concentration, levels.flow) {
+  match (levels.concentration.level(), levels.flow.level()) {
     (none, none | some(0)) | (some(0), none) => :idle
     (none, _) | (_, none) => :may_have_run
     (some(0), some(flow)) => if flow <= idle_flow { :idle } else { :may_have_run }
@@ -25,8 +25,8 @@ spec fn shown_at(history: History, index: Int) -> Signal {
 pub proof fn has_no_drafts_without_an_idle_flow(history: History, index: Int) {
   require history.boiler.idle_flow == 0 and 0 <= index < history.hours.size
 
-  spec concentration = history.hours[index].concentration
-  spec flow = history.hours[index].flow
+  spec concentration = history.hours[index].concentration.level()
+  spec flow = history.hours[index].flow.level()
   claim (signals(history)[index] is :emitting) == ((concentration else 0) > 0 and (flow else 0) > 0)
 }
 

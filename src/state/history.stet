@@ -11,7 +11,7 @@ pub fn State.ledger(self, name: Str, now: Hour) -> Ledger? {
 // names its true sources, and has just the boiler's shutdowns and checks that stand.
 spec fn State.bears_out(self, boiler: Str, history: History, now: Hour) -> Bool {
   history.hours.size == max(Int(now) - Int(history.boiler.first_hour), 0)
-    and @keeps_gaps(boiler, history.boiler.first_hour, history.hours, history.sources)
+    and @keeps_gaps(boiler, history.boiler.first_hour, history.hours)
     and @has_sources(boiler, history.boiler.first_hour, history.hours, history.sources)
     and @overlooks_none(boiler, history.boiler.first_hour, history.hours)
     and @has_stops(boiler, history.stops)
@@ -38,28 +38,20 @@ pub fn State.history(self, name: Str, now: Hour) -> History? {
 
 // Whether a level is there only if its hour was reported, and is as reported unless it's marked as
 // corrected, which takes a reported level above zero.
-spec fn State.keeps_gaps(
-  self,
-  boiler: Str,
-  first_hour: Hour,
-  hours: [Levels],
-  sources: [Source],
-) -> Bool {
+spec fn State.keeps_gaps(self, boiler: Str, first_hour: Hour, hours: [Levels]) -> Bool {
   every index, levels in hours {
     levels == Levels {} or any ((name, hour, _), row) in @readings.entries() {
       name == boiler
         and Int(hour) == Int(first_hour) + index
         and row.record.reason is none
-        and levels.source is some(at)
-        and sources.get(at) is some(source)
-        and keeps_gap(row.record.concentration, levels.concentration, source.corrects_concentration)
-        and keeps_gap(row.record.flow, levels.flow, source.corrects_flow)
+        and keeps_gap(row.record.concentration, levels.concentration)
+        and keeps_gap(row.record.flow, levels.flow)
     }
   }
 }
 
-spec fn keeps_gap(reported: Level?, counted: Level?, is_corrected: Bool) -> Bool {
-  if is_corrected { (reported else 0) > 0 } else { counted == reported }
+spec fn keeps_gap(reported: Level?, counted: Counted) -> Bool {
+  if counted.is_corrected() { (reported else 0) > 0 } else { counted.level() == reported }
 }
 
 // Whether each level that's above zero or corrected is that of the stored version which its hour
@@ -79,19 +71,18 @@ spec fn State.has_sources(
         and sources.get(at) is some(source)
         and source.version == version
         and source.by == row.recorded.by
-        and is_from(
-          row.record, row.record.concentration, levels.concentration, source.corrects_concentration,
-        )
-        and is_from(row.record, row.record.flow, levels.flow, source.corrects_flow)
+        and is_from(row.record, row.record.concentration, levels.concentration)
+        and is_from(row.record, row.record.flow, levels.flow)
     }
   }
 }
 
-spec fn is_from(version: Reading, stored: Level?, counted: Level?, is_corrected: Bool) -> Bool {
-  if is_corrected {
-    version.reason is not none and counted == stored
+spec fn is_from(version: Reading, stored: Level?, counted: Counted) -> Bool {
+  level = counted.level()
+  if counted.is_corrected() {
+    version.reason is not none and level == stored
   } else {
-    counted is none | some(0) or (version.reason is none and counted == stored)
+    level is none | some(0) or (version.reason is none and level == stored)
   }
 }
 
@@ -114,7 +105,7 @@ spec fn is_overlooked(
 
 fn State.levels(self, boiler: Str, first_hour: Hour, now: Hour) -> (List<Levels>, List<Source>) {
   claim result.0.size == max(Int(now) - Int(first_hour), 0)
-  claim @keeps_gaps(boiler, first_hour, result.0, result.1)
+  claim @keeps_gaps(boiler, first_hour, result.0)
   claim @has_sources(boiler, first_hour, result.0, result.1)
   claim @overlooks_none(boiler, first_hour, result.0)
 
@@ -123,7 +114,7 @@ fn State.levels(self, boiler: Str, first_hour: Hour, now: Hour) -> (List<Levels>
   // An hour's versions come in order, so any reported reading is first, and the last one is left.
   var last_reported: (Hour, Reading)? = none
   for row in @readings.all().under(boiler) {
-    invariant @keeps_gaps(boiler, first_hour, hours, sources)
+    invariant @keeps_gaps(boiler, first_hour, hours)
     invariant @has_sources(boiler, first_hour, hours, sources)
     invariant every (key, entry) in @readings.entries() {
       if is_overlooked(key, entry, boiler, first_hour, hours) { _rest.rows_left().has(key) }
@@ -140,21 +131,11 @@ fn State.levels(self, boiler: Str, first_hour: Hour, now: Hour) -> (List<Levels>
     Entry { record: reading, recorded } = row.value()
     if reading.reason is none { last_reported = (hour, reading) }
     if last_reported is some((reported_hour, reported)) and reported_hour == hour {
-      source = Source {
-        version,
-        by: recorded.by,
-        corrects_concentration: corrects(reading, reported.concentration),
-        corrects_flow: corrects(reading, reported.flow),
-      }
-
+      source = Source { version, by: recorded.by }
       if sources.last() != source { sources.push(source) }
       hours[hour.since(first_hour)] = Levels {
-        concentration: if source.corrects_concentration {
-          reading.concentration
-        } else {
-          reported.concentration
-        },
-        flow: if source.corrects_flow { reading.flow } else { reported.flow },
+        concentration: count_level(:concentration, reported, reading),
+        flow: count_level(:flow, reported, reading),
         source: u32(sources.size - 1),
       }
     }
@@ -163,9 +144,12 @@ fn State.levels(self, boiler: Str, first_hour: Hour, now: Hour) -> (List<Levels>
   (hours, sources)
 }
 
-// A correction can mend what a monitor measured, but can't stand in for a measurement.
-fn corrects(version: Reading, reported: Level?) -> Bool {
-  version.reason is not none and (reported else 0) > 0
+// `latest` is the reported reading itself, or a correction to it. A correction can mend what a
+// monitor measured, but can't stand in for a measurement.
+fn count_level(monitor: Channel, reported: Reading, latest: Reading) -> Counted {
+  sent = reported.level(monitor) else return :missing
+  if latest.reason is none or sent == 0 { return :reported(sent) }
+  :corrected(latest.level(monitor) else return :left_out)
 }
 
 // Whether these are just the monitor's checks that haven't been withdrawn.
