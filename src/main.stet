@@ -14,9 +14,7 @@ import ./routes/boilers
 import ./routes/permits
 import ./routes/readings
 import ./routes/hours
-import ./routes/checks
-import ./routes/shutdowns
-import ./routes/usual_rates
+import ./routes/logs
 import ./routes/totals
 import ./routes/plans
 import ./routes/reports
@@ -33,9 +31,7 @@ fn add_routes(edit router: http.Router<Text>) {
   permits.add_routes(edit router)
   readings.add_routes(edit router)
   hours.add_routes(edit router)
-  checks.add_routes(edit router)
-  shutdowns.add_routes(edit router)
-  usual_rates.add_routes(edit router)
+  logs.add_routes(edit router)
   totals.add_routes(edit router)
   plans.add_routes(edit router)
   reports.add_routes(edit router)
