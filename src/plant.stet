@@ -1,12 +1,10 @@
 // Totals for the whole plant, worked out from the stored records.
-import format { Flat }
 import time { YearMonth }
 import ./allowance { Month, Run }
 import ./calendar { Hour, Span }
-import ./figure { Figure, Totals }
+import ./figure { Figure }
 import ./ledger { Ledger }
 import ./permit { Revisions }
-import ./report { BoilerTotals, Summary }
 import ./state { State }
 import ./usual
 
@@ -174,7 +172,7 @@ pub fn window_months(
 
 // Like `window_months`, but with no usual rates, so that none can reach a report. It shows `visit`
 // each boiler's figures for each month that has any.
-fn total_months(
+pub fn total_months(
   state: State,
   first: YearMonth,
   last: YearMonth,
@@ -271,50 +269,4 @@ pub fn last_window(runs: [Run], month: YearMonth) -> YearMonth {
 pub spec fn is_past_all(last: YearMonth, runs: [Run], month: YearMonth) -> Bool {
   month.months_until(last) >= 11
     and every run in runs { run.until.plus(-1).month().months_until(last) >= 11 }
-}
-
-// What a month's report would say today, and how many of its hours aren't filed as they now stand.
-pub data Draft { month: YearMonth, summary: Summary, changed_hours: Int }
-
-pub fn drafts(state: State, wanted: [YearMonth], now: Hour) -> List<Draft> {
-  draft_each(state, wanted, now, (_, _) => {})
-}
-
-// A month's draft, and the hours that filing it has to save.
-pub fn draft_with_changes(
-  state: State,
-  month: YearMonth,
-  now: Hour,
-) -> (Draft, Map<Text, List<Figure>>) {
-  var changes = Map<Text, List<Figure>>()
-  found = draft_each(state, [month], now, (boiler, figures) => changes.put(boiler, figures))
-
-  (found[0], changes)
-}
-
-fn draft_each(
-  state: State,
-  wanted: [YearMonth],
-  now: Hour,
-  on_changes: fn(Str, [Figure]),
-) -> List<Draft> {
-  // No usual rate reaches a report.
-  claim State.outlook never called
-
-  (some(first), some(last)) = (wanted.min(), wanted.max()) else return []
-  var boilers = List.filled(wanted.size, List<BoilerTotals>())
-  var changed_hours = List.filled(wanted.size, 0)
-  months = total_months(state, first, last, now, (boiler, month, figures) => {
-    at = wanted.find(month) else return
-    boilers[at].push(BoilerTotals { boiler, totals: Flat(Totals.of(figures)) })
-    changed = report.changed_figures(state.filings(month, boiler), figures)
-    changed_hours[at] += changed.size
-    if not changed.is_empty() { on_changes(boiler, changed) }
-  })
-
-  windows = allowance.windows(months, [])
-  List.filled_by(wanted.size, at => {
-    summary = Summary.of(windows[first.months_until(wanted[at])], boilers[at])
-    Draft { month: wanted[at], summary, changed_hours: changed_hours[at] }
-  })
 }

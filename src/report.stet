@@ -1,4 +1,4 @@
-// What a monthly report says, and what counts as a correction to it.
+// What a monthly report says, and what calls for an amendment to it.
 import format { Flat }
 import json { Json }
 import ./allowance { Window }
@@ -26,11 +26,11 @@ pub fn Summary.of(window: Window, take boilers: List<BoilerTotals>) -> Summary {
 }
 
 // How a month differs from its last filing. The summary is the whole month's, as corrected.
-pub data Correction { change_kg: Kg, changed_hours: Int, summary: Flat<Summary> }
-pub Correction is Json
+pub data Difference { change_kg: Kg, changed_hours: Int, summary: Flat<Summary> }
+pub Difference is Json
 
 // Returns none if there's nothing to amend. Hours can change even though their totals don't.
-pub fn Correction.between(filed: Summary, current: Summary, changed_hours: Int) -> Correction? {
+pub fn Difference.between(filed: Summary, current: Summary, changed_hours: Int) -> Difference? {
   claim (result is none) == (current == filed and changed_hours == 0)
   claim if result is some(found) {
     found.summary.value == current
@@ -39,14 +39,15 @@ pub fn Correction.between(filed: Summary, current: Summary, changed_hours: Int) 
   }
 
   if current == filed and changed_hours == 0 { return none }
-  Correction {
+  Difference {
     change_kg: current.emitted_kg - filed.emitted_kg,
     changed_hours,
     summary: Flat(current),
   }
 }
 
-pub data Amendment { reason: Reason, correction: Flat<Correction> }
+// `correction` is the name that earlier builds stored the difference under.
+pub data Amendment { reason: Reason, correction: Flat<Difference> }
 pub Amendment is Json
 
 pub fn Amendment.summary(self) -> Summary { @correction.value.summary.value }

@@ -5,7 +5,7 @@ import sim
 import tasks
 import ./allowance { Window }
 import ./records { Stamp }
-import ./report { Correction }
+import ./report { Difference }
 import ./roles { Role }
 import ./units { Kg }
 
@@ -21,10 +21,10 @@ const summary = Summary {
   boilers: [],
 }
 
-const correction = Correction { change_kg: 0, changed_hours: 2, summary: Flat(summary) }
+const difference = Difference { change_kg: 0, changed_hours: 2, summary: Flat(summary) }
 
 const amendment = Entry {
-  record: Amendment { reason: "audit", correction: Flat(correction) },
+  record: Amendment { reason: "audit", correction: Flat(difference) },
   recorded,
 }
 

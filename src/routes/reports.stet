@@ -7,10 +7,10 @@ import server/http { Request, Response, SignedIn }
 import server/verbs { Verbs }
 import ../access
 import ../calendar { GivenMonth, Hour }
+import ../drafts { Draft }
 import ../figure { Figure }
-import ../plant { Draft }
 import ../records { Entry, Numbered, Stamp }
-import ../report { Amendment, Correction, Summary }
+import ../report { Amendment, Difference, Summary }
 import ../state { database, State }
 import ./inputs { Explained }
 import ./slow
@@ -33,13 +33,13 @@ data Report is Json {
   filed: Summary,
   recorded: Stamp,
   amendments: List<Numbered<Amendment>> = [],
-  pending_amendment: Correction? = none,
+  pending_amendment: Difference? = none,
 }
 
 // A month that's over the cap is filed like any other, and its report says so.
 fn file(caller: SignedIn<Text>, request: Request, month: GivenMonth) -> Response {
   slow.in_turn(caller, :file_reports, () => {
-    prepared = slow.prepare(request, (state, now) => plant.draft_with_changes(state, month, now))
+    prepared = slow.prepare(request, (state, now) => drafts.with_changes(state, month, now))
     database.write(request, caller, (state, tx) => {
       recorded = access.authorize(tx, :file_reports)
       now = Hour.containing(tx.now)
@@ -48,8 +48,7 @@ fn file(caller: SignedIn<Text>, request: Request, month: GivenMonth) -> Response
         fail error.conflict("the month's report is already filed", code: "already_filed")
       }
 
-      (draft, changes) =
-        prepared.if_current(state, now) else plant.draft_with_changes(state, month, now)
+      (draft, changes) = prepared.if_current(state, now) else drafts.with_changes(state, month, now)
       state.reports.insert(month, Entry { record: draft.summary, recorded })
       state.filed_hours.insert((month, 0), changes)
       http.json_of(201, Report { month, filed: draft.summary, recorded })
@@ -59,20 +58,19 @@ fn file(caller: SignedIn<Text>, request: Request, month: GivenMonth) -> Response
 
 fn amend(caller: SignedIn<Text>, request: Request, month: GivenMonth, sent: Explained) -> Response {
   slow.in_turn(caller, :file_reports, () => {
-    prepared = slow.prepare(request, (state, now) => plant.draft_with_changes(state, month, now))
+    prepared = slow.prepare(request, (state, now) => drafts.with_changes(state, month, now))
     database.write(request, caller, (state, tx) => {
       recorded = access.authorize(tx, :file_reports)
       now = Hour.containing(tx.now)
       check_filed(state, month)
       check_ended(month, now)  // The clock may have been set back.
 
-      (draft, changes) =
-        prepared.if_current(state, now) else plant.draft_with_changes(state, month, now)
-      correction = report_for(state, draft).pending_amendment
+      (draft, changes) = prepared.if_current(state, now) else drafts.with_changes(state, month, now)
+      difference = report_for(state, draft).pending_amendment
         else fail error.conflict("nothing has changed since the last filing", code: "unchanged")
       number = state.amendments.count_under(month) + 1
       entry = Entry {
-        record: Amendment { reason: sent.reason, correction: Flat(correction) },
+        record: Amendment { reason: sent.reason, correction: Flat(difference) },
         recorded,
       }
 
@@ -98,7 +96,7 @@ fn report_for(state: State, draft: Draft) -> Report {
   amendments =
     state.amendments.all().under(draft.month).map(row => row.value().numbered(row.key().1))
   last_filed = amendments.last()?.record.value.summary() else record
-  pending_amendment = Correction.between(last_filed, draft.summary, draft.changed_hours)
+  pending_amendment = Difference.between(last_filed, draft.summary, draft.changed_hours)
   Report { month: draft.month, filed: record, recorded, amendments, pending_amendment }
 }
 
@@ -106,7 +104,7 @@ fn show(_: SignedIn<Text>, request: Request, month: GivenMonth) -> Report {
   now = Hour.containing(Clock.now())
   database.read(request, state => {
     check_filed(state, month)
-    report_for(state, plant.drafts(state, [month], now)[0])
+    report_for(state, drafts.for_months(state, [month], now)[0])
   })
 }
 
@@ -118,7 +116,7 @@ fn list(_: SignedIn<Text>, request: Request, wanted: Wanted) -> Reports {
   now = Hour.containing(Clock.now())
   database.read(request, state => {
     page = state.reports.all().reversed().page(wanted.cursor, 12, (month, _) => month)
-    reports = plant.drafts(state, page.items, now).map(draft => report_for(state, draft))
+    reports = drafts.for_months(state, page.items, now).map(draft => report_for(state, draft))
     Reports { reports, next: page.next }
   })
 }

@@ -193,7 +193,7 @@ fn laid_over(take hours: Map<Hour, Counted?>, figures: [Figure]) -> Map<Hour, Co
   hours
 }
 
-fn correction_between(earlier: Snapshot, later: Snapshot) -> Correction? {
+fn difference_between(earlier: Snapshot, later: Snapshot) -> Difference? {
   var changed_hours = 0
   for boiler, figures in later.hours {
     was = laid_over(Map(), earlier.hours_of(boiler))
@@ -202,16 +202,16 @@ fn correction_between(earlier: Snapshot, later: Snapshot) -> Correction? {
 
   if changed_hours == 0 and later.summary == earlier.summary { return none }
   change_kg = later.summary.emitted_kg - earlier.summary.emitted_kg
-  Correction { change_kg, changed_hours, summary: Flat(later.summary) }
+  Difference { change_kg, changed_hours, summary: Flat(later.summary) }
 }
 
 // `snapshots` has the month as it was filed, as it was at each amendment, and as it is today.
 fn check_totals(shown: Report, snapshots: [Snapshot]) {
   expect shown.filed == snapshots[0].summary
-  corrections = shown.amendments.map(each => some(each.record.value.correction.value))
+  differences = shown.amendments.map(each => some(each.record.value.correction.value))
     + [shown.pending_amendment]
-  expect corrections
-    == List.filled_by(snapshots.size - 1, i => correction_between(snapshots[i], snapshots[i + 1]))
+  expect differences
+    == List.filled_by(snapshots.size - 1, i => difference_between(snapshots[i], snapshots[i + 1]))
 }
 
 fn check_hours(shown: ReportHours, boiler: Str, snapshots: [Snapshot]) {
@@ -237,7 +237,7 @@ fn file_or_amend(twin: Twin, month: YearMonth, edit filings: Map<YearMonth, List
   today = snapshot(twin.world, twin.world.boiler_months(), month)
   if filings.get(month)?.last() is some(last) {
     reply = twin.admin.post("/reports/{month}/amendments", reason)
-    if correction_between(last, today) is none {
+    if difference_between(last, today) is none {
       expect reply.text_at("error") == "unchanged"
       return
     }
