@@ -108,7 +108,7 @@ pub fn judge(state: State, proposed: Runs, replaces: Int?, now: Hour) -> Judgmen
     fail error.conflict("at most {max_unfinished_runs} runs can be planned", code: "too_many")
   }
 
-  last = plant.horizon(state, runs, now.month())
+  last = plant.last_window_of_runs_and_rates(state, runs, now.month())
   months = plant.window_months(state, runs, now.month(), last, now)
   proof these_windows_decide(state, proposed, replaces, runs, months, last, now)
   proof these_windows_decide_every_cut(state, proposed, replaces, adopted, months, last, now)

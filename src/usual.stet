@@ -21,15 +21,16 @@ pub spec fn is_planned(runs: [Run], boiler: Text, hour: Int) -> Bool {
 
 // An hour counts its usual rate only if it has no run and the boiler isn't off.
 pub spec fn Outlook.grams_at(self, runs: [Run], hour: Int) -> Int {
-  if is_planned(runs, @boiler, hour) or @is_off(hour) { 0 } else { usual_grams(@rates, hour) }
+  if is_planned(runs, @boiler, hour) or @is_off(hour) { 0 } else { hourly_grams(@rates, hour) }
 }
 
-spec fn usual_grams(rates: [UsualRate], hour: Int) -> Int {
+// The last of the rates that covers the hour, or 0 if none does.
+spec fn hourly_grams(rates: [UsualRate], hour: Int) -> Int {
   claim result == 0 or any rate in rates { Int(rate.from) <= hour < Int(rate.until) }
 
   last = rates.last() else return 0
   if Int(last.from) <= hour < Int(last.until) { return last.kg_per_hour.units }
-  usual_grams(rates[..rates.size - 1], hour)
+  hourly_grams(rates[..rates.size - 1], hour)
 }
 
 pub spec fn Outlook.grams_between(self, runs: [Run], from: Int, until: Int) -> Int {
@@ -90,7 +91,7 @@ fn Outlook.kg_during(self, own_runs: [Run], from: Hour, until: Hour) -> Kg {
 
   rates = @rates.filter(rate => rate.from < until and from < rate.until)
   prove every hour in Int(from)..Int(until) {
-    usual_grams(rates, hour) == usual_grams(@rates, hour)
+    hourly_grams(rates, hour) == hourly_grams(@rates, hour)
   } by {
     other_rates_are_passed_over(@rates, from, until, hour)
   }
@@ -113,7 +114,7 @@ fn Outlook.kg_during(self, own_runs: [Run], from: Hour, until: Hour) -> Kg {
 }
 
 fn rate_at(rates: [UsualRate], hour: Hour) -> Kg {
-  claim result.units == usual_grams(rates, Int(hour))
+  claim result.units == hourly_grams(rates, Int(hour))
 
   for rate in reverse rates {
     if rate.from <= hour < rate.until { return rate.kg_per_hour }
@@ -125,8 +126,8 @@ fn rate_at(rates: [UsualRate], hour: Hour) -> Kg {
 proof fn other_rates_are_passed_over(rates: [UsualRate], from: Hour, until: Hour, hour: Int) {
   require Int(from) <= hour < Int(until)
 
-  claim usual_grams(rates.filter(rate => rate.from < until and from < rate.until), hour)
-    == usual_grams(rates, hour)
+  claim hourly_grams(rates.filter(rate => rate.from < until and from < rate.until), hour)
+    == hourly_grams(rates, hour)
 
   if rates.size > 0 {
     other_rates_are_passed_over(rates[..rates.size - 1], from, until, hour)

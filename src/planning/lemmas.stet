@@ -11,7 +11,7 @@ proof fn these_windows_decide(
   now: Hour,
 ) {
   require runs == state.adopted_runs(replaces).filter(run => run.until > now) + proposed
-  require plant.is_past_all(last, runs, now.month())
+  require plant.is_past_runs(last, runs, now.month())
     and plant.is_past_rates(last, state)
     and plant.are_consecutive(months, now.month(), last)
   require every each in months { plant.is_complete(each, state, runs, now) }
@@ -55,7 +55,7 @@ proof fn these_windows_decide_every_cut(
   now: Hour,
 ) {
   require adopted == state.adopted_runs(replaces).filter(run => run.until > now)
-  require plant.is_past_all(last, adopted + proposed, now.month())
+  require plant.is_past_runs(last, adopted + proposed, now.month())
     and plant.is_past_rates(last, state)
     and plant.are_consecutive(months, now.month(), last)
   require every each in months { plant.is_complete(each, state, adopted + proposed, now) }
@@ -137,7 +137,7 @@ proof fn later_windows_are_empty(
   later: YearMonth,
   now: Hour,
 ) {
-  require plant.is_past_all(last, runs, now.month())
+  require plant.is_past_runs(last, runs, now.month())
     and plant.is_past_rates(last, state)
     and later > last
 

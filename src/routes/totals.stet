@@ -23,7 +23,7 @@ fn show(_: SignedIn<Text>, request: Request, wanted: Wanted) -> Allowance {
 
   database.read(request, state => {
     runs = state.unfinished_runs(now)
-    last = wanted.through else plant.horizon(state, runs, first)
+    last = wanted.through else plant.last_window_of_runs_and_rates(state, runs, first)
     Allowance {
       months: allowance.windows(plant.window_months(state, runs, first, last, now), runs),
     }

@@ -129,7 +129,7 @@ proof fn finished_plans_add_nothing(plans: [(Int, Revocable<Plan>)], replaced: I
 // The least that the adopted runs leave of the cap in any twelve months that have yet to end.
 fn State.left_by_runs_alone(self, now: Hour) -> Kg? {
   runs = @unfinished_runs(now)
-  last = plant.last_window(runs, now.month())
+  last = plant.last_window_of_runs(runs, now.month())
   months = plant.empty_months(try @supplied_revisions(), now.month(), last, now)
   allowance.judge(months, runs).tightest.remaining_kg
 }
