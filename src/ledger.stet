@@ -16,8 +16,9 @@ import ./units { Positive }
 
 type Observation = valid(Positive) | gap(Cause)
 
-// Whether a monitor's hour is measured, or else why it's a gap.
-fn observe(history: History, monitor: Channel, index: Int) -> Observation {
+// Whether a monitor's hour is measured, or else why it's a gap. This runs for every hour of a
+// history, so a call would slow the plant's totals.
+inline fn observe(history: History, monitor: Channel, index: Int) -> Observation {
   match history.counted(monitor, index) {
     :missing => :gap(:no_reading)
 
