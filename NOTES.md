@@ -41,7 +41,7 @@ Figures:
 
 Plans and the allowance:
 - A plan may reach the cap exactly. Its runs can't start before the current hour.
-- A plan is refused over any twelve months that haven't ended, even if it adds nothing to them, or replaces a worse one.
+- A plan is refused even if it adds nothing to the twelve months that pass the cap, or replaces a worse one.
 - An adopted plan stays adopted if the figures or the usual rates then rise. Withdrawing something is never refused over the cap.
 - `no_plan` and `already_withdrawn` come before any fault in a replacement's boilers or times.
 - `would_fit` may go below a boiler's usual rate.
