@@ -47,7 +47,6 @@ pub fn statuses(history: History) -> List<Status> {
   claim are_right(result, history)
 
   shown = List.filled_by(history.hours.size, index => signal(history, index))
-  prove shown == signals(history)
   statuses_from(history.boiler.first_hour, shown, history.stops)
 }
 

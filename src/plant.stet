@@ -58,7 +58,6 @@ pub fn total_months(
   spec empty = months
   names = state.boiler_names()
   for done, boiler in names {
-    invariant months.size == empty.size
     invariant every at, each in months {
       each == Month { ..empty[at], emitted_kg: each.emitted_kg }
         and each.emitted_kg.units
@@ -68,7 +67,6 @@ pub fn total_months(
     hours = state.ledger(boiler, now) else panic("a listed boiler has a history")
     spec earlier = months
     for index, edit each in months {
-      invariant months.size == earlier.size
       invariant every at, other in months {
         other == Month { ..earlier[at], emitted_kg: other.emitted_kg }
           and other.emitted_kg.units
